@@ -1,0 +1,185 @@
+// Reads a chat's text export, in either of the shapes that WhatsApp writes:
+//
+//     12/06/2021, 14:05 - Ana: IMG-20210612-WA0001.jpg (file attached)
+//     [6/12/21, 2:05:33 PM] Ana: <attached: 00000012-PHOTO-2021-06-12-14-05-33.jpg>
+import time
+import unicode
+import ./names
+
+// An export gives no time zone, so `time` is what the phone's clock showed, read as if it were UTC.
+pub data Message {
+  time: Moment,
+  sender: Text,
+  text: Text = "",
+  attachment: Text? = none,  // the file name of the picture that it sent
+}
+
+pub type DateOrder = day_first | month_first
+
+// The export makes as much sense with the day first as with the month first.
+pub data AmbiguousDates {}
+
+// The line that begins a message, before we know whether its day or its month comes first.
+type Header { day_first: time.Date?, month_first: time.Date?, clock: time.TimeOfDay, rest: Str }
+
+const date_separators = ascii_set("/.-")
+const clock_characters = ascii_set("0123456789:.")
+const clock_separators = ascii_set(":.")
+
+// What Android writes in parentheses after a file's name, in several languages.
+const attached_notes: List<Text> = [
+  "file attached", "Datei angehängt", "archivo adjunto", "fichier joint", "arquivo anexado",
+  "ficheiro anexado", "file allegato", "bestand bijgevoegd",
+]
+
+// Returns the export's messages, or none of them if the text doesn't begin like an export.
+// `fallback` is only used if the export doesn't show which way round its dates are.
+pub fn parse(contents: Str, fallback: DateOrder? = none) -> List<Message> {
+  text = without_invisible_marks(contents)
+  lines = text.trim().lines()
+  if parse_header(lines.first() else "") is none { return [] }
+  order = date_order(lines.filter_map(line => parse_header(line)))
+    else fallback
+    else fail AmbiguousDates {}
+
+  var messages = List<Message>(), body = List<Str>(), sent: Moment? = none
+  for line in lines {
+    if parse_header(line) is some(header) and header.time(order) is some(next) {
+      if sent is some(time) { messages.append(parse_body(time, body)) }
+      sent = next
+      body = [header.rest]
+    } else {
+      body.push(line)
+    }
+  }
+
+  if sent is some(time) { messages.append(parse_body(time, body)) }
+  messages
+}
+
+// Phones add a byte-order mark, direction marks and special spaces around dates and attachments.
+fn without_invisible_marks(text: Str) -> Text {
+  text
+    .replace("\u{feff}", "")
+    .replace("\u{200e}", "")
+    .replace("\u{200f}", "")
+    .replace("\u{202f}", " ")
+    .replace("\u{a0}", " ")
+}
+
+fn parse_header(line: Str) -> Header? {
+  (stamp, rest) = if line.strip_prefix("[") is some(inside) {
+    inside.cut_text("] ")
+  } else {
+    line.cut_text(" - ")
+  }
+
+  (date, clock) = stamp.cut(' ')
+  fields = date.trim_suffix(",").split_in(date_separators).list()
+  [first, second, third] = fields else return none
+  (a, b, c) = (try small_number(first), try small_number(second), try small_number(third))
+  year = if third.size == 2 { 2000 + c } else { c }
+  (day_first, month_first) = if first.size == 4 {
+    (time.Date.of(a, b, c), time.Date.of(a, b, c))
+  } else if third.size is 2 | 4 {
+    (time.Date.of(year, b, a), time.Date.of(year, a, b))
+  } else {
+    return none
+  }
+
+  if day_first is none and month_first is none { return none }
+  Header { day_first, month_first, clock: try parse_clock(try clock), rest: try rest }
+}
+
+fn small_number(text: Str) -> u16? { u16.of(try text.parse_digits(10)) }
+
+// Reads "14:05", "14.05.33", "2:05 PM" or "2:05 p. m.".
+fn parse_clock(text: Str) -> time.TimeOfDay? {
+  end = text.skip(0, clock_characters)
+  fields = text[..end].split_in(clock_separators).list()
+  if not 2 <= fields.size <= 3 { return none }
+  shown_hour = Int(try small_number(fields[0]))
+  hour = match text[end..].lower_ascii().replace(".", "").replace(" ", "") {
+    "" => shown_hour
+    "am" if shown_hour <= 12 => shown_hour % 12
+    "pm" if shown_hour <= 12 => shown_hour % 12 + 12
+    else => return none
+  }
+
+  time.TimeOfDay.of(hour, try small_number(fields[1]), try small_number(fields.get(2) else "0"))
+}
+
+fn Header.date(self, order: DateOrder) -> time.Date? {
+  match order {
+    :day_first => @day_first
+    :month_first => @month_first
+  }
+}
+
+fn Header.time(self, order: DateOrder) -> Moment? { (try @date(order)).at(@clock) }
+
+// Returns the order that fits the export best, or none if that's a tie and it matters.
+fn date_order(headers: [Header]) -> DateOrder? {
+  if headers.all(header => header.day_first == header.month_first) { return :day_first }
+  (day_first, month_first) = (misfit(headers, :day_first), misfit(headers, :month_first))
+  if day_first == month_first { return none }
+  if day_first < month_first { :day_first } else { :month_first }
+}
+
+// How badly an order fits, with the strongest evidence first: the dates that don't exist, those
+// that aren't repeated in a picture's name, and those that go back in time.
+fn misfit(headers: [Header], order: DateOrder) -> (Int, Int, Int) {
+  var impossible = 0, unconfirmed = 0, backward = 0, previous: time.Date? = none
+  for header in headers {
+    date = header.date(order) else {
+      impossible += 1
+      continue
+    }
+
+    if not names_date(header.rest, date) { unconfirmed += 1 }
+    if previous is some(before) and date.is_before(before) { backward += 1 }
+    previous = date
+  }
+
+  (impossible, unconfirmed, backward)
+}
+
+fn names_date(line: Str, date: time.Date) -> Bool {
+  line.contains("-") and line.replace("-", "").contains("{date}".replace("-", ""))
+}
+
+// Returns a message for each attached picture, or just one if there's no picture. A notice such as
+// "Ana added Ben" has no sender, and isn't a message.
+fn parse_body(time: Moment, lines: [Str]) -> List<Message> {
+  (sender, some(opening)) = lines[0].cut_text(": ") else return []
+  var said = List<Text>(), attachments = List<Text>()
+  for index, whole_line in lines {
+    line = unicode.trim(if index == 0 { opening } else { whole_line })
+    if attachment_in(line) is some((name, caption)) {
+      attachments.push(name)
+      said.push(caption)
+    } else {
+      said.push(line)
+    }
+  }
+
+  said.retain(line => not line.is_empty())
+  message = Message { time, sender, text: said.join("\n") }
+  if attachments.is_empty() { return [message] }
+  attachments.map(name => Message { ..message, attachment: name })
+}
+
+// Returns the name of the picture that this line attaches, and the rest of what the line says.
+fn attachment_in(line: Str) -> (Str, Str)? {
+  if line.strip_suffix(">") is some(open) and open.cut_last('<') is (caption, some(tag)) {
+    name = (try tag.cut(':').1).trim()
+    return if names.is_picture(name) { (name, caption.trim()) } else { none }
+  }
+
+  (before, some(note)) = (try line.strip_suffix(")")).cut_last('(') else return none
+  if attached_notes.has(note) and names.is_picture(before.trim()) {
+    (before.trim(), "")
+  } else {
+    none
+  }
+}

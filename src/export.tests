@@ -1,0 +1,93 @@
+fn at(stamp: Str) -> Moment { time.parse("{stamp}Z") else panic("not a time") }
+
+fn times(text: Str, fallback: DateOrder? = none) -> List<Moment> {
+  parse(text, fallback).map(message => message.time)
+}
+
+test "an Android export" {
+  text = """
+    25/06/2021, 14:04 - Messages and calls are end-to-end encrypted.
+    25/06/2021, 14:05 - Ana: IMG-1.jpg (file attached)
+    At the lake
+
+    It's warm: come - now
+    25/06/2021, 14:06 - Ben Ito: lake.jpg (the one I like)
+    25/06/2021, 14:07 - Ben Ito: VID-1.mp4 (file attached)
+    """
+  expect parse(text) == [
+    Message {
+      time: at("2021-06-25T14:05:00"),
+      sender: "Ana",
+      text: "At the lake\nIt's warm: come - now",
+      attachment: "IMG-1.jpg",
+    },
+    Message {
+      time: at("2021-06-25T14:06:00"),
+      sender: "Ben Ito",
+      text: "lake.jpg (the one I like)",
+    },
+    Message {
+      time: at("2021-06-25T14:07:00"),
+      sender: "Ben Ito",
+      text: "VID-1.mp4 (file attached)",
+    },
+  ]
+}
+
+test "an iPhone export, with its invisible marks" {
+  text =
+    "\u{feff}\u{200e}[6/25/21, 2:05:33\u{202f}PM] Ana: Look \u{200e}<attached: 01-PHOTO.jpg>\r\n"
+  expect parse(text) == [
+    Message {
+      time: at("2021-06-25T14:05:33"),
+      sender: "Ana",
+      text: "Look",
+      attachment: "01-PHOTO.jpg",
+    },
+  ]
+}
+
+test "a message with two pictures sends both" {
+  messages = parse("2021-06-25 14:05 - Ana: <attached: a.jpg>\nb (1).png (Datei angehängt)")
+  expect messages.filter_map(message => message.attachment) == ["a.jpg", "b (1).png"]
+}
+
+test "the ways to write a time" {
+  expect times("25.06.21, 00.05 - A: x") == [at("2021-06-25T00:05:00")]
+  expect times("6/25/21, 12:05 AM - A: x") == [at("2021-06-25T00:05:00")]
+  expect times("25/6/2021 12:05 p. m. - A: x") == [at("2021-06-25T12:05:00")]
+  expect times("[2021-03-04, 23:59:59] A: x") == [at("2021-03-04T23:59:59")]
+}
+
+test "a text that isn't an export has no messages" {
+  expect parse(
+    each("", "milk\n25/06/2021, 14:05 - A: x", "31/31/21, 14:05 - A: x", "1/1/21, 24:00 - A: x")
+  ) == []
+}
+
+test "the export shows whether the day comes first" {
+  march = at("2021-03-04T10:00:00")
+  expect times("3/4/21, 10:00 - A: x\n3/13/21, 10:00 - A: x")[0] == march
+  expect times("4/3/21, 10:00 - A: x\n13/3/21, 10:00 - A: x", :month_first)[0] == march
+  expect times("3/4/21, 10:00 - A: IMG-20210304-WA0001.jpg (file attached)") == [march]
+  expect times("4/3/21, 10:00 - A: x\n1/4/21, 10:00 - A: x")[0] == march
+}
+
+test "dates that could be read either way aren't guessed" {
+  expect parse("3/4/21, 10:00 - A: x") fails AmbiguousDates {}
+  expect times("3/4/21, 10:00 - A: x", :month_first) == [at("2021-03-04T10:00:00")]
+  expect times("3/4/21, 10:00 - A: x", :day_first) == [at("2021-04-03T10:00:00")]
+}
+
+test "a pasted line with its date the other way round is part of the message" {
+  text = "25/6/21, 10:00 - A: x\n6/25/21, 9:00 - B: y\n26/6/21, 10:00 - A: z"
+  expect parse(text).map(message => message.text) == ["x\n6/25/21, 9:00 - B: y", "z"]
+}
+
+test "damage to one message doesn't lose the next" (position: u8, inserted: Text) {
+  damaged = "[26/6/21, 2:05:33 PM] Ana: Look <attached: a.jpg>"
+  cut = Int(position) % damaged.size
+  messages =
+    parse("25/6/21, 9:00 - A: x\n{damaged[..cut]}{inserted}{damaged[cut..]}\n27/6/21, 9:00 - B: y")
+  expect messages.last() == Message { time: at("2021-06-27T09:00:00"), sender: "B", text: "y" }
+}
