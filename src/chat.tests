@@ -1,0 +1,32 @@
+import ./export
+import ./samples { chat_of, digest, export_of }
+
+fn messages(lines: [Str]) -> List<Message> { export.parse(export_of(lines)) }
+
+fn Chat.pictures(self) -> List<Digest?> { @entries.map(entry => entry.picture) }
+
+test "overlapping exports make one conversation, in whichever order they come" {
+  all = messages(["1 10:00 Ana: a", "2 10:00 Ben: b", "2 10:01 Ana: b", "3 10:00 Ana: [c.jpg]"])
+  (end, start) = (each(2..=4), each(0..=2))
+  var chat = Chat {}
+  for part in each([all[..end], all[start..]], [all[start..], all[..end]]) { chat.merge(part) }
+  expect chat.entries.map(entry => entry.message) == all
+}
+
+test "a message keeps its picture when another phone reuses the name" {
+  var chat = Chat {}
+  chat.merge(messages(["1 10:00 Ana: [a.jpg]"]))
+  chat.attach(Map.of_pairs([("a.jpg", digest("lake"))]))
+  chat.merge(messages(["1 10:00 Ana: [a.jpg]", "1 11:00 Ben: [a.jpg]"]))
+  chat.attach(Map.of_pairs([("a.jpg", digest("cake"))]))
+  expect chat.pictures() == [digest("lake"), digest("cake")]
+}
+
+test "a message whose file never came is matched by its name" {
+  var chat = chat_of(["2 10:00 Ana: [a.jpg]"])
+  chat.merge(messages(["1 10:00 Ben: [a.jpg]", "3 10:00 Ben: [b.jpg]", "4 10:00 Ben: [c.jpg]"]))
+  files: Map<Text, Digest> = Map.of_pairs([("a.jpg", digest("other")), ("b.jpg", digest("b"))])
+  guessed = chat.with_guesses(files)
+  expect guessed.pictures() == [digest("a"), digest("a"), digest("b"), none]
+  expect guessed.sendings().values() == [[0, 1], [2]]
+}

@@ -1,0 +1,34 @@
+// Helpers for writing a small chat in a test.
+import sha256
+import ./chat { Chat, Digest, Entry }
+import ./export
+
+pub fn digest(contents: Str) -> Digest { sha256.sha256(contents) }
+
+// Turns lines such as "12 14:05 Ana: [a.jpg] | a caption" into an export. A line begins with a day
+// of June 2021, or with a whole date.
+pub fn export_of(lines: [Str]) -> Text {
+  var text = ""
+  for line in lines {
+    (day, some(after_day)) = line.cut(' ') else panic("no day")
+    (clock, some(said)) = after_day.cut(' ') else panic("no time")
+    date = if day.size > 2 { "{day}" } else { "2021-06-{day.pad_start(2, '0')}" }
+    body = said.replace("[", "").replace("]", " (file attached)").replace(" | ", "\n")
+    text.add("{date}, {clock} - {body}\n")
+  }
+
+  text
+}
+
+// A picture's contents are its name, up to any `~`. So a.jpg and a~2.jpg are the same picture.
+pub fn contents_of(name: Str) -> Str { name.cut('.').0.cut('~').0 }
+
+pub fn chat_of(lines: [Str]) -> Chat {
+  messages = export.parse(export_of(lines)) catch _ { panic("ambiguous dates") }
+  Chat {
+    entries: messages.map(message => Entry {
+      message,
+      picture: message.attachment.map(name => digest(contents_of(name))),
+    }),
+  }
+}
