@@ -1,0 +1,80 @@
+// Splits a chat's pictures into bursts of activity, each of which is an occasion.
+import ./chat { Chat, Digest }
+
+const short_pause = 3h  // Anyone's picture continues a burst after a pause this long.
+const long_pause = 10h  // Someone who has posted to a burst can continue it after a night's sleep.
+
+// The first time that a picture was sent. `burst` is a position in the timeline's bursts.
+pub data Post { picture: Digest, time: Moment, burst: Size }
+
+// `talk` has the positions in the chat of the messages that are about this burst.
+pub data Burst { start: Moment, end: Moment, first_sender: Text, talk: List<Size> = [] }
+
+// The posts are in order of time.
+pub type Timeline {
+  pub readonly posts: List<Post> = [],
+  pub readonly bursts: List<Burst> = [],
+  post_by_picture: Map<Digest, Size> = Map(),
+  burst_by_sender: Map<Text, Size> = Map(),
+  latest_burst: Size? = none,
+}
+
+pub fn Timeline.of(chat: Chat) -> Timeline {
+  var timeline = Timeline {}
+  for entry in chat.entries {
+    picture = entry.picture else continue
+    if timeline.post_by_picture.has(picture) { continue }
+    timeline.add(picture, entry.message.time, entry.message.sender)
+  }
+
+  for at in 0..chat.entries.size {
+    post = timeline.subject(chat, at) else continue
+    timeline.bursts[timeline.posts[post].burst].talk.push(at)
+  }
+
+  timeline
+}
+
+fn Timeline.add(edit self, picture: Digest, time: Moment, sender: Str) {
+  burst = @continued_burst(time, sender) else @bursts.size
+  if burst == @bursts.size {
+    @bursts.push(Burst { start: time, end: time, first_sender: sender })
+  }
+
+  @bursts[burst].end = time
+  @burst_by_sender[sender] = burst
+  @latest_burst = burst
+  @post_by_picture[picture] = @posts.size
+  @posts.push(Post { picture, time, burst })
+}
+
+// Returns the burst that's still going on for this sender, if there is one.
+fn Timeline.continued_burst(self, time: Moment, sender: Str) -> Size? {
+  if @latest_burst is some(latest) and time - @bursts[latest].end <= short_pause { return latest }
+  own = try @burst_by_sender.get(sender)
+  if time - @bursts[own].end <= long_pause { own } else { none }
+}
+
+// Returns the post that a message is about: its own picture's, or else the nearest in time.
+fn Timeline.subject(self, chat: Chat, at: Size) -> Size? {
+  entry = chat.entries[at]
+  if entry.picture is some(picture) { return @post_by_picture.get(picture) }
+  time = entry.message.time
+  post = try nearest(@posts, time)
+  if distance(@posts[post].time, time) <= short_pause { post } else { none }
+}
+
+// Returns the position of the post that's nearest to `time`, or of the earlier one in a tie.
+fn nearest(posts: [Post], time: Moment) -> Size? {
+  after = posts.partition_point(post => post.time <= time)
+  if after == 0 {
+    return if posts.is_empty() { none } else { 0 }
+  }
+
+  is_later_nearer = after < posts.size and posts[after].time - time < time - posts[after - 1].time
+  if is_later_nearer { after } else { after - 1 }
+}
+
+fn distance(a: Moment, b: Moment) -> Duration {
+  if a < b { b - a } else { a - b }
+}

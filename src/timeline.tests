@@ -1,0 +1,43 @@
+import ./samples { chat_of }
+
+fn bursts_of(lines: [Str]) -> List<Int> {
+  Timeline.of(chat_of(lines)).posts.map(post => post.burst)
+}
+
+test "anyone continues a burst within three hours" {
+  expect bursts_of(["1 10:00 Ana: [a.jpg]", "1 13:00 Ben: [b.jpg]", "1 16:01 Cy: [c.jpg]"])
+    == [0, 0, 1]
+}
+
+test "someone who has posted to a burst continues it within ten hours" {
+  expect bursts_of(["1 22:00 Ana: [a.jpg]", "2 08:00 Ana: [b.jpg]", "2 18:01 Ana: [c.jpg]"])
+    == [0, 0, 1]
+}
+
+test "a sender goes back to their own burst after someone else's" {
+  expect bursts_of(["1 09:00 Ana: [a.jpg]", "1 13:00 Ben: [b.jpg]", "1 17:00 Ana: [c.jpg]"])
+    == [0, 1, 0]
+}
+
+test "a sender joins what's going on before their own earlier burst" {
+  expect bursts_of(["1 09:00 Ana: [a.jpg]", "1 18:00 Ben: [b.jpg]", "1 18:05 Ana: [c.jpg]"])
+    == [0, 1, 1]
+}
+
+test "talk and pictures that are sent again don't keep a burst going" {
+  between = each("1 12:00 Ben: lovely", "1 12:00 Ben: [a~2.jpg]")
+  expect bursts_of(["1 10:00 Ana: [a.jpg]", between, "1 14:00 Ben: [b.jpg]"]) == [0, 1]
+}
+
+test "talk belongs to the nearest picture within three hours" {
+  chat = chat_of([
+    "1 06:00 Ana: too early",
+    "1 09:00 Ana: leaving",
+    "1 10:00 Ana: [a.jpg]",
+    "1 11:00 Cy: nice",
+    "1 12:30 Ben: cooking",
+    "1 14:00 Ben: [b.jpg]",
+    "1 17:01 Cy: too late",
+  ])
+  expect Timeline.of(chat).bursts.map(burst => burst.talk) == [[1, 2, 3], [4, 5]]
+}
