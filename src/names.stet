@@ -1,4 +1,7 @@
 // File names, and paths below the album's folder.
+import unicode
+
+const max_name_bytes = 255
 
 const picture_extensions: List<Text> = [
   "jpg", "jpeg", "png", "gif", "webp", "heic", "heif", "avif", "bmp", "tif", "tiff",
@@ -9,3 +12,55 @@ fn extension(name: Str) -> Text { (name.cut_last('.').1 else "").lower_ascii() }
 pub fn is_picture(name: Str) -> Bool { picture_extensions.has(extension(name)) }
 
 expect is_picture("a.b.JPG") and not is_picture("jpg") and not is_picture("a.jpg.txt")
+
+pub fn is_text(name: Str) -> Bool { extension(name) == "txt" }
+
+pub fn is_at_top(path: Str) -> Bool { not path.has('/') }
+
+// Returns "" for a path at the top.
+pub fn folder_of(path: Str) -> Str {
+  (folder, name) = path.cut_last('/')
+  if name is none { "" } else { folder }
+}
+
+pub fn file_name(path: Str) -> Str { path.cut_last('/').1 else path }
+
+pub fn is_hidden(path: Str) -> Bool { path.starts_with(".") or path.contains("/.") }
+
+// The paths that are in use. Case is ignored, since the album may be on a disk that ignores it.
+pub type Taken { paths: Set<Text> = Set() }
+
+pub fn Taken.new() -> Taken { Taken {} }
+
+pub fn Taken.add(edit self, path: Str) { @paths.add(unicode.lower(path)) }
+
+// Returns an unused path for a file in `folder`, such as "a.jpg" or "a (2).jpg", and takes it.
+pub fn Taken.new_file(edit self, folder: Str, name: Str) -> Text {
+  (stem, suffix) = name.cut_last('.')
+  @first_free("{folder}/", stem, if suffix is some(text) { ".{text}" } else { "" })
+}
+
+pub fn Taken.new_folder(edit self, name: Str) -> Text { @first_free("", name, "") }
+
+fn Taken.first_free(edit self, prefix: Str, stem: Str, suffix: Str) -> Text {
+  var path = "{prefix}{stem}{suffix}", number = 1
+  while @paths.has(unicode.lower(path)) {
+    number += 1
+    ending = " ({number}){suffix}"
+    path = "{prefix}{stem.first_bytes(max_name_bytes - ending.size)}{ending}"
+  }
+
+  @add(path)
+  path
+}
+
+test "a name that's taken gets a number" {
+  var taken = Taken {}
+  taken.add("x/A.JPG")
+  expect taken.new_file("x", "a.jpg") == "x/a (2).jpg"
+  expect taken.new_file("x", "a.jpg") == "x/a (3).jpg"
+  expect taken.new_file("y", "a.jpg") == "y/a.jpg"
+  longest = "{"n".repeat(251)}.jpg"
+  expect taken.new_file("y", longest) == "y/{longest}"
+  expect taken.new_file("y", longest) == "y/{"n".repeat(247)} (2).jpg"
+}

@@ -1,0 +1,76 @@
+// The album's folder on the disk. This is the only module that reads or changes files.
+import cores
+import io
+import sha256
+import ./chat { Digest }
+import ./names
+import ./survey { File, Survey, TextFile }
+
+// `problems` has what went wrong with single files, which doesn't stop the rest of the work.
+pub type Album { folder: io.Folder, _lock: io.Lock, pub readonly problems: List<io.Error> = [] }
+
+// Waits until no other run is using the album.
+pub fn Album.open(path: Path) -> Album {
+  folder = io.Folder.open_to_edit(path)
+  lock = folder.lock()
+  Album { folder, _lock: lock }
+}
+
+// Finds every picture outside hidden folders, and the text files at the top. It follows no links.
+pub fn Album.survey(edit self) -> Survey {
+  var unreadable = List<io.Error>()
+  entries = @folder.walk(
+    enter: path => not names.is_hidden(path) and path != "lost+found",
+    on_failure: (_, failure) => unreadable.push(failure),
+  )
+  for failure in unreadable { @skip(failure) }
+
+  var survey = Survey {}, unread = List<io.Entry>()
+  for entry in entries {
+    survey.taken.add(entry.name)
+    if entry.stat.kind is not :file or entry.stat.size == 0 or names.is_hidden(entry.name) {
+      continue
+    }
+
+    if names.is_picture(entry.name) {
+      unread.push(entry)
+    } else if names.is_text(entry.name) and names.is_at_top(entry.name) {
+      survey.texts.push(read_text_file(@folder, entry.name)) catch failure { @skip(failure) }
+    }
+  }
+
+  for at, reading in cores.map(unread, entry => read_picture(@folder, entry.name)) {
+    match reading {
+      :read(digest) => survey.files[unread[at].name] = File { digest, stat: unread[at].stat }
+      :failed(failure) => @skip(failure)
+    }
+  }
+
+  survey
+}
+
+// Goes on without a file that's private, gone or still being written. Any other failure stops the
+// run, because a failing disk could make pictures look as if the family had removed them.
+fn Album.skip(edit self, failure: io.Error) {
+  if failure.reason is not :denied | :missing | :busy { fail failure }
+  @problems.push(failure)
+}
+
+type Reading = read(Digest) | failed(io.Error)
+
+fn read_picture(folder: io.Folder, path: Str) -> Reading {
+  var hash = sha256.Sha256.new()
+  open_finished(folder, path).read_with(chunk => hash.add(chunk)) catch e { return :failed(e) }
+  :read(hash.digest())
+}
+
+fn read_text_file(folder: io.Folder, name: Str) -> TextFile {
+  contents = open_finished(folder, name).read_all()
+  TextFile { name, digest: sha256.sha256(contents), text: contents.utf8_lossy() }
+}
+
+// Half of a file that's still being unpacked would pass for a different picture.
+fn open_finished(folder: io.Folder, path: Str) -> io.File {
+  if folder.is_open_for_writing(path) == true { fail folder.error(path, :busy) }
+  folder.open(path)
+}

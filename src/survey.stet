@@ -1,0 +1,16 @@
+// What a look through the album's folder found. Paths are relative to that folder.
+import io
+import ./chat { Digest }
+import ./names
+
+// A picture's file.
+pub data File { digest: Digest, stat: io.Stat }
+
+// A text file at the top of the album, which may be an export.
+pub data TextFile { name: Text, digest: Digest, text: Text }
+
+pub data Survey {
+  files: Map<Text, File> = Map(),
+  texts: List<TextFile> = [],
+  taken: names.Taken = names.Taken(),
+}
