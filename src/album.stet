@@ -1,10 +1,24 @@
 // The album's folder on the disk. This is the only module that reads or changes files.
+import bytes
 import cores
 import io
 import sha256
+import ./catalog { Catalog }
 import ./chat { Digest }
 import ./names
+import ./plan { Move }
 import ./survey { File, Survey, TextFile }
+
+const own_folder = ".occasions"
+const catalog_path = ".occasions/catalog"
+
+pub data DamagedCatalog {}
+
+DamagedCatalog is Shown {
+  fn text(self) -> LogLine {
+    ".occasions/catalog is damaged. Restore it, or remove it to keep all that's in folders as it is"
+  }
+}
 
 // `problems` has what went wrong with single files, which doesn't stop the rest of the work.
 pub type Album { folder: io.Folder, _lock: io.Lock, pub readonly problems: List<io.Error> = [] }
@@ -16,8 +30,58 @@ pub fn Album.open(path: Path) -> Album {
   Album { folder, _lock: lock }
 }
 
+pub fn Album.load(self) -> Catalog {
+  saved = @folder.read(catalog_path) catch io.Error { reason: :missing, .. } { return Catalog {} }
+  bytes.try_decode<Catalog>(saved) else fail DamagedCatalog {}
+}
+
+// The album is synced first, so that a power cut can't undo a change that the catalog records.
+pub fn Album.save(self, catalog: Catalog) {
+  @folder.make_folders(own_folder)
+  @folder.sync_tree()
+  @folder.save(catalog_path, bytes.encode(catalog))
+}
+
+// Returns the moves that were made. None of them replaces a file.
+pub fn Album.move_all(edit self, moves: [Move], files: Map<Text, File>) -> List<Move> {
+  var ready = Set<Text>()
+  for folder in Set.of(moves.map(move => Text(names.folder_of(move.to)))) {
+    @folder.make_folders(folder, durable: false) catch failure {
+      @problems.push(failure)
+      continue
+    }
+
+    ready.add(folder)
+  }
+
+  @folder.sync_tree()
+  var made = List<Move>()
+  for move in moves {
+    if not ready.has(names.folder_of(move.to)) { continue }
+    move_file(@folder, move, files[move.from]) catch failure {
+      @problems.push(failure)
+      continue
+    }
+
+    made.push(move)
+  }
+
+  made
+}
+
+fn move_file(folder: io.Folder, move: Move, file: File) {
+  fail_if_changed(folder, move.from, file)
+  folder.rename_new(move.from, move.to, durable: false)
+}
+
+// People don't take our lock, so they may have replaced a file since the survey.
+fn fail_if_changed(folder: io.Folder, path: Str, file: File) {
+  if folder.stat(path) != file.stat { fail folder.error(path, :changed) }
+}
+
 // Finds every picture outside hidden folders, and the text files at the top. It follows no links.
-pub fn Album.survey(edit self) -> Survey {
+// A picture at the top is always read, since an export may overwrite it and keep its size and time.
+pub fn Album.survey(edit self, known: Map<Text, File>) -> Survey {
   var unreadable = List<io.Error>()
   entries = @folder.walk(
     enter: path => not names.is_hidden(path) and path != "lost+found",
@@ -33,7 +97,13 @@ pub fn Album.survey(edit self) -> Survey {
     }
 
     if names.is_picture(entry.name) {
-      unread.push(entry)
+      if known.get(entry.name) is some(file)
+          and file.stat == entry.stat
+          and not names.is_at_top(entry.name) {
+        survey.files[entry.name] = file
+      } else {
+        unread.push(entry)
+      }
     } else if names.is_text(entry.name) and names.is_at_top(entry.name) {
       survey.texts.push(read_text_file(@folder, entry.name)) catch failure { @skip(failure) }
     }

@@ -5,7 +5,8 @@ import cli
 import io
 import printf
 import ./album { Album }
-import ./chat { Chat }
+import ./catalog { Catalog }
+import ./chat { Digest }
 import ./export { DateOrder }
 import ./plan { Move }
 import ./survey { TextFile }
@@ -14,10 +15,13 @@ import ./survey { TextFile }
 // export of the messages.
 data Options {
   folder: cli.File,
+  dry_run: Bool,      // print the moves, and change nothing
   dates: DateOrder?,  // how to read a date such as 3/4/21, if an export doesn't show that
 }
 
-Options is cli.Cli { folder as "FOLDER", dates as "--dates" }
+Options is cli.Cli {
+  folder as "FOLDER", dry_run as "-n --dry-run", dates as "--dates"
+}
 
 type Refusal = no_export | ambiguous_dates(file: Text)
 
@@ -33,21 +37,42 @@ Refusal is Shown {
 
 data Outcome { moves: List<Move>, problems: List<io.Error> }
 
-fn import_exports(edit chat: Chat, texts: [TextFile], dates: DateOrder?) {
+// Adds the messages of the exports that are new, and returns their digests.
+fn import_exports(edit catalog: Catalog, texts: [TextFile], dates: DateOrder?) -> List<Digest> {
+  var imported = List<Digest>()
   for file in texts {
+    if catalog.exports.has(file.digest) { continue }
     messages = export.parse(file.text, dates) catch _ { fail Refusal.ambiguous_dates(file.name) }
-    chat.merge(messages)
+    if messages.is_empty() { continue }
+    catalog.chat.merge(messages)
+    imported.push(file.digest)
   }
 
-  if chat.entries.is_empty() { fail Refusal.no_export }
+  if catalog.chat.entries.is_empty() { fail Refusal.no_export }
+  imported
 }
 
-fn sort(options: Options) -> Outcome {
-  var album = Album.open(options.folder.path())
-  survey = album.survey()
-  var chat = Chat {}
-  import_exports(edit chat, survey.texts, options.dates)
-  Outcome { moves: plan.make(chat, survey), problems: album.problems }
+fn sort(path: Path, dates: DateOrder?, is_dry_run: Bool) -> Outcome {
+  var album = Album.open(path)
+  saved = album.load()
+  survey = album.survey(saved.files)
+  var catalog = copy saved
+  imported = import_exports(edit catalog, survey.texts, dates)
+  work = plan.make(edit catalog, survey)
+  if is_dry_run {
+    return Outcome { moves: work.moves, problems: album.problems }
+  }
+
+  var moves = List<Move>()
+  if not work.moves.is_empty() {
+    album.save(catalog)
+    moves = album.move_all(work.moves, catalog.files)
+    for move in moves { catalog.record_move(move.from, move.to) }
+  }
+
+  catalog.exports.extend(imported)
+  if catalog != saved { album.save(catalog) }
+  Outcome { moves, problems: album.problems }
 }
 
 fn print(outcome: Outcome) {
@@ -61,7 +86,10 @@ fn print(outcome: Outcome) {
 // Exits with 1 if some files were skipped, and with 2 if the run couldn't go on.
 fn main() -> u8 {
   options = cli.read<Options>("occasions") catch e { return cli.report(e) }
-  outcome = sort(options) catch e { return io.report(2, "occasions: {e}") }
+  outcome = sort(options.folder.path(), options.dates, options.dry_run) catch e {
+    return io.report(2, "occasions: {e}")
+  }
+
   print(outcome)
   if outcome.problems.is_empty() { 0 } else { 1 }
 }

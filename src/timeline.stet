@@ -65,7 +65,7 @@ fn Timeline.subject(self, chat: Chat, at: Size) -> Size? {
 }
 
 // Returns the position of the post that's nearest to `time`, or of the earlier one in a tie.
-fn nearest(posts: [Post], time: Moment) -> Size? {
+pub fn nearest(posts: [Post], time: Moment) -> Size? {
   after = posts.partition_point(post => post.time <= time)
   if after == 0 {
     return if posts.is_empty() { none } else { 0 }

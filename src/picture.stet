@@ -1,0 +1,47 @@
+// What's remembered about one picture, and whether the program may move it.
+import bytes { Bytes }
+
+pub type Standing =
+  | waiting  // It came with an export, and hasn't been moved yet.
+  | sorted   // It's where the program put it.
+  | placed   // It's where a person put it.
+
+// What a picture belongs to. That's usually the folder that it's in, but a picture that a person
+// takes to a folder of their own still belongs to its occasion.
+pub type Home = undecided | occasion(folder: Text)
+
+pub fn Home.folder(self) -> Text? {
+  if self is :occasion(folder) { folder } else { none }
+}
+
+pub type Picture {
+  pub readonly path: Text,  // where it was last seen
+  pub readonly standing: Standing,
+  // This is saved before the move, so that after a crash our move isn't taken for a person's.
+  pub readonly moving_to: Text? = none,
+  pub home: Home = :undecided,
+}
+
+pub Picture is Bytes
+
+pub fn Picture.arrived(path: Str) -> Picture { Picture { path, standing: :waiting } }
+
+// Notes where the picture is now. If that isn't our doing, it's a person's.
+pub fn Picture.found_at(edit self, path: Str) {
+  if @standing is not :placed and @moving_to == path {
+    @standing = :sorted
+  } else if path != @path {
+    @standing = :placed
+  }
+
+  @path = path
+  @moving_to = none
+}
+
+pub fn Picture.may_move(self) -> Bool { @standing is :waiting }
+
+pub fn Picture.send_to(edit self, path: Str) {
+  proved require @may_move()
+
+  @moving_to = path
+}
