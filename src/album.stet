@@ -1,8 +1,12 @@
 // The album's folder on the disk. This is the only module that reads or changes files.
 import bytes
 import cores
+import file_details
 import io
 import sha256
+import system { FileTime }
+import time
+import zone { LocalTime, Zone }
 import ./catalog { Catalog }
 import ./chat { Digest }
 import ./names
@@ -21,13 +25,18 @@ DamagedCatalog is Shown {
 }
 
 // `problems` has what went wrong with single files, which doesn't stop the rest of the work.
-pub type Album { folder: io.Folder, _lock: io.Lock, pub readonly problems: List<io.Error> = [] }
+pub type Album {
+  folder: io.Folder,
+  _lock: io.Lock,
+  local_zone: Zone,
+  pub readonly problems: List<io.Error> = [],
+}
 
 // Waits until no other run is using the album.
 pub fn Album.open(path: Path) -> Album {
   folder = io.Folder.open_to_edit(path)
   lock = folder.lock()
-  Album { folder, _lock: lock }
+  Album { folder, _lock: lock, local_zone: zone.local(system.time_zone()) }
 }
 
 pub fn Album.load(self) -> Catalog {
@@ -40,6 +49,32 @@ pub fn Album.save(self, catalog: Catalog) {
   @folder.make_folders(own_folder)
   @folder.sync_tree()
   @folder.save(catalog_path, bytes.encode(catalog))
+}
+
+// Returns the file's new state, or none after a problem.
+pub fn Album.set_time(edit self, path: Str, file: File, wall_time: Moment) -> io.Stat? {
+  {
+    fail_if_changed(@folder, path, file)
+    file_details.set_metadata(
+      @folder,
+      path,
+      modified: FileTime.of(moment_in(@local_zone, wall_time)),
+    )
+    stat = @folder.stat(path) else fail @folder.error(path, :missing)
+    if not stat.is_same_file(file.stat) { fail @folder.error(path, :changed) }
+    stat
+  } catch failure {
+    @problems.push(failure)
+    none
+  }
+}
+
+// Returns when this zone's clocks first showed `wall_time`, or would have but for summer time.
+fn moment_in(local_zone: Zone, wall_time: Moment) -> Moment {
+  shown = LocalTime { date: time.date(wall_time), time: time.time_of_day(wall_time) }
+  match local_zone.to_moment(shown) {
+    :unique(moment) | :ambiguous(moment, _) | :skipped(_, moment) => moment
+  }
 }
 
 // Returns the moves that were made. None of them replaces a file.

@@ -1,7 +1,9 @@
 // All that's remembered from one run to the next.
 import bytes { Bytes }
+import io
 import ./chat { Chat, Digest }
-import ./picture { Picture }
+import ./names
+import ./picture { Dating, Picture }
 import ./survey { File }
 
 pub data Catalog {
@@ -12,6 +14,32 @@ pub data Catalog {
 }
 
 pub Catalog is Bytes { is_saved = true }
+
+// Returns none if the picture is no longer in the album.
+pub fn Catalog.file_of(self, digest: Digest) -> File? {
+  file = try @files.get(@pictures[digest].path)
+  if file.digest == digest { file } else { none }
+}
+
+// Returns the folder that the picture is in, or none if it's at the top or gone.
+pub fn Catalog.folder_of(self, digest: Digest) -> Text? {
+  path = @pictures[digest].path
+  if @file_of(digest) is none or names.is_at_top(path) { none } else { names.folder_of(path) }
+}
+
+// This includes the last path of a picture that's gone, since the file there may be an edit of it.
+pub fn Catalog.placed_paths(self) -> Set<Text> {
+  Set.of(@pictures.filter_map((_, picture) => if picture.standing is :placed {
+    picture.path
+  } else {
+    none
+  }))
+}
+
+pub fn Catalog.record_time(edit self, path: Str, sent: Moment, stat: io.Stat) {
+  @files[path].stat = stat
+  @pictures[@files[path].digest].dating = Dating { sent, modified: stat.modified }
+}
 
 pub fn Catalog.record_move(edit self, from: Str, to: Str) {
   file = @files.swap_remove(from) else panic("only surveyed files are moved")

@@ -63,6 +63,11 @@ fn sort(path: Path, dates: DateOrder?, is_dry_run: Bool) -> Outcome {
     return Outcome { moves: work.moves, problems: album.problems }
   }
 
+  for job in work.redatings {
+    stat = album.set_time(job.path, catalog.files[job.path], job.sent) else continue
+    catalog.record_time(job.path, job.sent, stat)
+  }
+
   var moves = List<Move>()
   if not work.moves.is_empty() {
     album.save(catalog)

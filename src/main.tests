@@ -2,6 +2,7 @@
 import file_details
 import server/scenarios { CommandResult, main_host, run_command, write_file }
 import ./export
+import ./names
 import ./samples { contents_of, export_of }
 
 fn with_tool(scene: fn()) { scenarios.run(main, autostart: false, scene) }
@@ -140,5 +141,129 @@ test "a picture that can't be read is reported, and the rest are sorted" with sc
     result = run_command("a")
     expect result.exit_code == 1 and result.stderr.contains("b.jpg")
     expect result.stdout.contains("concert/c.jpg") and not result.stdout.contains("b.jpg")
+  })
+}
+
+fn in_album(path: Str) -> Path {
+  album: Path = "a"
+  album.inside(path) else panic("not a path")
+}
+
+fn time_of(path: Str) -> Text {
+  stat = main_host().run_function(() => io.stat(in_album(path)))
+  "{(stat else panic("no such file")).modified.moment()}"
+}
+
+test "a picture gets the time of its first message, in the local time zone" with scenarios {
+  with_tool(() => {
+    unpack(["1 10:00 Ana: [a.jpg] | picnic", "3 12:00 Ben: [a.jpg]"])
+    expect run_command("TZ=EST5EDT,M3.2.0,M11.1.0 a").exit_code == 0
+    expect time_of("2021-06-01 picnic/a.jpg") == "2021-06-01T14:00:00.000Z"
+  })
+}
+
+test "a time that the clocks skipped or repeated is still set" with scenarios {
+  with_tool(() => {
+    unpack(["2021-03-14 02:30 Ana: [a.jpg]", "2021-11-07 01:30 Ana: [b.jpg]"])
+    expect run_command("TZ=EST5EDT,M3.2.0,M11.1.0 a").exit_code == 0
+    expect time_of("2021-03-14 from Ana/a.jpg") == "2021-03-14T07:30:00.000Z"
+    expect time_of("2021-11-07 from Ana/b.jpg") == "2021-11-07T05:30:00.000Z"
+  })
+}
+
+test "an older export corrects a picture's time, and doesn't move it" with scenarios {
+  with_tool(() => {
+    unpack(["9 10:00 Ana: [a.jpg] | picnic"])
+    sort_album()
+    write_file("a/older.txt", export_of(["2 08:15 Ben: [a.jpg]"]))
+    sort_album()
+    expect time_of("2021-06-09 picnic/a.jpg") == "2021-06-02T08:15:00.000Z"
+  })
+}
+
+// A person moves or renames a file or a folder.
+fn move(from: Str, to: Str) {
+  main_host().run_function(() => {
+    if not names.is_at_top(to) { io.make_folders(in_album(names.folder_of(to))) }
+    io.rename(in_album(from), in_album(to))
+  })
+}
+
+test "a picture that a person has moved or renamed stays there" with scenarios {
+  with_tool(() => {
+    unpack(two_days)
+    sort_album()
+    place = each(
+      "a.jpg",
+      "mine.jpg",
+      "Best/a.jpg",
+      "2021-06-01 picnic/us.jpg",
+      "2021-06-05 concert/a.jpg",
+    )
+    move("2021-06-01 picnic/a.jpg", place)
+    unpack(["1 10:40 Cy: [d.jpg]"])
+    sort_album()
+    sort_album()
+    expect pictures() == (two_days_sorted[1..] + [Text(place), "2021-06-01 picnic/d.jpg"]).sorted()
+  })
+}
+
+test "a picture that a person has taken to the top stays there when it's edited" with scenarios {
+  with_tool(() => {
+    unpack(two_days)
+    sort_album()
+    move("2021-06-01 picnic/a.jpg", "a.jpg")
+    if each(true, false) { sort_album() }
+    write_file("a/a.jpg", "rotated")
+    sort_album()
+    expect pictures().has("a.jpg")
+  })
+}
+
+test "an occasion goes on in its folder after that's renamed, moved or merged" with scenarios {
+  with_tool(() => {
+    unpack(two_days)
+    sort_album()
+    folder = each("Gig", "2021/June/Gig", "2021-06-01 picnic")
+    move("2021-06-05 concert/c.jpg", "{folder}/c.jpg")
+    unpack(["5 19:00 Cy: [d.jpg]"])
+    expect run_command("a").stdout.starts_with("d.jpg -> {folder}/d.jpg\n")
+  })
+}
+
+test "a rename is followed even if the pictures also have copies elsewhere" with scenarios {
+  with_tool(() => {
+    unpack(two_days)
+    sort_album()
+    write_file("a/Best/c.jpg", "c")
+    sort_album()
+    move("2021-06-05 concert", "Gig")
+    unpack(["5 19:00 Cy: [d.jpg]"])
+    sort_album()
+    expect pictures().has("Gig/d.jpg") and pictures().has("Best/c.jpg")
+  })
+}
+
+test "a folder of favorites doesn't take over the occasions that it draws on" with scenarios {
+  with_tool(() => {
+    unpack(two_days)
+    sort_album()
+    move("2021-06-05 concert/c.jpg", "Best/c.jpg")
+    move("2021-06-01 picnic/b.jpg", "Best/b.jpg")
+    unpack(["1 10:40 Cy: [d.jpg]"])
+    sort_album()
+    expect pictures().has("2021-06-01 picnic/d.jpg")
+  })
+}
+
+test "what the family sorted before the first run stays, and the rest of the occasion joins it"
+    with scenarios {
+  with_tool(() => {
+    unpack(two_days + ["1 10:40 Cy: [d.jpg]"])
+    move("a.jpg", "Park/a.jpg")
+    move("b.jpg", "Park/b.jpg")
+    sort_album()
+    expect pictures() == ["2021-06-05 concert/c.jpg", "Park/a.jpg", "Park/b.jpg", "Park/d.jpg"]
+    expect time_of("Park/a.jpg") == "2021-06-01T10:00:00.000Z"
   })
 }

@@ -1,5 +1,6 @@
 // What's remembered about one picture, and whether the program may move it.
 import bytes { Bytes }
+import system { FileTime }
 
 pub type Standing =
   | waiting  // It came with an export, and hasn't been moved yet.
@@ -14,17 +15,23 @@ pub fn Home.folder(self) -> Text? {
   if self is :occasion(folder) { folder } else { none }
 }
 
+// The time of a picture's first message, and the file time that the disk stored for it.
+pub data Dating { sent: Moment, modified: FileTime }
+
 pub type Picture {
   pub readonly path: Text,  // where it was last seen
   pub readonly standing: Standing,
   // This is saved before the move, so that after a crash our move isn't taken for a person's.
   pub readonly moving_to: Text? = none,
   pub home: Home = :undecided,
+  pub dating: Dating? = none,
 }
 
 pub Picture is Bytes
 
 pub fn Picture.arrived(path: Str) -> Picture { Picture { path, standing: :waiting } }
+
+pub fn Picture.placed(path: Str) -> Picture { Picture { path, standing: :placed } }
 
 // Notes where the picture is now. If that isn't our doing, it's a person's.
 pub fn Picture.found_at(edit self, path: Str) {

@@ -1,23 +1,40 @@
 // Decides where each file goes, without touching the disk.
 import ./catalog { Catalog }
 import ./chat { Chat }
+import ./folders
 import ./homes
 import ./names { Taken }
+import ./picture { Dating }
 import ./sightings
 import ./survey { Survey }
-import ./timeline { Timeline }
+import ./timeline { Post, Timeline }
 import ./titles { Vocabulary }
 
 pub data Move { from: Text, to: Text }
 
-pub data Plan { moves: List<Move> }
+// The file at `path` should have the time of its first message, which was `sent`.
+pub data Redating { path: Text, sent: Moment }
+
+pub data Plan { redatings: List<Redating>, moves: List<Move> }
 
 // Returns the work to do, and notes in the catalog where each picture is about to go.
 pub fn make(edit catalog: Catalog, survey: Survey) -> Plan {
   chat = sightings.update(edit catalog, survey)
+  folders.follow(edit catalog)
   var taken = copy survey.taken
   find_occasions(edit catalog, chat, edit taken)
-  Plan { moves: send_pictures_home(edit catalog, edit taken) }
+  moves = send_pictures_home(edit catalog, edit taken)
+  Plan { redatings: wrong_times(catalog, chat), moves }
+}
+
+fn wrong_times(catalog: Catalog, chat: Chat) -> List<Redating> {
+  chat.sendings().filter_map((digest, positions) => {
+    picture = catalog.pictures[digest]
+    file = try catalog.file_of(digest)
+    sent = chat.entries[positions[0]].message.time
+    is_right = picture.dating == Dating { sent, modified: file.stat.modified }
+    if is_right { none } else { Redating { path: picture.path, sent } }
+  })
 }
 
 fn find_occasions(edit catalog: Catalog, chat: Chat, edit taken: Taken) {
@@ -25,11 +42,20 @@ fn find_occasions(edit catalog: Catalog, chat: Chat, edit taken: Taken) {
   vocabulary = Vocabulary.of(chat)
   kept = timeline.posts.map(post => catalog.pictures[post.picture].home.folder())
   for folder in kept.filter_map(folder => folder) { taken.add(folder) }
-  folders = homes.choose(timeline, kept, burst => {
-    taken.new_folder(vocabulary.title(chat, timeline.bursts[burst]))
+  posts_by_burst = timeline.posts.group_by(post => post.burst)
+  chosen = homes.choose(timeline, kept, burst => {
+    family_folder(catalog, posts_by_burst[burst])
+      else taken.new_folder(vocabulary.title(chat, timeline.bursts[burst]))
   })
 
-  for at, post in timeline.posts { catalog.pictures[post.picture].home = :occasion(folders[at]) }
+  for at, post in timeline.posts { catalog.pictures[post.picture].home = :occasion(chosen[at]) }
+}
+
+// Returns the folder in which the family had already put most of these pictures.
+fn family_folder(catalog: Catalog, posts: [Post]) -> Text? {
+  (folder, count) =
+    try folders.most_common(posts.filter_map(post => catalog.folder_of(post.picture)))
+  if count * 2 > posts.size { folder } else { none }
 }
 
 fn send_pictures_home(edit catalog: Catalog, edit taken: Taken) -> List<Move> {

@@ -1,0 +1,51 @@
+// Follows what the family does to the folders: renaming, moving, merging and refiling.
+import ./catalog { Catalog }
+
+pub fn follow(edit catalog: Catalog) {
+  follow_occasions(edit catalog)
+  adopt_refiled_pictures(edit catalog)
+}
+
+// Returns the folder that's listed most often, and how often.
+pub fn most_common(folders: [Text]) -> (Text, Int)? {
+  var counts = Map<Text, Int>()
+  for folder in folders { counts.increment(folder) }
+  top = try counts.keys().max_by(folder => counts[folder])
+  (top, counts[top])
+}
+
+// An occasion whose folder has none of its pictures left is now wherever most of them are. Going by
+// pictures, and not by the folder's inode, also works after a restore or a move to another disk.
+fn follow_occasions(edit catalog: Catalog) {
+  var whereabouts = Map<Text, List<Text>>()
+  for digest, picture in catalog.pictures {
+    folder = catalog.folder_of(digest) else continue
+    whereabouts.get_or_insert(picture.home.folder() else continue, []).push(folder)
+  }
+
+  var renamed = Map<Text, Text>()
+  for home, folders in whereabouts {
+    if folders.any(folder => folder == home or folder.starts_with("{home}/")) { continue }
+    if most_common(folders) is some((folder, _)) { renamed[home] = folder }
+  }
+
+  for _, edit picture in catalog.pictures {
+    picture.home = :occasion(renamed.get(picture.home.folder() else continue) else continue)
+  }
+}
+
+// A picture that a person moves into another occasion's folder now belongs to that occasion. A
+// folder that mostly has pictures from elsewhere, and none that we sorted, is a collection instead.
+fn adopt_refiled_pictures(edit catalog: Catalog) {
+  var margins = Map<Text, Int>(), ours = Set<Text>()
+  for digest, picture in catalog.pictures {
+    folder = catalog.folder_of(digest) else continue
+    margins.get_or_insert(folder, 0) += if picture.home.folder() == folder { 1 } else { -1 }
+    if picture.standing is :sorted { ours.add(folder) }
+  }
+
+  for digest in catalog.pictures.keys() {
+    folder = catalog.folder_of(digest) else continue
+    if ours.has(folder) or margins[folder] > 0 { catalog.pictures[digest].home = :occasion(folder) }
+  }
+}
