@@ -13,7 +13,6 @@ import ./names
 import ./plan { Move }
 import ./survey { File, Survey, TextFile }
 
-const own_folder = ".occasions"
 const catalog_path = ".occasions/catalog"
 
 pub data DamagedCatalog {}
@@ -46,7 +45,7 @@ pub fn Album.load(self) -> Catalog {
 
 // The album is synced first, so that a power cut can't undo a change that the catalog records.
 pub fn Album.save(self, catalog: Catalog) {
-  @folder.make_folders(own_folder)
+  @folder.make_folders(names.own_folder)
   @folder.sync_tree()
   @folder.save(catalog_path, bytes.encode(catalog))
 }
@@ -119,7 +118,7 @@ fn fail_if_changed(folder: io.Folder, path: Str, file: File) {
 pub fn Album.survey(edit self, known: Map<Text, File>) -> Survey {
   var unreadable = List<io.Error>()
   entries = @folder.walk(
-    enter: path => not names.is_hidden(path) and path != "lost+found",
+    enter: path => is_surveyed(path),
     on_failure: (_, failure) => unreadable.push(failure),
   )
   for failure in unreadable { @skip(failure) }
@@ -152,6 +151,13 @@ pub fn Album.survey(edit self, known: Map<Text, File>) -> Survey {
   }
 
   survey
+}
+
+// The copies are listed only so that their names aren't used twice.
+fn is_surveyed(folder: Str) -> Bool {
+  folder == names.own_folder
+    or folder == names.copies_folder
+    or not (names.is_hidden(folder) or folder == "lost+found")
 }
 
 // Goes on without a file that's private, gone or still being written. Any other failure stops the

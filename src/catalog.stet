@@ -21,10 +21,14 @@ pub fn Catalog.file_of(self, digest: Digest) -> File? {
   if file.digest == digest { file } else { none }
 }
 
-// Returns the folder that the picture is in, or none if it's at the top or gone.
+// Returns the folder that the picture is in, or none if it's at the top or the family removed it.
 pub fn Catalog.folder_of(self, digest: Digest) -> Text? {
-  path = @pictures[digest].path
-  if @file_of(digest) is none or names.is_at_top(path) { none } else { names.folder_of(path) }
+  folder = names.folder_of(@pictures[digest].path)
+  if @file_of(digest) is none or folder == "" or folder == names.removed_folder {
+    none
+  } else {
+    folder
+  }
 }
 
 // This includes the last path of a picture that's gone, since the file there may be an edit of it.
@@ -47,5 +51,5 @@ pub fn Catalog.record_move(edit self, from: Str, to: Str) {
     picture.found_at(to)
   }
 
-  @files[to] = file
+  if not names.is_hidden(to) { @files[to] = file }
 }

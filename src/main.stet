@@ -8,6 +8,7 @@ import ./album { Album }
 import ./catalog { Catalog }
 import ./chat { Digest }
 import ./export { DateOrder }
+import ./names
 import ./plan { Move }
 import ./survey { TextFile }
 
@@ -35,7 +36,7 @@ Refusal is Shown {
   }
 }
 
-data Outcome { moves: List<Move>, problems: List<io.Error> }
+data Outcome { moves: List<Move>, unsent: Int, problems: List<io.Error> }
 
 // Adds the messages of the exports that are new, and returns their digests.
 fn import_exports(edit catalog: Catalog, texts: [TextFile], dates: DateOrder?) -> List<Digest> {
@@ -58,9 +59,9 @@ fn sort(path: Path, dates: DateOrder?, is_dry_run: Bool) -> Outcome {
   survey = album.survey(saved.files)
   var catalog = copy saved
   imported = import_exports(edit catalog, survey.texts, dates)
-  work = plan.make(edit catalog, survey)
+  work = plan.make(edit catalog, survey, has_new_export: not imported.is_empty())
   if is_dry_run {
-    return Outcome { moves: work.moves, problems: album.problems }
+    return Outcome { moves: work.moves, unsent: work.unsent, problems: album.problems }
   }
 
   for job in work.redatings {
@@ -77,12 +78,21 @@ fn sort(path: Path, dates: DateOrder?, is_dry_run: Bool) -> Outcome {
 
   catalog.exports.extend(imported)
   if catalog != saved { album.save(catalog) }
-  Outcome { moves, problems: album.problems }
+  Outcome { moves, unsent: work.unsent, problems: album.problems }
 }
 
 fn print(outcome: Outcome) {
   for move in outcome.moves {
     Console.print(printf.replace_control_chars("{move.from} -> {move.to}"))
+  }
+
+  copies = outcome.moves.count(move => names.folder_of(move.to) == names.copies_folder)
+  if copies > 0 {
+    Console.print("Extra copies in {names.copies_folder}, which you can delete: {copies} more")
+  }
+
+  if outcome.unsent > 0 {
+    Console.print("Pictures left at the top, since no message sent them: {outcome.unsent}")
   }
 
   for problem in outcome.problems { io.print_error("occasions: {problem}") }

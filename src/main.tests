@@ -1,6 +1,6 @@
 // These tests run the real main on a simulated machine, whose album is the folder `a`.
 import file_details
-import server/scenarios { CommandResult, main_host, run_command, write_file }
+import server/scenarios { CommandResult, main_host, remove_file, run_command, write_file }
 import ./export
 import ./names
 import ./samples { contents_of, export_of }
@@ -265,5 +265,81 @@ test "what the family sorted before the first run stays, and the rest of the occ
     sort_album()
     expect pictures() == ["2021-06-05 concert/c.jpg", "Park/a.jpg", "Park/b.jpg", "Park/d.jpg"]
     expect time_of("Park/a.jpg") == "2021-06-01T10:00:00.000Z"
+  })
+}
+
+test "an overlapping export adds each picture once, whatever it's called there" with scenarios {
+  with_tool(() => {
+    unpack(two_days)
+    sort_album()
+    unpack(["1 10:30 Benny: [b~2.jpg]", "5 18:00 Ben: [c.jpg] | concert", "5 18:05 Ben: [d.jpg]"])
+    expect run_command("a") == CommandResult {
+      stdout: """
+        d.jpg -> 2021-06-05 concert/d.jpg
+        b~2.jpg -> .occasions/copies/b~2.jpg
+        c.jpg -> .occasions/copies/c.jpg
+        Extra copies in .occasions/copies, which you can delete: 2 more
+
+        """,
+    }
+  })
+}
+
+test "the same export can be unpacked again and again" with scenarios {
+  with_tool(() => {
+    for _ in 0..3 {
+      unpack(two_days + ["7 09:00 Cy: [a~2.jpg]"])
+      sort_album()
+      expect pictures() == two_days_sorted
+    }
+  })
+}
+
+test "an export doesn't disturb a picture that a person has placed" with scenarios {
+  with_tool(() => {
+    unpack(two_days)
+    sort_album()
+    place = each("a.jpg", "mine.jpg", "Best/a.jpg")
+    move("2021-06-01 picnic/a.jpg", place)
+
+    if each(true, false) { sort_album() }
+    unpack(two_days + ["9 10:00 Cy: hello"])
+    sort_album()
+    expect pictures() == two_days_sorted[1..] + [Text(place)]
+    expect time_of(place) == "2021-06-01T10:00:00.000Z"
+  })
+}
+
+test "a picture that the family removed isn't put back in its occasion" with scenarios {
+  with_tool(() => {
+    unpack(two_days)
+    sort_album()
+    remove_file("a/2021-06-05 concert/c.jpg")
+    if each(true, false) { sort_album() }
+    unpack(two_days + ["6 10:00 Cy: [c~2.jpg]"])
+    sort_album()
+    unpack(two_days + ["5 18:05 Cy: [d.jpg]"])
+    sort_album()
+    expect pictures() == two_days_sorted[..2] + ["2021-06-05 concert/d.jpg", "Removed before/c.jpg"]
+  })
+}
+
+test "a picture that's taken to the top by copying and deleting stays there" with scenarios {
+  with_tool(() => {
+    unpack(two_days)
+    sort_album()
+    write_file("a/a.jpg", "a")
+    remove_file("a/2021-06-01 picnic/a.jpg")
+    expect run_command("a") == CommandResult {}
+  })
+}
+
+test "a picture waits at the top until an export has its message" with scenarios {
+  with_tool(() => {
+    unpack(two_days)
+    write_file("a/d.jpg", "d")
+    expect run_command("a").stdout.ends_with("since no message sent them: 1\n")
+    write_file("a/chat.txt", export_of(["5 19:00 Cy: [d.jpg]"]))
+    expect run_command("a") == CommandResult { stdout: "d.jpg -> 2021-06-05 concert/d.jpg\n" }
   })
 }

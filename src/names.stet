@@ -1,6 +1,10 @@
 // File names, and paths below the album's folder.
 import unicode
 
+pub const own_folder = ".occasions"
+pub const copies_folder = ".occasions/copies"
+pub const removed_folder = "Removed before"
+
 const max_name_bytes = 255
 
 const picture_extensions: List<Text> = [

@@ -1,11 +1,11 @@
 // Decides where each file goes, without touching the disk.
 import ./catalog { Catalog }
-import ./chat { Chat }
+import ./chat { Chat, Digest }
 import ./folders
 import ./homes
 import ./names { Taken }
 import ./picture { Dating }
-import ./sightings
+import ./sightings { Sightings }
 import ./survey { Survey }
 import ./timeline { Post, Timeline }
 import ./titles { Vocabulary }
@@ -15,16 +15,22 @@ pub data Move { from: Text, to: Text }
 // The file at `path` should have the time of its first message, which was `sent`.
 pub data Redating { path: Text, sent: Moment }
 
-pub data Plan { redatings: List<Redating>, moves: List<Move> }
+// `unsent` counts the pictures at the top that no message sent.
+pub data Plan { redatings: List<Redating>, moves: List<Move>, unsent: Int }
 
 // Returns the work to do, and notes in the catalog where each picture is about to go.
-pub fn make(edit catalog: Catalog, survey: Survey) -> Plan {
-  chat = sightings.update(edit catalog, survey)
+pub fn make(edit catalog: Catalog, survey: Survey, has_new_export: Bool) -> Plan {
+  Sightings { chat, unpacked } = sightings.update(edit catalog, survey, has_new_export)
   folders.follow(edit catalog)
   var taken = copy survey.taken
   find_occasions(edit catalog, chat, edit taken)
-  moves = send_pictures_home(edit catalog, edit taken)
-  Plan { redatings: wrong_times(catalog, chat), moves }
+  var moves = send_pictures_home(edit catalog, edit taken)
+  moves.append(set_aside(catalog, unpacked, edit taken))
+  unsent = catalog.files.count((path, file) => {
+    names.is_at_top(path) and not catalog.pictures.has(file.digest)
+  })
+
+  Plan { redatings: wrong_times(catalog, chat), moves, unsent }
 }
 
 fn wrong_times(catalog: Catalog, chat: Chat) -> List<Redating> {
@@ -66,6 +72,23 @@ fn send_pictures_home(edit catalog: Catalog, edit taken: Taken) -> List<Move> {
     to = taken.new_file(folder, names.file_name(picture.path))
     picture.send_to(to)
     moves.push(Move { from: picture.path, to })
+  }
+
+  moves
+}
+
+// Clears away the files of an export that aren't new. A picture that the family has removed isn't
+// put back, but nor is it hidden among the copies, since this may be the only one.
+fn set_aside(catalog: Catalog, unpacked: Set<Text>, edit taken: Taken) -> List<Move> {
+  var moves = List<Move>(), returned = Set<Digest>()
+  for path in unpacked {
+    digest = catalog.files[path].digest
+    picture = catalog.pictures.get(digest) else continue
+    if picture.path == path { continue }
+    is_only_copy = catalog.file_of(digest) is none and not returned.has(digest)
+    if is_only_copy { returned.add(digest) }
+    folder = if is_only_copy { names.removed_folder } else { names.copies_folder }
+    moves.push(Move { from: path, to: taken.new_file(folder, path) })
   }
 
   moves

@@ -5,12 +5,19 @@ import ./names
 import ./picture { Picture }
 import ./survey { File, Survey }
 
-// Returns the chat, with a picture for each message that has one.
-pub fn update(edit catalog: Catalog, survey: Survey) -> Chat {
+// `chat` has a picture for each message that has one. `unpacked` has the paths of the files that
+// seem to have come straight from an export, and not from a person's hand.
+pub data Sightings { chat: Chat, unpacked: Set<Text> }
+
+// `has_new_export` says whether an export has arrived since the last run that finished.
+pub fn update(edit catalog: Catalog, survey: Survey, has_new_export: Bool) -> Sightings {
+  unpacked = unpacked_paths(catalog, survey)
   var copies = Map<Digest, List<Text>>()
   for path, file in survey.files { copies.get_or_insert(file.digest, []).push(path) }
   for digest, edit picture in catalog.pictures {
-    locate(edit picture, copies.get(digest) else continue, catalog.files)
+    path = locate(picture, copies.get(digest) else continue, unpacked, catalog.files)
+    is_sent_again = has_new_export and unpacked.has(path) and path != picture.path
+    if not is_sent_again { picture.found_at(path) }
   }
 
   catalog.files = survey.files
@@ -35,15 +42,34 @@ pub fn update(edit catalog: Catalog, survey: Survey) -> Chat {
     }
   }
 
-  chat
+  Sightings { chat, unpacked: unpacked.difference(placed) }
 }
 
-// `copies` has the path of each file with this picture's contents, and `before` the last run's
-// files. A copy that was there then, as in a folder of favorites, isn't the one that was moved.
-fn locate(edit picture: Picture, copies: [Text], before: Map<Text, File>) {
-  path = copies.first_where(path => picture.moving_to == path)
+fn unpacked_paths(catalog: Catalog, survey: Survey) -> Set<Text> {
+  attachments = Set.of(catalog.chat.entries.filter_map(entry => entry.message.attachment))
+  var unpacked = Set<Text>()
+  for path, file in survey.files {
+    if names.is_at_top(path) and attachments.has(path) and not came_from_album(catalog, file) {
+      unpacked.add(path)
+    }
+  }
+
+  unpacked
+}
+
+// A move keeps the time that we gave a file. If an export has since been copied over it, it still
+// has its inode. A wrong yes only leaves a file at the top.
+fn came_from_album(catalog: Catalog, file: File) -> Bool {
+  picture = catalog.pictures.get(file.digest) else return false
+  picture.dating?.modified == file.stat.modified
+    or (catalog.file_of(file.digest) is some(was) and was.stat.is_same_file(file.stat))
+}
+
+// Returns which of the files with this picture's contents is the picture itself. A copy that was in
+// the last run's files, `before`, as in a folder of favorites, isn't the one that has been moved.
+fn locate(picture: Picture, copies: [Text], unpacked: Set<Text>, before: Map<Text, File>) -> Text {
+  copies.first_where(path => picture.moving_to == path)
     else copies.first_where(path => path == picture.path)
-    else copies.min_by(path => (names.is_at_top(path), before.has(path)))
-    else return
-  picture.found_at(path)
+    else copies.min_by(path => (unpacked.has(path), names.is_at_top(path), before.has(path)))
+    else panic("only a picture that has a copy is located")
 }
