@@ -12,6 +12,7 @@ pub data Message {
   sender: Text,
   text: Text = "",
   attachment: Text? = none,  // the file name of the picture that it sent
+  quote: Text? = none,       // what it replies to: a picture's name, or a message's first line
 }
 
 pub type DateOrder = day_first | month_first
@@ -152,10 +153,12 @@ fn names_date(line: Str, date: time.Date) -> Bool {
 // "Ana added Ben" has no sender, and isn't a message.
 fn parse_body(time: Moment, lines: [Str]) -> List<Message> {
   (sender, some(opening)) = lines[0].cut_text(": ") else return []
-  var said = List<Text>(), attachments = List<Text>()
+  var said = List<Text>(), attachments = List<Text>(), quotes = List<Text>()
   for index, whole_line in lines {
     line = unicode.trim(if index == 0 { opening } else { whole_line })
-    if attachment_in(line) is some((name, caption)) {
+    if line.strip_prefix(">") is some(quoted) {
+      quotes.push(quoted_name(quoted.trim()))
+    } else if attachment_in(line) is some((name, caption)) {
       attachments.push(name)
       said.push(caption)
     } else {
@@ -164,10 +167,13 @@ fn parse_body(time: Moment, lines: [Str]) -> List<Message> {
   }
 
   said.retain(line => not line.is_empty())
-  message = Message { time, sender, text: said.join("\n") }
+  message = Message { time, sender, text: said.join("\n"), quote: quotes.first() }
   if attachments.is_empty() { return [message] }
   attachments.map(name => Message { ..message, attachment: name })
 }
+
+// A quote may repeat the whole line that attached a picture.
+fn quoted_name(quote: Str) -> Str { attachment_in(quote)?.0 else quote }
 
 // Returns the name of the picture that this line attaches, and the rest of what the line says.
 fn attachment_in(line: Str) -> (Str, Str)? {

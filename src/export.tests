@@ -91,3 +91,16 @@ test "damage to one message doesn't lose the next" (position: u8, inserted: Text
     parse("25/6/21, 9:00 - A: x\n{damaged[..cut]}{inserted}{damaged[cut..]}\n27/6/21, 9:00 - B: y")
   expect messages.last() == Message { time: at("2021-06-27T09:00:00"), sender: "B", text: "y" }
 }
+
+test "a quoted picture isn't sent again" {
+  quote = each("> a.jpg", ">a.jpg (file attached)", "> Ben: <attached: a.jpg>")
+  expect parse("25/6/21, 10:00 - Ana: {quote}\nb.jpg (file attached)\nMine") == [
+    Message {
+      time: at("2021-06-25T10:00:00"),
+      sender: "Ana",
+      text: "Mine",
+      attachment: "b.jpg",
+      quote: "a.jpg",
+    },
+  ]
+}

@@ -1,13 +1,15 @@
 // Chooses the folder for each picture's occasion, around the choices that were made earlier.
 import ./timeline { Post, Timeline, nearest }
 
-// Returns each post's folder. `kept` has those that are already decided. Another post goes with the
-// nearest of those in its burst. If there's none, `open` is asked once for that burst's folder.
+// Returns each post's folder. `kept` has those that are already decided. A reply goes with the post
+// that it answers. Another post goes with the nearest kept one in its burst, and if there's none,
+// `open` is asked once for that burst's folder.
 pub fn choose(timeline: Timeline, kept: [Text?], open: fn(Size) -> Text) -> List<Text> {
   var anchors = List.filled(timeline.bursts.size, List<Post>())
   var anchor_folders = List.filled(timeline.bursts.size, List<Text>())
   for at, post in timeline.posts {
     folder = kept[at] else continue
+    if post.is_late { continue }
     anchors[post.burst].push(post)
     anchor_folders[post.burst].push(folder)
   }
@@ -16,6 +18,8 @@ pub fn choose(timeline: Timeline, kept: [Text?], open: fn(Size) -> Text) -> List
   for at, post in timeline.posts {
     if kept[at] is some(folder) {
       folders.push(folder)
+    } else if post.answers is some(answered) {
+      folders.push(copy folders[answered])
     } else if nearest(anchors[post.burst], post.time) is some(anchor) {
       folders.push(anchor_folders[post.burst][anchor])
     } else {

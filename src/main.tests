@@ -343,3 +343,37 @@ test "a picture waits at the top until an export has its message" with scenarios
     expect run_command("a") == CommandResult { stdout: "d.jpg -> 2021-06-05 concert/d.jpg\n" }
   })
 }
+
+const late_reply: List<Str> = ["2023-01-20 09:00 Cy: > a.jpg | [late.jpg]"]
+
+test "a late reply joins its occasion, in the same export or a later one" with scenarios {
+  with_tool(() => {
+    if each(true, false) {
+      unpack(two_days + late_reply)
+    } else {
+      unpack(two_days)
+      sort_album()
+      unpack(late_reply)
+    }
+
+    sort_album()
+    expect pictures() == (two_days_sorted + ["2021-06-01 picnic/late.jpg"]).sorted()
+    expect time_of("2021-06-01 picnic/late.jpg") == "2023-01-20T09:00:00.000Z"
+  })
+}
+
+test "a late reply finds its occasion after the family's changes" with scenarios {
+  with_tool(() => {
+    unpack(two_days)
+    sort_album()
+    (from, to, folder) = each(
+      ("2021-06-01 picnic", "2021/Park", "2021/Park"),
+      ("2021-06-01 picnic/a.jpg", "2021-06-05 concert/a.jpg", "2021-06-05 concert"),
+      ("2021-06-01 picnic/a.jpg", "Best/a.jpg", "2021-06-01 picnic"),
+      ("2021-06-01 picnic/a.jpg", ".trash/a.jpg", "2021-06-01 picnic"),
+    )
+    move(from, to)
+    unpack(late_reply)
+    expect run_command("a") == CommandResult { stdout: "late.jpg -> {folder}/late.jpg\n" }
+  })
+}

@@ -48,7 +48,7 @@ fn find_occasions(edit catalog: Catalog, chat: Chat, edit taken: Taken) {
   vocabulary = Vocabulary.of(chat)
   kept = timeline.posts.map(post => catalog.pictures[post.picture].home.folder())
   for folder in kept.filter_map(folder => folder) { taken.add(folder) }
-  posts_by_burst = timeline.posts.group_by(post => post.burst)
+  posts_by_burst = timeline.posts.filter(post => not post.is_late).group_by(post => post.burst)
   chosen = homes.choose(timeline, kept, burst => {
     family_folder(catalog, posts_by_burst[burst])
       else taken.new_folder(vocabulary.title(chat, timeline.bursts[burst]))

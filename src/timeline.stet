@@ -1,11 +1,18 @@
 // Splits a chat's pictures into bursts of activity, each of which is an occasion.
 import ./chat { Chat, Digest }
+import ./replies
 
 const short_pause = 3h  // Anyone's picture continues a burst after a pause this long.
 const long_pause = 10h  // Someone who has posted to a burst can continue it after a night's sleep.
 
 // The first time that a picture was sent. `burst` is a position in the timeline's bursts.
-pub data Post { picture: Digest, time: Moment, burst: Size }
+pub data Post {
+  picture: Digest,
+  time: Moment,
+  burst: Size,
+  answers: Size? = none,  // the earlier post that it was sent in reply to
+  is_late: Bool = false,  // It's a reply that came after its burst had ended.
+}
 
 // `talk` has the positions in the chat of the messages that are about this burst.
 pub data Burst { start: Moment, end: Moment, first_sender: Text, talk: List<Size> = [] }
@@ -20,32 +27,41 @@ pub type Timeline {
 }
 
 pub fn Timeline.of(chat: Chat) -> Timeline {
+  answered = replies.answered(chat)
   var timeline = Timeline {}
-  for entry in chat.entries {
+  for at, entry in chat.entries {
     picture = entry.picture else continue
     if timeline.post_by_picture.has(picture) { continue }
-    timeline.add(picture, entry.message.time, entry.message.sender)
+    answers = if answered[at] is some(earlier) { timeline.subject(chat, earlier) } else { none }
+    timeline.add(picture, entry.message.time, entry.message.sender, answers)
   }
 
-  for at in 0..chat.entries.size {
-    post = timeline.subject(chat, at) else continue
+  for at, entry in chat.entries {
+    about = if entry.picture is none { answered[at] else at } else { at }
+    post = timeline.subject(chat, about) else continue
     timeline.bursts[timeline.posts[post].burst].talk.push(at)
   }
 
   timeline
 }
 
-fn Timeline.add(edit self, picture: Digest, time: Moment, sender: Str) {
-  burst = @continued_burst(time, sender) else @bursts.size
+fn Timeline.add(edit self, picture: Digest, time: Moment, sender: Str, answers: Size?) {
+  burst =
+    answers.map(post => @posts[post].burst) else @continued_burst(time, sender) else @bursts.size
   if burst == @bursts.size {
     @bursts.push(Burst { start: time, end: time, first_sender: sender })
   }
 
-  @bursts[burst].end = time
-  @burst_by_sender[sender] = burst
-  @latest_burst = burst
+  // A late reply doesn't reopen its burst, or the pictures of that later day would fall into it.
+  is_late = answers is not none and time - @bursts[burst].end > short_pause
+  if not is_late {
+    @bursts[burst].end = time
+    @burst_by_sender[sender] = burst
+    @latest_burst = burst
+  }
+
   @post_by_picture[picture] = @posts.size
-  @posts.push(Post { picture, time, burst })
+  @posts.push(Post { picture, time, burst, answers, is_late })
 }
 
 // Returns the burst that's still going on for this sender, if there is one.

@@ -41,3 +41,44 @@ test "talk belongs to the nearest picture within three hours" {
   ])
   expect Timeline.of(chat).bursts.map(burst => burst.talk) == [[1, 2, 3], [4, 5]]
 }
+
+const picnic: List<Str> = ["1 10:00 Ana: [a.jpg] | Picnic", "1 10:30 Cy: Who has the group shot?"]
+
+test "a late reply joins the burst of the picture or the words that it quotes" {
+  quote =
+    each("a.jpg", "Ana: a.jpg", "Picnic", "Who has the group shot?", "Cy: Who has the group shot?")
+  expect bursts_of(picnic + ["9 10:00 Cy: [b.jpg]", "9 10:01 Ben: > {quote} | [c.jpg]"])
+    == [0, 1, 0]
+}
+
+test "a reply to a late reply joins the same burst" {
+  expect bursts_of(picnic + ["5 10:00 Ben: > a.jpg | [b.jpg]", "9 10:00 Cy: > b.jpg | [c.jpg]"])
+    == [0, 0, 0]
+  expect bursts_of(picnic + ["5 10:00 Ben: > a.jpg | More?", "9 10:00 Cy: > More? | [c.jpg]"])
+    == [0, 0]
+}
+
+test "the pictures that are sent along with a reply follow it, and that day's others don't" {
+  expect bursts_of(
+    picnic + [
+      "9 10:00 Ben: > a.jpg | [b.jpg]",
+      "9 10:01 Cy: [c.jpg]",
+      "9 10:10 Ben: [d.jpg]",
+      "9 10:21 Ben: [e.jpg]",
+    ]
+  ) == [0, 0, 1, 0, 1]
+}
+
+test "a comment on an old picture doesn't make the sender's next picture a reply" {
+  expect bursts_of(picnic + ["9 10:00 Ben: > a.jpg | Lovely", "9 10:01 Ben: [b.jpg]"]) == [0, 1]
+}
+
+test "a quote of nothing earlier is ignored" {
+  quote = each("b.jpg", "c.jpg", "unheard of", "")
+  expect bursts_of(picnic + ["9 10:00 Ben: > {quote} | [b.jpg]", "9 10:01 Cy: [c.jpg]"])
+    == [0, 1, 1]
+}
+
+test "a prompt reply keeps its burst going" {
+  expect bursts_of(picnic + ["1 12:00 Ben: > a.jpg | [b.jpg]", "1 14:00 Cy: [c.jpg]"]) == [0, 0, 0]
+}
