@@ -108,6 +108,16 @@ fn move_file(folder: io.Folder, move: Move, file: File) {
   folder.rename_new(move.from, move.to, durable: false)
 }
 
+// A greeting that leaves an occasion's folder may have been its only picture.
+pub fn Album.remove_emptied_folders(edit self, moves: [Move]) {
+  for move in moves {
+    if names.is_at_top(move.from) { continue }
+    _ = @folder.remove_folder_if_empty(names.folder_of(move.from)) catch failure {
+      @problems.push(failure)
+    }
+  }
+}
+
 // People don't take our lock, so they may have replaced a file since the survey.
 fn fail_if_changed(folder: io.Folder, path: Str, file: File) {
   if folder.stat(path) != file.stat { fail folder.error(path, :changed) }

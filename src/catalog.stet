@@ -10,6 +10,7 @@ pub data Catalog {
   exports: Set<Digest> = Set(),  // those that have been imported in full
   chat: Chat = Chat {},
   pictures: Map<Digest, Picture> = Map(),
+  greetings_folder: Text = "Greetings",
   files: Map<Text, File> = Map(),  // This saves reading a file again if it hasn't changed.
 }
 
@@ -29,6 +30,10 @@ pub fn Catalog.folder_of(self, digest: Digest) -> Text? {
   } else {
     folder
   }
+}
+
+pub fn Catalog.pictures_in(self, folder: Str) -> List<Digest> {
+  @pictures.keys().filter(digest => @folder_of(digest) == folder)
 }
 
 // This includes the last path of a picture that's gone, since the file there may be an edit of it.

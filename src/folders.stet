@@ -1,7 +1,10 @@
 // Follows what the family does to the folders: renaming, moving, merging and refiling.
 import ./catalog { Catalog }
+import ./chat { Digest }
 
-pub fn follow(edit catalog: Catalog) {
+// `greetings` has the pictures that were in the greetings' folder after the last run.
+pub fn follow(edit catalog: Catalog, greetings: [Digest]) {
+  follow_greetings(edit catalog, greetings)
   follow_occasions(edit catalog)
   adopt_refiled_pictures(edit catalog)
 }
@@ -14,12 +17,22 @@ pub fn most_common(folders: [Text]) -> (Text, Int)? {
   (top, counts[top])
 }
 
+// Most of them have to have moved, since people also rescue one greeting and delete the rest.
+fn follow_greetings(edit catalog: Catalog, greetings: [Digest]) {
+  if not catalog.pictures_in(catalog.greetings_folder).is_empty() { return }
+  (folder, count) =
+    most_common(greetings.filter_map(digest => catalog.folder_of(digest))) else return
+  is_occasion = catalog.pictures.any((_, picture) => picture.home.folder() == folder)
+  if count * 2 > greetings.size and not is_occasion { catalog.greetings_folder = folder }
+}
+
 // An occasion whose folder has none of its pictures left is now wherever most of them are. Going by
 // pictures, and not by the folder's inode, also works after a restore or a move to another disk.
 fn follow_occasions(edit catalog: Catalog) {
   var whereabouts = Map<Text, List<Text>>()
   for digest, picture in catalog.pictures {
     folder = catalog.folder_of(digest) else continue
+    if folder == catalog.greetings_folder { continue }
     whereabouts.get_or_insert(picture.home.folder() else continue, []).push(folder)
   }
 
@@ -46,6 +59,10 @@ fn adopt_refiled_pictures(edit catalog: Catalog) {
 
   for digest in catalog.pictures.keys() {
     folder = catalog.folder_of(digest) else continue
-    if ours.has(folder) or margins[folder] > 0 { catalog.pictures[digest].home = :occasion(folder) }
+    if folder == catalog.greetings_folder {
+      catalog.pictures[digest].home = :greetings
+    } else if ours.has(folder) or margins[folder] > 0 {
+      catalog.pictures[digest].home = :occasion(folder)
+    }
   }
 }

@@ -74,6 +74,7 @@ fn sort(path: Path, dates: DateOrder?, is_dry_run: Bool) -> Outcome {
     album.save(catalog)
     moves = album.move_all(work.moves, catalog.files)
     for move in moves { catalog.record_move(move.from, move.to) }
+    album.remove_emptied_folders(moves)
   }
 
   catalog.exports.extend(imported)

@@ -377,3 +377,77 @@ test "a late reply finds its occasion after the family's changes" with scenarios
     expect run_command("a") == CommandResult { stdout: "late.jpg -> {folder}/late.jpg\n" }
   })
 }
+
+const roses: List<Str> = [
+  "10 07:00 Gran: [g.jpg]",
+  "17 07:00 Gran: [g~2.jpg]",
+  "24 07:00 Cy: [g~3.jpg]",
+]
+
+const doves: List<Str> = ["25 07:00 Gran: [h.jpg] | Good morning", "26 07:00 Gran: [h.jpg]"]
+
+test "a repeated greeting goes to the side folder once, and doesn't join two occasions"
+    with scenarios {
+  with_tool(() => {
+    unpack(roses + ["10 05:00 Ana: [a.jpg] | sunrise", "10 09:00 Ben: [b.jpg] | market"])
+    sort_album()
+    expect pictures() == ["2021-06-10 market/b.jpg", "2021-06-10 sunrise/a.jpg", "Greetings/g.jpg"]
+    expect time_of("Greetings/g.jpg") == "2021-06-10T07:00:00.000Z"
+  })
+}
+
+test "a sorted picture that proves to be a greeting moves, and leaves no empty folder"
+    with scenarios {
+  with_tool(() => {
+    unpack(roses[..1])
+    sort_album()
+    unpack(roses)
+    sort_album()
+    expect pictures() == ["Greetings/g.jpg"]
+    expect not main_host().run_function(() => io.exists(in_album("2021-06-10 from Gran")))
+    expect run_command("a") == CommandResult {}
+  })
+}
+
+test "a greeting that a person has placed stays there" with scenarios {
+  with_tool(() => {
+    unpack(roses[..1])
+    sort_album()
+    (from, to, place) = each(
+      ("2021-06-10 from Gran", "Roses", "Roses/g.jpg"),
+      (
+        "2021-06-10 from Gran/g.jpg",
+        "2021-06-10 from Gran/rose.jpg",
+        "2021-06-10 from Gran/rose.jpg",
+      ),
+    )
+    move(from, to)
+    unpack(roses)
+    sort_album()
+    expect pictures() == [place]
+  })
+}
+
+test "the side folder can be renamed" with scenarios {
+  with_tool(() => {
+    unpack(roses)
+    sort_album()
+    move("Greetings", "Forwards")
+    unpack(doves)
+    sort_album()
+    expect pictures() == ["Forwards/g.jpg", "Forwards/h.jpg"]
+  })
+}
+
+test "rescuing a greeting doesn't send the next ones after it" with scenarios {
+  with_tool(() => {
+    unpack(two_days + roses + doves)
+    sort_album()
+    place = each("Best/g.jpg", "2021-06-01 picnic/g.jpg")
+    move("Greetings/g.jpg", place)
+    remove_file("a/Greetings/h.jpg")
+    unpack(roses + ["27 07:00 Gran: [i.jpg] | Good night", "28 07:00 Gran: [i.jpg]"])
+    sort_album()
+    expect pictures() == (two_days_sorted + [Text(place), "Greetings/i.jpg"]).sorted()
+  })
+}

@@ -9,7 +9,7 @@ pub type Standing =
 
 // What a picture belongs to. That's usually the folder that it's in, but a picture that a person
 // takes to a folder of their own still belongs to its occasion.
-pub type Home = undecided | occasion(folder: Text)
+pub type Home = undecided | occasion(folder: Text) | greetings
 
 pub fn Home.folder(self) -> Text? {
   if self is :occasion(folder) { folder } else { none }
@@ -45,7 +45,9 @@ pub fn Picture.found_at(edit self, path: Str) {
   @moving_to = none
 }
 
-pub fn Picture.may_move(self) -> Bool { @standing is :waiting }
+pub fn Picture.may_move(self) -> Bool {
+  @standing is :waiting or (@standing is :sorted and @home is :greetings)
+}
 
 pub fn Picture.send_to(edit self, path: Str) {
   proved require @may_move()

@@ -2,6 +2,7 @@
 import ./catalog { Catalog }
 import ./chat { Chat, Digest }
 import ./folders
+import ./greetings
 import ./homes
 import ./names { Taken }
 import ./picture { Dating }
@@ -20,8 +21,10 @@ pub data Plan { redatings: List<Redating>, moves: List<Move>, unsent: Int }
 
 // Returns the work to do, and notes in the catalog where each picture is about to go.
 pub fn make(edit catalog: Catalog, survey: Survey, has_new_export: Bool) -> Plan {
+  earlier_greetings = catalog.pictures_in(catalog.greetings_folder)
   Sightings { chat, unpacked } = sightings.update(edit catalog, survey, has_new_export)
-  folders.follow(edit catalog)
+  folders.follow(edit catalog, earlier_greetings)
+  find_greetings(edit catalog, chat)
   var taken = copy survey.taken
   find_occasions(edit catalog, chat, edit taken)
   var moves = send_pictures_home(edit catalog, edit taken)
@@ -43,8 +46,17 @@ fn wrong_times(catalog: Catalog, chat: Chat) -> List<Redating> {
   })
 }
 
+// If the family keeps a greeting with an occasion, it's part of that occasion.
+fn find_greetings(edit catalog: Catalog, chat: Chat) {
+  for digest in greetings.find(chat) {
+    edit picture = catalog.pictures[digest]
+    if picture.standing is not :placed or picture.home is :undecided { picture.home = :greetings }
+  }
+}
+
 fn find_occasions(edit catalog: Catalog, chat: Chat, edit taken: Taken) {
-  timeline = Timeline.of(chat)
+  left_out = catalog.pictures.keys().filter(digest => catalog.pictures[digest].home is :greetings)
+  timeline = Timeline.of(chat, greetings: Set.of(left_out))
   vocabulary = Vocabulary.of(chat)
   kept = timeline.posts.map(post => catalog.pictures[post.picture].home.folder())
   for folder in kept.filter_map(folder => folder) { taken.add(folder) }
@@ -68,7 +80,13 @@ fn send_pictures_home(edit catalog: Catalog, edit taken: Taken) -> List<Move> {
   var moves = List<Move>()
   for digest, edit picture in catalog.pictures {
     if not picture.may_move() or catalog.files.get(picture.path)?.digest != digest { continue }
-    folder = picture.home.folder() else continue
+    folder = match picture.home {
+      :occasion(folder) => folder
+      :greetings => catalog.greetings_folder
+      :undecided => panic("a picture that a message sent is a greeting or in a burst")
+    }
+
+    if names.folder_of(picture.path) == folder { continue }
     to = taken.new_file(folder, names.file_name(picture.path))
     picture.send_to(to)
     moves.push(Move { from: picture.path, to })

@@ -26,12 +26,13 @@ pub type Timeline {
   latest_burst: Size? = none,
 }
 
-pub fn Timeline.of(chat: Chat) -> Timeline {
+// Greetings are left out, so that they neither start an occasion nor keep one going.
+pub fn Timeline.of(chat: Chat, greetings: Set<Digest> = Set()) -> Timeline {
   answered = replies.answered(chat)
   var timeline = Timeline {}
   for at, entry in chat.entries {
     picture = entry.picture else continue
-    if timeline.post_by_picture.has(picture) { continue }
+    if greetings.has(picture) or timeline.post_by_picture.has(picture) { continue }
     answers = if answered[at] is some(earlier) { timeline.subject(chat, earlier) } else { none }
     timeline.add(picture, entry.message.time, entry.message.sender, answers)
   }
