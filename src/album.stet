@@ -1,5 +1,4 @@
 // The album's folder on the disk. This is the only module that reads or changes files.
-import bytes
 import cores
 import file_details
 import io
@@ -40,14 +39,17 @@ pub fn Album.open(path: Path) -> Album {
 
 pub fn Album.load(self) -> Catalog {
   saved = @folder.read(catalog_path) catch io.Error { reason: :missing, .. } { return Catalog {} }
-  bytes.try_decode<Catalog>(saved) else fail DamagedCatalog {}
+  Catalog.decode(saved) else fail DamagedCatalog {}
 }
 
-// The album is synced first, so that a power cut can't undo a change that the catalog records.
-pub fn Album.save(self, catalog: Catalog) {
+// Each file that differs from the `previous` catalog's is synced first, with its folders. If a
+// power cut undid a move that the catalog records, it would look like a person's move back.
+pub fn Album.save(self, catalog: Catalog, previous: Catalog) {
+  changed = catalog.files.keys().filter(path => previous.files.get(path) != catalog.files[path])
+  left = previous.files.keys().filter(path => not catalog.files.has(path))
   @folder.make_folders(names.own_folder)
-  @folder.sync_tree()
-  @folder.save(catalog_path, bytes.encode(catalog))
+  @folder.sync_all(names.with_folders(changed + [names.copies_folder] + left))
+  @folder.save(catalog_path, catalog.encode())
 }
 
 // Returns the file's new state, or none after a problem.
@@ -88,7 +90,7 @@ pub fn Album.move_all(edit self, moves: [Move], files: Map<Text, File>) -> List<
     ready.add(folder)
   }
 
-  @folder.sync_tree()
+  @folder.sync_all(names.with_folders(ready.keys()))
   var made = List<Move>()
   for move in moves {
     if not ready.has(names.folder_of(move.to)) { continue }

@@ -1,6 +1,7 @@
 // All that's remembered from one run to the next.
 import bytes { Bytes }
 import io
+import sha256
 import ./chat { Chat, Digest }
 import ./names
 import ./picture { Dating, Picture }
@@ -15,6 +16,28 @@ pub data Catalog {
 }
 
 pub Catalog is Bytes { is_saved = true }
+
+const checksum_bytes = 32
+
+// It begins with a checksum, since a catalog that's subtly damaged could misplace pictures.
+pub fn Catalog.encode(self) -> List<u8> {
+  body = bytes.encode(self)
+  concat([sha256.sha256(body), body])
+}
+
+pub fn Catalog.decode(saved: [u8]) -> Catalog? {
+  checksum = try saved.slice(0, checksum_bytes)
+  body = saved[checksum_bytes..]
+  if sha256.sha256(body)[..] != checksum { return none }
+  bytes.try_decode<Catalog>(body)
+}
+
+test "a catalog with any byte changed is refused" {
+  var saved = Catalog {}.encode()
+  expect Catalog.decode(saved) == Catalog {}
+  saved[each(0..saved.size)] ^= 1
+  expect Catalog.decode(saved) is none
+}
 
 // Returns none if the picture is no longer in the album.
 pub fn Catalog.file_of(self, digest: Digest) -> File? {

@@ -55,7 +55,7 @@ fn import_exports(edit catalog: Catalog, texts: [TextFile], dates: DateOrder?) -
 
 fn sort(path: Path, dates: DateOrder?, is_dry_run: Bool) -> Outcome {
   var album = Album.open(path)
-  saved = album.load()
+  var saved = album.load()
   survey = album.survey(saved.files)
   var catalog = copy saved
   imported = import_exports(edit catalog, survey.texts, dates)
@@ -71,14 +71,15 @@ fn sort(path: Path, dates: DateOrder?, is_dry_run: Bool) -> Outcome {
 
   var moves = List<Move>()
   if not work.moves.is_empty() {
-    album.save(catalog)
+    album.save(catalog, previous: saved)
+    saved = catalog
     moves = album.move_all(work.moves, catalog.files)
     for move in moves { catalog.record_move(move.from, move.to) }
     album.remove_emptied_folders(moves)
   }
 
   catalog.exports.extend(imported)
-  if catalog != saved { album.save(catalog) }
+  if catalog != saved { album.save(catalog, previous: saved) }
   Outcome { moves, unsent: work.unsent, problems: album.problems }
 }
 

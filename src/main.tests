@@ -1,20 +1,8 @@
-// These tests run the real main on a simulated machine, whose album is the folder `a`.
+// These tests run the real main on a simulated machine.
 import file_details
 import server/scenarios { CommandResult, main_host, remove_file, run_command, write_file }
-import ./export
-import ./names
+import ./family { in_album, move, pictures, sort_album, time_of, unpack, with_tool }
 import ./samples { contents_of, export_of }
-
-fn with_tool(scene: fn()) { scenarios.run(main, autostart: false, scene) }
-
-// Unpacks an export into the album: its text, and each picture that it names.
-fn unpack(lines: [Str]) {
-  text = export_of(lines)
-  write_file("a/chat.txt", text)
-  for message in export.parse(text) catch _ { panic("ambiguous dates") } {
-    if message.attachment is some(name) { write_file("a/{name}", contents_of(name)) }
-  }
-}
 
 const two_days: List<Str> = [
   "1 10:00 Ana: [a.jpg] | picnic",
@@ -27,17 +15,6 @@ const two_days_sorted: List<Text> = [
   "2021-06-01 picnic/b.jpg",
   "2021-06-05 concert/c.jpg",
 ]
-
-fn sort_album() {
-  result = run_command("a")
-  expect result.exit_code == 0 and result.stderr == ""
-}
-
-// The paths of the album's pictures, without those in hidden folders.
-fn pictures() -> List<Text> {
-  entries = main_host().run_function(() => io.walk("a", path => not path.starts_with(".")))
-  entries.map(entry => entry.name).filter(name => name.ends_with(".jpg"))
-}
 
 test "each picture moves to its occasion's folder, and a second run does nothing" with scenarios {
   with_tool(() => {
@@ -144,16 +121,6 @@ test "a picture that can't be read is reported, and the rest are sorted" with sc
   })
 }
 
-fn in_album(path: Str) -> Path {
-  album: Path = "a"
-  album.inside(path) else panic("not a path")
-}
-
-fn time_of(path: Str) -> Text {
-  stat = main_host().run_function(() => io.stat(in_album(path)))
-  "{(stat else panic("no such file")).modified.moment()}"
-}
-
 test "a picture gets the time of its first message, in the local time zone" with scenarios {
   with_tool(() => {
     unpack(["1 10:00 Ana: [a.jpg] | picnic", "3 12:00 Ben: [a.jpg]"])
@@ -178,14 +145,6 @@ test "an older export corrects a picture's time, and doesn't move it" with scena
     write_file("a/older.txt", export_of(["2 08:15 Ben: [a.jpg]"]))
     sort_album()
     expect time_of("2021-06-09 picnic/a.jpg") == "2021-06-02T08:15:00.000Z"
-  })
-}
-
-// A person moves or renames a file or a folder.
-fn move(from: Str, to: Str) {
-  main_host().run_function(() => {
-    if not names.is_at_top(to) { io.make_folders(in_album(names.folder_of(to))) }
-    io.rename(in_album(from), in_album(to))
   })
 }
 

@@ -29,6 +29,22 @@ pub fn folder_of(path: Str) -> Str {
 
 pub fn file_name(path: Str) -> Str { path.cut_last('/').1 else path }
 
+// Returns these paths and all the folders above them, once each.
+pub fn with_folders(paths: [Text]) -> List<Text> {
+  var all = Set.of(paths)
+  for path in paths {
+    var above = path[..]
+    while not above.is_empty() {
+      above = folder_of(above)
+      all.add(above)
+    }
+  }
+
+  all.keys()
+}
+
+expect with_folders(["a/b/c", "a/d"]) == ["a/b/c", "a/d", "a/b", "a", ""]
+
 pub fn is_hidden(path: Str) -> Bool { path.starts_with(".") or path.contains("/.") }
 
 // The paths that are in use. Case is ignored, since the album may be on a disk that ignores it.

@@ -1,0 +1,47 @@
+// Helpers that play the family, on a simulated machine whose album is the folder `a`.
+import io
+import server/scenarios { main_host, run_command, write_file }
+import ./export
+import ./main as tool
+import ./names
+import ./samples { contents_of, export_of }
+
+pub fn with_tool(scene: fn()) { scenarios.run(() => tool.main(), autostart: false, scene) }
+
+// Unpacks an export into the album: its text, and each picture that it names.
+pub fn unpack(lines: [Str]) {
+  text = export_of(lines)
+  write_file("a/chat.txt", text)
+  for message in export.parse(text) catch _ { panic("ambiguous dates") } {
+    if message.attachment is some(name) { write_file("a/{name}", contents_of(name)) }
+  }
+}
+
+pub fn sort_album() {
+  result = run_command("a")
+  expect result.exit_code == 0 and result.stderr == ""
+}
+
+// The paths of the album's pictures, without those in hidden folders.
+pub fn pictures() -> List<Text> {
+  entries = main_host().run_function(() => io.walk("a", path => not path.starts_with(".")))
+  entries.map(entry => entry.name).filter(name => name.ends_with(".jpg"))
+}
+
+pub fn in_album(path: Str) -> Path {
+  album: Path = "a"
+  album.inside(path) else panic("not a path")
+}
+
+pub fn time_of(path: Str) -> Text {
+  stat = main_host().run_function(() => io.stat(in_album(path)))
+  "{(stat else panic("no such file")).modified.moment()}"
+}
+
+// A person moves or renames a file or a folder.
+pub fn move(from: Str, to: Str) {
+  main_host().run_function(() => {
+    if not names.is_at_top(to) { io.make_folders(in_album(names.folder_of(to))) }
+    io.rename(in_album(from), in_album(to))
+  })
+}

@@ -1,0 +1,101 @@
+// The rules in NOTES.md, under crashes, races and whatever order the family does things in.
+import io
+import sim
+import server/scenarios {
+  check_concurrent, main_host, power_loss, read_file, run_command, write_file,
+}
+import ./family { move, pictures, sort_album, time_of, unpack, with_tool }
+
+// Leaves a run with every kind of work: a new occasion, a late reply, an extra copy, and a greeting
+// to take out of its folder.
+fn prepare_second_run() {
+  first: List<Str> = ["1 10:00 Ana: [a.jpg] | picnic", "3 07:00 Gran: [g.jpg] | Good morning"]
+  unpack(first)
+  sort_album()
+  unpack(
+    first + [
+      "5 18:00 Ben: [b.jpg] | concert",
+      "5 18:05 Ben: [c.jpg]",
+      "6 07:00 Gran: [g.jpg]",
+      "9 09:00 Cy: > a.jpg | [late.jpg]",
+    ]
+  )
+  main_host().run_function(() => io.sync_tree("a"))
+}
+
+const after_second_run: List<Text> = [
+  "2021-06-01 picnic/a.jpg",
+  "2021-06-01 picnic/late.jpg",
+  "2021-06-05 concert/b.jpg",
+  "2021-06-05 concert/c.jpg",
+  "Greetings/g.jpg",
+]
+
+fn contents() -> Set<Text> {
+  Set.of(pictures().map(path => read_file("a/{path}") else panic("it was just listed")))
+}
+
+test "whatever fails, no picture is lost, and the next run finishes the job" with scenarios {
+  set_time_limit(120s)
+  with_tool(() => {
+    prepare_second_run()
+    _ = simulate(() => run_command("a"))
+    expect contents() == Set.of(["a", "b", "c", "g", "late"])
+    sort_album()
+    power_loss()
+    expect pictures() == after_second_run
+    expect time_of("2021-06-05 concert/c.jpg") == "2021-06-05T18:05:00.000Z"
+
+    // No move of the interrupted run was taken for a person's, or this couldn't move again.
+    unpack(List.filled_by(4, day => "{day + 20} 07:00 Gran: [c.jpg]").map(line => line[..]))
+    sort_album()
+    expect pictures().has("Greetings/c.jpg")
+  })
+}
+
+test "two runs at once act as if one ran after the other" with scenarios {
+  set_time_limit(120s)
+  with_tool(() => {
+    prepare_second_run()
+    check_concurrent("a", each("a", "a --dry-run"), reads: ["a --dry-run"])
+  })
+}
+
+// Does `interfere` before one of the run's file operations. The test tries each in turn.
+fn run_while(interfere: concurrent fn()) {
+  operation = each(1..=250)
+  (_, interfered) =
+    sim.pause_at_file_operation(operation, 1m, () => run_command("a"), _ => interfere())
+  if operation == 250 { expect interfered is none }  // So no operation was left out.
+  if interfered is none { interfere() }
+}
+
+test "a picture that a person moves during a run stays where they put it" with scenarios {
+  set_time_limit(120s)
+  with_tool(() => {
+    prepare_second_run()
+    run_while(() => {
+      move(
+        pictures().first_where(path => path.ends_with("b.jpg")) else panic("it's lost"),
+        "Best/b.jpg",
+      )
+    })
+
+    sort_album()
+    expect pictures().filter(path => path.ends_with("b.jpg")) == ["Best/b.jpg"]
+  })
+}
+
+test "a file that appears during a run isn't overwritten" with scenarios {
+  set_time_limit(120s)
+  with_tool(() => {
+    prepare_second_run()
+    run_while(() => {
+      is_free = not pictures().has("2021-06-01 picnic/late.jpg")
+      write_file(if is_free { "a/2021-06-01 picnic/late.jpg" } else { "a/theirs.jpg" }, "theirs")
+    })
+
+    sort_album()
+    expect contents() == Set.of(["a", "b", "c", "g", "late", "theirs"])
+  })
+}
