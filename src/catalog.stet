@@ -73,11 +73,10 @@ pub fn Catalog.record_time(edit self, path: Str, sent: Moment, stat: io.Stat) {
   @pictures[@files[path].digest].dating = Dating { sent, modified: stat.modified }
 }
 
+// The file is the picture itself, and not an extra copy, unless it went to a hidden folder.
 pub fn Catalog.record_move(edit self, from: Str, to: Str) {
   file = @files.swap_remove(from) else panic("only surveyed files are moved")
-  if edit @pictures.get(file.digest) is some(picture) and picture.path == from {
-    picture.found_at(to)
-  }
-
-  if not names.is_hidden(to) { @files[to] = file }
+  if names.is_hidden(to) { return }
+  @files[to] = file
+  @pictures[file.digest].found_at(to)
 }

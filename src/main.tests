@@ -410,3 +410,43 @@ test "rescuing a greeting doesn't send the next ones after it" with scenarios {
     expect pictures() == (two_days_sorted + [Text(place), "Greetings/i.jpg"]).sorted()
   })
 }
+
+test "a picture at the top gets its time from an older message that calls it by that name"
+    with scenarios {
+  with_tool(() => {
+    unpack(["9 10:00 Ana: [a.jpg] | picnic"])
+    sort_album()
+    move("2021-06-09 picnic/a.jpg", "a~2.jpg")
+    unpack(["2 08:15 Ben: [a~2.jpg]"])
+    sort_album()
+    expect time_of("a~2.jpg") == "2021-06-02T08:15:00.000Z"
+  })
+}
+
+test "a picture that went to the top and on to a folder isn't added again" with scenarios {
+  with_tool(() => {
+    unpack(two_days)
+    sort_album()
+    move("2021-06-01 picnic/a.jpg", "a.jpg")
+    sort_album()
+    move("a.jpg", "Best/a.jpg")
+    unpack(two_days)
+    sort_album()
+    expect pictures() == two_days_sorted[1..] + ["Best/a.jpg"]
+  })
+}
+
+test "a picture that was removed from the top and came back isn't added again" with scenarios {
+  with_tool(() => {
+    unpack(two_days)
+    sort_album()
+    move("2021-06-01 picnic/a.jpg", "a.jpg")
+    sort_album()
+    move("a.jpg", ".trash/a.jpg")
+    unpack(["1 10:00 Mum: [a~2.jpg]"])
+    sort_album()
+    unpack(two_days)
+    sort_album()
+    expect pictures() == two_days_sorted[1..] + ["Removed before/a~2.jpg"]
+  })
+}

@@ -33,16 +33,19 @@ pub fn make(edit catalog: Catalog, survey: Survey, has_new_export: Bool) -> Plan
     names.is_at_top(path) and not catalog.pictures.has(file.digest)
   })
 
-  Plan { redatings: wrong_times(catalog, chat), moves, unsent }
+  Plan { redatings: wrong_times(catalog, chat, moves), moves, unsent }
 }
 
-fn wrong_times(catalog: Catalog, chat: Chat) -> List<Redating> {
+// A removed picture that has come back isn't at its own path, but at one that's about to move.
+fn wrong_times(catalog: Catalog, chat: Chat, moves: [Move]) -> List<Redating> {
+  returns = moves.filter(move => names.folder_of(move.to) == names.removed_folder)
+  returned = Map.of(returns, move => (catalog.files[move.from].digest, move.from))
   chat.sendings().filter_map((digest, positions) => {
     picture = catalog.pictures[digest]
-    file = try catalog.file_of(digest)
+    path = if catalog.file_of(digest) is none { try returned.get(digest) } else { picture.path }
     sent = chat.entries[positions[0]].message.time
-    is_right = picture.dating == Dating { sent, modified: file.stat.modified }
-    if is_right { none } else { Redating { path: picture.path, sent } }
+    is_right = picture.dating == Dating { sent, modified: catalog.files[path].stat.modified }
+    if is_right { none } else { Redating { path, sent } }
   })
 }
 

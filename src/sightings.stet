@@ -22,11 +22,13 @@ pub fn update(edit catalog: Catalog, survey: Survey, has_new_export: Bool) -> Si
 
   catalog.files = survey.files
   placed = catalog.placed_paths()
+
+  // An unknown file where a person had put a picture is their edit of it, and not a new arrival.
   var loose = Map<Text, Digest>(), filed = Map<Text, Digest>()
   for path, file in survey.files {
     if not names.is_at_top(path) {
       filed[names.file_name(path)] = file.digest
-    } else if not placed.has(path) {
+    } else if catalog.pictures.has(file.digest) or not placed.has(path) {
       loose[path] = file.digest
     }
   }
@@ -68,8 +70,11 @@ fn came_from_album(catalog: Catalog, file: File) -> Bool {
 // Returns which of the files with this picture's contents is the picture itself. A copy that was in
 // the last run's files, `before`, as in a folder of favorites, isn't the one that has been moved.
 fn locate(picture: Picture, copies: [Text], unpacked: Set<Text>, before: Map<Text, File>) -> Text {
+  // It may have left the top, and an export may have put another file in its place.
+  is_replaced = unpacked.has(picture.path)
+    and copies.any(path => not unpacked.has(path) and not before.has(path))
   copies.first_where(path => picture.moving_to == path)
-    else copies.first_where(path => path == picture.path)
+    else copies.first_where(path => path == picture.path and not is_replaced)
     else copies.min_by(path => (unpacked.has(path), names.is_at_top(path), before.has(path)))
     else panic("only a picture that has a copy is located")
 }

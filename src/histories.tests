@@ -1,0 +1,131 @@
+// The rules in NOTES.md, over generated histories of overlapping exports and the family's changes.
+import server/scenarios { read_file, remove_file, write_file }
+import ./family { move, pictures, sort_album, time_of, unpack, with_tool }
+import ./names
+
+// A message of the chat: its day and time, its sender and any quote, and its picture.
+const script: List<(Str, Str, Str)> = [
+  ("01 10:00", "Ana: ", "a"),
+  ("01 10:30", "Ben: ", "b"),
+  ("03 07:00", "Gran: ", "g"),
+  ("05 18:00", "Ben: ", "c"),
+  ("05 19:00", "Cy: ", "d"),
+  ("06 07:00", "Gran: ", "g"),
+  ("08 12:00", "Cy: ", "b"),
+  ("09 07:00", "Gran: ", "g"),
+  ("20 09:00", "Cy: > a.jpg | ", "late"),
+]
+
+type Line = Int where 0 <= it <= 8
+type Pick = Int where 0 <= it <= 5
+
+table Place | folder: Str {
+  top       | ""
+  favorites | "Best"
+  picnic    | "2021-06-01 from Ana"
+  side      | "Greetings"
+}
+
+type Step =
+  | export(first: Line, last: Line, is_other_phone: Bool)
+  | refile(Pick, Place, is_renamed: Bool)
+  | rename_folder(Pick)
+  | delete(Pick)
+  | run
+
+type History = List<Step> where it.size <= 10
+
+// What the family knows. A picture is known by its contents.
+data Memory {
+  placed: Set<Text> = Set(),
+  first_sent: Map<Text, Text> = Map(),
+  has_refiled: Bool = false,
+}
+
+// Fails the test if a picture is in the album twice.
+fn paths_by_picture() -> Map<Text, Text> {
+  paths = Map.of(pictures(), path => (read_file("a/{path}") else panic("it was just listed"), path))
+  expect paths.size == pictures().size
+  paths
+}
+
+fn Memory.sort_and_check(edit self, lines: [Size], is_other_phone: Bool) {
+  before = paths_by_picture()
+  if not lines.is_empty() {
+    unpack(
+      lines
+        .map(at => {
+          (when, sender, picture) = script[at]
+          name = if is_other_phone and picture != "a" { "{picture}~{at}" } else { "{picture}" }
+          "{when} {sender}[{name}.jpg]"
+        })
+        .map(line => line[..])
+    )
+  }
+
+  is_late_new = not @first_sent.has("late")
+  for at in lines {
+    (when, _, picture) = script[at]
+    time = "2021-06-{when.replace(" ", "T")}:00.000Z"
+    @first_sent[picture] = min(time, @first_sent.get(picture) else time)
+  }
+
+  sort_album()
+  after = paths_by_picture()
+  for picture, path in before {
+    may_move = picture == "g" and not @placed.has(picture)
+    expect after[picture] == path or (may_move and names.folder_of(after[picture]) != "")
+  }
+
+  for at in lines { expect after.has(script[at].2) }
+  for picture, path in after { expect time_of(path) == @first_sent[picture] }
+
+  if is_late_new and after.has("late") and after.has("a") and not @has_refiled {
+    expect names.folder_of(after["late"]) == names.folder_of(after["a"])
+  }
+}
+
+fn Memory.change(edit self, step: Step, number: Int) {
+  (:refile(pick, _, _) | :rename_folder(pick) | :delete(pick)) = step else return
+  paths = paths_by_picture()
+  if paths.is_empty() { return }
+  picture = paths.keys()[pick % paths.size]
+  path = paths[picture]
+  if step is :refile(_, place, is_renamed) {
+    name = if is_renamed { "mine {number}.jpg" } else { Text(names.file_name(path)) }
+    to = if place is :top { name } else { "{place.folder}/{name}" }
+    if to == path { return }
+    move(path, to)
+    @placed.add(picture)
+    @has_refiled = true
+  } else if step is :delete(_) {
+    remove_file("a/{path}")
+    @has_refiled = true
+  } else if not names.is_at_top(path) {
+    move(names.folder_of(path), "Ours {number}")
+    for other, now in paths_by_picture() {
+      if now != paths[other] { @placed.add(other) }
+    }
+  }
+}
+
+test "the rules hold through any history" (first: Line, history: History) with scenarios {
+  set_time_limit(120s)
+  with_tool(() => {
+    write_file("a/chat.txt", "")
+    var memory = Memory {}
+    memory.sort_and_check(List.filled_by(first + 1, at => at), is_other_phone: false)
+    for number, step in history + [:run] {
+      match step {
+        :export(a, b, is_other_phone) => {
+          memory.sort_and_check(
+            List.filled_by((a - b).abs() + 1, at => min(a, b) + at),
+            is_other_phone,
+          )
+        }
+        :run => memory.sort_and_check([], is_other_phone: false)
+        else => memory.change(step, number)
+      }
+    }
+  })
+}
