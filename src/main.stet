@@ -49,7 +49,6 @@ fn import_exports(edit catalog: Catalog, texts: [TextFile], dates: DateOrder?) -
     imported.push(file.digest)
   }
 
-  if catalog.chat.entries.is_empty() { fail Refusal.no_export }
   imported
 }
 
@@ -59,6 +58,14 @@ fn sort(path: Path, dates: DateOrder?, is_dry_run: Bool) -> Outcome {
   survey = album.survey(saved.files)
   var catalog = copy saved
   imported = import_exports(edit catalog, survey.texts, dates)
+  if catalog.chat.entries.is_empty() {
+    for problem in album.problems {
+      if names.is_text(problem.path) { fail problem }
+    }
+
+    fail Refusal.no_export
+  }
+
   work = plan.make(edit catalog, survey, has_new_export: not imported.is_empty())
   if is_dry_run {
     return Outcome { moves: work.moves, unsent: work.unsent, problems: album.problems }

@@ -450,3 +450,21 @@ test "a picture that was removed from the top and came back isn't added again" w
     expect pictures() == two_days_sorted[1..] + ["Removed before/a~2.jpg"]
   })
 }
+
+test "a second copy that a file manager numbered is set aside too" with scenarios {
+  with_tool(() => {
+    unpack(two_days)
+    write_file("a/a (1).jpg", "a")
+    sort_album()
+    expect pictures() == two_days_sorted
+  })
+}
+
+test "an export that can't be read isn't reported as missing" with scenarios {
+  with_tool(() => {
+    unpack(two_days)
+    main_host().run_function(() => file_details.chmod("a/chat.txt", 0))
+    expect run_command("a")
+      == CommandResult { exit_code: 2, stderr: "occasions: \"a/chat.txt\": access is denied\n" }
+  })
+}

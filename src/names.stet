@@ -47,6 +47,15 @@ expect with_folders(["a/b/c", "a/d"]) == ["a/b/c", "a/d", "a/b", "a", ""]
 
 pub fn is_hidden(path: Str) -> Bool { path.starts_with(".") or path.contains("/.") }
 
+// Returns "a.jpg" for "a (2).jpg", which is what a file manager calls a second file of that name.
+pub fn without_number(name: Str) -> Text? {
+  (stem, some(suffix)) = name.cut_last('.') else return none
+  (original, some(number)) = (try stem.strip_suffix(")")).cut_last('(') else return none
+  if number.parse_digits(10) is none { none } else { "{original.trim_end()}.{suffix}" }
+}
+
+expect without_number("a (b) (12).jpg") == "a (b).jpg" and without_number("a (b).jpg") is none
+
 // The paths that are in use. Case is ignored, since the album may be on a disk that ignores it.
 pub type Taken { paths: Set<Text> = Set() }
 

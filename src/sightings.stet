@@ -51,7 +51,8 @@ fn unpacked_paths(catalog: Catalog, survey: Survey) -> Set<Text> {
   attachments = Set.of(catalog.chat.entries.filter_map(entry => entry.message.attachment))
   var unpacked = Set<Text>()
   for path, file in survey.files {
-    if names.is_at_top(path) and attachments.has(path) and not came_from_album(catalog, file) {
+    if not names.is_at_top(path) or came_from_album(catalog, file) { continue }
+    if attachments.has(path) or attachments.has(names.without_number(path) else continue) {
       unpacked.add(path)
     }
   }
