@@ -2,6 +2,7 @@
 //
 // Moves a family chat's saved pictures into folders by occasion.
 import cli
+import file_details
 import io
 import printf
 import ./album { Album }
@@ -11,6 +12,22 @@ import ./export { DateOrder }
 import ./names
 import ./plan { Move }
 import ./survey { TextFile }
+
+// No picture is deleted or overwritten: none of these calls can do that but `save`, and all that's
+// saved is the catalog.
+claim never uses files except [
+  files.read,
+  io.Folder.open_to_edit,
+  io.Folder.lock,
+  io.Folder.make_folders,
+  io.Folder.rename_new,
+  io.Folder.remove_folder_if_empty,
+  io.Folder.sync_all,
+  io.Folder.save,
+  file_details.set_metadata,
+]
+
+claim before io.Folder.save(_, path, _, _, _) { path == ".occasions/catalog" }
 
 // Moves a chat's saved pictures into folders by occasion. FOLDER holds the pictures, and the text
 // export of the messages.
@@ -53,6 +70,14 @@ fn import_exports(edit catalog: Catalog, texts: [TextFile], dates: DateOrder?) -
 }
 
 fn sort(path: Path, dates: DateOrder?, is_dry_run: Bool) -> Outcome {
+  claim if is_dry_run {
+    io.Folder.make_folders never called
+      and io.Folder.rename_new never called
+      and io.Folder.remove_folder_if_empty never called
+      and io.Folder.save never called
+      and file_details.set_metadata never called
+  }
+
   var album = Album.open(path)
   var saved = album.load()
   survey = album.survey(saved.files)

@@ -26,6 +26,11 @@ pub type Picture {
   pub home: Home = :undecided,
   pub dating: Dating? = none,
 }
+  // Once a person has placed a picture it stays theirs, and it's never on its way anywhere.
+  claim every method {
+    if old @standing is :placed { @standing is :placed }
+  }
+  claim if @standing is :placed { @moving_to is none }
 
 pub Picture is Bytes
 
@@ -35,6 +40,9 @@ pub fn Picture.placed(path: Str) -> Picture { Picture { path, standing: :placed 
 
 // Notes where the picture is now. If that isn't our doing, it's a person's.
 pub fn Picture.found_at(edit self, path: Str) {
+  claim @path == path
+  claim if path != old @path and old @moving_to != path { @standing is :placed }
+
   if @standing is not :placed and @moving_to == path {
     @standing = :sorted
   } else if path != @path {

@@ -80,6 +80,15 @@ fn family_folder(catalog: Catalog, posts: [Post]) -> Text? {
 }
 
 fn send_pictures_home(edit catalog: Catalog, edit taken: Taken) -> List<Move> {
+  // Only a new picture or a sorted greeting is sent anywhere, so none that a person has placed.
+  claim every move in result {
+    any _, picture in old catalog.pictures {
+      picture.path == move.from
+        and (picture.standing is :waiting
+          or (picture.standing is :sorted and picture.home is :greetings))
+    }
+  }
+
   var moves = List<Move>()
   for digest, edit picture in catalog.pictures {
     if not picture.may_move() or catalog.files.get(picture.path)?.digest != digest { continue }
