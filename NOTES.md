@@ -8,6 +8,8 @@
 - **Does "stable" or "greetings go to a side folder" win,** when a picture that was sorted earlier
   is then forwarded again and again? It goes to the side folder, unless a person has placed it.
   That's the only time that a sorted picture moves.
+- **Is a reply that's then sent again and again a greeting?** It is once it has been sent 5 times,
+  and that's the one exception to rule 4.
 
 ## Rules that must always hold
 1. No picture of ours is ever deleted or overwritten, even if a run is cut short.
@@ -17,3 +19,34 @@
 5. However our exports overlap, each picture is added once.
 6. A picture's time is that of the first message that sent it.
 7. A dry run changes nothing.
+
+## Other rules
+- Two files are the same picture if their bytes are the same. A recompressed one is another picture.
+- Only pictures move, by their extension. Videos, links, empty files and hidden folders are left
+  alone, and so is a picture at the top that no message sent.
+- A message keeps the first file that it was matched with. A different file of that name stays at
+  the top, unless a new message names it.
+- A picture continues the latest burst within 3 hours of that burst's last picture. Otherwise it
+  continues its sender's own last burst within 10 hours, or else starts an occasion, even by itself.
+- What a sender posts within 10 minutes of a picture that's a reply is part of that reply. A late
+  reply doesn't draw in the other pictures of its day.
+- A folder is named by its first day and up to three words, with captions counting most, or else by
+  its first sender. A name that's in use gets a number. Folders are never renamed or merged later,
+  and a new picture that falls between two goes with the nearer.
+- A picture is a greeting once it has been sent in 3 different minutes, or 2 with a caption such as
+  "good morning". It takes 5 if it first came as a reply, or along with its sender's other pictures.
+- A picture that's in a subfolder when it's first seen was placed by a person, and so were all those
+  in a folder that has been renamed. If over half of a burst is in one such folder, the rest joins it.
+- An occasion whose folder has none of its pictures left is wherever most of them are now. A picture
+  that's moved into another occasion's folder belongs to that occasion, and one that's moved to a
+  folder of favorites still belongs to its own. An occasion that was deleted gets its folder again
+  for a new picture.
+- The greetings' folder counts as renamed if it's emptied and over half of it went to one new place.
+- A file at the top that has an attachment's name, or that name with a number, is taken for an
+  export's, unless it has the time or the inode that the picture had in the album. So a removed
+  picture that comes back with its old inode, or with no new export, stays at the top.
+- A picture's time is set again if something changes it, even where a person has placed the picture.
+- All exports are taken to be in one time zone. A text file is imported once, so `--dates` can't
+  correct it afterward.
+- A file that's private or still being written is skipped and named, and is tried again next time.
+- After an interrupted run, a picture that's back at exactly its old path is taken not to have moved.
