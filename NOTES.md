@@ -26,6 +26,9 @@
   alone, and so is a picture at the top that no message sent.
 - A message keeps the first file that it was matched with. A different file of that name stays at
   the top, unless a new message names it.
+- A message whose file never came is matched with the picture that had its name in another message,
+  or else with a file of that name in a subfolder. That match survives a rename. It gives way to a
+  file of that name that arrives at the top, unless a new message names that file.
 - A picture continues the latest burst within 3 hours of that burst's last picture. Otherwise it
   continues its sender's own last burst within 10 hours, or else starts an occasion, even by itself.
 - What a sender posts within 10 minutes of a picture that's a reply is part of that reply. A late

@@ -26,7 +26,16 @@ test "a message whose file never came is matched by its name" {
   var chat = chat_of(["2 10:00 Ana: [a.jpg]"])
   chat.merge(messages(["1 10:00 Ben: [a.jpg]", "3 10:00 Ben: [b.jpg]", "4 10:00 Ben: [c.jpg]"]))
   files: Map<Text, Digest> = Map.of_pairs([("a.jpg", digest("other")), ("b.jpg", digest("b"))])
-  guessed = chat.with_guesses(files)
-  expect guessed.pictures() == [digest("a"), digest("a"), digest("b"), none]
-  expect guessed.sendings().values() == [[0, 1], [2]]
+  chat.guess(files)
+  expect chat.pictures() == [digest("a"), digest("a"), digest("b"), none]
+  expect chat.sendings().values() == [[0, 1], [2]]
+}
+
+test "a guess gives way to the right file, but not to another guess" {
+  var chat = Chat {}
+  chat.merge(messages(["1 10:00 Ana: [a.jpg]"]))
+  for picture in ["first", "second"] { chat.guess(Map.of_pairs([("a.jpg", digest(picture))])) }
+  expect chat.pictures() == [digest("first")]
+  for picture in ["right", "later"] { chat.attach(Map.of_pairs([("a.jpg", digest(picture))])) }
+  expect chat.pictures() == [digest("right")]
 }

@@ -227,6 +227,34 @@ test "what the family sorted before the first run stays, and the rest of the occ
   })
 }
 
+test "what the family sorted before the first run keeps its message when it's renamed"
+    with scenarios {
+  with_tool(() => {
+    unpack(two_days[..1])
+    move("a.jpg", "Park/a.jpg")
+    sort_album()
+    move("Park/a.jpg", "Park/us.jpg")
+    unpack(late_reply + ["2023-02-01 09:00 Ben: [a~2.jpg]"])
+    sort_album()
+    expect pictures() == ["Park/late.jpg", "Park/us.jpg"]
+    expect time_of("Park/us.jpg") == "2021-06-01T10:00:00.000Z"
+  })
+}
+
+test "what the family sorted before the first run keeps its message when its name is reused"
+    with scenarios {
+  with_tool(() => {
+    unpack(two_days[..1])
+    move("a.jpg", "Park/a.jpg")
+    sort_album()
+    unpack(["9 12:00 Cy: [a.jpg] | zoo"])
+    write_file("a/a.jpg", "another phone's picture")
+    sort_album()
+    expect pictures() == ["2021-06-09 zoo/a.jpg", "Park/a.jpg"]
+    expect time_of("2021-06-09 zoo/a.jpg") == "2021-06-09T12:00:00.000Z"
+  })
+}
+
 test "an overlapping export adds each picture once, whatever it's called there" with scenarios {
   with_tool(() => {
     unpack(two_days)

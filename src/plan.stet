@@ -1,12 +1,12 @@
 // Decides where each file goes, without touching the disk.
 import ./catalog { Catalog }
-import ./chat { Chat, Digest }
+import ./chat { Digest }
 import ./folders
 import ./greetings
 import ./homes
 import ./names { Taken }
 import ./picture { Dating }
-import ./sightings { Sightings }
+import ./sightings
 import ./survey { Survey }
 import ./timeline { Post, Timeline }
 import ./titles { Vocabulary }
@@ -22,51 +22,51 @@ pub data Plan { redatings: List<Redating>, moves: List<Move>, unsent: Int }
 // Returns the work to do, and notes in the catalog where each picture is about to go.
 pub fn make(edit catalog: Catalog, survey: Survey, has_new_export: Bool) -> Plan {
   earlier_greetings = catalog.pictures_in(catalog.greetings_folder)
-  Sightings { chat, unpacked } = sightings.update(edit catalog, survey, has_new_export)
+  unpacked = sightings.update(edit catalog, survey, has_new_export)
   folders.follow(edit catalog, earlier_greetings)
-  find_greetings(edit catalog, chat)
+  find_greetings(edit catalog)
   var taken = copy survey.taken
-  find_occasions(edit catalog, chat, edit taken)
+  find_occasions(edit catalog, edit taken)
   var moves = send_pictures_home(edit catalog, edit taken)
   moves.append(set_aside(catalog, unpacked, edit taken))
   unsent = catalog.files.count((path, file) => {
     names.is_at_top(path) and not catalog.pictures.has(file.digest)
   })
 
-  Plan { redatings: wrong_times(catalog, chat, moves), moves, unsent }
+  Plan { redatings: wrong_times(catalog, moves), moves, unsent }
 }
 
 // A removed picture that has come back isn't at its own path, but at one that's about to move.
-fn wrong_times(catalog: Catalog, chat: Chat, moves: [Move]) -> List<Redating> {
+fn wrong_times(catalog: Catalog, moves: [Move]) -> List<Redating> {
   returns = moves.filter(move => names.folder_of(move.to) == names.removed_folder)
   returned = Map.of(returns, move => (catalog.files[move.from].digest, move.from))
-  chat.sendings().filter_map((digest, positions) => {
+  catalog.chat.sendings().filter_map((digest, positions) => {
     picture = catalog.pictures[digest]
     path = if catalog.file_of(digest) is none { try returned.get(digest) } else { picture.path }
-    sent = chat.entries[positions[0]].message.time
+    sent = catalog.chat.entries[positions[0]].message.time
     is_right = picture.dating == Dating { sent, modified: catalog.files[path].stat.modified }
     if is_right { none } else { Redating { path, sent } }
   })
 }
 
 // If the family keeps a greeting with an occasion, it's part of that occasion.
-fn find_greetings(edit catalog: Catalog, chat: Chat) {
-  for digest in greetings.find(chat) {
+fn find_greetings(edit catalog: Catalog) {
+  for digest in greetings.find(catalog.chat) {
     edit picture = catalog.pictures[digest]
     if picture.standing is not :placed or picture.home is :undecided { picture.home = :greetings }
   }
 }
 
-fn find_occasions(edit catalog: Catalog, chat: Chat, edit taken: Taken) {
+fn find_occasions(edit catalog: Catalog, edit taken: Taken) {
   left_out = catalog.pictures.keys().filter(digest => catalog.pictures[digest].home is :greetings)
-  timeline = Timeline.of(chat, greetings: Set.of(left_out))
-  vocabulary = Vocabulary.of(chat)
+  timeline = Timeline.of(catalog.chat, greetings: Set.of(left_out))
+  vocabulary = Vocabulary.of(catalog.chat)
   kept = timeline.posts.map(post => catalog.pictures[post.picture].home.folder())
   for folder in kept.filter_map(folder => folder) { taken.add(folder) }
   posts_by_burst = timeline.posts.filter(post => not post.is_late).group_by(post => post.burst)
   chosen = homes.choose(timeline, kept, burst => {
     family_folder(catalog, posts_by_burst[burst])
-      else taken.new_folder(vocabulary.title(chat, timeline.bursts[burst]))
+      else taken.new_folder(vocabulary.title(catalog.chat, timeline.bursts[burst]))
   })
 
   for at, post in timeline.posts { catalog.pictures[post.picture].home = :occasion(chosen[at]) }

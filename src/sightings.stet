@@ -1,16 +1,14 @@
 // Brings the catalog up to date with the files that are in the album now.
 import ./catalog { Catalog }
-import ./chat { Chat, Digest }
+import ./chat { Digest }
 import ./names
 import ./picture { Picture }
 import ./survey { File, Survey }
 
-// `chat` has a picture for each message that has one. `unpacked` has the paths of the files that
-// seem to have come straight from an export, and not from a person's hand.
-pub data Sightings { chat: Chat, unpacked: Set<Text> }
-
+// Returns the paths of the files that seem to have come straight from an export, and not from a
+// person's hand.
 // `has_new_export` says whether an export has arrived since the last run that finished.
-pub fn update(edit catalog: Catalog, survey: Survey, has_new_export: Bool) -> Sightings {
+pub fn update(edit catalog: Catalog, survey: Survey, has_new_export: Bool) -> Set<Text> {
   unpacked = unpacked_paths(catalog, survey)
   var copies = Map<Digest, List<Text>>()
   for path, file in survey.files { copies.get_or_insert(file.digest, []).push(path) }
@@ -34,8 +32,8 @@ pub fn update(edit catalog: Catalog, survey: Survey, has_new_export: Bool) -> Si
   }
 
   catalog.chat.attach(loose)
-  chat = catalog.chat.with_guesses(filed)
-  for entry in chat.entries {
+  catalog.chat.guess(filed)
+  for entry in catalog.chat.entries {
     digest = entry.picture else continue
     if catalog.pictures.has(digest) { continue }
     catalog.pictures[digest] = match copies[digest].first_where(path => not names.is_at_top(path)) {
@@ -44,7 +42,7 @@ pub fn update(edit catalog: Catalog, survey: Survey, has_new_export: Bool) -> Si
     }
   }
 
-  Sightings { chat, unpacked: unpacked.difference(placed) }
+  unpacked.difference(placed)
 }
 
 fn unpacked_paths(catalog: Catalog, survey: Survey) -> Set<Text> {
