@@ -52,4 +52,6 @@
 - All exports are taken to be in one time zone. A text file is imported once, so `--dates` can't
   correct it afterward.
 - A file that's private or still being written is skipped and named, and is tried again next time.
+  A picture that's skipped, or whose folder is, doesn't count as removed or moved, and an export's
+  copies of it wait at the top until it can be read.
 - After an interrupted run, a picture that's back at exactly its old path is taken not to have moved.

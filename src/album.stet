@@ -27,6 +27,7 @@ pub type Album {
   folder: io.Folder,
   _lock: io.Lock,
   local_zone: Zone,
+  skipped: Set<Text> = Set(),  // the files and folders that the survey couldn't read
   pub readonly problems: List<io.Error> = [],
 }
 
@@ -48,8 +49,13 @@ pub fn Album.save(self, catalog: Catalog, previous: Catalog) {
   changed = catalog.files.keys().filter(path => previous.files.get(path) != catalog.files[path])
   left = previous.files.keys().filter(path => not catalog.files.has(path))
   @folder.make_folders(names.own_folder)
-  @folder.sync_all(names.with_folders(changed + [names.copies_folder] + left))
+  @sync(changed + [names.copies_folder] + left)
   @folder.save(catalog_path, catalog.encode())
+}
+
+// Syncs these paths and the folders above them, apart from what we can't open.
+fn Album.sync(self, paths: [Text]) {
+  @folder.sync_all(names.with_folders(paths).filter(path => not names.is_within(path, @skipped)))
 }
 
 // Returns the file's new state, or none after a problem.
@@ -90,7 +96,7 @@ pub fn Album.move_all(edit self, moves: [Move], files: Map<Text, File>) -> List<
     ready.add(folder)
   }
 
-  @folder.sync_all(names.with_folders(ready.keys()))
+  @sync(ready.keys())
   var made = List<Move>()
   for move in moves {
     if not ready.has(names.folder_of(move.to)) { continue }
@@ -128,12 +134,11 @@ fn fail_if_changed(folder: io.Folder, path: Str, file: File) {
 // Finds every picture outside hidden folders, and the text files at the top. It follows no links.
 // A picture at the top is always read, since an export may overwrite it and keep its size and time.
 pub fn Album.survey(edit self, known: Map<Text, File>) -> Survey {
-  var unreadable = List<io.Error>()
+  var unreadable = List<(Text, io.Error)>()
   entries = @folder.walk(
     enter: path => is_surveyed(path),
-    on_failure: (_, failure) => unreadable.push(failure),
+    on_failure: (path, failure) => unreadable.push((path, failure)),
   )
-  for failure in unreadable { @skip(failure) }
 
   var survey = Survey {}, unread = List<io.Entry>()
   for entry in entries {
@@ -151,16 +156,21 @@ pub fn Album.survey(edit self, known: Map<Text, File>) -> Survey {
         unread.push(entry)
       }
     } else if names.is_text(entry.name) and names.is_at_top(entry.name) {
-      survey.texts.push(read_text_file(@folder, entry.name)) catch failure { @skip(failure) }
+      survey.texts.push(read_text_file(@folder, entry.name)) catch failure {
+        unreadable.push((entry.name, failure))
+      }
     }
   }
 
   for at, reading in cores.map(unread, entry => read_picture(@folder, entry.name)) {
     match reading {
       :read(digest) => survey.files[unread[at].name] = File { digest, stat: unread[at].stat }
-      :failed(failure) => @skip(failure)
+      :failed(failure) => unreadable.push((unread[at].name, failure))
     }
   }
+
+  for (path, failure) in unreadable { @skip(path, failure) }
+  survey.skipped = @skipped
 
   survey
 }
@@ -174,8 +184,9 @@ fn is_surveyed(folder: Str) -> Bool {
 
 // Goes on without a file that's private, gone or still being written. Any other failure stops the
 // run, because a failing disk could make pictures look as if the family had removed them.
-fn Album.skip(edit self, failure: io.Error) {
+fn Album.skip(edit self, path: Str, failure: io.Error) {
   if failure.reason is not :denied | :missing | :busy { fail failure }
+  @skipped.add(path)
   @problems.push(failure)
 }
 

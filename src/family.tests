@@ -1,4 +1,5 @@
 // Helpers that play the family, on a simulated machine whose album is the folder `a`.
+import file_details
 import io
 import server/scenarios { main_host, run_command, write_file }
 import ./export
@@ -44,4 +45,11 @@ pub fn move(from: Str, to: Str) {
     if not names.is_at_top(to) { io.make_folders(in_album(names.folder_of(to))) }
     io.rename(in_album(from), in_album(to))
   })
+}
+
+// Makes a file or a folder unreadable for the length of `scene`.
+pub fn while_private(path: Str, scene: fn()) {
+  main_host().run_function(() => file_details.chmod(in_album(path), 0))
+  scene()
+  main_host().run_function(() => file_details.chmod(in_album(path), 0o755))
 }

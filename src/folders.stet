@@ -1,11 +1,13 @@
 // Follows what the family does to the folders: renaming, moving, merging and refiling.
 import ./catalog { Catalog }
 import ./chat { Digest }
+import ./names
+import ./survey { Survey }
 
 // `greetings` has the pictures that were in the greetings' folder after the last run.
-pub fn follow(edit catalog: Catalog, greetings: [Digest]) {
+pub fn follow(edit catalog: Catalog, survey: Survey, greetings: [Digest]) {
   follow_greetings(edit catalog, greetings)
-  follow_occasions(edit catalog)
+  follow_occasions(edit catalog, survey)
   adopt_refiled_pictures(edit catalog)
 }
 
@@ -28,11 +30,16 @@ fn follow_greetings(edit catalog: Catalog, greetings: [Digest]) {
 
 // An occasion whose folder has none of its pictures left is now wherever most of them are. Going by
 // pictures, and not by the folder's inode, also works after a restore or a move to another disk.
-fn follow_occasions(edit catalog: Catalog) {
+fn follow_occasions(edit catalog: Catalog, survey: Survey) {
   var whereabouts = Map<Text, List<Text>>()
   for digest, picture in catalog.pictures {
-    folder = catalog.folder_of(digest) else continue
-    if folder == catalog.greetings_folder { continue }
+    folder = if survey.was_skipped(picture.path) {
+      Text(names.folder_of(picture.path))
+    } else {
+      catalog.folder_of(digest) else continue
+    }
+
+    if folder is "" | names.removed_folder or folder == catalog.greetings_folder { continue }
     whereabouts.get_or_insert(picture.home.folder() else continue, []).push(folder)
   }
 

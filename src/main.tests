@@ -1,7 +1,7 @@
 // These tests run the real main on a simulated machine.
 import file_details
 import server/scenarios { CommandResult, main_host, remove_file, run_command, write_file }
-import ./family { in_album, move, pictures, sort_album, time_of, unpack, with_tool }
+import ./family { in_album, move, pictures, sort_album, time_of, unpack, while_private, with_tool }
 import ./samples { contents_of, export_of }
 
 const two_days: List<Str> = [
@@ -494,5 +494,34 @@ test "an export that can't be read isn't reported as missing" with scenarios {
     main_host().run_function(() => file_details.chmod("a/chat.txt", 0))
     expect run_command("a")
       == CommandResult { exit_code: 2, stderr: "occasions: \"a/chat.txt\": access is denied\n" }
+  })
+}
+
+test "a picture that can't be read for a while isn't added again" with scenarios {
+  with_tool(() => {
+    unpack(two_days)
+    sort_album()
+    (place, private) = each(("Best/a.jpg", "Best"), ("a.jpg", "a.jpg"))
+    move("2021-06-01 picnic/a.jpg", place)
+    sort_album()
+    while_private(private, () => {
+      unpack(["1 10:00 Mum: [a~2.jpg]"])
+      for _ in 0..2 { expect run_command("a").exit_code == 1 }
+    })
+
+    sort_album()
+    expect pictures() == two_days_sorted[1..] + [Text(place)]
+  })
+}
+
+test "an occasion whose folder can't be read isn't taken to have moved" with scenarios {
+  with_tool(() => {
+    unpack(two_days)
+    sort_album()
+    move("2021-06-01 picnic/b.jpg", "Best/b.jpg")
+    unpack(late_reply)
+    while_private("2021-06-01 picnic", () => expect run_command("a").exit_code == 1)
+    sort_album()
+    expect pictures().has("2021-06-01 picnic/late.jpg")
   })
 }

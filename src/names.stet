@@ -45,6 +45,13 @@ pub fn with_folders(paths: [Text]) -> List<Text> {
 
 expect with_folders(["a/b/c", "a/d"]) == ["a/b/c", "a/d", "a/b", "a", ""]
 
+// Whether the path is one of these, or is below one.
+pub fn is_within(path: Str, places: Set<Text>) -> Bool {
+  not places.is_empty() and with_folders([path]).any(above => places.has(above))
+}
+
+expect is_within("a/b/c", Set.of(["a"])) and not is_within("ab/c", Set.of(["a", "ab/c/d"]))
+
 pub fn is_hidden(path: Str) -> Bool { path.starts_with(".") or path.contains("/.") }
 
 // Returns "a.jpg" for "a (2).jpg", which is what a file manager calls a second file of that name.

@@ -23,7 +23,7 @@ pub data Plan { redatings: List<Redating>, moves: List<Move>, unsent: Int }
 pub fn make(edit catalog: Catalog, survey: Survey, has_new_export: Bool) -> Plan {
   earlier_greetings = catalog.pictures_in(catalog.greetings_folder)
   unpacked = sightings.update(edit catalog, survey, has_new_export)
-  folders.follow(edit catalog, earlier_greetings)
+  folders.follow(edit catalog, survey, earlier_greetings)
   find_greetings(edit catalog)
   var taken = copy survey.taken
   find_occasions(edit catalog, edit taken)

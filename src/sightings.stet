@@ -13,6 +13,7 @@ pub fn update(edit catalog: Catalog, survey: Survey, has_new_export: Bool) -> Se
   var copies = Map<Digest, List<Text>>()
   for path, file in survey.files { copies.get_or_insert(file.digest, []).push(path) }
   for digest, edit picture in catalog.pictures {
+    if survey.was_skipped(picture.path) { continue }
     path = locate(picture, copies.get(digest) else continue, unpacked, catalog.files)
     is_sent_again = has_new_export and unpacked.has(path) and path != picture.path
     if not is_sent_again { picture.found_at(path) }
@@ -50,6 +51,12 @@ fn unpacked_paths(catalog: Catalog, survey: Survey) -> Set<Text> {
   var unpacked = Set<Text>()
   for path, file in survey.files {
     if not names.is_at_top(path) or came_from_album(catalog, file) { continue }
+
+    // Until its picture can be seen again, this could be an extra copy or the only one.
+    if catalog.pictures.get(file.digest) is some(picture) and survey.was_skipped(picture.path) {
+      continue
+    }
+
     if attachments.has(path) or attachments.has(names.without_number(path) else continue) {
       unpacked.add(path)
     }

@@ -13,4 +13,8 @@ pub data Survey {
   files: Map<Text, File> = Map(),
   texts: List<TextFile> = [],
   taken: names.Taken = names.Taken(),
+  skipped: Set<Text> = Set(),  // the files and folders that couldn't be read
 }
+
+// Whether a file may be at this path although `files` doesn't have it.
+pub fn Survey.was_skipped(self, path: Str) -> Bool { names.is_within(path, @skipped) }
