@@ -1,6 +1,6 @@
 // The rules in NOTES.md, over generated histories of overlapping exports and the family's changes.
-import server/scenarios { read_file, remove_file, write_file }
-import ./family { move, pictures, sort_album, time_of, unpack, with_tool }
+import server/scenarios { read_file, remove_file, run_command, write_file }
+import ./family { move, pictures, sort_album, time_of, unpack, while_private, with_tool }
 import ./names
 
 // A message of the chat: its day and time, its sender and any quote, and its picture.
@@ -28,6 +28,7 @@ table Place | folder: Str {
 
 type Step =
   | export(first: Line, last: Line, is_other_phone: Bool)
+  | export_with_private(first: Line, last: Line, is_other_phone: Bool, Pick)
   | refile(Pick, Place, is_renamed: Bool)
   | rename_folder(Pick)
   | delete(Pick)
@@ -37,7 +38,9 @@ type History = List<Step> where it.size <= 10
 
 // What the family knows. A picture is known by its contents.
 data Memory {
+  lines: Set<Size> = Set(),  // those of the script that have been exported
   placed: Set<Text> = Set(),
+  deleted: Set<Text> = Set(),
   first_sent: Map<Text, Text> = Map(),
   has_refiled: Bool = false,
 }
@@ -49,21 +52,28 @@ fn paths_by_picture() -> Map<Text, Text> {
   paths
 }
 
-fn Memory.sort_and_check(edit self, lines: [Size], is_other_phone: Bool) {
-  before = paths_by_picture()
-  if not lines.is_empty() {
-    unpack(
-      lines
-        .map(at => {
-          (when, sender, picture) = script[at]
-          name = if is_other_phone and picture != "a" { "{picture}~{at}" } else { "{picture}" }
-          "{when} {sender}[{name}.jpg]"
-        })
-        .map(line => line[..])
-    )
-  }
+fn lines_between(a: Line, b: Line) -> List<Size> {
+  List.filled_by((a - b).abs() + 1, at => min(a, b) + at)
+}
 
-  is_late_new = not @first_sent.has("late")
+fn unpack_lines(lines: [Size], is_other_phone: Bool) {
+  unpack(
+    lines
+      .map(at => {
+        (when, sender, picture) = script[at]
+        name = if is_other_phone and picture != "a" { "{picture}~{at}" } else { "{picture}" }
+        "{when} {sender}[{name}.jpg]"
+      })
+      .map(line => line[..])
+  )
+}
+
+// Does `arrive`, which brings these lines of the script, and then sorts the album.
+fn Memory.sort_and_check(edit self, lines: [Size], arrive: fn()) {
+  before = paths_by_picture()
+  arrive()
+  is_late_new = not @first_sent.has("late") and not @placed.has("late")
+  @lines.extend(lines)
   for at in lines {
     (when, _, picture) = script[at]
     time = "2021-06-{when.replace(" ", "T")}:00.000Z"
@@ -73,16 +83,42 @@ fn Memory.sort_and_check(edit self, lines: [Size], is_other_phone: Bool) {
   sort_album()
   after = paths_by_picture()
   for picture, path in before {
-    may_move = picture == "g" and not @placed.has(picture)
+    may_move = @lines.count(at => script[at].2 == picture) >= 3 and not @placed.has(picture)
     expect after[picture] == path or (may_move and names.folder_of(after[picture]) != "")
   }
 
   for at in lines { expect after.has(script[at].2) }
-  for picture, path in after { expect time_of(path) == @first_sent[picture] }
+  for picture, path in after {
+    expect time_of(path) == @first_sent[picture]
+    expect not names.is_at_top(path) or @placed.has(picture) or @deleted.has(picture)
+  }
 
   if is_late_new and after.has("late") and after.has("a") and not @has_refiled {
     expect names.folder_of(after["late"]) == names.folder_of(after["a"])
   }
+}
+
+// The family sorts the first export by hand, into a folder for each day.
+fn Memory.presort(edit self, lines: [Size]) {
+  for at in lines {
+    (when, _, picture) = script[at]
+    if not @placed.has(picture) { move("{picture}.jpg", "Day {when[..2]}/{picture}.jpg") }
+    @placed.add(picture)
+  }
+}
+
+// An export arrives, and a run is made while the folder or the file of one picture is private.
+fn Memory.sort_with_private(edit self, lines: [Size], is_other_phone: Bool, pick: Pick) {
+  @sort_and_check([], () => {})
+  paths = pictures()
+  if paths.is_empty() { return }
+  path = paths[pick % paths.size]
+  @sort_and_check(lines, () => {
+    unpack_lines(lines, is_other_phone)
+    while_private(if names.is_at_top(path) { path } else { names.folder_of(path) }, () => {
+      expect run_command("a").exit_code == 1
+    })
+  })
 }
 
 fn Memory.change(edit self, step: Step, number: Int) {
@@ -100,6 +136,7 @@ fn Memory.change(edit self, step: Step, number: Int) {
     @has_refiled = true
   } else if step is :delete(_) {
     remove_file("a/{path}")
+    @deleted.add(picture)
     @has_refiled = true
   } else if not names.is_at_top(path) {
     move(names.folder_of(path), "Ours {number}")
@@ -109,21 +146,32 @@ fn Memory.change(edit self, step: Step, number: Int) {
   }
 }
 
-test "the rules hold through any history" (first: Line, history: History) with scenarios {
+test "the rules hold through any history" (first: Line, is_presorted: Bool, history: History)
+    with scenarios {
   set_time_limit(120s)
   with_tool(() => {
     write_file("a/chat.txt", "")
     var memory = Memory {}
-    memory.sort_and_check(List.filled_by(first + 1, at => at), is_other_phone: false)
+    opening = lines_between(0, first)
+    if is_presorted {
+      unpack_lines(opening, is_other_phone: false)
+      memory.presort(opening)
+    }
+
+    memory.sort_and_check(opening, () => {
+      if not is_presorted { unpack_lines(opening, is_other_phone: false) }
+    })
+
     for number, step in history + [:run] {
       match step {
         :export(a, b, is_other_phone) => {
-          memory.sort_and_check(
-            List.filled_by((a - b).abs() + 1, at => min(a, b) + at),
-            is_other_phone,
-          )
+          lines = lines_between(a, b)
+          memory.sort_and_check(lines, () => unpack_lines(lines, is_other_phone))
         }
-        :run => memory.sort_and_check([], is_other_phone: false)
+        :export_with_private(a, b, is_other_phone, pick) => {
+          memory.sort_with_private(lines_between(a, b), is_other_phone, pick)
+        }
+        :run => memory.sort_and_check([], () => {})
         else => memory.change(step, number)
       }
     }
