@@ -9,7 +9,7 @@ import ./survey { File }
 
 pub data Catalog {
   exports: Set<Digest> = Set(),  // those that have been imported in full
-  chat: Chat = Chat {},
+  chat: Chat = Chat(),
   pictures: Map<Digest, Picture> = Map(),
   greetings_folder: Text = "Greetings",
   files: Map<Text, File> = Map(),  // This saves reading a file again if it hasn't changed.

@@ -1,4 +1,5 @@
 // Everything that the exports so far have said, as one conversation.
+import bytes { Bytes }
 import ./export { Message }
 
 // The SHA-256 of a file. A picture is known by this, since its name differs between exports.
@@ -8,14 +9,46 @@ pub type Digest = [u8; 32]
 // file arrives.
 pub data Entry { message: Message, picture: Digest? = none, is_guess: Bool = false }
 
-// The entries are in order of time.
-pub data Chat { entries: List<Entry> = [] }
+pub type Chat { pub readonly entries: List<Entry> = [] }
+  // The entries are in order of time.
+  claim every at in 1..@entries.size { @entries[at - 1].message.time <= @entries[at].message.time }
+
+pub Chat is Bytes
+
+pub fn Chat.new() -> Chat { Chat {} }
+
+pub spec fn Chat.has(self, message: Message) -> Bool {
+  any entry in @entries { entry.message == message }
+}
 
 // Adds the messages that aren't here yet.
 pub fn Chat.merge(edit self, messages: [Message]) {
+  // No message is lost, and none loses its picture.
+  claim every message in messages { @has(message) }
+  claim every entry in old @entries { @entries.has(entry) }
+
+  // None is made up, and none is added twice.
+  claim every entry in @entries {
+    (old @entries).has(entry)
+      or (messages.has(entry.message)
+        and entry.picture is none
+        and @entries.count(other => other.message == entry.message) == 1)
+  }
+
   if messages.is_empty() { return }
   var seen = Set.of(@entries.map(entry => entry.message))
   for message in messages {
+    invariant every other: Message {
+      seen.has(other) == @entries.any(entry => entry.message == other)
+    }
+
+    invariant every entry in @entries {
+      (old @entries).has(entry)
+        or (messages.has(entry.message)
+          and entry.picture is none
+          and @entries.count(other => other.message == entry.message) == 1)
+    }
+
     if seen.has(message) { continue }
     seen.add(message)
     @entries.push(Entry { message })
@@ -28,6 +61,15 @@ pub fn Chat.merge(edit self, messages: [Message]) {
 // another phone's export may use the same name for a different picture. The file also replaces a
 // guess, unless it came for a message that had no picture at all.
 pub fn Chat.attach(edit self, files: Map<Text, Digest>) {
+  claim @entries.size == old @entries.size
+  claim every at, was in old @entries {
+    @entries[at].message == was.message
+      and if was.picture is not none and not was.is_guess { @entries[at] == was }
+      and if was.picture is none and was.message.attachment is some(name) {
+        @entries[at].picture == files.get(name)
+      }
+  }
+
   awaited = Set.of(@entries.filter_map(entry => if entry.picture is none {
     entry.message.attachment
   } else {
@@ -45,6 +87,11 @@ pub fn Chat.attach(edit self, files: Map<Text, Digest>) {
 // Makes a guess for each message whose file never came: the picture that had its name in another
 // message, or else the one in `files`. A guess is kept, since the family may rename that picture.
 pub fn Chat.guess(edit self, take files: Map<Text, Digest>) {
+  claim @entries.size == old @entries.size
+  claim every at, was in old @entries {
+    @entries[at].message == was.message and if was.picture is not none { @entries[at] == was }
+  }
+
   for entry in @entries {
     if entry.message.attachment is some(name) and entry.picture is some(picture) {
       files[name] = picture

@@ -1,7 +1,7 @@
 // Helpers for writing a small chat in a test.
 import sha256
-import ./chat { Chat, Digest, Entry }
-import ./export
+import ./chat { Chat, Digest }
+import ./export { Message }
 
 pub fn digest(contents: Str) -> Digest { sha256.sha256(contents) }
 
@@ -24,11 +24,13 @@ pub fn export_of(lines: [Str]) -> Text {
 pub fn contents_of(name: Str) -> Str { name.cut('.').0.cut('~').0 }
 
 pub fn chat_of(lines: [Str]) -> Chat {
-  messages = export.parse(export_of(lines)) catch _ { panic("ambiguous dates") }
-  Chat {
-    entries: messages.map(message => Entry {
-      message,
-      picture: message.attachment.map(name => digest(contents_of(name))),
-    }),
-  }
+  chat_with(export.parse(export_of(lines)) catch _ { panic("ambiguous dates") })
+}
+
+pub fn chat_with(messages: [Message]) -> Chat {
+  names = messages.filter_map(message => message.attachment)
+  var chat = Chat()
+  chat.merge(messages)
+  chat.attach(Map.of(names, name => (name, digest(contents_of(name)))))
+  chat
 }

@@ -1,4 +1,5 @@
-import ./samples { chat_of }
+import ./export { Message }
+import ./samples { chat_of, chat_with }
 import ./timeline { Timeline }
 
 fn titles_of(chat: Chat) -> List<Text> {
@@ -46,9 +47,8 @@ test "with nothing telling said, the title has the sender" {
 }
 
 test "whatever is said, a title is one harmless file name" (said: Text, sender: Text) {
-  var chat = chat_of(["1 10:00 Ana: [a.jpg]"])
-  chat.entries[0].message.text = "../{said}"
-  chat.entries[0].message.sender = "../{sender}"
+  plain = chat_of(["1 10:00 Ana: [a.jpg]"]).entries[0].message
+  chat = chat_with([Message { ..plain, text: "../{said}", sender: "../{sender}" }])
   title = titles_of(chat)[0]
   expect title.starts_with("2021-06-01 ") and title.size <= 200
   expect title.chars.all(c => c is not '/' | '.' and not c.is_unsafe_to_print())
