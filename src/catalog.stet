@@ -39,6 +39,62 @@ test "a catalog with any byte changed is refused" {
   expect Catalog.decode(saved) is none
 }
 
+// Whether this file, going by its time or its inode, is one that we had in the album.
+pub spec fn Catalog.knows(self, file: File) -> Bool {
+  @pictures.get(file.digest) is some(picture)
+    and ((picture.dating is some(dating) and dating.modified == file.stat.modified)
+      or (@files.get(picture.path) is some(was)
+        and was.digest == file.digest
+        and was.stat.is_same_file(file.stat)))
+}
+
+// Whether a file that's found at this path is the program's to move. It is if it's where the
+// program left it, or else if it's at the top and hasn't been in the album before.
+pub spec fn Catalog.may_move(self, path: Str, file: File) -> Bool {
+  (@pictures.get(file.digest) is some(picture) and picture.is_ours_at(path))
+    or (names.is_at_top(path) and not @knows(file))
+}
+
+// Whether a person has put a picture at this path.
+pub spec fn Catalog.is_placed(self, path: Str) -> Bool {
+  @files.get(path) is some(file)
+    and @pictures.get(file.digest) is some(picture)
+    and picture.standing is :placed
+    and picture.path == path
+}
+
+// Whether every picture that was a person's in the `earlier` catalog still is.
+pub spec fn Catalog.keeps_placed(self, earlier: Catalog) -> Bool {
+  every digest, was in earlier.pictures {
+    if was.standing is :placed {
+      @pictures.get(digest) is some(now) and now.standing is :placed
+    }
+  }
+}
+
+// Whether this has each of the `earlier` catalog's pictures, as a person's unless it's where we
+// left it. A picture that's new here hasn't been sorted.
+pub spec fn Catalog.keeps_track(self, earlier: Catalog) -> Bool {
+  every digest: Digest {
+    match earlier.pictures.get(digest) {
+      some(was) =>
+        @pictures.get(digest) is some(now) and (now.standing is :placed or was.is_ours_at(now.path))
+      none => if @pictures.get(digest) is some(now) { now.standing is not :sorted }
+    }
+  }
+}
+
+// Whether this has the same messages, files and pictures as `earlier`, all in the same places.
+pub spec fn Catalog.has_same_places(self, earlier: Catalog) -> Bool {
+  identical(@chat, earlier.chat) and identical(@files, earlier.files) and every digest: Digest {
+    match earlier.pictures.get(digest) {
+      some(was) =>
+        @pictures.get(digest) is some(now) and now.path == was.path and now.standing == was.standing
+      none => not @pictures.has(digest)
+    }
+  }
+}
+
 // Returns none if the picture is no longer in the album.
 pub fn Catalog.file_of(self, digest: Digest) -> File? {
   file = try @files.get(@pictures[digest].path)
@@ -69,12 +125,16 @@ pub fn Catalog.placed_paths(self) -> Set<Text> {
 }
 
 pub fn Catalog.record_time(edit self, path: Str, sent: Moment, stat: io.Stat) {
+  claim @keeps_placed(old self)
+
   @files[path].stat = stat
   @pictures[@files[path].digest].dating = Dating { sent, modified: stat.modified }
 }
 
 // The file is the picture itself, and not an extra copy, unless it went to a hidden folder.
 pub fn Catalog.record_move(edit self, from: Str, to: Str) {
+  claim @keeps_placed(old self)
+
   file = @files.swap_remove(from) else panic("only surveyed files are moved")
   if names.is_hidden(to) { return }
   @files[to] = file

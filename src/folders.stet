@@ -6,6 +6,8 @@ import ./survey { Survey }
 
 // `greetings` has the pictures that were in the greetings' folder after the last run.
 pub fn follow(edit catalog: Catalog, survey: Survey, greetings: [Digest]) {
+  claim catalog.has_same_places(old catalog)
+
   follow_greetings(edit catalog, greetings)
   follow_occasions(edit catalog, survey)
   adopt_refiled_pictures(edit catalog)
@@ -21,6 +23,8 @@ pub fn most_common(folders: [Text]) -> (Text, Int)? {
 
 // Most of them have to have moved, since people also rescue one greeting and delete the rest.
 fn follow_greetings(edit catalog: Catalog, greetings: [Digest]) {
+  claim catalog.has_same_places(old catalog)
+
   if not catalog.pictures_in(catalog.greetings_folder).is_empty() { return }
   (folder, count) =
     most_common(greetings.filter_map(digest => catalog.folder_of(digest))) else return
@@ -31,6 +35,8 @@ fn follow_greetings(edit catalog: Catalog, greetings: [Digest]) {
 // An occasion whose folder has none of its pictures left is now wherever most of them are. Going by
 // pictures, and not by the folder's inode, also works after a restore or a move to another disk.
 fn follow_occasions(edit catalog: Catalog, survey: Survey) {
+  claim catalog.has_same_places(old catalog)
+
   var whereabouts = Map<Text, List<Text>>()
   for digest, picture in catalog.pictures {
     folder = if survey.was_skipped(picture.path) {
@@ -57,6 +63,8 @@ fn follow_occasions(edit catalog: Catalog, survey: Survey) {
 // A picture that a person moves into another occasion's folder now belongs to that occasion. A
 // folder that mostly has pictures from elsewhere, and none that we sorted, is a collection instead.
 fn adopt_refiled_pictures(edit catalog: Catalog) {
+  claim catalog.has_same_places(old catalog)
+
   var margins = Map<Text, Int>(), ours = Set<Text>()
   for digest, picture in catalog.pictures {
     folder = catalog.folder_of(digest) else continue

@@ -29,6 +29,25 @@ claim never uses files except [
 
 claim before io.Folder.save(_, path, _, _, _) { path == ".occasions/catalog" }
 
+// The only file that's ever moved is one that the survey found where we had left it, or at the top
+// and new to the album.
+claim before io.Folder.rename_new(_, from, _, _) {
+  last Album.load returned saved
+    and last Album.survey returned survey
+    and survey.files.get(from) is some(file)
+    and saved.may_move(from, file)
+}
+
+// Each move is one that was planned, so `plan.make`'s claims are about what's really done.
+claim before io.Folder.rename_new(_, from, to, _) {
+  last plan.make returned work and any move in work.moves { move.from == from and move.to == to }
+}
+
+// A picture that's marked as a person's is still marked in each catalog that's saved.
+claim before Album.save(_, catalog, _) {
+  last Album.load returned saved and catalog.keeps_placed(saved)
+}
+
 // Moves a chat's saved pictures into folders by occasion. FOLDER holds the pictures, and the text
 // export of the messages.
 data Options {
@@ -106,7 +125,12 @@ fn sort(path: Path, dates: DateOrder?, is_dry_run: Bool) -> Outcome {
     album.save(catalog, previous: saved)
     saved = catalog
     moves = album.move_all(work.moves, catalog.files)
-    for move in moves { catalog.record_move(move.from, move.to) }
+    for move in moves {
+      invariant catalog.keeps_placed(saved)
+
+      catalog.record_move(move.from, move.to)
+    }
+
     album.remove_emptied_folders(moves)
   }
 

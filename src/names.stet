@@ -27,7 +27,11 @@ pub fn folder_of(path: Str) -> Str {
   if name is none { "" } else { folder }
 }
 
-pub fn file_name(path: Str) -> Str { path.cut_last('/').1 else path }
+pub fn file_name(path: Str) -> Str {
+  claim is_at_top(result)
+
+  path.cut_last('/').1 else path
+}
 
 // Returns these paths and all the folders above them, once each.
 pub fn with_folders(paths: [Text]) -> List<Text> {
@@ -72,6 +76,9 @@ pub fn Taken.add(edit self, path: Str) { @paths.add(unicode.lower(path)) }
 
 // Returns an unused path for a file in `folder`, such as "a.jpg" or "a (2).jpg", and takes it.
 pub fn Taken.new_file(edit self, folder: Str, name: Str) -> Text {
+  claim not is_at_top(result)
+  claim if is_at_top(name) { folder_of(result) == folder }
+
   (stem, suffix) = name.cut_last('.')
   @first_free("{folder}/", stem, if suffix is some(text) { ".{text}" } else { "" })
 }
@@ -79,6 +86,11 @@ pub fn Taken.new_file(edit self, folder: Str, name: Str) -> Text {
 pub fn Taken.new_folder(edit self, name: Str) -> Text { @first_free("", name, "") }
 
 fn Taken.first_free(edit self, prefix: Str, stem: Str, suffix: Str) -> Text {
+  claim result.starts_with(prefix)
+  claim if not stem.has('/') and not suffix.has('/') {
+    every at in prefix.size..result.size { result[at] != '/' }
+  }
+
   var path = "{prefix}{stem}{suffix}", number = 1
   while @paths.has(unicode.lower(path)) {
     number += 1

@@ -1,6 +1,7 @@
 // What's remembered about one picture, and whether the program may move it.
 import bytes { Bytes }
 import system { FileTime }
+import ./names
 
 pub type Standing =
   | waiting  // It came with an export, and hasn't been moved yet.
@@ -31,12 +32,25 @@ pub type Picture {
     if old @standing is :placed { @standing is :placed }
   }
   claim if @standing is :placed { @moving_to is none }
+  // The program only takes pictures from the top to folders.
+  claim if @standing is :waiting { names.is_at_top(@path) }
+  claim if @standing is :sorted { not names.is_at_top(@path) }
+  claim if @moving_to is some(to) { not names.is_at_top(to) }
 
 pub Picture is Bytes
 
-pub fn Picture.arrived(path: Str) -> Picture { Picture { path, standing: :waiting } }
+pub fn Picture.arrived(path: Str) -> Picture {
+  require names.is_at_top(path)
+
+  Picture { path, standing: :waiting }
+}
 
 pub fn Picture.placed(path: Str) -> Picture { Picture { path, standing: :placed } }
+
+// Whether the picture is at this path by our doing, or was left there by an export.
+pub spec fn Picture.is_ours_at(self, path: Str) -> Bool {
+  @standing is not :placed and (@path == path or @moving_to == path)
+}
 
 // Notes where the picture is now. If that isn't our doing, it's a person's.
 pub fn Picture.found_at(edit self, path: Str) {
@@ -58,7 +72,7 @@ pub fn Picture.may_move(self) -> Bool {
 }
 
 pub fn Picture.send_to(edit self, path: Str) {
-  proved require @may_move()
+  proved require @may_move() and not names.is_at_top(path)
 
   @moving_to = path
 }

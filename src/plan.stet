@@ -21,6 +21,15 @@ pub data Plan { redatings: List<Redating>, moves: List<Move>, unsent: Int }
 
 // Returns the work to do, and notes in the catalog where each picture is about to go.
 pub fn make(edit catalog: Catalog, survey: Survey, has_new_export: Bool) -> Plan {
+  // A file that a person has moved or renamed since the last run isn't moved, and nor is a picture
+  // that's where they put it earlier.
+  claim every move in result.moves {
+    survey.files.get(move.from) is some(file) and (old catalog).may_move(move.from, file)
+  }
+
+  claim every move in result.moves { not catalog.is_placed(move.from) }
+  claim catalog.keeps_placed(old catalog)
+
   earlier_greetings = catalog.pictures_in(catalog.greetings_folder)
   unpacked = sightings.update(edit catalog, survey, has_new_export)
   folders.follow(edit catalog, survey, earlier_greetings)
@@ -51,6 +60,8 @@ fn wrong_times(catalog: Catalog, moves: [Move]) -> List<Redating> {
 
 // If the family keeps a greeting with an occasion, it's part of that occasion.
 fn find_greetings(edit catalog: Catalog) {
+  claim catalog.has_same_places(old catalog)
+
   for digest in greetings.find(catalog.chat) {
     edit picture = catalog.pictures[digest]
     if picture.standing is not :placed or picture.home is :undecided { picture.home = :greetings }
@@ -58,6 +69,8 @@ fn find_greetings(edit catalog: Catalog) {
 }
 
 fn find_occasions(edit catalog: Catalog, edit taken: Taken) {
+  claim catalog.has_same_places(old catalog)
+
   left_out = catalog.pictures.keys().filter(digest => catalog.pictures[digest].home is :greetings)
   timeline = Timeline.of(catalog.chat, greetings: Set.of(left_out))
   vocabulary = Vocabulary.of(catalog.chat)
@@ -80,6 +93,8 @@ fn family_folder(catalog: Catalog, posts: [Post]) -> Text? {
 }
 
 fn send_pictures_home(edit catalog: Catalog, edit taken: Taken) -> List<Move> {
+  claim catalog.has_same_places(old catalog)
+
   // Only a new picture or a sorted greeting is sent anywhere, so none that a person has placed.
   claim every move in result {
     any _, picture in old catalog.pictures {
@@ -87,6 +102,13 @@ fn send_pictures_home(edit catalog: Catalog, edit taken: Taken) -> List<Move> {
         and (picture.standing is :waiting
           or (picture.standing is :sorted and picture.home is :greetings))
     }
+  }
+
+  claim every move in result {
+    catalog.files.get(move.from) is some(file)
+      and catalog.pictures.get(file.digest) is some(picture)
+      and picture.path == move.from
+      and picture.may_move()
   }
 
   var moves = List<Move>()
@@ -110,6 +132,8 @@ fn send_pictures_home(edit catalog: Catalog, edit taken: Taken) -> List<Move> {
 // Clears away the files of an export that aren't new. A picture that the family has removed isn't
 // put back, but nor is it hidden among the copies, since this may be the only one.
 fn set_aside(catalog: Catalog, unpacked: Set<Text>, edit taken: Taken) -> List<Move> {
+  claim every move in result { unpacked.has(move.from) and not catalog.is_placed(move.from) }
+
   var moves = List<Move>(), returned = Set<Digest>()
   for path in unpacked {
     digest = catalog.files[path].digest

@@ -9,22 +9,54 @@ import ./survey { File, Survey }
 // person's hand.
 // `has_new_export` says whether an export has arrived since the last run that finished.
 pub fn update(edit catalog: Catalog, survey: Survey, has_new_export: Bool) -> Set<Text> {
+  claim identical(catalog.files, survey.files)
+  claim catalog.keeps_track(old catalog)
+  claim every path in result {
+    names.is_at_top(path) and survey.files.get(path) is some(file) and not (old catalog).knows(file)
+  }
+
   unpacked = unpacked_paths(catalog, survey)
-  var copies = Map<Digest, List<Text>>()
-  for path, file in survey.files { copies.get_or_insert(file.digest, []).push(path) }
+  copies = paths_by_digest(survey.files)
+  find_known_pictures(edit catalog, survey, copies, unpacked, has_new_export)
+  catalog.files = survey.files
+  placed = catalog.placed_paths()
+  match_messages(edit catalog, placed)
+  add_new_pictures(edit catalog, copies)
+  unpacked.difference(placed)
+}
+
+fn paths_by_digest(files: Map<Text, File>) -> Map<Digest, List<Text>> {
+  var paths = Map<Digest, List<Text>>()
+  for path, file in files { paths.get_or_insert(file.digest, []).push(path) }
+  paths
+}
+
+fn find_known_pictures(
+  edit catalog: Catalog,
+  survey: Survey,
+  copies: Map<Digest, List<Text>>,
+  unpacked: Set<Text>,
+  has_new_export: Bool,
+) {
+  claim catalog.keeps_track(old catalog)
+
   for digest, edit picture in catalog.pictures {
+    invariant catalog.keeps_track(old catalog)
+    invariant every other, was in old catalog.pictures {
+      if _rest.has(other) { catalog.pictures.get(other) == was }
+    }
+
     if survey.was_skipped(picture.path) { continue }
     path = locate(picture, copies.get(digest) else continue, unpacked, catalog.files)
     is_sent_again = has_new_export and unpacked.has(path) and path != picture.path
     if not is_sent_again { picture.found_at(path) }
   }
+}
 
-  catalog.files = survey.files
-  placed = catalog.placed_paths()
-
-  // An unknown file where a person had put a picture is their edit of it, and not a new arrival.
+// An unknown file where a person had put a picture is their edit of it, and not a new arrival.
+fn match_messages(edit catalog: Catalog, placed: Set<Text>) {
   var loose = Map<Text, Digest>(), filed = Map<Text, Digest>()
-  for path, file in survey.files {
+  for path, file in catalog.files {
     if not names.is_at_top(path) {
       filed[names.file_name(path)] = file.digest
     } else if catalog.pictures.has(file.digest) or not placed.has(path) {
@@ -34,6 +66,14 @@ pub fn update(edit catalog: Catalog, survey: Survey, has_new_export: Bool) -> Se
 
   catalog.chat.attach(loose)
   catalog.chat.guess(filed)
+}
+
+fn add_new_pictures(edit catalog: Catalog, copies: Map<Digest, List<Text>>) {
+  claim every digest, was in old catalog.pictures { catalog.pictures.get(digest) == was }
+  claim every digest, now in catalog.pictures {
+    (old catalog.pictures).has(digest) or now.standing is not :sorted
+  }
+
   for entry in catalog.chat.entries {
     digest = entry.picture else continue
     if catalog.pictures.has(digest) { continue }
@@ -42,11 +82,13 @@ pub fn update(edit catalog: Catalog, survey: Survey, has_new_export: Bool) -> Se
       none => Picture.arrived(entry.message.attachment else panic("a picture has a name"))
     }
   }
-
-  unpacked.difference(placed)
 }
 
 fn unpacked_paths(catalog: Catalog, survey: Survey) -> Set<Text> {
+  claim every path in result {
+    names.is_at_top(path) and survey.files.get(path) is some(file) and not catalog.knows(file)
+  }
+
   attachments = Set.of(catalog.chat.entries.filter_map(entry => entry.message.attachment))
   var unpacked = Set<Text>()
   for path, file in survey.files {
