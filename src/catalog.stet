@@ -55,12 +55,16 @@ pub spec fn Catalog.may_move(self, path: Str, file: File) -> Bool {
     or (names.is_at_top(path) and not @knows(file))
 }
 
+// The picture whose own file is at this path, so none for an extra copy.
+pub spec fn Catalog.picture_at(self, path: Str) -> Picture? {
+  file = @files.get(path) else return none
+  picture = @pictures.get(file.digest) else return none
+  if picture.path == path { picture } else { none }
+}
+
 // Whether a person has put a picture at this path.
 pub spec fn Catalog.is_placed(self, path: Str) -> Bool {
-  @files.get(path) is some(file)
-    and @pictures.get(file.digest) is some(picture)
-    and picture.standing is :placed
-    and picture.path == path
+  @picture_at(path) is some(picture) and picture.standing is :placed
 }
 
 // Whether every picture that was a person's in the `earlier` catalog still is.

@@ -144,7 +144,7 @@ fn print(outcome: Outcome) {
     Console.print(printf.replace_control_chars("{move.from} -> {move.to}"))
   }
 
-  copies = outcome.moves.count(move => names.folder_of(move.to) == names.copies_folder)
+  copies = outcome.moves.count(move => move.reason is :extra_copy)
   if copies > 0 {
     Console.print("Extra copies in {names.copies_folder}, which you can delete: {copies} more")
   }

@@ -11,13 +11,33 @@ import ./survey { Survey }
 import ./timeline { Post, Timeline }
 import ./titles { Vocabulary }
 
-pub data Move { from: Text, to: Text }
+pub type Reason =
+  | home        // The picture goes to its occasion, or to the greetings.
+  | extra_copy  // An export brought a picture that's in the album.
+  | came_back   // An export brought a picture that the family had removed.
+
+pub data Move { from: Text, to: Text, reason: Reason }
 
 // The file at `path` should have the time of its first message, which was `sent`.
 pub data Redating { path: Text, sent: Moment }
 
 // `unsent` counts the pictures at the top that no message sent.
 pub data Plan { redatings: List<Redating>, moves: List<Move>, unsent: Int }
+
+// Whether the move goes to the folder that its reason calls for.
+pub spec fn Move.goes_where_it_belongs(self, catalog: Catalog) -> Bool {
+  match @reason {
+    :home => catalog.picture_at(@from) is some(picture)
+      and picture.moving_to == @to
+      and match picture.home {
+        :occasion(folder) => names.folder_of(@to) == folder
+        :greetings => names.folder_of(@to) == catalog.greetings_folder
+        :undecided => false
+      }
+    :extra_copy => names.folder_of(@to) == names.copies_folder
+    :came_back => names.folder_of(@to) == names.removed_folder
+  }
+}
 
 // Returns the work to do, and notes in the catalog where each picture is about to go.
 pub fn make(edit catalog: Catalog, survey: Survey, has_new_export: Bool) -> Plan {
@@ -29,6 +49,16 @@ pub fn make(edit catalog: Catalog, survey: Survey, has_new_export: Bool) -> Plan
 
   claim every move in result.moves { not catalog.is_placed(move.from) }
   claim catalog.keeps_placed(old catalog)
+
+  claim every move in result.moves { move.goes_where_it_belongs(catalog) }
+
+  // Nothing is taken out of a folder but a greeting.
+  claim every move in result.moves {
+    names.is_at_top(move.from)
+      or (move.reason is :home
+        and catalog.picture_at(move.from) is some(picture)
+        and picture.home is :greetings)
+  }
 
   earlier_greetings = catalog.pictures_in(catalog.greetings_folder)
   unpacked = sightings.update(edit catalog, survey, has_new_export)
@@ -47,7 +77,7 @@ pub fn make(edit catalog: Catalog, survey: Survey, has_new_export: Bool) -> Plan
 
 // A removed picture that has come back isn't at its own path, but at one that's about to move.
 fn wrong_times(catalog: Catalog, moves: [Move]) -> List<Redating> {
-  returns = moves.filter(move => names.folder_of(move.to) == names.removed_folder)
+  returns = moves.filter(move => move.reason is :came_back)
   returned = Map.of(returns, move => (catalog.files[move.from].digest, move.from))
   catalog.chat.sendings().filter_map((digest, positions) => {
     picture = catalog.pictures[digest]
@@ -70,6 +100,11 @@ fn find_greetings(edit catalog: Catalog) {
 
 fn find_occasions(edit catalog: Catalog, edit taken: Taken) {
   claim catalog.has_same_places(old catalog)
+
+  // A picture that already belongs to an occasion, or is a greeting, keeps that home.
+  claim every digest, was in old catalog.pictures {
+    was.home is :undecided or catalog.pictures[digest].home == was.home
+  }
 
   left_out = catalog.pictures.keys().filter(digest => catalog.pictures[digest].home is :greetings)
   timeline = Timeline.of(catalog.chat, greetings: Set.of(left_out))
@@ -94,6 +129,8 @@ fn family_folder(catalog: Catalog, posts: [Post]) -> Text? {
 
 fn send_pictures_home(edit catalog: Catalog, edit taken: Taken) -> List<Move> {
   claim catalog.has_same_places(old catalog)
+  claim catalog.greetings_folder == old catalog.greetings_folder
+  claim every digest, was in old catalog.pictures { catalog.pictures[digest].home == was.home }
 
   // Only a new picture or a sorted greeting is sent anywhere, so none that a person has placed.
   claim every move in result {
@@ -105,14 +142,23 @@ fn send_pictures_home(edit catalog: Catalog, edit taken: Taken) -> List<Move> {
   }
 
   claim every move in result {
-    catalog.files.get(move.from) is some(file)
-      and catalog.pictures.get(file.digest) is some(picture)
-      and picture.path == move.from
+    move.reason is :home
+      and move.goes_where_it_belongs(catalog)
+      and catalog.picture_at(move.from) is some(picture)
       and picture.may_move()
   }
 
   var moves = List<Move>()
   for digest, edit picture in catalog.pictures {
+    invariant every move in moves {
+      move.reason is :home
+        and catalog.files.get(move.from) is some(file)
+        and not _rest.has(file.digest)
+        and move.goes_where_it_belongs(catalog)
+        and catalog.picture_at(move.from) is some(moved)
+        and moved.may_move()
+    }
+
     if not picture.may_move() or catalog.files.get(picture.path)?.digest != digest { continue }
     folder = match picture.home {
       :occasion(folder) => folder
@@ -123,7 +169,7 @@ fn send_pictures_home(edit catalog: Catalog, edit taken: Taken) -> List<Move> {
     if names.folder_of(picture.path) == folder { continue }
     to = taken.new_file(folder, names.file_name(picture.path))
     picture.send_to(to)
-    moves.push(Move { from: picture.path, to })
+    moves.push(Move { from: picture.path, to, reason: :home })
   }
 
   moves
@@ -133,6 +179,10 @@ fn send_pictures_home(edit catalog: Catalog, edit taken: Taken) -> List<Move> {
 // put back, but nor is it hidden among the copies, since this may be the only one.
 fn set_aside(catalog: Catalog, unpacked: Set<Text>, edit taken: Taken) -> List<Move> {
   claim every move in result { unpacked.has(move.from) and not catalog.is_placed(move.from) }
+  claim every move in result {
+    move.reason is not :home
+      and if names.is_at_top(move.from) { move.goes_where_it_belongs(catalog) }
+  }
 
   var moves = List<Move>(), returned = Set<Digest>()
   for path in unpacked {
@@ -142,7 +192,8 @@ fn set_aside(catalog: Catalog, unpacked: Set<Text>, edit taken: Taken) -> List<M
     is_only_copy = catalog.file_of(digest) is none and not returned.has(digest)
     if is_only_copy { returned.add(digest) }
     folder = if is_only_copy { names.removed_folder } else { names.copies_folder }
-    moves.push(Move { from: path, to: taken.new_file(folder, path) })
+    reason: Reason = if is_only_copy { :came_back } else { :extra_copy }
+    moves.push(Move { from: path, to: taken.new_file(folder, path), reason })
   }
 
   moves

@@ -28,6 +28,8 @@ pub type Timeline {
 
 // Greetings are left out, so that they neither start an occasion nor keep one going.
 pub fn Timeline.of(chat: Chat, greetings: Set<Digest> = Set()) -> Timeline {
+  claim every post in result.posts { not greetings.has(post.picture) }
+
   answered = replies.answered(chat)
   var timeline = Timeline {}
   for at, entry in chat.entries {
