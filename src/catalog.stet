@@ -4,7 +4,7 @@ import io
 import sha256
 import ./chat { Chat, Digest }
 import ./names
-import ./picture { Dating, Picture }
+import ./picture { Dating, Home, Picture }
 import ./survey { File }
 
 pub data Catalog {
@@ -62,6 +62,10 @@ pub spec fn Catalog.picture_at(self, path: Str) -> Picture? {
   if picture.path == path { picture } else { none }
 }
 
+pub spec fn Catalog.home_of(self, digest: Digest) -> Home {
+  if @pictures.get(digest) is some(picture) { picture.home } else { :undecided }
+}
+
 // Whether a person has put a picture at this path.
 pub spec fn Catalog.is_placed(self, path: Str) -> Bool {
   @picture_at(path) is some(picture) and picture.standing is :placed
@@ -77,13 +81,15 @@ pub spec fn Catalog.keeps_placed(self, earlier: Catalog) -> Bool {
 }
 
 // Whether this has each of the `earlier` catalog's pictures, as a person's unless it's where we
-// left it. A picture that's new here hasn't been sorted.
+// left it. A picture that's new here hasn't been sorted, or given a home.
 pub spec fn Catalog.keeps_track(self, earlier: Catalog) -> Bool {
   every digest: Digest {
     match earlier.pictures.get(digest) {
       some(was) =>
         @pictures.get(digest) is some(now) and (now.standing is :placed or was.is_ours_at(now.path))
-      none => if @pictures.get(digest) is some(now) { now.standing is not :sorted }
+      none => if @pictures.get(digest) is some(now) {
+        now.standing is not :sorted and now.home is :undecided
+      }
     }
   }
 }
@@ -95,6 +101,15 @@ pub spec fn Catalog.has_same_places(self, earlier: Catalog) -> Bool {
       some(was) =>
         @pictures.get(digest) is some(now) and now.path == was.path and now.standing == was.standing
       none => not @pictures.has(digest)
+    }
+  }
+}
+
+// Whether each picture that's waiting, and had no home in the `earlier` catalog, still has none.
+pub spec fn Catalog.keeps_undecided(self, earlier: Catalog) -> Bool {
+  every digest, picture in @pictures {
+    if picture.standing is :waiting and earlier.home_of(digest) is :undecided {
+      picture.home is :undecided
     }
   }
 }

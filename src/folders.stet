@@ -7,6 +7,12 @@ import ./survey { Survey }
 // `greetings` has the pictures that were in the greetings' folder after the last run.
 pub fn follow(edit catalog: Catalog, survey: Survey, greetings: [Digest]) {
   claim catalog.has_same_places(old catalog)
+  claim catalog.keeps_undecided(old catalog)
+  claim every digest, picture in catalog.pictures {
+    if picture.standing is :sorted and catalog.folder_of(digest) is some(folder) {
+      picture.home is :greetings or picture.home == :occasion(folder)
+    }
+  }
 
   follow_greetings(edit catalog, greetings)
   follow_occasions(edit catalog, survey)
@@ -24,6 +30,7 @@ pub fn most_common(folders: [Text]) -> (Text, Int)? {
 // Most of them have to have moved, since people also rescue one greeting and delete the rest.
 fn follow_greetings(edit catalog: Catalog, greetings: [Digest]) {
   claim catalog.has_same_places(old catalog)
+  claim catalog.keeps_undecided(old catalog)
 
   if not catalog.pictures_in(catalog.greetings_folder).is_empty() { return }
   (folder, count) =
@@ -36,6 +43,7 @@ fn follow_greetings(edit catalog: Catalog, greetings: [Digest]) {
 // pictures, and not by the folder's inode, also works after a restore or a move to another disk.
 fn follow_occasions(edit catalog: Catalog, survey: Survey) {
   claim catalog.has_same_places(old catalog)
+  claim catalog.keeps_undecided(old catalog)
 
   var whereabouts = Map<Text, List<Text>>()
   for digest, picture in catalog.pictures {
@@ -64,15 +72,46 @@ fn follow_occasions(edit catalog: Catalog, survey: Survey) {
 // folder that mostly has pictures from elsewhere, and none that we sorted, is a collection instead.
 fn adopt_refiled_pictures(edit catalog: Catalog) {
   claim catalog.has_same_places(old catalog)
+  claim catalog.keeps_undecided(old catalog)
+  claim every digest, picture in catalog.pictures {
+    if picture.standing is :sorted and catalog.folder_of(digest) is some(folder) {
+      picture.home is :greetings or picture.home == :occasion(folder)
+    }
+  }
 
   var margins = Map<Text, Int>(), ours = Set<Text>()
   for digest, picture in catalog.pictures {
+    invariant every done, earlier in catalog.pictures {
+      if not _rest.has(done)
+          and earlier.standing is :sorted
+          and catalog.folder_of(done) is some(folder) {
+        ours.has(folder)
+      }
+    }
+
     folder = catalog.folder_of(digest) else continue
     margins.get_or_insert(folder, 0) += if picture.home.folder() == folder { 1 } else { -1 }
     if picture.standing is :sorted { ours.add(folder) }
   }
 
-  for digest in catalog.pictures.keys() {
+  prove every digest, picture in catalog.pictures {
+    if picture.standing is :sorted and catalog.folder_of(digest) is some(folder) {
+      ours.has(folder)
+    }
+  }
+
+  digests = catalog.pictures.keys()
+  for at, digest in digests {
+    invariant catalog.has_same_places(old catalog)
+    invariant every done in digests[..at] {
+      if catalog.pictures.get(done) is some(picture)
+          and picture.standing is :sorted
+          and catalog.folder_of(done) is some(folder) {
+        picture.home is :greetings or picture.home == :occasion(folder)
+      }
+    }
+
+    prove catalog.folder_of(digest) == (old catalog).folder_of(digest)
     folder = catalog.folder_of(digest) else continue
     if folder == catalog.greetings_folder {
       catalog.pictures[digest].home = :greetings

@@ -6,6 +6,7 @@ import ./greetings
 import ./homes
 import ./names { Taken }
 import ./picture { Dating }
+import ./replies
 import ./sightings
 import ./survey { Survey }
 import ./timeline { Post, Timeline }
@@ -60,6 +61,26 @@ pub fn make(edit catalog: Catalog, survey: Survey, has_new_export: Bool) -> Plan
         and picture.home is :greetings)
   }
 
+  // A new reply has the same home as the picture that it answers, unless either is a greeting.
+  claim every at in 0..catalog.chat.entries.size {
+    if replies.pictures_at(catalog.chat, replies.answered(catalog.chat), at)
+          is some((reply, original))
+        and not (old catalog.pictures).has(reply)
+        and catalog.pictures.get(reply) is some(picture)
+        and picture.standing is :waiting {
+      picture.home is :greetings
+        or catalog.home_of(original) is :greetings
+        or picture.home == catalog.home_of(original)
+    }
+  }
+
+  // The home of a picture that we sorted is the folder that it's in, unless it's a greeting.
+  claim every digest, picture in catalog.pictures {
+    if picture.standing is :sorted and catalog.folder_of(digest) is some(folder) {
+      picture.home is :greetings or picture.home == :occasion(folder)
+    }
+  }
+
   earlier_greetings = catalog.pictures_in(catalog.greetings_folder)
   unpacked = sightings.update(edit catalog, survey, has_new_export)
   folders.follow(edit catalog, survey, earlier_greetings)
@@ -91,6 +112,9 @@ fn wrong_times(catalog: Catalog, moves: [Move]) -> List<Redating> {
 // If the family keeps a greeting with an occasion, it's part of that occasion.
 fn find_greetings(edit catalog: Catalog) {
   claim catalog.has_same_places(old catalog)
+  claim every digest, now in catalog.pictures {
+    now.home is :greetings or now.home == (old catalog).home_of(digest)
+  }
 
   for digest in greetings.find(catalog.chat) {
     edit picture = catalog.pictures[digest]
@@ -106,6 +130,22 @@ fn find_occasions(edit catalog: Catalog, edit taken: Taken) {
     was.home is :undecided or catalog.pictures[digest].home == was.home
   }
 
+  // Every picture that was sent gets a home.
+  claim every entry in catalog.chat.entries {
+    if entry.picture is some(digest) {
+      catalog.pictures.get(digest) is some(picture) and picture.home is not :undecided
+    }
+  }
+
+  // A reply that had no home gets that of the picture that it answers, unless that's a greeting.
+  claim every at in 0..catalog.chat.entries.size {
+    if replies.pictures_at(catalog.chat, replies.answered(catalog.chat), at)
+          is some((reply, original))
+        and (old catalog).home_of(reply) is :undecided {
+      catalog.home_of(original) is :greetings or catalog.home_of(reply) == catalog.home_of(original)
+    }
+  }
+
   left_out = catalog.pictures.keys().filter(digest => catalog.pictures[digest].home is :greetings)
   timeline = Timeline.of(catalog.chat, greetings: Set.of(left_out))
   vocabulary = Vocabulary.of(catalog.chat)
@@ -117,7 +157,14 @@ fn find_occasions(edit catalog: Catalog, edit taken: Taken) {
       else taken.new_folder(vocabulary.title(catalog.chat, timeline.bursts[burst]))
   })
 
-  for at, post in timeline.posts { catalog.pictures[post.picture].home = :occasion(chosen[at]) }
+  for at, post in timeline.posts {
+    invariant every i in 0..at {
+      catalog.pictures.get(timeline.posts[i].picture) is some(picture)
+        and picture.home == :occasion(chosen[i])
+    }
+
+    catalog.pictures[post.picture].home = :occasion(chosen[at])
+  }
 }
 
 // Returns the folder in which the family had already put most of these pictures.

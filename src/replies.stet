@@ -1,5 +1,5 @@
 // Works out which earlier message each reply answers.
-import ./chat { Chat }
+import ./chat { Chat, Digest }
 import ./export { Message }
 
 // Only the first of several pictures that are sent together carries the quote.
@@ -8,8 +8,34 @@ pub const batch_pause = 10m
 // Returns, for each message that's a reply, the position of the message that it answers. A reply to
 // a reply that has no picture answers what that one did.
 pub fn answered(chat: Chat) -> List<Size?> {
+  claim result.size == chat.entries.size
+  claim every at, answer in result {
+    if answer is some(earlier) { earlier < at }
+  }
+
+  // A quote of a picture's name answers that picture, unless a message in between could be meant.
+  claim every at, entry in chat.entries {
+    every earlier in 0..at {
+      if entry.message.quote is some(quote) and is_latest_named(chat, quote, earlier, at) {
+        result[at] == earlier
+      }
+    }
+  }
+
   var answers = List<Size?>(), by_quote = Map<Text, Size>(), last_picture = Map<Text, Size>()
   for at, entry in chat.entries {
+    invariant every _, earlier in by_quote { earlier < at }
+    invariant every i, answer in answers {
+      if answer is some(earlier) { earlier < i }
+    }
+
+    invariant every earlier in 0..at {
+      if chat.entries[earlier].message.attachment is some(name)
+          and is_latest_named(chat, name, earlier, at) {
+        by_quote.get(name) == earlier
+      }
+    }
+
     message = entry.message
     var answer: Size? = none
     if message.quote is some(quote) {
@@ -29,6 +55,28 @@ pub fn answered(chat: Chat) -> List<Size?> {
   }
 
   answers
+}
+
+// Whether the message at `earlier` sent a picture of this name, and no other before `end` has the
+// name as its picture's or as its first line.
+spec fn is_latest_named(chat: Chat, name: Text, earlier: Int, end: Int) -> Bool {
+  0 <= earlier < end <= chat.entries.size
+    and chat.entries[earlier].message.attachment == name
+    and every at in earlier + 1..end {
+      chat.entries[at].message.attachment != name
+        and chat.entries[at].message.text.cut('\n').0 != name
+    }
+}
+
+// If the message at `at` is the first to send its picture, and by `answers` it replies to an
+// earlier picture, this gives those two.
+pub spec fn pictures_at(chat: Chat, answers: [Size?], at: Int) -> (Digest, Digest)? {
+  if not (0 <= at < chat.entries.size and at < answers.size) { return none }
+  reply = chat.entries[at].picture else return none
+  earlier = answers[at] else return none
+  if earlier >= at or any i in 0..at { chat.entries[i].picture == reply } { return none }
+  original = chat.entries[earlier].picture else return none
+  (reply, original)
 }
 
 fn without_sender(quote: Str) -> Str { quote.cut_text(": ").1 else quote }

@@ -71,7 +71,7 @@ fn match_messages(edit catalog: Catalog, placed: Set<Text>) {
 fn add_new_pictures(edit catalog: Catalog, copies: Map<Digest, List<Text>>) {
   claim every digest, was in old catalog.pictures { catalog.pictures.get(digest) == was }
   claim every digest, now in catalog.pictures {
-    (old catalog.pictures).has(digest) or now.standing is not :sorted
+    (old catalog.pictures).has(digest) or (now.standing is not :sorted and now.home is :undecided)
   }
 
   for entry in catalog.chat.entries {

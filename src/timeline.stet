@@ -25,14 +25,57 @@ pub type Timeline {
   burst_by_sender: Map<Text, Size> = Map(),
   latest_burst: Size? = none,
 }
+  // A picture has one post.
+  claim every at, post in @posts { @post_by_picture.get(post.picture) == at }
+  claim every picture, at in @post_by_picture { at < @posts.size and @posts[at].picture == picture }
+
+pub spec fn Timeline.post_of(self, picture: Digest) -> Post? {
+  at = @post_by_picture.get(picture) else return none
+  @posts.get(at)
+}
+
+// Whether the post of the picture `reply` answers the post of `original`.
+pub spec fn Timeline.links(self, reply: Digest, original: Digest) -> Bool {
+  @post_of(reply) is some(post)
+    and post.answers is some(at)
+    and @posts.get(at) is some(answered)
+    and answered.picture == original
+}
 
 // Greetings are left out, so that they neither start an occasion nor keep one going.
 pub fn Timeline.of(chat: Chat, greetings: Set<Digest> = Set()) -> Timeline {
   claim every post in result.posts { not greetings.has(post.picture) }
+  claim every entry in chat.entries {
+    if entry.picture is some(picture) {
+      greetings.has(picture) or result.post_of(picture) is not none
+    }
+  }
+
+  claim every at in 0..chat.entries.size {
+    if replies.pictures_at(chat, replies.answered(chat), at) is some((reply, original)) {
+      greetings.has(reply) or greetings.has(original) or result.links(reply, original)
+    }
+  }
 
   answered = replies.answered(chat)
   var timeline = Timeline {}
   for at, entry in chat.entries {
+    invariant every post in timeline.posts {
+      not greetings.has(post.picture) and any i in 0..at { chat.entries[i].picture == post.picture }
+    }
+
+    invariant every i in 0..at {
+      if chat.entries[i].picture is some(sent) {
+        greetings.has(sent) or timeline.post_of(sent) is not none
+      }
+    }
+
+    invariant every i in 0..at {
+      if replies.pictures_at(chat, answered, i) is some((reply, original)) {
+        greetings.has(reply) or greetings.has(original) or timeline.links(reply, original)
+      }
+    }
+
     picture = entry.picture else continue
     if greetings.has(picture) or timeline.post_by_picture.has(picture) { continue }
     answers = if answered[at] is some(earlier) { timeline.subject(chat, earlier) } else { none }
@@ -49,6 +92,8 @@ pub fn Timeline.of(chat: Chat, greetings: Set<Digest> = Set()) -> Timeline {
 }
 
 fn Timeline.add(edit self, picture: Digest, time: Moment, sender: Str, answers: Size?) {
+  proved require not @post_by_picture.has(picture)
+
   burst =
     answers.map(post => @posts[post].burst) else @continued_burst(time, sender) else @bursts.size
   if burst == @bursts.size {
