@@ -41,6 +41,8 @@ test "a catalog with any byte changed is refused" {
 
 // Whether this file, going by its time or its inode, is one that we had in the album.
 pub spec fn Catalog.knows(self, file: File) -> Bool {
+  opaque
+
   @pictures.get(file.digest) is some(picture)
     and ((picture.dating is some(dating) and dating.modified == file.stat.modified)
       or (@files.get(picture.path) is some(was)
@@ -62,6 +64,11 @@ pub spec fn Catalog.picture_at(self, path: Str) -> Picture? {
   if picture.path == path { picture } else { none }
 }
 
+// Whether the picture is at the path that's recorded for it.
+pub spec fn Catalog.has_file(self, digest: Digest) -> Bool {
+  @pictures.get(digest) is some(picture) and @files.get(picture.path)?.digest == digest
+}
+
 pub spec fn Catalog.home_of(self, digest: Digest) -> Home {
   if @pictures.get(digest) is some(picture) { picture.home } else { :undecided }
 }
@@ -69,6 +76,13 @@ pub spec fn Catalog.home_of(self, digest: Digest) -> Home {
 // Whether a person has put a picture at this path.
 pub spec fn Catalog.is_placed(self, path: Str) -> Bool {
   @picture_at(path) is some(picture) and picture.standing is :placed
+}
+
+// The same, even if another file is there now.
+pub spec fn Catalog.was_placed_at(self, path: Str) -> Bool {
+  opaque
+
+  any _, picture in @pictures { picture.standing is :placed and picture.path == path }
 }
 
 // Whether every picture that was a person's in the `earlier` catalog still is.
@@ -114,6 +128,19 @@ pub spec fn Catalog.keeps_undecided(self, earlier: Catalog) -> Bool {
   }
 }
 
+// Whether the home of each picture that we sorted is the folder that it's in, greetings aside.
+pub spec fn Catalog.sorted_pictures_are_home(self) -> Bool {
+  every digest, picture in @pictures {
+    folder = names.folder_of(picture.path)
+    if picture.standing is :sorted
+        and @has_file(digest)
+        and folder != ""
+        and folder != names.removed_folder {
+      picture.home is :greetings or (picture.home is :occasion(home) and home == folder)
+    }
+  }
+}
+
 // Returns none if the picture is no longer in the album.
 pub fn Catalog.file_of(self, digest: Digest) -> File? {
   file = try @files.get(@pictures[digest].path)
@@ -136,6 +163,8 @@ pub fn Catalog.pictures_in(self, folder: Str) -> List<Digest> {
 
 // This includes the last path of a picture that's gone, since the file there may be an edit of it.
 pub fn Catalog.placed_paths(self) -> Set<Text> {
+  claim every path in result { @was_placed_at(path) }
+
   Set.of(@pictures.filter_map((_, picture) => if picture.standing is :placed {
     picture.path
   } else {

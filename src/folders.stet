@@ -8,11 +8,7 @@ import ./survey { Survey }
 pub fn follow(edit catalog: Catalog, survey: Survey, greetings: [Digest]) {
   claim catalog.has_same_places(old catalog)
   claim catalog.keeps_undecided(old catalog)
-  claim every digest, picture in catalog.pictures {
-    if picture.standing is :sorted and catalog.folder_of(digest) is some(folder) {
-      picture.home is :greetings or picture.home == :occasion(folder)
-    }
-  }
+  claim catalog.sorted_pictures_are_home()
 
   follow_greetings(edit catalog, greetings)
   follow_occasions(edit catalog, survey)
@@ -73,11 +69,7 @@ fn follow_occasions(edit catalog: Catalog, survey: Survey) {
 fn adopt_refiled_pictures(edit catalog: Catalog) {
   claim catalog.has_same_places(old catalog)
   claim catalog.keeps_undecided(old catalog)
-  claim every digest, picture in catalog.pictures {
-    if picture.standing is :sorted and catalog.folder_of(digest) is some(folder) {
-      picture.home is :greetings or picture.home == :occasion(folder)
-    }
-  }
+  claim catalog.sorted_pictures_are_home()
 
   var margins = Map<Text, Int>(), ours = Set<Text>()
   for digest, picture in catalog.pictures {

@@ -8,7 +8,7 @@ import ./names { Taken }
 import ./picture { Dating }
 import ./replies
 import ./sightings
-import ./survey { Survey }
+import ./survey { File, Survey }
 import ./timeline { Post, Timeline }
 import ./titles { Vocabulary }
 
@@ -37,6 +37,34 @@ pub spec fn Move.goes_where_it_belongs(self, catalog: Catalog) -> Bool {
       }
     :extra_copy => names.folder_of(@to) == names.copies_folder
     :came_back => names.folder_of(@to) == names.removed_folder
+  }
+}
+
+// Whether no file is moved twice, and no two files of one picture stay in sight.
+spec fn keeps_each_once(moves: [Move], files: Map<Text, File>) -> Bool {
+  every j, second in moves {
+    every i in 0..j {
+      moves[i].from != second.from
+        and (moves[i].reason is :extra_copy
+          or second.reason is :extra_copy
+          or files.get(moves[i].from)?.digest != files.get(second.from)?.digest)
+    }
+  }
+}
+
+// Whether the move adds no picture that's already in some folder, apart from one that an earlier
+// run had begun to add.
+spec fn adds_no_second_file(move: Move, earlier: Catalog, survey: Survey) -> Bool {
+  if not names.is_at_top(move.from) or move.reason is :extra_copy { return true }
+  file = survey.files.get(move.from) else return false
+  not survey.has_filed(file.digest)
+    or (earlier.pictures.get(file.digest) is some(was) and was.standing is :waiting)
+}
+
+// Whether the picture that has this digest is in the album, or is brought back by one of the moves.
+spec fn is_kept(digest: Digest, catalog: Catalog, moves: [Move]) -> Bool {
+  catalog.has_file(digest) or any move in moves {
+    move.reason is :came_back and catalog.files.get(move.from)?.digest == digest
   }
 }
 
@@ -74,21 +102,60 @@ pub fn make(edit catalog: Catalog, survey: Survey, has_new_export: Bool) -> Plan
     }
   }
 
-  // The home of a picture that we sorted is the folder that it's in, unless it's a greeting.
+  claim catalog.sorted_pictures_are_home()
+
+  // Each picture is added once.
+  claim keeps_each_once(result.moves, survey.files)
+  claim every move in result.moves { adds_no_second_file(move, old catalog, survey) }
+
+  // A file is only called an extra copy, which the user may delete, if its picture is kept.
+  claim every move in result.moves {
+    if move.reason is :extra_copy {
+      catalog.picture_at(move.from) is none
+        and survey.files.get(move.from) is some(file)
+        and is_kept(file.digest, catalog, result.moves)
+    }
+  }
+
+  // No picture that's waiting is left at the top.
   claim every digest, picture in catalog.pictures {
-    if picture.standing is :sorted and catalog.folder_of(digest) is some(folder) {
-      picture.home is :greetings or picture.home == :occasion(folder)
+    if picture.standing is :waiting and catalog.has_file(digest) {
+      any move in result.moves { move.from == picture.path and move.reason is :home }
+    }
+  }
+
+  // Nor is an export's second file of a picture, unless it's where a person had put one.
+  claim every path, file in survey.files {
+    if sightings.is_from_export(old catalog, survey, path, file)
+        and catalog.pictures.get(file.digest) is some(picture)
+        and picture.path != path
+        and not catalog.was_placed_at(path) {
+      any move in result.moves { move.from == path and move.reason is not :home }
     }
   }
 
   earlier_greetings = catalog.pictures_in(catalog.greetings_folder)
   unpacked = sightings.update(edit catalog, survey, has_new_export)
-  folders.follow(edit catalog, survey, earlier_greetings)
-  find_greetings(edit catalog)
+  spec sighted = catalog
   var taken = copy survey.taken
-  find_occasions(edit catalog, edit taken)
-  var moves = send_pictures_home(edit catalog, edit taken)
-  moves.append(set_aside(catalog, unpacked, edit taken))
+  find_homes(edit catalog, survey, earlier_greetings, edit taken)
+  homeward = send_pictures_home(edit catalog, edit taken)
+  aside = set_aside(catalog, unpacked, edit taken)
+  prove catalog.has_same_places(sighted)
+  proof places_agree(catalog, sighted)
+  prove every move in homeward { adds_no_second_file(move, old catalog, survey) } by {
+    only_a_waiting_picture_leaves_the_top(move, old catalog, sighted, catalog, survey)
+  }
+
+  prove every move in aside { adds_no_second_file(move, old catalog, survey) }
+  prove every path, file in survey.files {
+    if sightings.is_from_export(old catalog, survey, path, file)
+        and not catalog.was_placed_at(path) {
+      unpacked.has(path)
+    }
+  }
+
+  moves = homeward + aside
   unsent = catalog.files.count((path, file) => {
     names.is_at_top(path) and not catalog.pictures.has(file.digest)
   })
@@ -107,6 +174,31 @@ fn wrong_times(catalog: Catalog, moves: [Move]) -> List<Redating> {
     is_right = picture.dating == Dating { sent, modified: catalog.files[path].stat.modified }
     if is_right { none } else { Redating { path, sent } }
   })
+}
+
+fn find_homes(
+  edit catalog: Catalog,
+  survey: Survey,
+  earlier_greetings: [Digest],
+  edit taken: Taken,
+) {
+  claim catalog.has_same_places(old catalog)
+  claim catalog.sorted_pictures_are_home()
+  claim every at in 0..catalog.chat.entries.size {
+    if replies.pictures_at(catalog.chat, replies.answered(catalog.chat), at)
+          is some((reply, original))
+        and (old catalog.pictures).get(reply) is some(was)
+        and was.standing is :waiting
+        and was.home is :undecided {
+      catalog.home_of(reply) is :greetings
+        or catalog.home_of(original) is :greetings
+        or catalog.home_of(reply) == catalog.home_of(original)
+    }
+  }
+
+  folders.follow(edit catalog, survey, earlier_greetings)
+  find_greetings(edit catalog)
+  find_occasions(edit catalog, edit taken)
 }
 
 // If the family keeps a greeting with an occasion, it's part of that occasion.
@@ -195,8 +287,22 @@ fn send_pictures_home(edit catalog: Catalog, edit taken: Taken) -> List<Move> {
       and picture.may_move()
   }
 
+  claim keeps_each_once(result, catalog.files)
+  claim every digest, picture in catalog.pictures {
+    if picture.standing is :waiting and catalog.has_file(digest) {
+      any move in result { move.from == picture.path }
+    }
+  }
+
   var moves = List<Move>()
   for digest, edit picture in catalog.pictures {
+    invariant keeps_each_once(moves, catalog.files)
+    invariant every done, seen in catalog.pictures {
+      if not _rest.has(done) and seen.standing is :waiting and catalog.has_file(done) {
+        any move in moves { move.from == seen.path }
+      }
+    }
+
     invariant every move in moves {
       move.reason is :home
         and catalog.files.get(move.from) is some(file)
@@ -213,7 +319,7 @@ fn send_pictures_home(edit catalog: Catalog, edit taken: Taken) -> List<Move> {
       :undecided => panic("a picture that a message sent is a greeting or in a burst")
     }
 
-    if names.folder_of(picture.path) == folder { continue }
+    if picture.standing is :sorted and names.folder_of(picture.path) == folder { continue }
     to = taken.new_file(folder, names.file_name(picture.path))
     picture.send_to(to)
     moves.push(Move { from: picture.path, to, reason: :home })
@@ -225,14 +331,43 @@ fn send_pictures_home(edit catalog: Catalog, edit taken: Taken) -> List<Move> {
 // Clears away the files of an export that aren't new. A picture that the family has removed isn't
 // put back, but nor is it hidden among the copies, since this may be the only one.
 fn set_aside(catalog: Catalog, unpacked: Set<Text>, edit taken: Taken) -> List<Move> {
-  claim every move in result { unpacked.has(move.from) and not catalog.is_placed(move.from) }
+  claim every move in result {
+    unpacked.has(move.from) and catalog.picture_at(move.from) is none
+  }
+
+  claim keeps_each_once(result, catalog.files)
+  claim every move in result {
+    catalog.files.get(move.from) is some(file)
+      and catalog.pictures.has(file.digest)
+      and is_kept(file.digest, catalog, result)
+      and (move.reason is :extra_copy or not catalog.has_file(file.digest))
+  }
+
   claim every move in result {
     move.reason is not :home
       and if names.is_at_top(move.from) { move.goes_where_it_belongs(catalog) }
   }
 
+  claim every path in unpacked {
+    if catalog.files.get(path) is some(file)
+        and catalog.pictures.get(file.digest) is some(picture) {
+      picture.path == path or any move in result { move.from == path }
+    }
+  }
+
   var moves = List<Move>(), returned = Set<Digest>()
   for path in unpacked {
+    invariant keeps_each_once(moves, catalog.files)
+    invariant every move in moves {
+      not _rest.has(move.from)
+        and catalog.files.get(move.from) is some(file)
+        and catalog.pictures.has(file.digest)
+        and (catalog.has_file(file.digest) or returned.has(file.digest))
+        and (move.reason is :extra_copy or not catalog.has_file(file.digest))
+    }
+
+    invariant every digest in returned { is_kept(digest, catalog, moves) }
+
     digest = catalog.files[path].digest
     picture = catalog.pictures.get(digest) else continue
     if picture.path == path { continue }
@@ -244,4 +379,30 @@ fn set_aside(catalog: Catalog, unpacked: Set<Text>, edit taken: Taken) -> List<M
   }
 
   moves
+}
+
+proof fn places_agree(catalog: Catalog, earlier: Catalog) {
+  require catalog.has_same_places(earlier)
+  claim every digest: Digest { catalog.has_file(digest) == earlier.has_file(digest) }
+  claim every path, _ in catalog.files {
+    if earlier.was_placed_at(path) { catalog.was_placed_at(path) }
+  }
+}
+
+proof fn only_a_waiting_picture_leaves_the_top(
+  move: Move,
+  earlier: Catalog,
+  sighted: Catalog,
+  catalog: Catalog,
+  survey: Survey,
+) {
+  require sighted.keeps_track(earlier),
+    catalog.has_same_places(sighted),
+    identical(sighted.files, survey.files)
+  require every digest, picture in sighted.pictures {
+    if not earlier.pictures.has(digest) and survey.has_filed(digest) { picture.standing is :placed }
+  }
+
+  require catalog.picture_at(move.from) is some(picture) and picture.may_move()
+  claim adds_no_second_file(move, earlier, survey)
 }

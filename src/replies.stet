@@ -60,6 +60,8 @@ pub fn answered(chat: Chat) -> List<Size?> {
 // Whether the message at `earlier` sent a picture of this name, and no other before `end` has the
 // name as its picture's or as its first line.
 spec fn is_latest_named(chat: Chat, name: Text, earlier: Int, end: Int) -> Bool {
+  opaque
+
   0 <= earlier < end <= chat.entries.size
     and chat.entries[earlier].message.attachment == name
     and every at in earlier + 1..end {
@@ -71,6 +73,8 @@ spec fn is_latest_named(chat: Chat, name: Text, earlier: Int, end: Int) -> Bool 
 // If the message at `at` is the first to send its picture, and by `answers` it replies to an
 // earlier picture, this gives those two.
 pub spec fn pictures_at(chat: Chat, answers: [Size?], at: Int) -> (Digest, Digest)? {
+  opaque
+
   if not (0 <= at < chat.entries.size and at < answers.size) { return none }
   reply = chat.entries[at].picture else return none
   earlier = answers[at] else return none

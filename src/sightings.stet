@@ -5,6 +5,17 @@ import ./names
 import ./picture { Picture }
 import ./survey { File, Survey }
 
+// Whether the file is at the top under the name that a message gave it, and hasn't been in the
+// album. If anything couldn't be read, that leaves out the copies of earlier pictures.
+pub spec fn is_from_export(catalog: Catalog, survey: Survey, path: Text, file: File) -> Bool {
+  opaque
+
+  names.is_at_top(path)
+    and (any entry in catalog.chat.entries { entry.message.attachment == path })
+    and not catalog.knows(file)
+    and (survey.skipped.is_empty() or not catalog.pictures.has(file.digest))
+}
+
 // Returns the paths of the files that seem to have come straight from an export, and not from a
 // person's hand.
 // `has_new_export` says whether an export has arrived since the last run that finished.
@@ -13,6 +24,27 @@ pub fn update(edit catalog: Catalog, survey: Survey, has_new_export: Bool) -> Se
   claim catalog.keeps_track(old catalog)
   claim every path in result {
     names.is_at_top(path) and survey.files.get(path) is some(file) and not (old catalog).knows(file)
+  }
+
+  claim every path, file in survey.files {
+    if is_from_export(old catalog, survey, path, file) {
+      result.has(path) or catalog.was_placed_at(path)
+    }
+  }
+
+  // A picture that's in some folder isn't taken for a removed one, or for a new arrival.
+  claim every path in result {
+    if survey.files.get(path) is some(file)
+        and catalog.pictures.has(file.digest)
+        and survey.has_filed(file.digest) {
+      catalog.has_file(file.digest)
+    }
+  }
+
+  claim every digest, picture in catalog.pictures {
+    if not (old catalog.pictures).has(digest) and survey.has_filed(digest) {
+      picture.standing is :placed and catalog.has_file(digest)
+    }
   }
 
   unpacked = unpacked_paths(catalog, survey)
@@ -25,9 +57,26 @@ pub fn update(edit catalog: Catalog, survey: Survey, has_new_export: Bool) -> Se
   unpacked.difference(placed)
 }
 
+// Whether `copies` has the paths of each picture's files, and no others.
+spec fn lists_paths(copies: Map<Digest, List<Text>>, files: Map<Text, File>) -> Bool {
+  (every path, file in files { copies.get(file.digest) is some(paths) and paths.has(path) })
+    and every digest, paths in copies {
+      every path in paths { files.get(path)?.digest == digest }
+    }
+}
+
 fn paths_by_digest(files: Map<Text, File>) -> Map<Digest, List<Text>> {
+  claim lists_paths(result, files)
+
   var paths = Map<Digest, List<Text>>()
-  for path, file in files { paths.get_or_insert(file.digest, []).push(path) }
+  for path, file in files {
+    invariant every digest, listed in paths {
+      every other in listed { files.get(other)?.digest == digest }
+    }
+
+    paths.get_or_insert(file.digest, []).push(path)
+  }
+
   paths
 }
 
@@ -38,12 +87,27 @@ fn find_known_pictures(
   unpacked: Set<Text>,
   has_new_export: Bool,
 ) {
+  proved require lists_paths(copies, survey.files)
+  proved require every path in unpacked { names.is_at_top(path) }
   claim catalog.keeps_track(old catalog)
+  claim every digest, was in old catalog.pictures {
+    if survey.has_filed(digest) and not survey.was_skipped(was.path) {
+      catalog.pictures.get(digest) is some(now) and survey.files.get(now.path)?.digest == digest
+    }
+  }
+
+  claim every digest, _ in catalog.pictures { (old catalog.pictures).has(digest) }
 
   for digest, edit picture in catalog.pictures {
     invariant catalog.keeps_track(old catalog)
     invariant every other, was in old catalog.pictures {
       if _rest.has(other) { catalog.pictures.get(other) == was }
+    }
+
+    invariant every other, was in old catalog.pictures {
+      if not _rest.has(other) and survey.has_filed(other) and not survey.was_skipped(was.path) {
+        catalog.pictures.get(other) is some(now) and survey.files.get(now.path)?.digest == other
+      }
     }
 
     if survey.was_skipped(picture.path) { continue }
@@ -69,6 +133,14 @@ fn match_messages(edit catalog: Catalog, placed: Set<Text>) {
 }
 
 fn add_new_pictures(edit catalog: Catalog, copies: Map<Digest, List<Text>>) {
+  claim every digest, now in catalog.pictures {
+    if not (old catalog.pictures).has(digest)
+        and copies.get(digest) is some(paths)
+        and paths.any(path => not names.is_at_top(path)) {
+      now.standing is :placed and paths.has(now.path)
+    }
+  }
+
   claim every digest, was in old catalog.pictures { catalog.pictures.get(digest) == was }
   claim every digest, now in catalog.pictures {
     (old catalog.pictures).has(digest) or (now.standing is not :sorted and now.home is :undecided)
@@ -87,6 +159,16 @@ fn add_new_pictures(edit catalog: Catalog, copies: Map<Digest, List<Text>>) {
 fn unpacked_paths(catalog: Catalog, survey: Survey) -> Set<Text> {
   claim every path in result {
     names.is_at_top(path) and survey.files.get(path) is some(file) and not catalog.knows(file)
+  }
+
+  claim every path in result {
+    if survey.files.get(path) is some(file) and catalog.pictures.get(file.digest) is some(picture) {
+      not survey.was_skipped(picture.path)
+    }
+  }
+
+  claim every path, file in survey.files {
+    if is_from_export(catalog, survey, path, file) { result.has(path) }
   }
 
   attachments = Set.of(catalog.chat.entries.filter_map(entry => entry.message.attachment))
@@ -118,6 +200,11 @@ fn came_from_album(catalog: Catalog, file: File) -> Bool {
 // Returns which of the files with this picture's contents is the picture itself. A copy that was in
 // the last run's files, `before`, as in a folder of favorites, isn't the one that has been moved.
 fn locate(picture: Picture, copies: [Text], unpacked: Set<Text>, before: Map<Text, File>) -> Text {
+  claim copies.has(result)
+  claim if copies.any(path => not unpacked.has(path)) {
+    not unpacked.has(result) or result == picture.path or picture.moving_to == result
+  }
+
   // It may have left the top, and an export may have put another file in its place.
   is_replaced = unpacked.has(picture.path)
     and copies.any(path => not unpacked.has(path) and not before.has(path))

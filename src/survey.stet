@@ -18,3 +18,10 @@ pub data Survey {
 
 // Whether a file may be at this path although `files` doesn't have it.
 pub fn Survey.was_skipped(self, path: Str) -> Bool { names.is_within(path, @skipped) }
+
+// Whether this picture has a file in some folder.
+pub spec fn Survey.has_filed(self, digest: Digest) -> Bool {
+  opaque
+
+  any path, file in @files { file.digest == digest and not names.is_at_top(path) }
+}
