@@ -60,6 +60,12 @@ fn Album.sync(self, paths: [Text]) {
 
 // Returns the file's new state, or none after a problem.
 pub fn Album.set_time(edit self, path: Str, file: File, wall_time: Moment) -> io.Stat? {
+  claim before file_details.set_metadata(_, dated, _, modified, _, _, _) {
+    dated == path and modified == FileTime.of(moment_in(old @local_zone, wall_time))
+  }
+
+  claim if result is not none { file_details.set_metadata returned _ }
+
   {
     fail_if_changed(@folder, path, file)
     file_details.set_metadata(

@@ -21,6 +21,16 @@ pub spec fn Chat.has(self, message: Message) -> Bool {
   any entry in @entries { entry.message == message }
 }
 
+// Whether a message sent the picture at this time, and none sent it earlier.
+pub spec fn Chat.first_sent(self, picture: Digest, time: Moment) -> Bool {
+  opaque
+
+  (any entry in @entries { entry.picture == picture and entry.message.time == time })
+    and every entry in @entries {
+      if entry.picture == picture { time <= entry.message.time }
+    }
+}
+
 // Adds the messages that aren't here yet.
 pub fn Chat.merge(edit self, messages: [Message]) {
   // No message is lost, and none loses its picture.
@@ -108,8 +118,34 @@ pub fn Chat.guess(edit self, take files: Map<Text, Digest>) {
 
 // Returns the positions of the messages that sent each picture, earliest first.
 pub fn Chat.sendings(self) -> Map<Digest, List<Size>> {
+  claim every entry in @entries {
+    if entry.picture is some(picture) { result.has(picture) }
+  }
+
+  claim every picture, positions in result {
+    positions.first() is some(first)
+      and first < @entries.size
+      and @first_sent(picture, @entries[first].message.time)
+  }
+
+  prove every later in 0..@entries.size {
+    every earlier in 0..later {
+      @entries[earlier].message.time <= @entries[later].message.time
+    }
+  }
+
   var sendings = Map<Digest, List<Size>>()
   for at, entry in @entries {
+    invariant every i in 0..at {
+      if @entries[i].picture is some(sent) {
+        sendings.get(sent) is some(positions) and positions.size > 0 and positions[0] <= i
+      }
+    }
+
+    invariant every sent, positions in sendings {
+      positions.size > 0 and positions[0] < at and @entries[positions[0]].picture == sent
+    }
+
     if entry.picture is some(picture) { sendings.get_or_insert(picture, []).push(at) }
   }
 

@@ -43,6 +43,14 @@ claim before io.Folder.rename_new(_, from, to, _) {
   last plan.make returned work and any move in work.moves { move.from == from and move.to == to }
 }
 
+// Each time that's set is one that was planned for that file.
+claim before Album.set_time(_, path, _, sent) {
+  last plan.make returned work
+    and any job in work.redatings { job.path == path and job.sent == sent }
+}
+
+claim never uses file_details.set_metadata except [Album.set_time]
+
 // A picture that's marked as a person's is still marked in each catalog that's saved.
 claim before Album.save(_, catalog, _) {
   last Album.load returned saved and catalog.keeps_placed(saved)
@@ -95,6 +103,21 @@ fn sort(path: Path, dates: DateOrder?, is_dry_run: Bool) -> Outcome {
       and io.Folder.remove_folder_if_empty never called
       and io.Folder.save never called
       and file_details.set_metadata never called
+  }
+
+  // Unless the run fails, all the planned times and moves are passed on to be made.
+  claim if succeeds and not is_dry_run {
+    last plan.make returned work
+      and (every job in work.redatings { Album.set_time(path: job.path) called })
+      and (work.moves.is_empty() or Album.move_all(moves: work.moves) called)
+  }
+
+  // The catalog only says that a time is set once it has been.
+  claim before Catalog.record_time(_, dated, sent, stat) {
+    last Album.set_time(_, asked, _, time) returned set
+      and asked == dated
+      and time == sent
+      and set == stat
   }
 
   var album = Album.open(path)

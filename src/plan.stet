@@ -68,6 +68,32 @@ spec fn is_kept(digest: Digest, catalog: Catalog, moves: [Move]) -> Bool {
   }
 }
 
+// Whether the file at `path` is to get the time of its picture's first message, or has had it since
+// an earlier run set it.
+spec fn gets_its_time(path: Text, catalog: Catalog, redatings: [Redating]) -> Bool {
+  (any job in redatings { job.path == path })
+    or (catalog.files.get(path) is some(file)
+      and catalog.pictures.get(file.digest) is some(picture)
+      and picture.dating is some(dating)
+      and dating.modified == file.stat.modified
+      and catalog.chat.first_sent(file.digest, dating.sent))
+}
+
+// Whether the picture gets its time, if it's in the album or one of the moves brings it back.
+spec fn is_dated(digest: Digest, catalog: Catalog, work: [Redating], moves: [Move]) -> Bool {
+  picture = catalog.pictures.get(digest) else return false
+  if catalog.has_file(digest) { return gets_its_time(picture.path, catalog, work) }
+  every move in moves {
+    if move.reason is :came_back and catalog.files.get(move.from)?.digest == digest {
+      gets_its_time(move.from, catalog, work)
+    }
+  }
+}
+
+spec fn Redating.is_first_time(self, catalog: Catalog) -> Bool {
+  catalog.files.get(@path) is some(file) and catalog.chat.first_sent(file.digest, @sent)
+}
+
 // Returns the work to do, and notes in the catalog where each picture is about to go.
 pub fn make(edit catalog: Catalog, survey: Survey, has_new_export: Bool) -> Plan {
   // A file that a person has moved or renamed since the last run isn't moved, and nor is a picture
@@ -134,6 +160,12 @@ pub fn make(edit catalog: Catalog, survey: Survey, has_new_export: Bool) -> Plan
     }
   }
 
+  // A picture's time is that of its first message.
+  claim every job in result.redatings { job.is_first_time(catalog) }
+  claim every entry in catalog.chat.entries {
+    if entry.picture is some(digest) { is_dated(digest, catalog, result.redatings, result.moves) }
+  }
+
   earlier_greetings = catalog.pictures_in(catalog.greetings_folder)
   unpacked = sightings.update(edit catalog, survey, has_new_export)
   spec sighted = catalog
@@ -165,15 +197,46 @@ pub fn make(edit catalog: Catalog, survey: Survey, has_new_export: Bool) -> Plan
 
 // A removed picture that has come back isn't at its own path, but at one that's about to move.
 fn wrong_times(catalog: Catalog, moves: [Move]) -> List<Redating> {
+  proved require keeps_each_once(moves, catalog.files)
+  claim every job in result { job.is_first_time(catalog) }
+  claim every entry in catalog.chat.entries {
+    if entry.picture is some(digest) { is_dated(digest, catalog, result, moves) }
+  }
+
   returns = moves.filter(move => move.reason is :came_back)
   returned = Map.of(returns, move => (catalog.files[move.from].digest, move.from))
-  catalog.chat.sendings().filter_map((digest, positions) => {
+  prove every digest, path in returned { catalog.files.get(path)?.digest == digest }
+  prove every _, path in returned {
+    any move in moves { move.reason is :came_back and move.from == path }
+  }
+
+  prove every move in moves {
+    if move.reason is :came_back and catalog.files.get(move.from) is some(file) {
+      returned.get(file.digest) == move.from
+    }
+  }
+
+  sendings = catalog.chat.sendings()
+  var redatings = List<Redating>()
+  for digest, positions in sendings {
+    invariant every job in redatings { job.is_first_time(catalog) }
+    invariant every done, _ in sendings {
+      _rest.has(done) or is_dated(done, catalog, redatings, moves)
+    }
+
     picture = catalog.pictures[digest]
-    path = if catalog.file_of(digest) is none { try returned.get(digest) } else { picture.path }
+    path = if catalog.file_of(digest) is none {
+      returned.get(digest) else continue
+    } else {
+      picture.path
+    }
+
     sent = catalog.chat.entries[positions[0]].message.time
     is_right = picture.dating == Dating { sent, modified: catalog.files[path].stat.modified }
-    if is_right { none } else { Redating { path, sent } }
-  })
+    if not is_right { redatings.push(Redating { path, sent }) }
+  }
+
+  redatings
 }
 
 fn find_homes(
