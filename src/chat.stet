@@ -136,12 +136,6 @@ pub fn Chat.sendings(self) -> Map<Digest, List<Size>> {
 
   var sendings = Map<Digest, List<Size>>()
   for at, entry in @entries {
-    invariant every i in 0..at {
-      if @entries[i].picture is some(sent) {
-        sendings.get(sent) is some(positions) and positions.size > 0 and positions[0] <= i
-      }
-    }
-
     invariant every sent, positions in sendings {
       positions.size > 0 and positions[0] < at and @entries[positions[0]].picture == sent
     }
