@@ -21,6 +21,15 @@ pub spec fn Chat.has(self, message: Message) -> Bool {
   any entry in @entries { entry.message == message }
 }
 
+// Whether this has just the `earlier` chat's messages, each with its picture unless that was a
+// guess.
+pub spec fn Chat.keeps_messages(self, earlier: Chat) -> Bool {
+  @entries.size == earlier.entries.size and every at, was in earlier.entries {
+    @entries[at].message == was.message
+      and (was.picture is none or was.is_guess or @entries[at] == was)
+  }
+}
+
 // Whether a message sent the picture at this time, and none sent it earlier.
 pub spec fn Chat.first_sent(self, picture: Digest, time: Moment) -> Bool {
   opaque

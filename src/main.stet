@@ -30,7 +30,7 @@ claim never uses files except [
 claim before io.Folder.save(_, path, _, _, _) { path == ".occasions/catalog" }
 
 // The only file that's ever moved is one that the survey found where we had left it, or at the top
-// and new to the album.
+// with neither the time nor the inode that its picture had in the album.
 claim before io.Folder.rename_new(_, from, _, _) {
   last Album.load returned saved
     and last Album.survey returned survey

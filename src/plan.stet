@@ -38,6 +38,7 @@ pub fn make(edit catalog: Catalog, survey: Survey, has_new_export: Bool) -> Plan
   claim every move in result.moves { not catalog.is_placed(move.from) }
   claim catalog.keeps_placed(old catalog)
 
+  // Each move goes to the folder that was chosen, and is noted before it's made.
   claim every move in result.moves { move.goes_where_it_belongs(catalog) }
 
   // Nothing is taken out of a folder but a greeting.
@@ -94,6 +95,7 @@ pub fn make(edit catalog: Catalog, survey: Survey, has_new_export: Bool) -> Plan
   }
 
   // A picture's time is that of its first message.
+  claim catalog.chat.keeps_messages(old catalog.chat)
   claim every job in result.redatings { job.is_first_time(catalog) }
   claim every entry in catalog.chat.entries {
     if entry.picture is some(digest) { is_dated(digest, catalog, result.redatings, result.moves) }

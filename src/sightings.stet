@@ -21,6 +21,7 @@ pub spec fn is_from_export(catalog: Catalog, survey: Survey, path: Text, file: F
 // `has_new_export` says whether an export has arrived since the last run that finished.
 pub fn update(edit catalog: Catalog, survey: Survey, has_new_export: Bool) -> Set<Text> {
   claim identical(catalog.files, survey.files)
+  claim catalog.chat.keeps_messages(old catalog.chat)
   claim catalog.keeps_track(old catalog)
   claim every path in result {
     names.is_at_top(path) and survey.files.get(path) is some(file) and not (old catalog).knows(file)
@@ -119,6 +120,8 @@ fn find_known_pictures(
 
 // An unknown file where a person had put a picture is their edit of it, and not a new arrival.
 fn match_messages(edit catalog: Catalog, placed: Set<Text>) {
+  claim catalog.chat.keeps_messages(old catalog.chat)
+
   var loose = Map<Text, Digest>(), filed = Map<Text, Digest>()
   for path, file in catalog.files {
     if not names.is_at_top(path) {
