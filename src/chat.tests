@@ -39,3 +39,12 @@ test "a guess gives way to the right file, but not to another guess" {
   for picture in ["right", "later"] { chat.attach(Map.of_pairs([("a.jpg", digest(picture))])) }
   expect chat.pictures() == [digest("right")]
 }
+
+test "a guess stands for good once its name has gone to another message" {
+  var chat = Chat {}
+  chat.merge(messages(["1 10:00 Ana: [a.jpg]"]))
+  chat.guess(Map.of_pairs([("a.jpg", digest("lake"))]))
+  chat.merge(messages(["9 10:00 Ben: [a.jpg]"]))
+  for _ in 0..2 { chat.attach(Map.of_pairs([("a.jpg", digest("cake"))])) }
+  expect chat.pictures() == [digest("lake"), digest("cake")]
+}

@@ -525,3 +525,85 @@ test "an occasion whose folder can't be read isn't taken to have moved" with sce
     expect pictures().has("2021-06-01 picnic/late.jpg")
   })
 }
+
+test "a person's edit of a sorted picture stays, though the original proves to be a greeting"
+    with scenarios {
+  with_tool(() => {
+    unpack(roses[..1])
+    sort_album()
+    write_file("a/2021-06-10 from Gran/g.jpg", "cropped")
+    unpack(roses)
+    sort_album()
+    expect pictures() == ["2021-06-10 from Gran/g.jpg", "Removed before/g.jpg"]
+  })
+}
+
+test "a person's edit at the top stays there when they send it to the chat" with scenarios {
+  with_tool(() => {
+    unpack(two_days)
+    sort_album()
+    move("2021-06-01 picnic/a.jpg", "a.jpg")
+    sort_album()
+    write_file("a/a.jpg", "rotated")
+    unpack(["1 10:40 Ana: [rotated.jpg]"])
+    sort_album()
+    expect pictures().has("a.jpg") and pictures().has("2021-06-01 picnic/rotated.jpg")
+  })
+}
+
+test "a deleted occasion's name isn't given to another" with scenarios {
+  with_tool(() => {
+    unpack(two_days)
+    sort_album()
+    move("2021-06-01 picnic", ".trash/picnic")
+    unpack(["1 10:40 Cy: [d.jpg]", "1 22:00 Dad: [e.jpg] | picnic"])
+    sort_album()
+    expect pictures()
+      == ["2021-06-01 picnic (2)/e.jpg", "2021-06-01 picnic/d.jpg", "2021-06-05 concert/c.jpg"]
+  })
+}
+
+test "a folder that has only half of an occasion doesn't get the rest" with scenarios {
+  with_tool(() => {
+    unpack(two_days)
+    move("a.jpg", "Best/a.jpg")
+    sort_album()
+    expect pictures() == two_days_sorted[1..] + ["Best/a.jpg"]
+  })
+}
+
+test "an occasion doesn't follow its pictures into a subfolder, or into the greetings"
+    with scenarios {
+  with_tool(() => {
+    unpack(two_days)
+    sort_album()
+    move("2021-06-01 picnic/a.jpg", each("2021-06-01 picnic/Lake/a.jpg", "Greetings/a.jpg"))
+    remove_file("a/2021-06-01 picnic/b.jpg")
+    unpack(["1 10:40 Cy: [d.jpg]"])
+    expect run_command("a") == CommandResult { stdout: "d.jpg -> 2021-06-01 picnic/d.jpg\n" }
+  })
+}
+
+test "a reply follows a picture that was moved into a renamed occasion" with scenarios {
+  with_tool(() => {
+    unpack(two_days + ["1 10:40 Cy: [d.jpg]", "5 18:05 Ben: [e.jpg]"])
+    sort_album()
+    move("2021-06-05 concert", "Gig")
+    move("2021-06-01 picnic/a.jpg", "Gig/a.jpg")
+    unpack(late_reply)
+    expect run_command("a") == CommandResult { stdout: "late.jpg -> Gig/late.jpg\n" }
+  })
+}
+
+test "a greeting that's kept with an occasion draws its replies there, but no other greeting"
+    with scenarios {
+  with_tool(() => {
+    unpack(two_days + roses[..1] + ["11 07:00 Gran: [g.jpg]", "12 07:00 Gran: [g.jpg]"])
+    sort_album()
+    move("Greetings/g.jpg", "2021-06-01 picnic/g.jpg")
+    unpack(doves + ["28 12:00 Cy: > g.jpg | [late.jpg]"])
+    expect run_command("a") == CommandResult {
+      stdout: "h.jpg -> Greetings/h.jpg\nlate.jpg -> 2021-06-01 picnic/late.jpg\n",
+    }
+  })
+}
