@@ -53,5 +53,8 @@
   correct it afterward.
 - A file that's private or still being written is skipped and named, and is tried again next time.
   A picture that's skipped, or whose folder is, doesn't count as removed or moved, and an export's
-  copies of it wait at the top until it can be read.
+  copies of it wait at the top until it can be read. One that has been moved to a hidden or private
+  place since the last run does count as removed.
+- A file at the top, at a path where a person had put a picture, is taken for their edit of it. It
+  stays there even if it's a copy of another picture.
 - After an interrupted run, a picture that's back at exactly its old path is taken not to have moved.
