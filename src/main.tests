@@ -607,3 +607,24 @@ test "a greeting that's kept with an occasion draws its replies there, but no ot
     }
   })
 }
+
+test "another phone's export of the same message doesn't make its picture a greeting"
+    with scenarios {
+  with_tool(() => {
+    unpack(["1 09:59 Ana: [a.jpg] | Good morning from the lake"])
+    sort_album()
+    unpack(["1 {each("10:00", "19:29")} Mum: [a~2.jpg] | Good morning from the lake"])
+    sort_album()
+    expect pictures() == ["2021-06-01 morning lake/a.jpg"]
+  })
+}
+
+test "a message whose file hasn't come yet doesn't make another picture a greeting" with scenarios {
+  with_tool(() => {
+    unpack(two_days)
+    sort_album()
+    write_file("a/other.txt", export_of(["9 07:00 Gran: [a.jpg] | Good morning"]))
+    sort_album()
+    expect pictures() == two_days_sorted
+  })
+}
