@@ -28,9 +28,14 @@ pub fn chat_of(lines: [Str]) -> Chat {
 }
 
 pub fn chat_with(messages: [Message]) -> Chat {
-  names = messages.filter_map(message => message.attachment)
   var chat = Chat()
+  import_into(edit chat, messages)
+  chat
+}
+
+// Adds an export's messages, and the pictures that they name.
+pub fn import_into(edit chat: Chat, messages: [Message]) {
+  names = messages.filter_map(message => message.attachment)
   chat.merge(messages)
   chat.attach(Map.of(names, name => (name, digest(contents_of(name)))))
-  chat
 }
