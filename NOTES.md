@@ -37,7 +37,9 @@
   its first sender. A name that's in use gets a number. Folders are never renamed or merged later,
   and a new picture that falls between two goes with the nearer.
 - A picture is a greeting once it has been sent in 3 different minutes, or 2 with a caption such as
-  "good morning". It takes 5 if it first came as a reply, or along with its sender's other pictures.
+  "good morning". It takes 5 if it first came as a reply, or along with a picture that its sender
+  sent only once. Where different exports show it within 22 hours, only the one that shows it most
+  often counts. Nor does a message count whose file never came, unless they all are like that.
 - A picture that's in a subfolder when it's first seen was placed by a person, and so were all those
   in a folder that has been renamed. If over half of a burst is in one such folder, the rest joins it.
 - An occasion whose folder has none of its pictures left is wherever most of them are now. A picture

@@ -6,8 +6,25 @@ import ./export { Message }
 pub type Digest = [u8; 32]
 
 // A message, and the picture that it sent if we've seen that. A guess only stands until the right
-// file arrives.
-pub data Entry { message: Message, picture: Digest? = none, is_guess: Bool = false }
+// file arrives. Two entries have the same `source` if one export brought them both.
+pub data Entry {
+  message: Message,
+  picture: Digest? = none,
+  is_guess: Bool = false,
+  source: Size = 0,
+}
+
+// Each phone exports a message with its own clock and time zone, which can differ by this much.
+pub const max_clock_difference = 22h
+
+// Some phones leave out the seconds.
+pub fn Entry.minute(self) -> Int { @message.time.seconds().floor_div(60) }
+
+// Whether these two entries, which sent the same picture, may be two accounts of one message.
+pub fn Entry.may_be_same(self, other: Entry) -> Bool {
+  gap = max(@message.time, other.message.time) - min(@message.time, other.message.time)
+  @minute() == other.minute() or (@source != other.source and gap <= max_clock_difference)
+}
 
 pub type Chat { pub readonly entries: List<Entry> = [] }
   // The entries are in order of time.
@@ -55,6 +72,7 @@ pub fn Chat.merge(edit self, messages: [Message]) {
   }
 
   if messages.is_empty() { return }
+  source = @entries.size
   var seen = Set.of(@entries.map(entry => entry.message))
   for message in messages {
     invariant every other: Message {
@@ -70,7 +88,7 @@ pub fn Chat.merge(edit self, messages: [Message]) {
 
     if seen.has(message) { continue }
     seen.add(message)
-    @entries.push(Entry { message })
+    @entries.push(Entry { message, source })
   }
 
   @entries.sort_by(entry => entry.message.time)

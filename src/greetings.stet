@@ -1,6 +1,6 @@
 // Tells the greetings that go round again and again from the family's own pictures.
 import unicode
-import ./chat { Chat, Digest }
+import ./chat { Chat, Digest, max_clock_difference }
 import ./replies { batch_pause }
 
 const greeting_phrases: List<Text> = [
@@ -20,21 +20,28 @@ table sendings_needed(seems_ours: Bool, has_greeting_caption: Bool) -> Int {
 }
 
 pub fn find(chat: Chat) -> Set<Digest> {
-  sendings = chat.sendings()
+  var sendings = chat.sendings()
+  for _, edit positions in sendings { drop_doubtful(chat, edit positions) }
   answered = replies.answered(chat)
   var one_off_times = Map<Text, List<Moment>>()
   for _, positions in sendings {
-    first = chat.entries[positions[0]].message
-    if times_sent(chat, positions) == 1 {
-      one_off_times.get_or_insert(first.sender, []).push(first.time)
+    if times_sent(chat, positions) > 1 { continue }
+    for at in positions {
+      message = chat.entries[at].message
+      one_off_times.get_or_insert(message.sender, []).push(message.time)
     }
   }
 
+  for _, edit times in one_off_times { times.sort() }
   var greetings = Set<Digest>()
   for picture, positions in sendings {
-    first = chat.entries[positions[0]].message
-    is_in_batch = one_off_times.get(first.sender) is some(times) and has_near(times, first.time)
-    seems_ours = is_in_batch or answered[positions[0]] is not none
+    firsts = positions.filter(at => chat.entries[at].may_be_same(chat.entries[positions[0]]))
+    seems_ours = firsts.any(at => {
+      first = chat.entries[at].message
+      answered[at] is not none
+        or (one_off_times.get(first.sender) is some(times) and has_near(times, first.time))
+    })
+
     has_caption = positions.any(at => is_greeting_caption(chat.entries[at].message.text))
     if times_sent(chat, positions) >= sendings_needed(seems_ours, has_caption) {
       greetings.add(picture)
@@ -44,9 +51,30 @@ pub fn find(chat: Chat) -> Set<Digest> {
   greetings
 }
 
-// Two phones export one message with different names and precision, so only its minute counts.
+// A greeting never goes back, so a message that only shares a name with this picture doesn't count.
+fn drop_doubtful(chat: Chat, edit positions: List<Size>) {
+  if positions.any(at => not chat.entries[at].is_guess) {
+    positions.retain(at => not chat.entries[at].is_guess)
+  }
+}
+
+// Sendings that are close in time may be several phones' accounts of the same messages. So each
+// run of them counts as the most minutes that any one export shows.
 fn times_sent(chat: Chat, positions: [Size]) -> Int {
-  Set.of(positions.map(at => chat.entries[at].message.time.seconds().floor_div(60))).size
+  var total = 0, run = Map<Size, Set<Int>>()
+  for index, at in positions {
+    entry = chat.entries[at]
+    run.get_or_insert(entry.source, Set()).add(entry.minute())
+    if positions.get(index + 1) is some(next)
+        and chat.entries[next].message.time - entry.message.time <= max_clock_difference {
+      continue
+    }
+
+    total += run.map((_, minutes) => minutes.size).max() else panic("a run has a sending")
+    run = Map()
+  }
+
+  total
 }
 
 fn has_near(sorted_times: [Moment], time: Moment) -> Bool {
