@@ -628,3 +628,13 @@ test "a message whose file hasn't come yet doesn't make another picture a greeti
     expect pictures() == two_days_sorted
   })
 }
+
+test "a late reply joins its occasion if only one of two exports has the quote" with scenarios {
+  with_tool(() => {
+    unpack(two_days + ["20 09:00 Cy: [late.jpg]", "20 09:00 Cy: [more.jpg]"])
+    write_file("a/edited.txt", export_of(["20 09:00 Cy: > a.jpg | [late.jpg]"]))
+    sort_album()
+    expect pictures().filter(path => not two_days_sorted.has(path))
+      == ["2021-06-01 picnic/late.jpg", "2021-06-01 picnic/more.jpg"]
+  })
+}
