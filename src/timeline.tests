@@ -1,4 +1,5 @@
-import ./samples { chat_of }
+import ./export { Message }
+import ./samples { chat_of, chat_with, import_into }
 
 fn bursts_of(lines: [Str]) -> List<Int> {
   Timeline.of(chat_of(lines)).posts.map(post => post.burst)
@@ -81,4 +82,54 @@ test "a quote of nothing earlier is ignored" {
 
 test "a prompt reply keeps its burst going" {
   expect bursts_of(picnic + ["1 12:00 Ben: > a.jpg | [b.jpg]", "1 14:00 Cy: [c.jpg]"]) == [0, 0, 0]
+}
+
+type Minutes = Int where 0 <= it <= 3000
+type Hours = Int where -10 <= it <= 10
+
+// A picture that's sent after a pause, perhaps in reply to an earlier one.
+data Sending { pause: Minutes, is_from_ana: Bool, answers: u8? }
+
+// The names end with `phone`, which doesn't change the pictures' contents.
+fn messages_of(sendings: [Sending], phone: Str) -> List<Message> {
+  var time = Moment.from_ms(0), messages = List<Message>()
+  for at, sending in sendings {
+    time += 1m * sending.pause
+    messages.push(Message {
+      time,
+      sender: "{if sending.is_from_ana { "Ana" } else { "Ben" }}{phone}",
+      attachment: "{at}{phone}.jpg",
+      quote: if at == 0 {
+        none
+      } else {
+        sending.answers.map(pick => "{Int(pick) % at}{phone}.jpg")
+      },
+    })
+  }
+
+  messages
+}
+
+// Each picture that's a reply, and the picture that it answers.
+fn replies_in(chat: Chat) -> Map<Digest, Digest> {
+  posts = Timeline.of(chat).posts
+  Map.of_pairs(posts.filter_map(post => post.answers.map(at => (post.picture, posts[at].picture))))
+}
+
+test "an overlapping export without the quotes changes no reply" (
+  sendings: List<Sending>,
+  zone: Hours,
+  is_same_phone: Bool,
+  comes_first: Bool,
+) {
+  quoted = messages_of(sendings, "")
+  plain = messages_of(sendings, if is_same_phone { "" } else { "~2" }).map(message => Message {
+    ..message,
+    time: message.time + if is_same_phone { 0h } else { 1h * zone },
+    quote: none,
+  })
+
+  var chat = chat_with(if comes_first { plain } else { quoted })
+  import_into(edit chat, if comes_first { quoted } else { plain })
+  expect replies_in(chat) == replies_in(chat_with(quoted))
 }
