@@ -33,6 +33,7 @@
   continues its sender's own last burst within 10 hours, or else starts an occasion, even by itself.
 - What a sender posts within 10 minutes of a picture that's a reply is part of that reply. A late
   reply doesn't draw in the other pictures of its day.
+- A quote counts if any export has it, so long as the picture hasn't been sorted yet.
 - A folder is named by its first day and up to three words, with captions counting most, or else by
   its first sender. A name that's in use gets a number. Folders are never renamed or merged later,
   and a new picture that falls between two goes with the nearer.

@@ -22,6 +22,47 @@ pub fn answered(chat: Chat) -> List<Size?> {
     }
   }
 
+  direct = link(chat, lent: Map())
+  lent = lend_quotes(chat, direct)
+  if lent.is_empty() { direct } else { link(chat, lent) }
+}
+
+// One export may have a message's quote where another doesn't. For each account of a picture's
+// message that lacks the quote, this gives the position of what the message answers.
+fn lend_quotes(chat: Chat, answers: [Size?]) -> Map<Size, Size> {
+  sendings = chat.sendings()
+  var lent = Map<Size, Size>()
+  for quoting, entry in chat.entries {
+    if entry.message.quote is none { continue }
+    picture = entry.picture else continue
+    quoted = answers[quoting] else continue
+
+    // The other export's clock may be behind, so this is the earliest account of what's quoted.
+    original = chat.entries[quoted].picture.map(answered => sendings[answered][0]) else quoted
+    for at in sendings[picture] {
+      other = chat.entries[at]
+      if other.message.quote is none and other.may_be_same(entry) { lent[at] = original }
+    }
+  }
+
+  lent
+}
+
+// Does the work of `answered`, with the answers in `lent` for messages that have no quote.
+fn link(chat: Chat, lent: Map<Size, Size>) -> List<Size?> {
+  claim result.size == chat.entries.size
+  claim every at, answer in result {
+    if answer is some(earlier) { earlier < at }
+  }
+
+  claim every at, entry in chat.entries {
+    every earlier in 0..at {
+      if entry.message.quote is some(quote) and is_latest_named(chat, quote, earlier, at) {
+        result[at] == earlier
+      }
+    }
+  }
+
   var answers = List<Size?>(), by_quote = Map<Text, Size>(), last_picture = Map<Text, Size>()
   for at, entry in chat.entries {
     invariant every _, earlier in by_quote { earlier < at }
@@ -43,6 +84,8 @@ pub fn answered(chat: Chat) -> List<Size?> {
         has_picture = chat.entries[quoted].message.attachment is not none
         answer = if has_picture { quoted } else { answers[quoted] else quoted }
       }
+    } else if lent.get(at) is some(original) and original < at {
+      answer = original
     } else if last_picture.get(message.sender) is some(previous) {
       if message.time - chat.entries[previous].message.time <= batch_pause {
         answer = answers[previous]
