@@ -638,3 +638,14 @@ test "a late reply joins its occasion if only one of two exports has the quote" 
       == ["2021-06-01 picnic/late.jpg", "2021-06-01 picnic/more.jpg"]
   })
 }
+
+test "a link that's left in place of a renamed folder doesn't stop later runs" with scenarios {
+  with_tool(() => {
+    unpack(two_days)
+    sort_album()
+    move("2021-06-01 picnic", "Park")
+    main_host().run_function(() => file_details.make_symlink("Park", "a/2021-06-01 picnic"))
+    unpack(late_reply)
+    expect run_command("a") == CommandResult { stdout: "late.jpg -> Park/late.jpg\n" }
+  })
+}
