@@ -1,10 +1,11 @@
 // The rules in NOTES.md, under crashes, races and whatever order the family does things in.
+import file_details
 import io
 import sim
 import server/scenarios {
-  check_concurrent, main_host, power_loss, read_file, run_command, write_file,
+  CommandResult, check_concurrent, main_host, power_loss, read_file, run_command, write_file,
 }
-import ./family { move, pictures, sort_album, time_of, unpack, with_tool }
+import ./family { in_album, move, pictures, sort_album, time_of, unpack, with_tool }
 
 // Leaves a run with every kind of work: a new occasion, a late reply, an extra copy, and a greeting
 // to take out of its folder.
@@ -97,5 +98,32 @@ test "a file that appears during a run isn't overwritten" with scenarios {
 
     sort_album()
     expect contents() == Set.of(["a", "b", "c", "g", "late", "theirs"])
+  })
+}
+
+type StandIn = link | broken_link | file | folder | pipe
+
+test "whatever is put where a picture or a folder was, the other occasions go on" with scenarios {
+  set_time_limit(120s)
+  with_tool(() => {
+    for _ in 0..2 {
+      unpack(["1 10:00 Ana: [a.jpg] | picnic"])
+      sort_album()
+    }
+
+    path = each("2021-06-01 picnic/a.jpg", "2021-06-01 picnic", ".occasions/copies")
+    move(path, each("moved.jpg", ".hidden/moved.jpg"))
+    (stand_in, at) = (each(StandIn.all), in_album(path))
+    main_host().run_function(() => match stand_in {
+      :link => file_details.make_symlink("/", at)
+      :broken_link => file_details.make_symlink("nowhere", at)
+      :file => io.save(at, "moved")
+      :folder => io.make_folders(at)
+      :pipe => file_details.make_pipe(at, 0o644)
+    })
+
+    unpack(["5 18:00 Ben: [b.jpg] | concert"])
+    expect run_command("a") == CommandResult { stdout: "b.jpg -> 2021-06-05 concert/b.jpg\n" }
+    expect run_command("a") == CommandResult {}
   })
 }
