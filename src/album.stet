@@ -27,7 +27,7 @@ pub type Album {
   folder: io.Folder,
   _lock: io.Lock,
   local_zone: Zone,
-  skipped: Set<Text> = Set(),  // the files and folders that the survey couldn't read
+  unopenable: Set<Text> = Set(),  // what the survey couldn't read, and the links and pipes it saw
   pub readonly problems: List<io.Error> = [],
 }
 
@@ -55,7 +55,7 @@ pub fn Album.save(self, catalog: Catalog, previous: Catalog) {
 
 // Syncs these paths and the folders above them, apart from what we can't open.
 fn Album.sync(self, paths: [Text]) {
-  @folder.sync_all(names.with_folders(paths).filter(path => not names.is_within(path, @skipped)))
+  @folder.sync_all(names.with_folders(paths).filter(path => not names.is_within(path, @unopenable)))
 }
 
 // Returns the file's new state, or none after a problem.
@@ -149,6 +149,7 @@ pub fn Album.survey(edit self, known: Map<Text, File>) -> Survey {
   var survey = Survey {}, unread = List<io.Entry>()
   for entry in entries {
     survey.taken.add(entry.name)
+    if entry.stat.kind is not :file | :folder { @unopenable.add(entry.name) }
     if entry.stat.kind is not :file or entry.stat.size == 0 or names.is_hidden(entry.name) {
       continue
     }
@@ -175,8 +176,10 @@ pub fn Album.survey(edit self, known: Map<Text, File>) -> Survey {
     }
   }
 
-  for (path, failure) in unreadable { @skip(path, failure) }
-  survey.skipped = @skipped
+  for (path, failure) in unreadable {
+    @skip(path, failure)
+    survey.skipped.add(path)
+  }
 
   survey
 }
@@ -192,7 +195,7 @@ fn is_surveyed(folder: Str) -> Bool {
 // run, because a failing disk could make pictures look as if the family had removed them.
 fn Album.skip(edit self, path: Str, failure: io.Error) {
   if failure.reason is not :denied | :missing | :busy { fail failure }
-  @skipped.add(path)
+  @unopenable.add(path)
   @problems.push(failure)
 }
 
