@@ -649,3 +649,27 @@ test "a link that's left in place of a renamed folder doesn't stop later runs" w
     expect run_command("a") == CommandResult { stdout: "late.jpg -> Park/late.jpg\n" }
   })
 }
+
+test "copies that are hard links to one file are set aside" with scenarios {
+  with_tool(() => {
+    unpack(roses)
+    remove_file("a/g~2.jpg")
+    main_host().run_function(() => file_details.make_hard_link("a/g.jpg", "a/g~2.jpg"))
+    sort_album()
+    expect pictures() == ["Greetings/g.jpg"]
+  })
+}
+
+test "a removed picture that couldn't be moved at first is moved by the next run" with scenarios {
+  with_tool(() => {
+    unpack(two_days)
+    sort_album()
+    move("2021-06-05 concert/c.jpg", ".trash/c.jpg")
+    write_file("a/Removed before", "in the way")
+    unpack(two_days[2..])
+    expect run_command("a").exit_code == 1
+    remove_file("a/Removed before")
+    sort_album()
+    expect pictures() == two_days_sorted[..2] + ["Removed before/c.jpg"]
+  })
+}
