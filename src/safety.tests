@@ -3,16 +3,21 @@ import file_details
 import io
 import sim
 import server/scenarios {
-  CommandResult, check_concurrent, main_host, power_loss, read_file, run_command, write_file,
+  CommandResult, check_concurrent, main_host, power_loss, run_command, write_file,
 }
 import ./family { in_album, move, pictures, sort_album, time_of, unpack, with_tool }
 
-// Leaves a run with every kind of work: a new occasion, a late reply, an extra copy, and a greeting
-// to take out of its folder.
+// Leaves a run with every kind of work: a new occasion, a late reply, extra copies, a removed
+// picture that has come back, and a greeting to take out of its folder.
 fn prepare_second_run() {
-  first: List<Str> = ["1 10:00 Ana: [a.jpg] | picnic", "3 07:00 Gran: [g.jpg] | Good morning"]
+  first: List<Str> = [
+    "1 10:00 Ana: [a.jpg] | picnic",
+    "1 10:05 Ana: [blurred.jpg]",
+    "3 07:00 Gran: [g.jpg] | Good morning",
+  ]
   unpack(first)
   sort_album()
+  move("2021-06-01 picnic/blurred.jpg", ".trash/blurred.jpg")
   unpack(
     first + [
       "5 18:00 Ben: [b.jpg] | concert",
@@ -30,10 +35,11 @@ const after_second_run: List<Text> = [
   "2021-06-05 concert/b.jpg",
   "2021-06-05 concert/c.jpg",
   "Greetings/g.jpg",
+  "Removed before/blurred.jpg",
 ]
 
 fn contents() -> Set<Text> {
-  Set.of(pictures().map(path => read_file("a/{path}") else panic("it was just listed")))
+  Set.of(pictures().map(path => main_host().run_function(() => io.read_text(in_album(path)))))
 }
 
 test "whatever fails, no picture is lost, and the next run finishes the job" with scenarios {
@@ -41,7 +47,7 @@ test "whatever fails, no picture is lost, and the next run finishes the job" wit
   with_tool(() => {
     prepare_second_run()
     _ = simulate(() => run_command("a"))
-    expect contents() == Set.of(["a", "b", "c", "g", "late"])
+    expect contents() == Set.of(["a", "b", "blurred", "c", "g", "late"])
     sort_album()
     power_loss()
     expect pictures() == after_second_run
@@ -97,7 +103,7 @@ test "a file that appears during a run isn't overwritten" with scenarios {
     })
 
     sort_album()
-    expect contents() == Set.of(["a", "b", "c", "g", "late", "theirs"])
+    expect contents() == Set.of(["a", "b", "blurred", "c", "g", "late", "theirs"])
   })
 }
 
