@@ -10,7 +10,7 @@ import ./catalog { Catalog }
 import ./chat { Digest }
 import ./export { DateOrder }
 import ./names
-import ./plan { Move }
+import ./plan { Move, Plan }
 import ./survey { TextFile }
 
 // No picture is deleted or overwritten: none of these calls can do that but `save`, and all that's
@@ -43,10 +43,17 @@ claim before io.Folder.rename_new(_, from, to, _) {
   last plan.make returned work and any move in work.moves { move.from == from and move.to == to }
 }
 
-// Each time that's set is one that was planned for that file.
+// Each time that's set is one that was planned for that file, wherever the run has moved it.
 claim before Album.set_time(_, path, _, sent) {
+  last Plan.redatings_after returned jobs
+    and any job in jobs { job.path == path and job.sent == sent }
+}
+
+claim before Plan.redatings_after(planned, made) {
   last plan.make returned work
-    and any job in work.redatings { job.path == path and job.sent == sent }
+    and identical(planned, work)
+    and (work.moves.is_empty() and made.is_empty()
+      or last Album.move_all returned moves and moves == made)
 }
 
 claim never uses file_details.set_metadata except [Album.set_time]
@@ -96,6 +103,8 @@ fn import_exports(edit catalog: Catalog, texts: [TextFile], dates: DateOrder?) -
   imported
 }
 
+fn count_set_aside(moves: [Move]) -> Int { moves.count(move => move.reason is not :home) }
+
 fn sort(path: Path, dates: DateOrder?, is_dry_run: Bool) -> Outcome {
   claim if is_dry_run {
     io.Folder.make_folders never called
@@ -108,8 +117,9 @@ fn sort(path: Path, dates: DateOrder?, is_dry_run: Bool) -> Outcome {
   // Unless the run fails, all the planned times and moves are passed on to be made.
   claim if succeeds and not is_dry_run {
     last plan.make returned work
-      and (every job in work.redatings { Album.set_time(path: job.path) called })
       and (work.moves.is_empty() or Album.move_all(moves: work.moves) called)
+      and last Plan.redatings_after returned jobs
+      and every job in jobs { Album.set_time(path: job.path) called }
   }
 
   // The catalog only says that a time is set once it has been.
@@ -138,11 +148,6 @@ fn sort(path: Path, dates: DateOrder?, is_dry_run: Bool) -> Outcome {
     return Outcome { moves: work.moves, unsent: work.unsent, problems: album.problems }
   }
 
-  for job in work.redatings {
-    stat = album.set_time(job.path, catalog.files[job.path], job.sent) else continue
-    catalog.record_time(job.path, job.sent, stat)
-  }
-
   var moves = List<Move>()
   if not work.moves.is_empty() {
     album.save(catalog, previous: saved)
@@ -157,7 +162,14 @@ fn sort(path: Path, dates: DateOrder?, is_dry_run: Bool) -> Outcome {
     album.remove_emptied_folders(moves)
   }
 
-  catalog.exports.extend(imported)
+  // The times come last, since setting one also changes any copy that's a hard link to that file.
+  for job in work.redatings_after(moves) {
+    stat = album.set_time(job.path, catalog.files[job.path], job.sent) else continue
+    catalog.record_time(job.path, job.sent, stat)
+  }
+
+  // An export stays new until its files are set aside, or they could pass for a person's.
+  if count_set_aside(moves) == count_set_aside(work.moves) { catalog.exports.extend(imported) }
   if catalog != saved { album.save(catalog, previous: saved) }
   Outcome { moves, unsent: work.unsent, problems: album.problems }
 }

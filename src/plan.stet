@@ -27,6 +27,35 @@ pub data Redating { path: Text, sent: Moment }
 // `unsent` counts the pictures at the top that no message sent.
 pub data Plan { redatings: List<Redating>, moves: List<Move>, unsent: Int }
 
+// Returns the times to set once these moves have been `made`. A file that failed to move gets none
+// yet, since the next run would take a file at the top that has its picture's time for a person's.
+pub fn Plan.redatings_after(self, made: [Move]) -> List<Redating> {
+  // Each is a planned time, for a planned file or for the place that it was moved to.
+  claim every job in result {
+    any planned in @redatings {
+      planned.sent == job.sent
+        and (planned.path == job.path
+          or any move in made { move.from == planned.path and move.to == job.path })
+    }
+  }
+
+  // None is left out, unless its file failed to move.
+  claim every planned in @redatings {
+    if @moves.all(move => move.from != planned.path) { result.has(planned) }
+  }
+
+  claim every move in made {
+    if @redatings.any(planned => planned.path == move.from) {
+      any job in result { job.path == move.to }
+    }
+  }
+
+  leaving = Set.of(@moves.map(move => move.from))
+  times = Map.of(@redatings, job => (job.path, job.sent))
+  @redatings.filter(job => not leaving.has(job.path))
+    + made.filter_map(move => times.get(move.from).map(sent => Redating { path: move.to, sent }))
+}
+
 // Returns the work to do, and notes in the catalog where each picture is about to go.
 pub fn make(edit catalog: Catalog, survey: Survey, has_new_export: Bool) -> Plan {
   // A file that a person has moved or renamed since the last run isn't moved, and nor is a picture

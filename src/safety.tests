@@ -70,10 +70,10 @@ test "two runs at once act as if one ran after the other" with scenarios {
 
 // Does `interfere` before one of the run's file operations. The test tries each in turn.
 fn run_while(interfere: concurrent fn()) {
-  operation = each(1..=250)
+  operation = each(1..=300)
   (_, interfered) =
     sim.pause_at_file_operation(operation, 1m, () => run_command("a"), _ => interfere())
-  if operation == 250 { expect interfered is none }  // So no operation was left out.
+  if operation == 300 { expect interfered is none }  // So no operation was left out.
   if interfered is none { interfere() }
 }
 
