@@ -1,6 +1,7 @@
 // Helpers that play the family, on a simulated machine whose album is the folder `a`.
 import file_details
 import io
+import system { FileTime }
 import server/scenarios { main_host, run_command, write_file }
 import ./export
 import ./main as tool
@@ -9,12 +10,18 @@ import ./samples { contents_of, export_of }
 
 pub fn with_tool(scene: fn()) { scenarios.run(() => tool.main(), autostart: false, scene) }
 
-// Unpacks an export into the album: its text, and each picture that it names.
-pub fn unpack(lines: [Str]) {
+// Unpacks an export into the album: its text, and each picture that it names. `with_times` gives
+// each file its message's time, as some archives do.
+pub fn unpack(lines: [Str], with_times: Bool = false) {
   text = export_of(lines)
   write_file("a/chat.txt", text)
   for message in export.parse(text) catch _ { panic("ambiguous dates") } {
-    if message.attachment is some(name) { write_file("a/{name}", contents_of(name)) }
+    name = message.attachment else continue
+    write_file("a/{name}", contents_of(name))
+    if with_times {
+      sent = FileTime.of(message.time)
+      main_host().run_function(() => file_details.set_times(in_album(name), sent, sent))
+    }
   }
 }
 

@@ -673,3 +673,39 @@ test "a removed picture that couldn't be moved at first is moved by the next run
     expect pictures() == two_days_sorted[..2] + ["Removed before/c.jpg"]
   })
 }
+
+test "an export's copy is set aside even if it already has its message's time" with scenarios {
+  with_tool(() => {
+    unpack(two_days)
+    sort_album()
+    unpack(two_days + ["9 10:00 Cy: hello"], with_times: true)
+    sort_album()
+    expect pictures() == two_days_sorted
+  })
+}
+
+test "a picture that's taken to the top stays there, though it has a copy in a folder"
+    with scenarios {
+  with_tool(() => {
+    unpack(two_days)
+    sort_album()
+    write_file("a/Best/a.jpg", "a")
+    sort_album()
+    move("2021-06-01 picnic/a.jpg", "a.jpg")
+    sort_album()
+    unpack(two_days)
+    sort_album()
+    expect pictures().has("a.jpg")
+  })
+}
+
+test "an export that doesn't have a picture isn't taken to have brought it back" with scenarios {
+  with_tool(() => {
+    unpack(two_days)
+    sort_album()
+    write_file("a/a.jpg", "a")
+    remove_file("a/2021-06-01 picnic/a.jpg")
+    unpack(["9 10:00 Cy: hello"])
+    expect run_command("a") == CommandResult {}
+  })
+}
