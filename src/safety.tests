@@ -6,9 +6,10 @@ import server/scenarios {
   CommandResult, check_concurrent, main_host, power_loss, run_command, write_file,
 }
 import ./family { in_album, move, pictures, sort_album, time_of, unpack, with_tool }
+import ./samples { export_of }
 
-// Leaves a run with every kind of work: a new occasion, a late reply, extra copies, a removed
-// picture that has come back, and a greeting to take out of its folder.
+// Leaves a run with every kind of work: a new occasion, a late reply, extra copies, a hard link, a
+// removed picture that has come back, and a greeting to take out of its folder.
 fn prepare_second_run() {
   first: List<Str> = [
     "1 10:00 Ana: [a.jpg] | picnic",
@@ -26,7 +27,10 @@ fn prepare_second_run() {
       "9 09:00 Cy: > a.jpg | [late.jpg]",
     ]
   )
-  main_host().run_function(() => io.sync_tree("a"))
+  main_host().run_function(() => {
+    file_details.make_hard_link("a/c.jpg", "a/c (1).jpg")
+    io.sync_tree("a")
+  })
 }
 
 const after_second_run: List<Text> = [
@@ -130,6 +134,58 @@ test "whatever is put where a picture or a folder was, the other occasions go on
 
     unpack(["5 18:00 Ben: [b.jpg] | concert"])
     expect run_command("a") == CommandResult { stdout: "b.jpg -> 2021-06-05 concert/b.jpg\n" }
+    expect run_command("a") == CommandResult {}
+  })
+}
+
+type Way = rename | copy_and_delete | copy_with_time
+
+test "however a picture is taken to the top, it stays, and an export's other files are cleared"
+    with scenarios {
+  set_time_limit(120s)
+  with_tool(() => {
+    first: List<Str> = ["1 10:00 Ana: [a.jpg] | picnic", "1 10:05 Ana: [b.jpg]"]
+    unpack(first)
+    sort_album()
+    (way, favorites) = each<(Way, List<Text>)>(
+      (:rename, []),
+      (:rename, ["Best/a.jpg"]),
+      (:copy_and_delete, []),
+      (:copy_with_time, []),
+      (:copy_with_time, ["Best/a.jpg"]),
+    )
+    for path in favorites { write_file("a/{path}", "a") }
+    sort_album()
+    sorted = in_album("2021-06-01 picnic/a.jpg")
+    main_host().run_function(() => match way {
+      :rename => io.rename(sorted, "a/a.jpg")
+      :copy_and_delete => {
+        io.copy_file(sorted, "a/a.jpg")
+        io.remove(sorted)
+      }
+      :copy_with_time => {
+        file_details.copy_with_times(sorted, "a/a.jpg")
+        io.remove(sorted)
+      }
+    })
+
+    with_times = each(false, true)
+    for lines in [first[1..], first[..]] {
+      unpack(lines + ["9 10:00 Cy: hello"], with_times)
+      sort_album()
+      expect pictures() == ["2021-06-01 picnic/b.jpg"] + favorites + ["a.jpg"]
+    }
+  })
+}
+
+test "a person's copy at the top stays when an export's text names it again" with scenarios {
+  with_tool(() => {
+    unpack(["1 10:00 Ana: [a.jpg] | picnic"])
+    sort_album()
+    sorted = in_album("2021-06-01 picnic/a.jpg")
+    main_host().run_function(() => file_details.copy_with_times(sorted, "a/a.jpg"))
+    sort_album()
+    write_file("a/chat.txt", export_of(["1 10:00 Ana: [a.jpg] | picnic", "9 10:00 Cy: hello"]))
     expect run_command("a") == CommandResult {}
   })
 }
