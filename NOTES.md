@@ -49,8 +49,9 @@
   for a new picture.
 - The greetings' folder counts as renamed if it's emptied and over half of it went to one new place.
 - A file at the top that has an attachment's name, or that name with a number, is taken for an
-  export's, unless it has the time or the inode that the picture had in the album. So a removed
-  picture that comes back with its old inode, or with no new export, stays at the top.
+  export's, unless it has the time or the inode that the picture had in the album. Even then it is,
+  if it's new, a new export names it, and the picture is still in its place. A removed picture that
+  comes back with its old time or inode, or that no new export names, stays at the top.
 - A picture's time is set again if something changes it, even where a person has placed the picture.
 - All exports are taken to be in one time zone. A text file is imported once, so `--dates` can't
   correct it afterward.

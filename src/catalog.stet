@@ -7,7 +7,7 @@ import sha256
 import ./chat { Chat, Digest }
 import ./names
 import ./picture { Dating, Home, Picture }
-import ./survey { File }
+import ./survey { File, Survey }
 
 pub data Catalog {
   exports: Set<Digest> = Set(),  // those that have been imported in full
@@ -80,10 +80,10 @@ pub fn Catalog.record_time(edit self, path: Str, sent: Moment, stat: io.Stat) {
 }
 
 // The file is the picture itself, and not an extra copy, unless it went to a hidden folder.
-pub fn Catalog.record_move(edit self, from: Str, to: Str) {
+pub fn Catalog.record_move(edit self, file: File, from: Str, to: Str) {
   claim @keeps_placed(old self)
 
-  file = @files.swap_remove(from) else panic("only surveyed files are moved")
+  _ = @files.swap_remove(from)
   if names.is_hidden(to) { return }
   @files[to] = file
   @pictures[file.digest].found_at(to)

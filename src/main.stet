@@ -30,12 +30,13 @@ claim never uses files except [
 claim before io.Folder.save(_, path, _, _, _) { path == ".occasions/catalog" }
 
 // The only file that's ever moved is one that the survey found where we had left it, or at the top
-// with neither the time nor the inode that its picture had in the album.
+// with neither the time nor the inode that its picture had in the album, or else a new file at the
+// top whose picture is still in its place.
 claim before io.Folder.rename_new(_, from, _, _) {
   last Album.load returned saved
     and last Album.survey returned survey
     and survey.files.get(from) is some(file)
-    and saved.may_move(from, file)
+    and saved.may_move(survey, from, file)
 }
 
 // Each move is one that was planned, so `plan.make`'s claims are about what's really done.
@@ -89,15 +90,18 @@ Refusal is Shown {
 
 data Outcome { moves: List<Move>, unsent: Int, problems: List<io.Error> }
 
-// Adds the messages of the exports that are new, and returns their digests.
-fn import_exports(edit catalog: Catalog, texts: [TextFile], dates: DateOrder?) -> List<Digest> {
-  var imported = List<Digest>()
+data Imported { exports: List<Digest> = [], attachments: Set<Text> = Set() }
+
+// Adds the messages of the exports that are new.
+fn import_exports(edit catalog: Catalog, texts: [TextFile], dates: DateOrder?) -> Imported {
+  var imported = Imported {}
   for file in texts {
     if catalog.exports.has(file.digest) { continue }
     messages = export.parse(file.text, dates) catch _ { fail Refusal.ambiguous_dates(file.name) }
     if messages.is_empty() { continue }
     catalog.chat.merge(messages)
-    imported.push(file.digest)
+    imported.exports.push(file.digest)
+    imported.attachments.extend(messages.filter_map(message => message.attachment))
   }
 
   imported
@@ -143,20 +147,25 @@ fn sort(path: Path, dates: DateOrder?, is_dry_run: Bool) -> Outcome {
     fail Refusal.no_export
   }
 
-  work = plan.make(edit catalog, survey, has_new_export: not imported.is_empty())
+  work = plan.make(edit catalog, survey, just_sent: imported.attachments)
   if is_dry_run {
     return Outcome { moves: work.moves, unsent: work.unsent, problems: album.problems }
   }
 
   var moves = List<Move>()
   if not work.moves.is_empty() {
+    // If this run doesn't set these files aside, the next has to see them as new.
+    for move in work.moves {
+      if move.reason is not :home { _ = catalog.files.swap_remove(move.from) }
+    }
+
     album.save(catalog, previous: saved)
     saved = catalog
-    moves = album.move_all(work.moves, catalog.files)
+    moves = album.move_all(work.moves, survey.files)
     for move in moves {
       invariant catalog.keeps_placed(saved)
 
-      catalog.record_move(move.from, move.to)
+      catalog.record_move(survey.files[move.from], move.from, move.to)
     }
 
     album.remove_emptied_folders(moves)
@@ -169,7 +178,10 @@ fn sort(path: Path, dates: DateOrder?, is_dry_run: Bool) -> Outcome {
   }
 
   // An export stays new until its files are set aside, or they could pass for a person's.
-  if count_set_aside(moves) == count_set_aside(work.moves) { catalog.exports.extend(imported) }
+  if count_set_aside(moves) == count_set_aside(work.moves) {
+    catalog.exports.extend(imported.exports)
+  }
+
   if catalog != saved { album.save(catalog, previous: saved) }
   Outcome { moves, unsent: work.unsent, problems: album.problems }
 }

@@ -67,6 +67,11 @@ pub fn without_number(name: Str) -> Text? {
 
 expect without_number("a (b) (12).jpg") == "a (b).jpg" and without_number("a (b).jpg") is none
 
+// Whether the name is one of these, with or without a number.
+pub fn is_among(name: Str, originals: Set<Text>) -> Bool {
+  originals.has(name) or (without_number(name) is some(original) and originals.has(original))
+}
+
 // The paths that are in use. Case is ignored, since the album may be on a disk that ignores it.
 pub type Taken { paths: Set<Text> = Set() }
 

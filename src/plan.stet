@@ -57,11 +57,11 @@ pub fn Plan.redatings_after(self, made: [Move]) -> List<Redating> {
 }
 
 // Returns the work to do, and notes in the catalog where each picture is about to go.
-pub fn make(edit catalog: Catalog, survey: Survey, has_new_export: Bool) -> Plan {
+pub fn make(edit catalog: Catalog, survey: Survey, just_sent: Set<Text>) -> Plan {
   // A file that a person has moved or renamed since the last run isn't moved, and nor is a picture
   // that's where they put it earlier.
   claim every move in result.moves {
-    survey.files.get(move.from) is some(file) and (old catalog).may_move(move.from, file)
+    survey.files.get(move.from) is some(file) and (old catalog).may_move(survey, move.from, file)
   }
 
   claim every move in result.moves { not catalog.is_placed(move.from) }
@@ -131,7 +131,7 @@ pub fn make(edit catalog: Catalog, survey: Survey, has_new_export: Bool) -> Plan
   }
 
   earlier_greetings = catalog.pictures_in(catalog.greetings_folder)
-  unpacked = sightings.update(edit catalog, survey, has_new_export)
+  unpacked = sightings.update(edit catalog, survey, just_sent)
   spec sighted = catalog
   var taken = copy survey.taken
   find_homes(edit catalog, survey, earlier_greetings, edit taken)

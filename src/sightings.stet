@@ -18,13 +18,13 @@ pub spec fn is_from_export(catalog: Catalog, survey: Survey, path: Text, file: F
 
 // Returns the paths of the files that seem to have come straight from an export, and not from a
 // person's hand.
-// `has_new_export` says whether an export has arrived since the last run that finished.
-pub fn update(edit catalog: Catalog, survey: Survey, has_new_export: Bool) -> Set<Text> {
+// `just_sent` has the attachments of the exports that have come since the last run that finished.
+pub fn update(edit catalog: Catalog, survey: Survey, just_sent: Set<Text>) -> Set<Text> {
   claim identical(catalog.files, survey.files)
   claim catalog.chat.keeps_messages(old catalog.chat)
   claim catalog.keeps_track(old catalog)
   claim every path in result {
-    names.is_at_top(path) and survey.files.get(path) is some(file) and not (old catalog).knows(file)
+    survey.files.get(path) is some(file) and (old catalog).may_be_unpacked(survey, path, file)
   }
 
   claim every path, file in survey.files {
@@ -48,9 +48,9 @@ pub fn update(edit catalog: Catalog, survey: Survey, has_new_export: Bool) -> Se
     }
   }
 
-  unpacked = unpacked_paths(catalog, survey)
+  unpacked = unpacked_paths(catalog, survey, just_sent)
   copies = paths_by_digest(survey.files)
-  find_known_pictures(edit catalog, survey, copies, unpacked, has_new_export)
+  find_known_pictures(edit catalog, survey, copies, unpacked, just_sent)
   catalog.files = survey.files
   placed = catalog.placed_paths()
   match_messages(edit catalog, placed)
@@ -86,7 +86,7 @@ fn find_known_pictures(
   survey: Survey,
   copies: Map<Digest, List<Text>>,
   unpacked: Set<Text>,
-  has_new_export: Bool,
+  just_sent: Set<Text>,
 ) {
   proved require lists_paths(copies, survey.files)
   proved require every path in unpacked { names.is_at_top(path) }
@@ -113,7 +113,7 @@ fn find_known_pictures(
 
     if survey.was_skipped(picture.path) { continue }
     path = locate(picture, copies.get(digest) else continue, unpacked, catalog.files)
-    is_sent_again = has_new_export and unpacked.has(path) and path != picture.path
+    is_sent_again = names.is_among(path, just_sent) and unpacked.has(path) and path != picture.path
     if not is_sent_again { picture.found_at(path) }
   }
 }
@@ -159,9 +159,9 @@ fn add_new_pictures(edit catalog: Catalog, copies: Map<Digest, List<Text>>) {
   }
 }
 
-fn unpacked_paths(catalog: Catalog, survey: Survey) -> Set<Text> {
+fn unpacked_paths(catalog: Catalog, survey: Survey, just_sent: Set<Text>) -> Set<Text> {
   claim every path in result {
-    names.is_at_top(path) and survey.files.get(path) is some(file) and not catalog.knows(file)
+    survey.files.get(path) is some(file) and catalog.may_be_unpacked(survey, path, file)
   }
 
   claim every path in result {
@@ -177,16 +177,18 @@ fn unpacked_paths(catalog: Catalog, survey: Survey) -> Set<Text> {
   attachments = Set.of(catalog.chat.entries.filter_map(entry => entry.message.attachment))
   var unpacked = Set<Text>()
   for path, file in survey.files {
-    if not names.is_at_top(path) or came_from_album(catalog, file) { continue }
+    if not names.is_at_top(path) or not names.is_among(path, attachments) { continue }
+
+    // An export's copy can have its picture's time too, if its files carry their messages' times.
+    is_fresh_copy = names.is_among(path, just_sent) and is_new_copy(catalog, survey, path, file)
+    if came_from_album(catalog, file) and not is_fresh_copy { continue }
 
     // Until its picture can be seen again, this could be an extra copy or the only one.
     if catalog.pictures.get(file.digest) is some(picture) and survey.was_skipped(picture.path) {
       continue
     }
 
-    if attachments.has(path) or attachments.has(names.without_number(path) else continue) {
-      unpacked.add(path)
-    }
+    unpacked.add(path)
   }
 
   unpacked
@@ -198,6 +200,15 @@ fn came_from_album(catalog: Catalog, file: File) -> Bool {
   picture = catalog.pictures.get(file.digest) else return false
   picture.dating?.modified == file.stat.modified
     or (catalog.file_of(file.digest) is some(was) and was.stat.is_same_file(file.stat))
+}
+
+// Whether this file has appeared since the last run, while its picture has stayed where it was.
+fn is_new_copy(catalog: Catalog, survey: Survey, path: Text, file: File) -> Bool {
+  picture = catalog.pictures.get(file.digest) else return false
+  catalog.files.get(path) != file
+    and [picture.path, picture.moving_to else picture.path].any(own => {
+      own != path and survey.files.get(own)?.digest == file.digest
+    })
 }
 
 // Returns which of the files with this picture's contents is the picture itself. A copy that was in
@@ -213,6 +224,6 @@ fn locate(picture: Picture, copies: [Text], unpacked: Set<Text>, before: Map<Tex
     and copies.any(path => not unpacked.has(path) and not before.has(path))
   copies.first_where(path => picture.moving_to == path)
     else copies.first_where(path => path == picture.path and not is_replaced)
-    else copies.min_by(path => (unpacked.has(path), names.is_at_top(path), before.has(path)))
+    else copies.min_by(path => (unpacked.has(path), before.has(path), names.is_at_top(path)))
     else panic("only a picture that has a copy is located")
 }
