@@ -709,3 +709,17 @@ test "an export that doesn't have a picture isn't taken to have brought it back"
     expect run_command("a") == CommandResult {}
   })
 }
+
+test "moving the only greeting to the favorites doesn't make them the side folder" with scenarios {
+  with_tool(() => {
+    unpack(two_days + roses)
+    sort_album()
+    move("2021-06-01 picnic/a.jpg", "Best/a.jpg")
+    sort_album()
+    move("Greetings/g.jpg", "Best/g.jpg")
+    unpack(doves + late_reply)
+    expect run_command("a") == CommandResult {
+      stdout: "h.jpg -> Greetings/h.jpg\nlate.jpg -> 2021-06-01 picnic/late.jpg\n",
+    }
+  })
+}
