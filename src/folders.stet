@@ -28,6 +28,11 @@ fn follow_greetings(edit catalog: Catalog, greetings: [Digest]) {
   claim catalog.has_same_places(old catalog)
   claim catalog.keeps_undecided(old catalog)
 
+  // No folder that has any other picture of the chat becomes the side folder.
+  claim if catalog.greetings_folder != old catalog.greetings_folder {
+    every digest in (old catalog).pictures_in(catalog.greetings_folder) { greetings.has(digest) }
+  }
+
   if not catalog.pictures_in(catalog.greetings_folder).is_empty() { return }
   (folder, count) =
     most_common(greetings.filter_map(digest => catalog.folder_of(digest))) else return
