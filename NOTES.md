@@ -47,7 +47,8 @@
   that's moved into another occasion's folder belongs to that occasion, and one that's moved to a
   folder of favorites still belongs to its own. An occasion that was deleted gets its folder again
   for a new picture.
-- The greetings' folder counts as renamed if it's emptied and over half of it went to one new place.
+- The greetings' folder counts as renamed if it's emptied and over half of it went to one place,
+  where greetings are over half of the pictures, and there's no other picture of the chat.
 - A file at the top that has an attachment's name, or that name with a number, is taken for an
   export's, unless it has the time or the inode that the picture had in the album. Even then it is,
   if it's new, a new export names it, and the picture is still in its place. A removed picture that

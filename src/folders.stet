@@ -37,7 +37,12 @@ fn follow_greetings(edit catalog: Catalog, greetings: [Digest]) {
   (folder, count) =
     most_common(greetings.filter_map(digest => catalog.folder_of(digest))) else return
   is_occasion = catalog.pictures.any((_, picture) => picture.home.folder() == folder)
-  if count * 2 > greetings.size and not is_occasion { catalog.greetings_folder = folder }
+  earlier = Set.of(greetings)
+  is_mixed = catalog.pictures_in(folder).any(digest => not earlier.has(digest))
+  files_there = catalog.files.count((path, _) => names.folder_of(path) == folder)
+  if count * 2 > max(greetings.size, files_there) and not is_occasion and not is_mixed {
+    catalog.greetings_folder = folder
+  }
 }
 
 // An occasion whose folder has none of its pictures left is now wherever most of them are. Going by

@@ -714,7 +714,12 @@ test "moving the only greeting to the favorites doesn't make them the side folde
   with_tool(() => {
     unpack(two_days + roses)
     sort_album()
-    move("2021-06-01 picnic/a.jpg", "Best/a.jpg")
+    if each(true, false) {
+      move("2021-06-01 picnic/a.jpg", "Best/a.jpg")
+    } else {
+      write_file("a/Best/scan.jpg", "not from the chat")
+    }
+
     sort_album()
     move("Greetings/g.jpg", "Best/g.jpg")
     unpack(doves + late_reply)
