@@ -104,3 +104,13 @@ test "a quoted picture isn't sent again" {
     },
   ]
 }
+
+test "a pasted line doesn't turn a short export's dates around" {
+  text = """
+    03/04/2021, 10:00 - Ana: IMG-20210403-WA0001.jpg (file attached)
+    05/04/2021, 11:00 - Ben: From Joe:
+    [3/25/21, 9:00:00 AM] Joe: We land at six
+    """
+  expect times(text, each<DateOrder?>(none, :day_first))
+    == [at("2021-04-03T10:00:00"), at("2021-04-05T11:00:00")]
+}
