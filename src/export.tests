@@ -114,3 +114,43 @@ test "a pasted line doesn't turn a short export's dates around" {
   expect times(text, each<DateOrder?>(none, :day_first))
     == [at("2021-04-03T10:00:00"), at("2021-04-05T11:00:00")]
 }
+
+type Day = Int where 0 <= it <= 364
+type Days = List<Day> where 1 <= it.size <= 4
+
+data Style { order: DateOrder, is_iphone: Bool }
+
+fn noon(day: Day) -> Moment { at("2021-01-01T12:00:00") + 24h * day }
+
+fn Style.line(self, day: Day, said: Str) -> Text {
+  date = time.date(noon(day))
+  (first, second) = if @order is :day_first {
+    (date.day, date.month)
+  } else {
+    (date.month, date.day)
+  }
+
+  stamp = "{first}/{second}/21, 12:00"
+  if @is_iphone { "[{stamp}] {said}\n" } else { "{stamp} - {said}\n" }
+}
+
+// If the two phones write the same shape, only the pictures' names can show which line is pasted.
+test "no pasted line changes a picture's date" (
+  days: Days,
+  own: Style,
+  pasted: Style,
+  pasted_day: Day,
+  after: u8,
+  has_dated_names: Bool,
+) {
+  var text = ""
+  for index, day in days.sorted() {
+    is_dated = has_dated_names or own.is_iphone == pasted.is_iphone
+    name = if is_dated { "PHOTO-{time.date(noon(day))}.jpg" } else { "photo.jpg" }
+    text.add(own.line(day, "Ana: <attached: {name}>"))
+    if index == Int(after) % days.size { text.add(pasted.line(pasted_day, "Joe: hello")) }
+  }
+
+  pictures = parse(text, own.order).filter(message => message.attachment is not none)
+  expect pictures.map(message => message.time) == days.sorted().map(day => noon(day))
+}
