@@ -39,7 +39,10 @@ pub fn parse(contents: Str, fallback: DateOrder? = none) -> List<Message> {
   text = without_invisible_marks(contents)
   lines = text.trim().lines()
   if parse_header(lines.first() else "") is none { return [] }
-  order = date_order(lines.filter_map(line => parse_header(line)))
+
+  // A line in the other phone's shape was pasted into a message, so its date is no evidence.
+  own_lines = lines.filter(line => line.starts_with("[") == lines[0].starts_with("["))
+  order = date_order(own_lines.filter_map(line => parse_header(line)))
     else fallback
     else fail AmbiguousDates {}
 
@@ -127,13 +130,14 @@ fn date_order(headers: [Header]) -> DateOrder? {
   if day_first < month_first { :day_first } else { :month_first }
 }
 
-// How badly an order fits, with the strongest evidence first: the dates that don't exist, those
-// that aren't repeated in a picture's name, and those that go back in time.
-fn misfit(headers: [Header], order: DateOrder) -> (Int, Int, Int) {
+// How badly an order fits: the dates that don't exist, those that aren't repeated in a picture's
+// name, and those that go back in time. They're added up, since any one line may have been pasted.
+fn misfit(headers: [Header], order: DateOrder) -> Int {
   var impossible = 0, unconfirmed = 0, backward = 0, previous: time.Date? = none
   for header in headers {
     date = header.date(order) else {
       impossible += 1
+      unconfirmed += 1
       continue
     }
 
@@ -142,7 +146,7 @@ fn misfit(headers: [Header], order: DateOrder) -> (Int, Int, Int) {
     previous = date
   }
 
-  (impossible, unconfirmed, backward)
+  impossible + unconfirmed + backward
 }
 
 fn names_date(line: Str, date: time.Date) -> Bool {
