@@ -728,3 +728,12 @@ test "moving the only greeting to the favorites doesn't make them the side folde
     }
   })
 }
+
+test "an edited message, or a name with a special space, still sends its picture" with scenarios {
+  with_tool(() => {
+    (name, note) = each(("a.jpg", " \u{200e}<This message was edited>"), ("2.05\u{202f}PM.png", ""))
+    write_file("a/chat.txt", "[19/06/2021, 14:05:00] Ana: Lake <attached: {name}>{note}")
+    write_file("a/{name}", "a")
+    expect run_command("a") == CommandResult { stdout: "{name} -> 2021-06-19 lake/{name}\n" }
+  })
+}
