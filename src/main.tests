@@ -737,3 +737,22 @@ test "an edited message, or a name with a special space, still sends its picture
     expect run_command("a") == CommandResult { stdout: "{name} -> 2021-06-19 lake/{name}\n" }
   })
 }
+
+test "a picture is added once, whatever its name and its line look like" with scenarios {
+  set_time_limit(120s)
+  with_tool(() => {
+    name = "a{each(" ", "\u{a0}", "\u{202f}", "\u{200e}", " - ", "(2)", "é")}b.jpg"
+    line = if each(true, false) {
+      "[19/06/2021, 14:05:00] Ana: <attached: {name}>"
+    } else {
+      "19/06/2021, 14:05 - Ana: {name} (file attached)"
+    }
+
+    write_file("a/chat.txt", "{line}{each("", " <Diese Nachricht wurde bearbeitet.>")}")
+    for _ in 0..2 {
+      write_file("a/{name}", "a")
+      sort_album()
+      expect pictures() == ["2021-06-19 from Ana/{name}"]
+    }
+  })
+}
