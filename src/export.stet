@@ -36,7 +36,7 @@ const attached_notes: List<Text> = [
 // Returns the export's messages, or none of them if the text doesn't begin like an export.
 // `fallback` is only used if the export doesn't show which way round its dates are.
 pub fn parse(contents: Str, fallback: DateOrder? = none) -> List<Message> {
-  text = without_invisible_marks(contents)
+  text = names.without_invisible_marks(contents)
   lines = text.trim().lines()
   if parse_header(lines.first() else "") is none { return [] }
 
@@ -59,16 +59,6 @@ pub fn parse(contents: Str, fallback: DateOrder? = none) -> List<Message> {
 
   if sent is some(time) { messages.append(parse_body(time, body)) }
   messages
-}
-
-// Phones add a byte-order mark, direction marks and special spaces around dates and attachments.
-fn without_invisible_marks(text: Str) -> Text {
-  text
-    .replace("\u{feff}", "")
-    .replace("\u{200e}", "")
-    .replace("\u{200f}", "")
-    .replace("\u{202f}", " ")
-    .replace("\u{a0}", " ")
 }
 
 fn parse_header(line: Str) -> Header? {
@@ -180,7 +170,13 @@ fn parse_body(time: Moment, lines: [Str]) -> List<Message> {
 fn quoted_name(quote: Str) -> Str { attachment_in(quote)?.0 else quote }
 
 // Returns the name of the picture that this line attaches, and the rest of what the line says.
+// A note such as "<This message was edited>" may follow it.
 fn attachment_in(line: Str) -> (Str, Str)? {
+  attachment_ending(line)
+    else attachment_ending((try line.strip_suffix(">")).cut_last('<').0.trim())
+}
+
+fn attachment_ending(line: Str) -> (Str, Str)? {
   if line.strip_suffix(">") is some(open) and open.cut_last('<') is (caption, some(tag)) {
     name = (try tag.cut(':').1).trim()
     return if names.is_picture(name) { (name, caption.trim()) } else { none }

@@ -67,9 +67,22 @@ pub fn without_number(name: Str) -> Text? {
 
 expect without_number("a (b) (12).jpg") == "a (b).jpg" and without_number("a (b).jpg") is none
 
-// Whether the name is one of these, with or without a number.
-pub fn is_among(name: Str, originals: Set<Text>) -> Bool {
-  originals.has(name) or (without_number(name) is some(original) and originals.has(original))
+// Phones add a byte-order mark, direction marks and special spaces around dates and attachments.
+// Exports are read without them, so a file's name has to lose them too before it's looked up.
+pub fn without_invisible_marks(text: Str) -> Text {
+  text
+    .replace("\u{feff}", "")
+    .replace("\u{200e}", "")
+    .replace("\u{200f}", "")
+    .replace("\u{202f}", " ")
+    .replace("\u{a0}", " ")
+}
+
+// Whether a file's name is one of these attachments', with or without a number.
+pub fn is_among(name: Str, attachments: Set<Text>) -> Bool {
+  if attachments.has(name) { return true }
+  plain = without_invisible_marks(name)
+  attachments.has(plain) or (without_number(plain) is some(original) and attachments.has(original))
 }
 
 // The paths that are in use. Case is ignored, since the album may be on a disk that ignores it.

@@ -124,10 +124,11 @@ fn match_messages(edit catalog: Catalog, placed: Set<Text>) {
 
   var loose = Map<Text, Digest>(), filed = Map<Text, Digest>()
   for path, file in catalog.files {
+    name = names.without_invisible_marks(names.file_name(path))
     if not names.is_at_top(path) {
-      filed[names.file_name(path)] = file.digest
+      filed[name] = file.digest
     } else if catalog.pictures.has(file.digest) or not placed.has(path) {
-      loose[path] = file.digest
+      loose[name] = file.digest
     }
   }
 
@@ -154,7 +155,11 @@ fn add_new_pictures(edit catalog: Catalog, copies: Map<Digest, List<Text>>) {
     if catalog.pictures.has(digest) { continue }
     catalog.pictures[digest] = match copies[digest].first_where(path => not names.is_at_top(path)) {
       some(path) => Picture.placed(path)
-      none => Picture.arrived(entry.message.attachment else panic("a picture has a name"))
+      none => Picture.arrived(
+        copies[digest].first_where(
+          path => entry.message.attachment == names.without_invisible_marks(path)
+        ) else panic("a message is only matched with a file that it names")
+      )
     }
   }
 }
