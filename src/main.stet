@@ -172,7 +172,10 @@ fn sort(path: Path, dates: DateOrder?, is_dry_run: Bool) -> Outcome {
   }
 
   // The times come last, since setting one also changes any copy that's a hard link to that file.
-  for job in work.redatings_after(moves) {
+  redatings = work.redatings_after(moves)
+  for at, job in redatings {
+    invariant every done in redatings[..at] { Album.set_time(path: done.path) called }
+
     stat = album.set_time(job.path, catalog.files[job.path], job.sent) else continue
     catalog.record_time(job.path, job.sent, stat)
   }
