@@ -73,11 +73,11 @@ test "two runs at once act as if one ran after the other" with scenarios {
 }
 
 // Does `interfere` before one of the run's file operations. The test tries each in turn.
-fn run_while(interfere: concurrent fn()) {
-  operation = each(1..=300)
+fn run_while(interfere: concurrent fn(), max_operations: Int = 300) {
+  operation = each(1..=max_operations)
   (_, interfered) =
     sim.pause_at_file_operation(operation, 1m, () => run_command("a"), _ => interfere())
-  if operation == 300 { expect interfered is none }  // So no operation was left out.
+  if operation == max_operations { expect interfered is none }  // So none was left out.
   if interfered is none { interfere() }
 }
 
@@ -187,5 +187,20 @@ test "a person's copy at the top stays when an export's text names it again" wit
     sort_album()
     write_file("a/chat.txt", export_of(["1 10:00 Ana: [a.jpg] | picnic", "9 10:00 Cy: hello"]))
     expect run_command("a") == CommandResult {}
+  })
+}
+
+test "a file that's swapped in during a run isn't taken for the picture" with scenarios {
+  set_time_limit(120s)
+  with_tool(() => {
+    unpack(["1 10:00 Ana: [a.jpg] | picnic"])
+    run_while(() => {
+      path = in_album(pictures()[0])
+      main_host().run_function(() => io.save(path, "theirs"))
+    }, max_operations: 100)
+
+    unpack(["5 10:00 Ben: [a~2.jpg]"])
+    sort_album()
+    expect contents() == Set.of(["a", "theirs"])
   })
 }
