@@ -10,6 +10,25 @@
   That's the only time that a sorted picture moves.
 - **Is a reply that's then sent again and again a greeting?** It is once it has been sent 5 times,
   and that's the one exception to rule 4.
+- **Should a reply that's found too late move its picture?** If the quote is added, or the export
+  with the original comes, after the picture was sorted, it stays where it is: rule 3 wins over 4.
+- **Is a second file of a picture, which a person puts at the top, theirs?** With an attachment's
+  name it usually looks like an export's, and goes to the copies, sooner or later. The picture itself
+  stays. The other choice is to leave such files, and sometimes show a picture twice.
+- **Should a file be matched with a message by its name alone?** If a message's file never came, a
+  file of that name in any subfolder gets the message's time, and its own is lost, even if it's an
+  unrelated scan. The other choice is to give no time to what the family sorted first.
+- **Should a later file replace the one that a message was matched with?** It doesn't, so if the
+  first was cut short, the good one stays at the top for a person to file. If two phones' exports
+  are unpacked together and use one name for two pictures, both messages get the file that kept the
+  name. A run between the two exports avoids that.
+- **Should each export have its own time zone?** They're all read in `TZ`. If phones disagree, a
+  picture gets the earliest time shown, and one that's only in one export may miss its occasion.
+  Changing `TZ` doesn't correct a time that has been set.
+- **Is a picture that's moved out of sight removed?** One that's in a hidden or newly private place,
+  or behind a link, counts as removed, so the next export adds it to `Removed before`.
+- **Is a batch that's shared again as a whole a set of greetings?** It is after 3 sendings, since
+  people also forward greetings in batches. So a family's favorite set can leave its occasion.
 
 ## Rules that must always hold
 1. No picture of ours is ever deleted or overwritten, even if a run is cut short.
@@ -54,12 +73,12 @@
   if it's new, a new export names it, and the picture is still in its place. A removed picture that
   comes back with its old time or inode, or that no new export names, stays at the top.
 - A picture's time is set again if something changes it, even where a person has placed the picture.
-- All exports are taken to be in one time zone. A text file is imported once, so `--dates` can't
-  correct it afterward.
+- A text file is imported once, so `--dates` can't correct it afterward. A pasted line that looks
+  like the start of a message is read as one, but it can't outweigh the dates in pictures' names.
 - A file that's private or still being written is skipped and named, and is tried again next time.
   A picture that's skipped, or whose folder is, doesn't count as removed or moved, and an export's
   copies of it wait at the top until it can be read. One that has been moved to a hidden or private
   place since the last run does count as removed.
 - A file at the top, at a path where a person had put a picture, is taken for their edit of it. It
-  stays there even if it's a copy of another picture.
+  stays there, unsorted, even if it's a copy of another picture or a new one.
 - After an interrupted run, a picture that's back at exactly its old path is taken not to have moved.
