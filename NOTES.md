@@ -13,8 +13,8 @@
 - **Should a reply that's found too late move its picture?** If the quote is added, or the export
   with the original comes, after the picture was sorted, it stays where it is: rule 3 wins over 4.
 - **Is a second file of a picture, which a person puts at the top, theirs?** With an attachment's
-  name it usually looks like an export's, and goes to the copies, sooner or later. The picture itself
-  stays. The other choice is to leave such files, and sometimes show a picture twice.
+  name it usually looks like an export's, and goes to the copies, sooner or later. The picture
+  itself stays. The other choice is to leave such files, and sometimes show a picture twice.
 - **Should a file be matched with a message by its name alone?** If a message's file never came, a
   file of that name in any subfolder gets the message's time, and its own is lost, even if it's an
   unrelated scan. The other choice is to give no time to what the family sorted first.
@@ -61,7 +61,8 @@
   sent only once. Where different exports show it within 22 hours, only the one that shows it most
   often counts. Nor does a message count whose file never came, unless they all are like that.
 - A picture that's in a subfolder when it's first seen was placed by a person, and so were all those
-  in a folder that has been renamed. If over half of a burst is in one such folder, the rest joins it.
+  in a folder that has been renamed. If over half of a burst is in one such folder, the rest joins
+  it.
 - An occasion whose folder has none of its pictures left is wherever most of them are now. A picture
   that's moved into another occasion's folder belongs to that occasion, and one that's moved to a
   folder of favorites still belongs to its own. An occasion that was deleted gets its folder again
@@ -81,4 +82,5 @@
   place since the last run does count as removed.
 - A file at the top, at a path where a person had put a picture, is taken for their edit of it. It
   stays there, unsorted, even if it's a copy of another picture or a new one.
-- After an interrupted run, a picture that's back at exactly its old path is taken not to have moved.
+- After an interrupted run, a picture that's back at exactly its old path is taken not to have
+  moved.
