@@ -132,6 +132,12 @@ pub fn Album.remove_emptied_folders(edit self, moves: [Move]) {
   }
 }
 
+// Makes these moves survive a power cut.
+pub fn Album.sync_moves(self, moves: [Move]) {
+  paths = moves.map(move => move.to) + moves.map(move => move.from)
+  @sync(paths.map(path => Text(names.folder_of(path))))
+}
+
 // People don't take our lock, so they may have replaced a file since the survey.
 fn fail_if_changed(folder: io.Folder, path: Str, file: File) {
   if folder.stat(path) != file.stat { fail folder.error(path, :changed) }

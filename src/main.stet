@@ -169,6 +169,7 @@ fn sort(path: Path, dates: DateOrder?, is_dry_run: Bool) -> Outcome {
     }
 
     album.remove_emptied_folders(moves)
+    album.sync_moves(moves)  // Or a power cut could undo a move, but keep the time that's set next.
   }
 
   // The times come last, since setting one also changes any copy that's a hard link to that file.

@@ -197,7 +197,7 @@ test "a file that's swapped in during a run isn't taken for the picture" with sc
     run_while(() => {
       path = in_album(pictures()[0])
       main_host().run_function(() => io.save(path, "theirs"))
-    }, max_operations: 100)
+    }, max_operations: 120)
 
     unpack(["5 10:00 Ben: [a~2.jpg]"])
     sort_album()
