@@ -204,3 +204,22 @@ test "a file that's swapped in during a run isn't taken for the picture" with sc
     expect contents() == Set.of(["a", "theirs"])
   })
 }
+
+// A move between folders can leave both names after a power cut, or after a kill on a network disk.
+test "a greeting whose move was half done ends up in one folder" with scenarios {
+  with_tool(() => {
+    unpack(["3 07:00 Gran: [g.jpg] | Good morning"])
+    sort_album()
+    unpack(["6 07:00 Gran: [g.jpg]"])
+    write_file("a/Greetings", "in the way")
+    expect run_command("a").exit_code == 1
+    main_host().run_function(() => {
+      io.remove("a/Greetings")
+      io.make_folders("a/Greetings")
+      file_details.make_hard_link("a/2021-06-03 morning/g.jpg", "a/Greetings/g.jpg")
+    })
+
+    sort_album()
+    expect pictures() == ["Greetings/g.jpg"]
+  })
+}
