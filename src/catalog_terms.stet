@@ -36,6 +36,16 @@ pub spec fn Catalog.may_move(self, survey: Survey, path: Text, file: File) -> Bo
     or @may_be_unpacked(survey, path, file)
 }
 
+// Whether the program was moving a picture from this path, and the same file has arrived.
+pub spec fn Catalog.was_leaving(self, survey: Survey, path: Text) -> Bool {
+  survey.files.get(path) is some(file)
+    and @pictures.get(file.digest) is some(picture)
+    and picture.standing is not :placed
+    and picture.path == path
+    and picture.moving_to is some(to)
+    and survey.files.get(to) == file
+}
+
 // The picture whose own file is at this path, so none for an extra copy.
 pub spec fn Catalog.picture_at(self, path: Str) -> Picture? {
   file = @files.get(path) else return none

@@ -70,9 +70,10 @@ pub fn make(edit catalog: Catalog, survey: Survey, just_sent: Set<Text>) -> Plan
   // Each move goes to the folder that was chosen, and is noted before it's made.
   claim every move in result.moves { move.goes_where_it_belongs(catalog) }
 
-  // Nothing is taken out of a folder but a greeting.
+  // Nothing is taken out of a folder but a greeting, or what an interrupted move left behind.
   claim every move in result.moves {
     names.is_at_top(move.from)
+      or (old catalog).was_leaving(survey, move.from)
       or (move.reason is :home
         and catalog.picture_at(move.from) is some(picture)
         and picture.home is :greetings)
@@ -131,12 +132,27 @@ pub fn make(edit catalog: Catalog, survey: Survey, just_sent: Set<Text>) -> Plan
   }
 
   earlier_greetings = catalog.pictures_in(catalog.greetings_folder)
+  left_behind = sightings.half_moved(catalog, survey)
   unpacked = sightings.update(edit catalog, survey, just_sent)
   spec sighted = catalog
   var taken = copy survey.taken
   find_homes(edit catalog, survey, earlier_greetings, edit taken)
   homeward = send_pictures_home(edit catalog, edit taken)
-  aside = set_aside(catalog, unpacked, edit taken)
+  spare = left_behind.union(unpacked)
+  prove every path in unpacked { spare.has(path) }
+  prove every path in spare {
+    unpacked.has(path) or (old catalog).was_leaving(survey, path)
+  }
+
+  prove every path in spare {
+    survey.files.get(path) is some(file) and (old catalog).may_move(survey, path, file)
+  }
+
+  aside = set_aside(catalog, spare, edit taken)
+  prove every move in aside {
+    names.is_at_top(move.from) or (old catalog).was_leaving(survey, move.from)
+  }
+
   prove catalog.has_same_places(sighted)
   proof places_agree(catalog, sighted)
   prove every move in homeward { adds_no_second_file(move, old catalog, survey) } by {
@@ -147,7 +163,7 @@ pub fn make(edit catalog: Catalog, survey: Survey, just_sent: Set<Text>) -> Plan
   prove every path, file in survey.files {
     if sightings.is_from_export(old catalog, survey, path, file)
         and not catalog.was_placed_at(path) {
-      unpacked.has(path)
+      spare.has(path)
     }
   }
 
@@ -355,11 +371,11 @@ fn send_pictures_home(edit catalog: Catalog, edit taken: Taken) -> List<Move> {
   moves
 }
 
-// Clears away the files of an export that aren't new. A picture that the family has removed isn't
-// put back, but nor is it hidden among the copies, since this may be the only one.
-fn set_aside(catalog: Catalog, unpacked: Set<Text>, edit taken: Taken) -> List<Move> {
+// Clears away the `spare` files that aren't new pictures. A picture that the family has removed
+// isn't put back, but nor is it hidden among the copies, since this may be the only one.
+fn set_aside(catalog: Catalog, spare: Set<Text>, edit taken: Taken) -> List<Move> {
   claim every move in result {
-    unpacked.has(move.from) and catalog.picture_at(move.from) is none
+    spare.has(move.from) and catalog.picture_at(move.from) is none
   }
 
   claim keeps_each_once(result, catalog.files)
@@ -371,11 +387,10 @@ fn set_aside(catalog: Catalog, unpacked: Set<Text>, edit taken: Taken) -> List<M
   }
 
   claim every move in result {
-    move.reason is not :home
-      and if names.is_at_top(move.from) { move.goes_where_it_belongs(catalog) }
+    move.reason is not :home and move.goes_where_it_belongs(catalog)
   }
 
-  claim every path in unpacked {
+  claim every path in spare {
     if catalog.files.get(path) is some(file)
         and catalog.pictures.get(file.digest) is some(picture) {
       picture.path == path or any move in result { move.from == path }
@@ -383,7 +398,7 @@ fn set_aside(catalog: Catalog, unpacked: Set<Text>, edit taken: Taken) -> List<M
   }
 
   var moves = List<Move>(), returned = Set<Digest>()
-  for path in unpacked {
+  for path in spare {
     invariant keeps_each_once(moves, catalog.files)
     invariant every move in moves {
       not _rest.has(move.from)
@@ -402,7 +417,7 @@ fn set_aside(catalog: Catalog, unpacked: Set<Text>, edit taken: Taken) -> List<M
     if is_only_copy { returned.add(digest) }
     folder = if is_only_copy { names.removed_folder } else { names.copies_folder }
     reason: Reason = if is_only_copy { :came_back } else { :extra_copy }
-    moves.push(Move { from: path, to: taken.new_file(folder, path), reason })
+    moves.push(Move { from: path, to: taken.new_file(folder, names.file_name(path)), reason })
   }
 
   moves

@@ -58,6 +58,21 @@ pub fn update(edit catalog: Catalog, survey: Survey, just_sent: Set<Text>) -> Se
   unpacked.difference(placed)
 }
 
+// Returns the old paths of the pictures that an interrupted move has left with two names.
+pub fn half_moved(catalog: Catalog, survey: Survey) -> Set<Text> {
+  claim every path in result { catalog.was_leaving(survey, path) }
+
+  var paths = Set<Text>()
+  for path, file in survey.files {
+    picture = catalog.pictures.get(file.digest) else continue
+    if picture.path != path { continue }
+    arrived = survey.files.get(picture.moving_to else continue) else continue
+    if arrived == file { paths.add(path) }
+  }
+
+  paths
+}
+
 // Whether `copies` has the paths of each picture's files, and no others.
 spec fn lists_paths(copies: Map<Digest, List<Text>>, files: Map<Text, File>) -> Bool {
   (every path, file in files { copies.get(file.digest) is some(paths) and paths.has(path) })
