@@ -1,40 +1,15 @@
 # Notes
 
 ## Open questions
-- **What does a reply look like in the export?** SPEC.md names no chat program. This reads
-  WhatsApp's text exports, which as far as we know leave out what a message replied to. So a reply
-  is a message with a line that begins with `>` and quotes an earlier message. An export with no
-  such lines is sorted by time and sender alone.
-- **Does "stable" or "greetings go to a side folder" win,** when a picture that was sorted earlier
-  is then forwarded again and again? It goes to the side folder, unless a person has placed it.
-  That's the only time that a sorted picture moves.
-- **Is a reply that's then sent again and again a greeting?** It is once it has been sent 5 times,
-  and that's the one exception to rule 4.
-- **Should a reply that's found too late move its picture?** If the quote is added, or the export
-  with the original comes, after the picture was sorted, it stays where it is: rule 3 wins over 4.
-- **Is a second file of a picture, which a person puts at the top, theirs?** With an attachment's
-  name it usually looks like an export's, and goes to the copies, sooner or later. The picture
-  itself stays. The other choice is to leave such files, and sometimes show a picture twice.
-- **Should a file be matched with a message by its name alone?** If a message's file never came, a
-  file of that name in any subfolder gets the message's time, and its own is lost, even if it's an
-  unrelated scan. The other choice is to give no time to what the family sorted first.
-- **Should a later file replace the one that a message was matched with?** It doesn't, so if the
-  first was cut short, the good one stays at the top for a person to file. If two phones' exports
-  are unpacked together and use one name for two pictures, both messages get the file that kept the
-  name. A run between the two exports avoids that.
-- **Should each export have its own time zone?** They're all read in `TZ`. If phones disagree, a
-  picture gets the earliest time shown, and one that's only in one export may miss its occasion.
-  Changing `TZ` doesn't correct a time that has been set.
-- **Is a picture that's moved out of sight removed?** One that's in a hidden or newly private place,
-  or behind a link, counts as removed, so the next export adds it to `Removed before`.
-- **Is a batch that's shared again as a whole a set of greetings?** It is after 3 sendings, since
-  people also forward greetings in batches. So a family's favorite set can leave its occasion.
+None.
 
 ## Rules that must always hold
 1. No picture of ours is ever deleted or overwritten, even if a run is cut short.
 2. A picture that one of us has moved or renamed is never moved again.
 3. What was sorted earlier stays where it is when more arrives, unless it proves to be a greeting.
 4. A late picture sent in reply to an occasion joins that occasion, whatever we now call its folder.
+   The exceptions are a reply that's sent 5 times, which is a greeting, and one whose quote or
+   original only comes after it was sorted, which stays where it is.
 5. However our exports overlap, each picture is added once.
 6. A picture's time is that of the first message that sent it.
 7. A dry run changes nothing.
@@ -44,12 +19,14 @@
 - Only pictures move, by their extension. Videos, links, empty files and hidden folders are left
   alone, and so is a picture at the top that no message sent.
 - A message keeps the first file that it was matched with. A different file of that name stays at
-  the top, unless a new message names it.
+  the top, unless a new message names it. That holds even if the first was cut short.
 - A message whose file never came is matched with the picture that had its name in another message,
   or else with a file of that name in a subfolder. That match survives a rename. It gives way to a
   file of that name that arrives at the top, unless a new message names that file.
 - A picture continues the latest burst within 3 hours of that burst's last picture. Otherwise it
   continues its sender's own last burst within 10 hours, or else starts an occasion, even by itself.
+- A reply is a message with a line that begins with `>`. An export with no such lines is sorted by
+  time and sender alone.
 - What a sender posts within 10 minutes of a picture that's a reply is part of that reply. A late
   reply doesn't draw in the other pictures of its day.
 - A quote counts if any export has it, so long as the picture hasn't been sorted yet.
@@ -60,6 +37,8 @@
   "good morning". It takes 5 if it first came as a reply, or along with a picture that its sender
   sent only once. Where different exports show it within 22 hours, only the one that shows it most
   often counts. Nor does a message count whose file never came, unless they all are like that.
+- A sorted picture that proves to be a greeting goes to the side folder, unless a person has placed
+  it. A batch that's shared again as a whole is a set of greetings after 3 sendings.
 - A picture that's in a subfolder when it's first seen was placed by a person, and so were all those
   in a folder that has been renamed. If over half of a burst is in one such folder, the rest joins
   it.
@@ -67,12 +46,17 @@
   that's moved into another occasion's folder belongs to that occasion, and one that's moved to a
   folder of favorites still belongs to its own. An occasion that was deleted gets its folder again
   for a new picture.
+- Once `Removed before` is renamed, it counts as one of the family's folders.
 - The greetings' folder counts as renamed if it's emptied and over half of it went to one place,
   where greetings are over half of the pictures, and there's no other picture of the chat.
 - A file at the top that has an attachment's name, or that name with a number, is taken for an
   export's, unless it has the time or the inode that the picture had in the album. Even then it is,
   if it's new, a new export names it, and the picture is still in its place. A removed picture that
   comes back with its old time or inode, or that no new export names, stays at the top.
+- So a second file of a picture, which a person puts at the top under an attachment's name, may go
+  to the copies. The picture itself stays.
+- If phones' time zones disagree, a picture gets the earliest time shown, and one that's only in one
+  export may miss its occasion. Changing `TZ` doesn't correct a time that has been set.
 - A picture's time is set again if something changes it, even where a person has placed the picture.
 - A text file is imported once, so `--dates` can't correct it afterward. A pasted line that looks
   like the start of a message is read as one, but it can't outweigh the dates in pictures' names.

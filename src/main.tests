@@ -311,6 +311,19 @@ test "a picture that the family removed isn't put back in its occasion" with sce
   })
 }
 
+test "a renamed `Removed before` counts as a folder of the family's" with scenarios {
+  with_tool(() => {
+    unpack(two_days)
+    sort_album()
+    move("2021-06-05 concert/c.jpg", ".trash/c.jpg")  // So the export can't reuse its inode.
+    unpack(two_days[2..])
+    sort_album()
+    move("Removed before", "Rescued")
+    unpack(["5 18:05 Cy: [d.jpg]"])
+    expect run_command("a") == CommandResult { stdout: "d.jpg -> Rescued/d.jpg\n" }
+  })
+}
+
 test "a picture that's taken to the top by copying and deleting stays there" with scenarios {
   with_tool(() => {
     unpack(two_days)
