@@ -46,6 +46,12 @@ pub fn time_of(path: Str) -> Text {
   "{(stat else panic("no such file")).modified.moment()}"
 }
 
+// The bytes and the details of all that's in the album, hidden or not.
+pub fn snapshot() -> (Map<Text, List<u8>>, Map<Text, io.Stat>) {
+  entries = main_host().run_function(() => io.walk("a", _ => true))
+  (main_host().edit_disk(disk => disk.files), Map.of(entries, entry => (entry.name, entry.stat)))
+}
+
 // A person moves or renames a file or a folder.
 pub fn move(from: Str, to: Str) {
   main_host().run_function(() => {

@@ -1,7 +1,9 @@
 // These tests run the real main on a simulated machine.
 import file_details
 import server/scenarios { CommandResult, main_host, remove_file, run_command, write_file }
-import ./family { in_album, move, pictures, sort_album, time_of, unpack, while_private, with_tool }
+import ./family {
+  in_album, move, pictures, snapshot, sort_album, time_of, unpack, while_private, with_tool,
+}
 import ./samples { contents_of, export_of }
 
 const two_days: List<Str> = [
@@ -766,6 +768,79 @@ test "a picture is added once, whatever its name and its line look like" with sc
       write_file("a/{name}", "a")
       sort_album()
       expect pictures() == ["2021-06-19 from Ana/{name}"]
+    }
+  })
+}
+
+const first_name = "IMG-20210619-WA0001.jpg"
+const second_name = "IMG-20210619-WA0002.jpg"
+
+fn unpack_bens_export(picnic_name: Str) {
+  write_file(
+    "a/ben.txt",
+    """
+      19/06/2021, 09:05 - Ben: {first_name} (file attached)
+      picnic
+      19/06/2021, 20:05 - Ana: {second_name} (file attached)
+      concert
+      """,
+  )
+  write_file("a/{picnic_name}", "picnic")
+  write_file("a/{second_name}", "concert")
+}
+
+fn unpack_anas_export() {
+  write_file("a/ana.txt", "19/06/2021, 20:05 - Ana: {first_name} (file attached)\nconcert\n")
+  write_file("a/{first_name}", "concert")
+}
+
+test "two exports that give one name to two pictures are refused, until they come one at a time"
+    with scenarios {
+  with_tool(() => {
+    unpack_anas_export()
+    unpack_bens_export(picnic_name: "IMG-20210619-WA0001 (2).jpg")
+    before = snapshot()
+    refusal = run_command(each("a", "a --dry-run"))
+    expect refusal.exit_code == 2 and refusal.stdout == "" and snapshot() == before
+    expect refusal.stderr.contains(first_name) and refusal.stderr.contains("one at a time")
+
+    write_file("a/ben.txt", "")
+    expect run_command("a") == CommandResult {
+      stdout: """
+        {first_name} -> 2021-06-19 concert/{first_name}
+        Pictures left at the top, since no message sent them: 1
+
+        """,
+    }
+
+    unpack_bens_export(picnic_name: first_name)
+    expect run_command("a") == CommandResult {
+      stdout: """
+        {first_name} -> 2021-06-19 picnic/{first_name}
+        IMG-20210619-WA0001 (2).jpg -> .occasions/copies/IMG-20210619-WA0001 (2).jpg
+        {second_name} -> .occasions/copies/{second_name}
+        Extra copies in .occasions/copies, which you can delete: 2 more
+
+        """,
+    }
+
+    expect time_of("2021-06-19 picnic/{first_name}") == "2021-06-19T09:05:00.000Z"
+    expect time_of("2021-06-19 concert/{first_name}") == "2021-06-19T20:05:00.000Z"
+  })
+}
+
+test "two exports that give one name to the same picture aren't refused" with scenarios {
+  with_tool(() => {
+    unpack_anas_export()
+    write_file("a/ben.txt", "19/06/2021, 20:06 - Ana: {first_name} (file attached)\nconcert\n")
+    write_file("a/IMG-20210619-WA0001 (2).jpg", "concert")
+    expect run_command("a") == CommandResult {
+      stdout: """
+        {first_name} -> 2021-06-19 concert/{first_name}
+        IMG-20210619-WA0001 (2).jpg -> .occasions/copies/IMG-20210619-WA0001 (2).jpg
+        Extra copies in .occasions/copies, which you can delete: 1 more
+
+        """,
     }
   })
 }
