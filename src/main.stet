@@ -110,7 +110,8 @@ fn import_exports(edit catalog: Catalog, texts: [TextFile], dates: DateOrder?) -
 fn count_set_aside(moves: [Move]) -> Int { moves.count(move => move.reason is not :home) }
 
 fn sort(path: Path, dates: DateOrder?, is_dry_run: Bool) -> Outcome {
-  claim if is_dry_run {
+  // Neither a dry run nor one that's refused changes anything.
+  claim if is_dry_run or fails Refusal(_) {
     io.Folder.make_folders never called
       and io.Folder.rename_new never called
       and io.Folder.remove_folder_if_empty never called

@@ -1,0 +1,61 @@
+// Several phones' exports that are unpacked together, with no run in between.
+import server/scenarios { read_file, run_command, write_file }
+import ./family { pictures, snapshot, time_of, while_private, with_tool }
+import ./samples { export_of }
+
+// The chat's pictures. Each was sent once, at that hour.
+table Shot | hour: Int {
+  picnic   | 10
+  lake     | 11
+  concert  | 20
+}
+
+// A phone has some of the pictures, and numbers them for itself in the order that it saved them.
+type Phone = List<Shot> where 1 <= it.size <= 3
+type Phones = List<Phone> where 2 <= it.size <= 3
+
+// Unpacks each phone's export, and keeps both files where a name is in use.
+fn unpack_together(phones: [Phone], stem: Str) {
+  for owner, phone in phones {
+    var lines = ["1 08:00 Ana: phone {owner}"] + List<Text>()
+    for number, shot in Set.of(phone).keys() {
+      name = "{stem}{number}"
+      lines.push("1 {shot.hour}:00 Ana: [{name}.jpg]")
+      is_free = read_file("a/{name}.jpg") is none
+      write_file(if is_free { "a/{name}.jpg" } else { "a/{name} ({owner}).jpg" }, shot.name)
+    }
+
+    write_file("a/{owner}.txt", export_of(lines.map(line => line[..])))
+  }
+}
+
+test "exports that come together are refused, or else each picture is sorted with its own time" (
+  phones: Phones,
+  has_special_space: Bool,
+) with scenarios {
+  with_tool(() => {
+    unpack_together(phones, stem: if has_special_space { "IMG\u{a0}" } else { "IMG-" })
+    before = snapshot()
+    result = run_command("a")
+    numberings = phones.map(phone => Set.of(phone).keys())
+    longest = numberings.max_by(shots => shots.size) else panic("there are two phones")
+    if numberings.all(shots => shots == longest[..shots.size]) {
+      expect result.exit_code == 0 and pictures().size == longest.size
+      for shot in longest {
+        path = pictures().first_where(path => read_file("a/{path}") == shot.name) else panic("lost")
+        expect path.has('/') and time_of(path) == "2021-06-01T{shot.hour}:00:00.000Z"
+      }
+    } else {
+      expect result.exit_code == 2 and result.stdout == "" and snapshot() == before
+    }
+  })
+}
+
+test "a mix-up isn't missed because one of its files can't be read yet" with scenarios {
+  with_tool(() => {
+    unpack_together([[:picnic], [:concert]], stem: "IMG-")
+    before = snapshot()
+    while_private(each("IMG-0.jpg", "IMG-0 (1).jpg"), () => expect run_command("a").exit_code == 2)
+    expect snapshot() == before
+  })
+}
