@@ -1,7 +1,8 @@
 # Notes
 
 ## Open questions
-None.
+- **Should two exports be refused if a file that may be mixed up can't be read?** They are, since
+  its bytes may differ, and a wrong match would be for good.
 
 ## Rules that must always hold
 1. No picture of ours is ever deleted or overwritten, even if a run is cut short.
@@ -12,7 +13,7 @@ None.
    original only comes after it was sorted, which stays where it is.
 5. However our exports overlap, each picture is added once.
 6. A picture's time is that of the first message that sent it.
-7. A dry run changes nothing.
+7. A dry run changes nothing, and nor does a run that's refused.
 
 ## Other rules
 - Two files are the same picture if their bytes are the same. A recompressed one is another picture.
@@ -20,6 +21,9 @@ None.
   alone, and so is a picture at the top that no message sent.
 - A message keeps the first file that it was matched with. A different file of that name stays at
   the top, unless a new message names it. That holds even if the first was cut short.
+- A run is refused if two exports that are new in it give one name to messages of different minutes,
+  and the top has both that name and a numbered form of it with other bytes. Two text files with the
+  same bytes are one export.
 - A message whose file never came is matched with the picture that had its name in another message,
   or else with a file of that name in a subfolder. That match survives a rename. It gives way to a
   file of that name that arrives at the top, unless a new message names that file.

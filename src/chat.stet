@@ -17,13 +17,11 @@ pub data Entry {
 // Each phone exports a message with its own clock and time zone, which can differ by this much.
 pub const max_clock_difference = 22h
 
-// Some phones leave out the seconds.
-pub fn Entry.minute(self) -> Int { @message.time.seconds().floor_div(60) }
-
 // Whether these two entries, which sent the same picture, may be two accounts of one message.
 pub fn Entry.may_be_same(self, other: Entry) -> Bool {
   gap = max(@message.time, other.message.time) - min(@message.time, other.message.time)
-  @minute() == other.minute() or (@source != other.source and gap <= max_clock_difference)
+  @message.minute() == other.message.minute()
+    or (@source != other.source and gap <= max_clock_difference)
 }
 
 pub type Chat { pub readonly entries: List<Entry> = [] }

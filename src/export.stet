@@ -15,6 +15,9 @@ pub data Message {
   quote: Text? = none,       // what it replies to: a picture's name, or a message's first line
 }
 
+// Some phones leave out the seconds.
+pub fn Message.minute(self) -> Int { @time.seconds().floor_div(60) }
+
 pub type DateOrder = day_first | month_first
 
 // The export makes as much sense with the day first as with the month first.

@@ -64,7 +64,7 @@ fn times_sent(chat: Chat, positions: [Size]) -> Int {
   var total = 0, run = Map<Size, Set<Int>>()
   for index, at in positions {
     entry = chat.entries[at]
-    run.get_or_insert(entry.source, Set()).add(entry.minute())
+    run.get_or_insert(entry.source, Set()).add(entry.message.minute())
     if positions.get(index + 1) is some(next)
         and chat.entries[next].message.time - entry.message.time <= max_clock_difference {
       continue

@@ -8,7 +8,8 @@ import printf
 import ./album { Album }
 import ./catalog { Catalog }
 import ./chat { Digest }
-import ./export { DateOrder }
+import ./export { DateOrder, Message }
+import ./mixups
 import ./names
 import ./plan { Move, Plan }
 import ./survey { TextFile }
@@ -76,7 +77,7 @@ Options is cli.Cli {
   folder as "FOLDER", dry_run as "-n --dry-run", dates as "--dates"
 }
 
-type Refusal = no_export | ambiguous_dates(file: Text)
+type Refusal = no_export | ambiguous_dates(file: Text) | mixed_up(file: Text)
 
 Refusal is Shown {
   fn text(self) -> LogLine {
@@ -84,13 +85,16 @@ Refusal is Shown {
       :no_export => "there's no chat export (a .txt file) at the top of that folder"
       :ambiguous_dates(file) =>
         "the dates in {file} could be read either way, so pass --dates day-first or month-first"
+      :mixed_up(file) =>
+        "two new exports may mean different pictures by {file}, so unpack the exports one at a time"
     }
   }
 }
 
 data Outcome { moves: List<Move>, unsent: Int, problems: List<io.Error> }
 
-data Imported { exports: List<Digest> = [], attachments: Set<Text> = Set() }
+// The exports that are new in this run, each with its messages that send a picture.
+data Imported { exports: Map<Digest, List<Message>> = Map(), attachments: Set<Text> = Set() }
 
 // Adds the messages of the exports that are new.
 fn import_exports(edit catalog: Catalog, texts: [TextFile], dates: DateOrder?) -> Imported {
@@ -100,7 +104,7 @@ fn import_exports(edit catalog: Catalog, texts: [TextFile], dates: DateOrder?) -
     messages = export.parse(file.text, dates) catch _ { fail Refusal.ambiguous_dates(file.name) }
     if messages.is_empty() { continue }
     catalog.chat.merge(messages)
-    imported.exports.push(file.digest)
+    imported.exports[file.digest] = messages.filter(message => message.attachment is not none)
     imported.attachments.extend(messages.filter_map(message => message.attachment))
   }
 
@@ -148,6 +152,7 @@ fn sort(path: Path, dates: DateOrder?, is_dry_run: Bool) -> Outcome {
     fail Refusal.no_export
   }
 
+  if mixups.find(imported.exports, survey) is some(file) { fail Refusal.mixed_up(file) }
   work = plan.make(edit catalog, survey, just_sent: imported.attachments)
   if is_dry_run {
     return Outcome { moves: work.moves, unsent: work.unsent, problems: album.problems }
@@ -184,7 +189,7 @@ fn sort(path: Path, dates: DateOrder?, is_dry_run: Bool) -> Outcome {
 
   // An export stays new until its files are set aside, or they could pass for a person's.
   if count_set_aside(moves) == count_set_aside(work.moves) {
-    catalog.exports.extend(imported.exports)
+    catalog.exports.extend(imported.exports.keys())
   }
 
   if catalog != saved { album.save(catalog, previous: saved) }

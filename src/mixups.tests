@@ -1,6 +1,6 @@
 // Several phones' exports that are unpacked together, with no run in between.
 import server/scenarios { read_file, run_command, write_file }
-import ./family { pictures, snapshot, time_of, while_private, with_tool }
+import ./family { pictures, snapshot, sort_album, time_of, while_private, with_tool }
 import ./samples { export_of }
 
 // The chat's pictures. Each was sent once, at that hour.
@@ -57,5 +57,22 @@ test "a mix-up isn't missed because one of its files can't be read yet" with sce
     before = snapshot()
     while_private(each("IMG-0.jpg", "IMG-0 (1).jpg"), () => expect run_command("a").exit_code == 2)
     expect snapshot() == before
+  })
+}
+
+test "it takes two exports, both new, and two minutes to refuse a run" with scenarios {
+  with_tool(() => {
+    (ana, ben, is_run_between, exit_code) = each<(List<Str>, Str, Bool, Int)>(
+      (["1 10:00:59 Ana: [a.jpg]"], "1 10:01:00 Ben: [a.jpg]", false, 2),
+      (["1 10:00:00 Ana: [a.jpg]"], "1 10:00:59 Ben: [a.jpg]", false, 0),
+      (["1 10:00 Ana: [a.jpg]", "1 11:00 Ana: [a.jpg]"], "1 12:00 Ben: hello", false, 0),
+      (["1 10:00 Ana: [a.jpg]"], "1 11:00 Ben: [a.jpg]", true, 0),
+    )
+    write_file("a/ana.txt", export_of(ana))
+    if is_run_between { sort_album() }
+    write_file("a/ben.txt", export_of([ben]))
+    write_file("a/a.jpg", "picnic")
+    write_file("a/a (2).jpg", "concert")
+    expect run_command("a").exit_code == exit_code
   })
 }
