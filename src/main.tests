@@ -844,3 +844,66 @@ test "two exports that give one name to the same picture aren't refused" with sc
     }
   })
 }
+
+test "unrelated files with the names of missing pictures keep their times, and draw nothing in"
+    with scenarios {
+  with_tool(() => {
+    write_file(
+      "a/chat.txt",
+      """
+        19/06/2021, 14:05 - Ana: IMG_0001.jpg (file attached)
+        19/06/2021, 14:06 - Ana: IMG_0002.jpg (file attached)
+        picnic
+        19/06/2021, 14:07 - Ana: IMG_0003.jpg (file attached)
+        """,
+    )
+    write_file("a/Scans/IMG_0001.jpg", "a scan")
+    write_file("a/Scans/IMG_0003.jpg", "another scan")
+    write_file("a/IMG_0002.jpg", "picnic")
+    before = (time_of("Scans/IMG_0001.jpg"), time_of("Scans/IMG_0003.jpg"))
+    expect run_command("a")
+      == CommandResult { stdout: "IMG_0002.jpg -> 2021-06-19 picnic/IMG_0002.jpg\n" }
+    expect (time_of("Scans/IMG_0001.jpg"), time_of("Scans/IMG_0003.jpg")) == before
+  })
+}
+
+test "pictures that were filed by hand are recognized by names that hold a date" with scenarios {
+  with_tool(() => {
+    third_name = "PHOTO-2021-06-19-14-07-00.jpg"
+    write_file(
+      "a/chat.txt",
+      """
+        19/06/2021, 14:05 - Ana: {first_name} (file attached)
+        19/06/2021, 14:06 - Ana: {second_name} (file attached)
+        picnic
+        19/06/2021, 14:07 - Ana: {third_name} (file attached)
+        """,
+    )
+    write_file("a/Lake day/{first_name}", "one")
+    write_file("a/Lake day/{third_name}", "three")
+    write_file("a/{second_name}", "two")
+    expect run_command("a") == CommandResult { stdout: "{second_name} -> Lake day/{second_name}\n" }
+    for at, name in [first_name, second_name, third_name] {
+      expect time_of("Lake day/{name}") == "2021-06-19T14:0{5 + at}:00.000Z"
+    }
+  })
+}
+
+test "a picture that we filed isn't matched with another message by its undated name"
+    with scenarios {
+  with_tool(() => {
+    unpack(["9 10:00 Ana: [a.jpg] | picnic"])
+    sort_album()
+    place = each("2021-06-09 picnic/a.jpg", "Best/a.jpg", "Best/us.jpg", "a.jpg")
+    move("2021-06-09 picnic/a.jpg", place)
+    if each(true, false) { sort_album() }
+    write_file("a/other.txt", export_of(["2 08:15 Ben: [a.jpg]"]))
+    sort_album()
+    expect time_of(place) == "2021-06-09T10:00:00.000Z"
+
+    // Its own export brings it again, which says nothing about the other phone's message.
+    unpack(["9 10:00 Ana: [a.jpg] | picnic", "9 11:00 Cy: hello"])
+    for _ in 0..2 { sort_album() }
+    expect pictures() == [place] and time_of(place) == "2021-06-09T10:00:00.000Z"
+  })
+}
