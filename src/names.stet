@@ -1,4 +1,5 @@
 // File names, and paths below the album's folder.
+import time
 import unicode
 
 pub const own_folder = ".occasions"
@@ -66,6 +67,47 @@ pub fn without_number(name: Str) -> Text? {
 }
 
 expect without_number("a (b) (12).jpg") == "a (b).jpg" and without_number("a (b).jpg") is none
+
+// Whether the name has a real date from 2000 to 2099 in it, written as 20210619 or 2021-06-19.
+pub fn holds_date(name: [u8]) -> Bool {
+  for at in 0..name.size {
+    if begins_with_date(name[at..], "") or begins_with_date(name[at..], "-") { return true }
+  }
+
+  false
+}
+
+fn begins_with_date(text: [u8], separator: Str) -> Bool {
+  (year, after_year) = two_digits(text, after: "20") else return false
+  (month, after_month) = two_digits(after_year, after: separator) else return false
+  (day, _) = two_digits(after_month, after: separator) else return false
+  time.Date.of(2000 + year, month, day) is not none
+}
+
+// Returns the number that follows this prefix, and the rest of the text.
+fn two_digits(text: [u8], after: Str) -> (Int, [u8])? {
+  rest = try text.strip_prefix(after)
+  (try (try rest.slice(0, 2)).parse_digits(10), rest[2..])
+}
+
+test holds_date {
+  "IMG-20210619-WA0001.jpg"       => true
+  "PHOTO-2021-06-19-14-07-00.jpg" => true
+  "IMG20210619140700.jpg"         => true
+  "été 20000229"                  => true
+  "2099-12-31.jpg"                => true
+  "IMG_0001.jpg"                  => false
+  "19991231.jpg"                  => false
+  "21000101.jpg"                  => false
+  "20210229.jpg"                  => false
+  "2021-13-01.jpg"                => false
+  "20210600.jpg"                  => false
+  "2021-0619.jpg"                 => false
+  "2021_06_19.jpg"                => false
+  "2021-6-19.jpg"                 => false
+  "2021+619.jpg"                  => false
+  "2021061"                       => false
+}
 
 // Phones add a byte-order mark, direction marks and special spaces around dates and attachments.
 // Exports are read without them, so a file's name has to lose them too before it's looked up.

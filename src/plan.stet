@@ -124,6 +124,9 @@ pub fn make(edit catalog: Catalog, survey: Survey, just_sent: Set<Text>) -> Plan
     }
   }
 
+  // No file in a folder, and none that we filed, is matched by an undated name alone.
+  claim sightings.has_sound_matches(catalog.chat, old catalog, survey)
+
   // A picture's time is that of its first message.
   claim catalog.chat.keeps_messages(old catalog.chat)
   claim every job in result.redatings { job.is_first_time(catalog) }

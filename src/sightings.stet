@@ -1,6 +1,6 @@
 // Brings the catalog up to date with the files that are in the album now.
 import ./catalog { Catalog }
-import ./chat { Digest }
+import ./chat { Chat, Digest }
 import ./names
 import ./picture { Picture }
 import ./survey { File, Survey }
@@ -16,12 +16,37 @@ pub spec fn is_from_export(catalog: Catalog, survey: Survey, path: Text, file: F
     and (survey.skipped.is_empty() or not catalog.pictures.has(file.digest))
 }
 
+// Whether an export may have brought these bytes to the top under this name. A file that has the
+// time that we gave it is the album's own, unless it's a new one beside its picture.
+pub spec fn was_brought(catalog: Catalog, survey: Survey, name: Text, digest: Digest) -> Bool {
+  any path, file in survey.files {
+    names.is_at_top(path)
+      and names.without_invisible_marks(names.file_name(path)) == name
+      and file.digest == digest
+      and (catalog.pictures.get(digest)?.dating?.modified != file.stat.modified
+        or catalog.is_new_beside_picture(survey, path, file))
+  }
+}
+
+// Whether each match that `chat` has, and the `earlier` catalog didn't, rests on more than an
+// undated name.
+pub spec fn has_sound_matches(chat: Chat, earlier: Catalog, survey: Survey) -> Bool {
+  chat.entries.size == earlier.chat.entries.size and every at, entry in chat.entries {
+    if entry.picture != earlier.chat.entries[at].picture {
+      entry.message.attachment is some(name)
+        and entry.picture is some(digest)
+        and (names.holds_date(name) or was_brought(earlier, survey, name, digest))
+    }
+  }
+}
+
 // Returns the paths of the files that seem to have come straight from an export, and not from a
 // person's hand.
 // `just_sent` has the attachments of the exports that have come since the last run that finished.
 pub fn update(edit catalog: Catalog, survey: Survey, just_sent: Set<Text>) -> Set<Text> {
   claim identical(catalog.files, survey.files)
   claim catalog.chat.keeps_messages(old catalog.chat)
+  claim has_sound_matches(catalog.chat, old catalog, survey)
   claim catalog.keeps_track(old catalog)
   claim every path in result {
     survey.files.get(path) is some(file) and (old catalog).may_be_unpacked(survey, path, file)
