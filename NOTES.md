@@ -3,6 +3,8 @@
 ## Open questions
 - **Should two exports be refused if a file that may be mixed up can't be read?** They are, since
   its bytes may differ, and a wrong match would be for good.
+- **Does a date count if other digits touch it?** It does, since some cameras write
+  IMG20210619140700.jpg. So a long serial number can hold a date by chance.
 
 ## Rules that must always hold
 1. No picture of ours is ever deleted or overwritten, even if a run is cut short.
@@ -14,6 +16,7 @@
 5. However our exports overlap, each picture is added once.
 6. A picture's time is that of the first message that sent it.
 7. A dry run changes nothing, and nor does a run that's refused.
+8. A file that the program filed is never newly matched with a message by an undated name alone.
 
 ## Other rules
 - Two files are the same picture if their bytes are the same. A recompressed one is another picture.
@@ -24,9 +27,15 @@
 - A run is refused if two exports that are new in it give one name to messages of different minutes,
   and the top has both that name and a numbered form of it with other bytes. Two text files with the
   same bytes are one export.
-- A message whose file never came is matched with the picture that had its name in another message,
-  or else with a file of that name in a subfolder. That match survives a rename. It gives way to a
-  file of that name that arrives at the top, unless a new message names that file.
+- If a message's file never came, and its name holds a real date from 2000 to 2099, as 20210619 or
+  2021-06-19, it's matched with the picture that had that name in another message, or else with a
+  file of that name in a subfolder. That match survives a rename, and one that an earlier version
+  made without a date stays. It gives way to a file of that name that arrives at the top, unless a
+  new message names that file.
+- With no date in the name, the message waits for a file to arrive at the top. A picture that a
+  person took there, with the time that we gave it, doesn't count. If another message's picture or
+  a different file in a subfolder has the name, nor does a file that comes with a new export that
+  names it in other messages only.
 - A picture continues the latest burst within 3 hours of that burst's last picture. Otherwise it
   continues its sender's own last burst within 10 hours, or else starts an occasion, even by itself.
 - A reply is a message with a line that begins with `>`. An export with no such lines is sorted by

@@ -1,6 +1,7 @@
 // Everything that the exports so far have said, as one conversation.
 import bytes { Bytes }
 import ./export { Message }
+import ./names
 
 // The SHA-256 of a file. A picture is known by this, since its name differs between exports.
 pub type Digest = [u8; 32]
@@ -94,14 +95,15 @@ pub fn Chat.merge(edit self, messages: [Message]) {
 
 // Gives each message that has no picture yet the file that it names. That's for good, because
 // another phone's export may use the same name for a different picture. The file also replaces a
-// guess, unless it came for a message that had no picture at all.
-pub fn Chat.attach(edit self, files: Map<Text, Digest>) {
+// guess, unless it came for a message that had no picture at all. The messages that are
+// `passed_over` go on waiting.
+pub fn Chat.attach(edit self, files: Map<Text, Digest>, passed_over: Set<Message> = Set()) {
   claim @entries.size == old @entries.size
   claim every at, was in old @entries {
     @entries[at].message == was.message
       and if was.picture is not none and not was.is_guess { @entries[at] == was }
       and if was.picture is none and was.message.attachment is some(name) {
-        @entries[at].picture == files.get(name)
+        @entries[at].picture == if passed_over.has(was.message) { none } else { files.get(name) }
       }
   }
 
@@ -114,6 +116,7 @@ pub fn Chat.attach(edit self, files: Map<Text, Digest>) {
   for edit entry in @entries {
     name = entry.message.attachment else continue
     file = files.get(name) else continue
+    if passed_over.has(entry.message) { continue }
     if entry.picture is none or (entry.is_guess and not awaited.has(name)) { entry.picture = file }
     entry.is_guess = false
   }
@@ -121,6 +124,7 @@ pub fn Chat.attach(edit self, files: Map<Text, Digest>) {
 
 // Makes a guess for each message whose file never came: the picture that had its name in another
 // message, or else the one in `files`. A guess is kept, since the family may rename that picture.
+// It takes a name that holds a date, since every camera and scanner has an IMG_0001.jpg.
 pub fn Chat.guess(edit self, take files: Map<Text, Digest>) {
   claim @entries.size == old @entries.size
   claim every at, was in old @entries {
@@ -134,11 +138,20 @@ pub fn Chat.guess(edit self, take files: Map<Text, Digest>) {
   }
 
   for edit entry in @entries {
-    if entry.picture is none and entry.message.attachment is some(name) {
+    if entry.picture is none and entry.message.attachment is some(name) and names.holds_date(name) {
       entry.picture = files.get(name) else continue
       entry.is_guess = true
     }
   }
+}
+
+// Returns the attachments of the messages that have a picture.
+pub fn Chat.matched_names(self) -> Set<Text> {
+  Set.of(@entries.filter_map(entry => if entry.picture is none {
+    none
+  } else {
+    entry.message.attachment
+  }))
 }
 
 // Returns the positions of the messages that sent each picture, earliest first.

@@ -57,7 +57,11 @@ fn Phone.export(self, number: Int, sendings: [Sending]) -> List<Message> {
       time,
       sender: "{sending.sender} on {number}",
       text: if sending.says_good_morning { "Good morning" } else { "" },
-      attachment: if @has_files { "{sending.picture}~{number}.jpg" } else { "{at % 3}~0.jpg" },
+      attachment: if @has_files {
+        "{sending.picture}~{number} 2021-06-01.jpg"
+      } else {
+        "{at % 3}~0 2021-06-01.jpg"
+      },
     })
   }
 
@@ -86,7 +90,7 @@ test "other phones' exports of the same chat make no new greeting, and hide no f
   after = find(chat)
   expect before.has_all(after)
   for picture in 0..3 {
-    sent = messages.filter(message => message.attachment == "{picture}~0.jpg")
+    sent = messages.filter(message => message.attachment == "{picture}~0 2021-06-01.jpg")
     if Set.of(sent.map(message => message.time)).size >= 5 { expect after.has(digest("{picture}")) }
   }
 }

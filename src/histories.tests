@@ -43,6 +43,7 @@ data Memory {
   deleted: Set<Text> = Set(),
   first_sent: Map<Text, Text> = Map(),
   has_refiled: Bool = false,
+  extension: Text,  // how the pictures' names end
 }
 
 // Fails the test if a picture is in the album twice.
@@ -56,13 +57,13 @@ fn lines_between(a: Line, b: Line) -> List<Size> {
   List.filled_by((a - b).abs() + 1, at => min(a, b) + at)
 }
 
-fn unpack_lines(lines: [Size], is_other_phone: Bool) {
+fn unpack_lines(lines: [Size], is_other_phone: Bool, extension: Str) {
   unpack(
     lines
       .map(at => {
         (when, sender, picture) = script[at]
         name = if is_other_phone and picture != "a" { "{picture}~{at}" } else { "{picture}" }
-        "{when} {sender}[{name}.jpg]"
+        "{when} {sender}[{name}.jpg]".replace(".jpg", extension)
       })
       .map(line => line[..])
   )
@@ -102,7 +103,8 @@ fn Memory.sort_and_check(edit self, lines: [Size], arrive: fn()) {
 fn Memory.presort(edit self, lines: [Size]) {
   for at in lines {
     (when, _, picture) = script[at]
-    if not @placed.has(picture) { move("{picture}.jpg", "Day {when[..2]}/{picture}.jpg") }
+    name = "{picture}{@extension}"
+    if not @placed.has(picture) { move(name, "Day {when[..2]}/{name}") }
     @placed.add(picture)
   }
 }
@@ -113,8 +115,9 @@ fn Memory.sort_with_private(edit self, lines: [Size], is_other_phone: Bool, pick
   paths = pictures()
   if paths.is_empty() { return }
   path = paths[pick % paths.size]
+  extension = @extension
   @sort_and_check(lines, () => {
-    unpack_lines(lines, is_other_phone)
+    unpack_lines(lines, is_other_phone, extension)
     while_private(if names.is_at_top(path) { path } else { names.folder_of(path) }, () => {
       expect run_command("a").exit_code == 1
     })
@@ -151,22 +154,25 @@ test "the rules hold through any history" (first: Line, is_presorted: Bool, hist
   set_time_limit(120s)
   with_tool(() => {
     write_file("a/chat.txt", "")
-    var memory = Memory {}
+
+    // What's sorted by hand is only recognized by a name that holds a date.
+    extension = if is_presorted { "~20210601.jpg" } else { ".jpg" }
+    var memory = Memory { extension }
     opening = lines_between(0, first)
     if is_presorted {
-      unpack_lines(opening, is_other_phone: false)
+      unpack_lines(opening, is_other_phone: false, extension)
       memory.presort(opening)
     }
 
     memory.sort_and_check(opening, () => {
-      if not is_presorted { unpack_lines(opening, is_other_phone: false) }
+      if not is_presorted { unpack_lines(opening, is_other_phone: false, extension) }
     })
 
     for number, step in history + [:run] {
       match step {
         :export(a, b, is_other_phone) => {
           lines = lines_between(a, b)
-          memory.sort_and_check(lines, () => unpack_lines(lines, is_other_phone))
+          memory.sort_and_check(lines, () => unpack_lines(lines, is_other_phone, extension))
         }
         :export_with_private(a, b, is_other_phone, pick) => {
           memory.sort_with_private(lines_between(a, b), is_other_phone, pick)

@@ -153,7 +153,8 @@ fn sort(path: Path, dates: DateOrder?, is_dry_run: Bool) -> Outcome {
   }
 
   if mixups.find(imported.exports, survey) is some(file) { fail Refusal.mixed_up(file) }
-  work = plan.make(edit catalog, survey, just_sent: imported.attachments)
+  just_shown = Set.of(imported.exports.values().flat_map(messages => messages))
+  work = plan.make(edit catalog, survey, just_sent: imported.attachments, just_shown)
   if is_dry_run {
     return Outcome { moves: work.moves, unsent: work.unsent, problems: album.problems }
   }

@@ -45,6 +45,15 @@ test "a dry run prints the same moves, and changes nothing" with scenarios {
   })
 }
 
+// Only a name that holds a date shows which message sent a file that's already in a folder.
+const dated_a = "a~20210601.jpg"
+const dated_b = "b~20210601.jpg"
+
+fn unpack_dated(lines: [Str]) {
+  dated = lines.map(line => line.replace("a.jpg", dated_a).replace("b.jpg", dated_b))
+  unpack(dated.map(line => line[..]))
+}
+
 test "a later export extends an occasion at either end, and doesn't rename it" with scenarios {
   with_tool(() => {
     unpack(two_days)
@@ -142,11 +151,11 @@ test "a time that the clocks skipped or repeated is still set" with scenarios {
 
 test "an older export corrects a picture's time, and doesn't move it" with scenarios {
   with_tool(() => {
-    unpack(["9 10:00 Ana: [a.jpg] | picnic"])
+    unpack(["9 10:00 Ana: [{dated_a}] | picnic"])
     sort_album()
-    write_file("a/older.txt", export_of(["2 08:15 Ben: [a.jpg]"]))
+    write_file("a/older.txt", export_of(["2 08:15 Ben: [{dated_a}]"]))
     sort_album()
-    expect time_of("2021-06-09 picnic/a.jpg") == "2021-06-02T08:15:00.000Z"
+    expect time_of("2021-06-09 picnic/{dated_a}") == "2021-06-02T08:15:00.000Z"
   })
 }
 
@@ -220,40 +229,42 @@ test "a folder of favorites doesn't take over the occasions that it draws on" wi
 test "what the family sorted before the first run stays, and the rest of the occasion joins it"
     with scenarios {
   with_tool(() => {
-    unpack(two_days + ["1 10:40 Cy: [d.jpg]"])
-    move("a.jpg", "Park/a.jpg")
-    move("b.jpg", "Park/b.jpg")
+    unpack_dated(two_days + ["1 10:40 Cy: [d.jpg]"])
+    move(dated_a, "Park/{dated_a}")
+    move(dated_b, "Park/{dated_b}")
     sort_album()
-    expect pictures() == ["2021-06-05 concert/c.jpg", "Park/a.jpg", "Park/b.jpg", "Park/d.jpg"]
-    expect time_of("Park/a.jpg") == "2021-06-01T10:00:00.000Z"
+    expect pictures()
+      == ["2021-06-05 concert/c.jpg", "Park/{dated_a}", "Park/{dated_b}", "Park/d.jpg"]
+    expect time_of("Park/{dated_a}") == "2021-06-01T10:00:00.000Z"
   })
 }
 
 test "what the family sorted before the first run keeps its message when it's renamed"
     with scenarios {
   with_tool(() => {
-    unpack(two_days[..1])
-    move("a.jpg", "Park/a.jpg")
+    unpack_dated(two_days[..1])
+    move(dated_a, "Park/{dated_a}")
     sort_album()
-    move("Park/a.jpg", "Park/us.jpg")
-    unpack(late_reply + ["2023-02-01 09:00 Ben: [a~2.jpg]"])
+    move("Park/{dated_a}", "Park/us.jpg")
+    unpack_dated(late_reply + ["2023-02-01 09:00 Ben: [a~2.jpg]"])
     sort_album()
     expect pictures() == ["Park/late.jpg", "Park/us.jpg"]
     expect time_of("Park/us.jpg") == "2021-06-01T10:00:00.000Z"
   })
 }
 
-test "what the family sorted before the first run keeps its message when its name is reused"
+test "the message of a picture that was filed by hand doesn't take another that reuses its name"
     with scenarios {
   with_tool(() => {
-    unpack(two_days[..1])
-    move("a.jpg", "Park/a.jpg")
+    name = each("a.jpg", dated_a)
+    unpack(["1 10:00 Ana: [{name}] | picnic"])
+    move(name, "Park/{name}")
     sort_album()
-    unpack(["9 12:00 Cy: [a.jpg] | zoo"])
-    write_file("a/a.jpg", "another phone's picture")
+    unpack(["9 12:00 Cy: [{name}] | zoo"])
+    write_file("a/{name}", "another phone's picture")
     sort_album()
-    expect pictures() == ["2021-06-09 zoo/a.jpg", "Park/a.jpg"]
-    expect time_of("2021-06-09 zoo/a.jpg") == "2021-06-09T12:00:00.000Z"
+    expect pictures() == ["2021-06-09 zoo/{name}", "Park/{name}"]
+    expect time_of("2021-06-09 zoo/{name}") == "2021-06-09T12:00:00.000Z"
   })
 }
 
@@ -580,10 +591,11 @@ test "a deleted occasion's name isn't given to another" with scenarios {
 
 test "a folder that has only half of an occasion doesn't get the rest" with scenarios {
   with_tool(() => {
-    unpack(two_days)
-    move("a.jpg", "Best/a.jpg")
+    unpack_dated(two_days)
+    move(dated_a, "Best/{dated_a}")
     sort_album()
-    expect pictures() == two_days_sorted[1..] + ["Best/a.jpg"]
+    expect pictures()
+      == ["2021-06-01 picnic/{dated_b}", "2021-06-05 concert/c.jpg", "Best/{dated_a}"]
   })
 }
 
@@ -636,11 +648,12 @@ test "another phone's export of the same message doesn't make its picture a gree
 
 test "a message whose file hasn't come yet doesn't make another picture a greeting" with scenarios {
   with_tool(() => {
-    unpack(two_days)
+    name = each("a.jpg", dated_a)
+    unpack(["1 10:00 Ana: [{name}] | picnic"])
     sort_album()
-    write_file("a/other.txt", export_of(["9 07:00 Gran: [a.jpg] | Good morning"]))
+    write_file("a/other.txt", export_of(["9 07:00 Gran: [{name}] | Good morning"]))
     sort_album()
-    expect pictures() == two_days_sorted
+    expect pictures() == ["2021-06-01 picnic/{name}"]
   })
 }
 
@@ -905,5 +918,47 @@ test "a picture that we filed isn't matched with another message by its undated 
     unpack(["9 10:00 Ana: [a.jpg] | picnic", "9 11:00 Cy: hello"])
     for _ in 0..2 { sort_album() }
     expect pictures() == [place] and time_of(place) == "2021-06-09T10:00:00.000Z"
+  })
+}
+
+test "a picture that was filed by hand with an undated name is recognized once its bytes come"
+    with scenarios {
+  with_tool(() => {
+    unpack(two_days[..1])
+    move("a.jpg", "2021-06-01/a.jpg")
+    own_time = time_of("2021-06-01/a.jpg")
+    sort_album()
+    expect time_of("2021-06-01/a.jpg") == own_time
+    unpack(each<List<Str>>(two_days[..1], two_days[..1] + ["9 12:00 Cy: hello"], [
+      "9 12:00 Cy: [a.jpg]",
+    ]))
+    sort_album()
+    expect pictures() == ["2021-06-01/a.jpg"]
+    expect time_of("2021-06-01/a.jpg") == "2021-06-01T10:00:00.000Z"
+  })
+}
+
+test "a missing picture that comes after all is sorted, though a scan has its name" with scenarios {
+  with_tool(() => {
+    write_file("a/chat.txt", export_of(two_days[..1]))
+    write_file("a/Scans/a.jpg", "a scan")
+    sort_album()
+    unpack(two_days[..1] + each<List<Str>>([], ["9 12:00 Cy: [a.jpg]"]))
+    expect run_command("a") == CommandResult { stdout: "a.jpg -> 2021-06-01 picnic/a.jpg\n" }
+    expect time_of("2021-06-01 picnic/a.jpg") == "2021-06-01T10:00:00.000Z"
+  })
+}
+
+test "another export's picture doesn't go to a waiting message after it has failed to move"
+    with scenarios {
+  with_tool(() => {
+    write_file("a/Scans/a.jpg", "a scan")
+    write_file("a/chat.txt", export_of(["1 10:00 Ana: [a.jpg]", "9 12:00 Cy: [z.jpg] | zoo"]))
+    write_file("a/z.jpg", "z")
+    sort_album()
+    unpack(["9 12:05 Cy: [a.jpg]"])
+    while_private("2021-06-09 zoo", () => expect run_command("a").exit_code == 1)
+    sort_album()
+    expect time_of("2021-06-09 zoo/a.jpg") == "2021-06-09T12:05:00.000Z"
   })
 }

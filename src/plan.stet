@@ -3,6 +3,7 @@ part plan_terms
 
 import ./catalog { Catalog }
 import ./chat { Digest }
+import ./export { Message }
 import ./folders
 import ./greetings
 import ./homes
@@ -57,7 +58,12 @@ pub fn Plan.redatings_after(self, made: [Move]) -> List<Redating> {
 }
 
 // Returns the work to do, and notes in the catalog where each picture is about to go.
-pub fn make(edit catalog: Catalog, survey: Survey, just_sent: Set<Text>) -> Plan {
+pub fn make(
+  edit catalog: Catalog,
+  survey: Survey,
+  just_sent: Set<Text>,
+  just_shown: Set<Message>,
+) -> Plan {
   // A file that a person has moved or renamed since the last run isn't moved, and nor is a picture
   // that's where they put it earlier.
   claim every move in result.moves {
@@ -136,7 +142,7 @@ pub fn make(edit catalog: Catalog, survey: Survey, just_sent: Set<Text>) -> Plan
 
   earlier_greetings = catalog.pictures_in(catalog.greetings_folder)
   left_behind = sightings.half_moved(catalog, survey)
-  unpacked = sightings.update(edit catalog, survey, just_sent)
+  unpacked = sightings.update(edit catalog, survey, just_sent, just_shown)
   spec sighted = catalog
   var taken = copy survey.taken
   find_homes(edit catalog, survey, earlier_greetings, edit taken)

@@ -1,6 +1,7 @@
 // Brings the catalog up to date with the files that are in the album now.
 import ./catalog { Catalog }
 import ./chat { Chat, Digest }
+import ./export { Message }
 import ./names
 import ./picture { Picture }
 import ./survey { File, Survey }
@@ -42,8 +43,14 @@ pub spec fn has_sound_matches(chat: Chat, earlier: Catalog, survey: Survey) -> B
 
 // Returns the paths of the files that seem to have come straight from an export, and not from a
 // person's hand.
-// `just_sent` has the attachments of the exports that have come since the last run that finished.
-pub fn update(edit catalog: Catalog, survey: Survey, just_sent: Set<Text>) -> Set<Text> {
+// `just_sent` has the attachments of the exports that have come since the last run that finished,
+// and `just_shown` has the messages that sent them.
+pub fn update(
+  edit catalog: Catalog,
+  survey: Survey,
+  just_sent: Set<Text>,
+  just_shown: Set<Message>,
+) -> Set<Text> {
   claim identical(catalog.files, survey.files)
   claim catalog.chat.keeps_messages(old catalog.chat)
   claim has_sound_matches(catalog.chat, old catalog, survey)
@@ -76,9 +83,9 @@ pub fn update(edit catalog: Catalog, survey: Survey, just_sent: Set<Text>) -> Se
   unpacked = unpacked_paths(catalog, survey, just_sent)
   copies = paths_by_digest(survey.files)
   find_known_pictures(edit catalog, survey, copies, unpacked, just_sent)
-  catalog.files = survey.files
   placed = catalog.placed_paths()
-  match_messages(edit catalog, placed)
+  match_messages(edit catalog, survey, placed, unpacked, just_sent, just_shown)
+  catalog.files = survey.files
   add_new_pictures(edit catalog, copies)
   unpacked.difference(placed)
 }
@@ -158,21 +165,47 @@ fn find_known_pictures(
   }
 }
 
-// An unknown file where a person had put a picture is their edit of it, and not a new arrival.
-fn match_messages(edit catalog: Catalog, placed: Set<Text>) {
+fn match_messages(
+  edit catalog: Catalog,
+  survey: Survey,
+  placed: Set<Text>,
+  unpacked: Set<Text>,
+  just_sent: Set<Text>,
+  just_shown: Set<Message>,
+) {
   claim catalog.chat.keeps_messages(old catalog.chat)
 
-  var loose = Map<Text, Digest>(), filed = Map<Text, Digest>()
-  for path, file in catalog.files {
+  var loose = Map<Text, Digest>(), filed = Map<Text, Digest>(), spoken_for = Set<Text>()
+  for path, file in survey.files {
     name = names.without_invisible_marks(names.file_name(path))
     if not names.is_at_top(path) {
       filed[name] = file.digest
-    } else if catalog.pictures.has(file.digest) or not placed.has(path) {
-      loose[name] = file.digest
+      continue
     }
+
+    // An unknown file where a person had put a picture is their edit of it, and not a new arrival.
+    if placed.has(path) and not catalog.pictures.has(file.digest) { continue }
+    if not names.holds_date(name) {
+      // No export brought a file that a person took here from the album, so only its name matches.
+      if has_its_time(catalog, file) and not unpacked.has(path) { continue }
+      if just_sent.has(name) or catalog.files.get(path) == file { spoken_for.add(name) }
+    }
+
+    loose[name] = file.digest
   }
 
-  catalog.chat.attach(loose)
+  // A message that's still waiting may mean another picture that has its undated name. So it
+  // doesn't get a file that came with some other export, or that it didn't get in an earlier run.
+  matched = catalog.chat.matched_names()
+  passed_over = catalog.chat.entries.filter(entry => {
+    entry.picture is none
+      and entry.message.attachment is some(name)
+      and spoken_for.has(name)
+      and not just_shown.has(entry.message)
+      and (matched.has(name) or (filed.get(name) is some(other) and loose.get(name) != other))
+  })
+
+  catalog.chat.attach(loose, Set.of(passed_over.map(entry => entry.message)))
   catalog.chat.guess(filed)
 }
 
@@ -242,9 +275,13 @@ fn unpacked_paths(catalog: Catalog, survey: Survey, just_sent: Set<Text>) -> Set
 // A move keeps the time that we gave a file. If an export has since been copied over it, it still
 // has its inode. A wrong yes only leaves a file at the top.
 fn came_from_album(catalog: Catalog, file: File) -> Bool {
-  picture = catalog.pictures.get(file.digest) else return false
-  picture.dating?.modified == file.stat.modified
+  if not catalog.pictures.has(file.digest) { return false }
+  has_its_time(catalog, file)
     or (catalog.file_of(file.digest) is some(was) and was.stat.is_same_file(file.stat))
+}
+
+fn has_its_time(catalog: Catalog, file: File) -> Bool {
+  catalog.pictures.get(file.digest)?.dating?.modified == file.stat.modified
 }
 
 // Whether this file has appeared since the last run, while its picture has stayed where it was.
