@@ -53,3 +53,41 @@ test "whatever is said, a title is one harmless file name" (said: Text, sender: 
   expect title.starts_with("2021-06-01 ") and title.size <= 200
   expect title.chars.all(c => c is not '/' | '.' and not c.is_unsafe_to_print())
 }
+
+type Word = picnic | lake | missed | call
+type Minute = Int where 0 <= it <= 9
+type Day = Int where 1 <= it <= 3
+
+// What a line of an iPhone's export may say. Only the notices begin with the mark and attach
+// nothing.
+type Kind = comment | marked_later | picture | video | document | notice | long_notice
+
+data Said { day: Day, minute: Minute, kind: Kind, word: Word }
+
+// Writes the line as the phone does, or else with no marks, and with no words if it's a notice.
+fn Said.line(self, is_marked: Bool) -> Text {
+  word = @word.name
+  text = match @kind {
+    :comment => "{word}"
+    :marked_later => "Look: \u{200e}{word}"
+    :picture => "\u{200e}<attached: {@day}{@minute}.jpg>\n{word}"
+    :video => "\u{200e}<attached: 1.mp4> \u{200e}<This message was edited>\n{word}"
+    :document => "\u{200e}{word} • \u{200e}2 pages \u{200e}<attached: 1.pdf>"
+    :notice => if is_marked { "\u{200e}{word}" } else { "." }
+    :long_notice => if is_marked { "\u{200e}Poll:\n{word}" } else { "." }
+  }
+
+  line = "\u{200e}[2021-06-0{@day}, 10:0{@minute}:00] \u{200e}Ana: {text}\r\n"
+  if is_marked { line } else { line.replace("\u{200e}", "") }
+}
+
+test "notices' words change no title, and all other words count" (
+  talk: List<Said>,
+  has_blank_start: Bool,
+) {
+  all = talk + [Said { day: 1, minute: 0, kind: :picture, word: :lake }]
+  start = if has_blank_start { "\u{feff}\r\n\n" } else { "" }
+  marked = export.parse(start + all.map(said => said.line(is_marked: true)).join(""))
+  plain = export.parse(all.map(said => said.line(is_marked: false)).join(""))
+  expect titles_of(chat_with(marked)) == titles_of(chat_with(plain))
+}
