@@ -46,6 +46,8 @@
 - A folder is named by its first day and up to three words, with captions counting most, or else by
   its first sender. A name that's in use gets a number. Folders are never renamed or merged later,
   and a new picture that falls between two goes with the nearer.
+- A message whose text begins with the invisible mark U+200E, and that attaches no file of any kind,
+  is a phone's notice. Its words don't count toward a name, unless an earlier version imported it.
 - A picture is a greeting once it has been sent in 3 different minutes, or 2 with a caption such as
   "good morning". It takes 5 if it first came as a reply, or along with a picture that its sender
   sent only once. Where different exports show it within 22 hours, only the one that shows it most

@@ -13,6 +13,7 @@ pub data Message {
   text: Text = "",
   attachment: Text? = none,  // the file name of the picture that it sent
   quote: Text? = none,       // what it replies to: a picture's name, or a message's first line
+  is_notice: Bool = false,   // The phone wrote the text, as for a missed call.
 }
 
 // Some phones leave out the seconds.
@@ -29,6 +30,9 @@ type Header { day_first: time.Date?, month_first: time.Date?, clock: time.TimeOf
 const date_separators = ascii_set("/.-")
 const clock_characters = ascii_set("0123456789:.")
 const clock_separators = ascii_set(":.")
+
+// An iPhone begins its notices with this, and also the lines that attach a file.
+const notice_mark = "\u{200e}"
 
 // What Android writes in parentheses after a file's name, in several languages.
 const attached_notes: List<Text> = [
@@ -49,18 +53,21 @@ pub fn parse(contents: Str, fallback: DateOrder? = none) -> List<Message> {
     else fallback
     else fail AmbiguousDates {}
 
-  var messages = List<Message>(), body = List<Str>(), sent: Moment? = none
-  for line in lines {
+  // These are the same lines with their marks, after the blank ones that were trimmed.
+  written = contents.lines()[text[..text.size - text.trim_start().size].count("\n")..]
+  var messages = List<Message>(), body = List<Str>(), sent: Moment? = none, is_marked = false
+  for at, line in lines {
     if parse_header(line) is some(header) and header.time(order) is some(next) {
-      if sent is some(time) { messages.append(parse_body(time, body)) }
+      if sent is some(time) { messages.append(parse_body(time, body, is_marked)) }
       sent = next
       body = [header.rest]
+      is_marked = written[at].cut_text(": ").1 is some(said) and said.starts_with(notice_mark)
     } else {
       body.push(line)
     }
   }
 
-  if sent is some(time) { messages.append(parse_body(time, body)) }
+  if sent is some(time) { messages.append(parse_body(time, body, is_marked)) }
   messages
 }
 
@@ -146,49 +153,50 @@ fn names_date(line: Str, date: time.Date) -> Bool {
   line.contains("-") and line.replace("-", "").contains("{date}".replace("-", ""))
 }
 
-// Returns a message for each attached picture, or just one if there's no picture. A notice such as
-// "Ana added Ben" has no sender, and isn't a message.
-fn parse_body(time: Moment, lines: [Str]) -> List<Message> {
+// Returns a message for each attached picture, or just one if there's no picture. Android's
+// notices, such as "Ana added Ben", have no sender, and aren't messages.
+fn parse_body(time: Moment, lines: [Str], is_marked: Bool) -> List<Message> {
   (sender, some(opening)) = lines[0].cut_text(": ") else return []
   var said = List<Text>(), attachments = List<Text>(), quotes = List<Text>()
+  var is_notice = is_marked
   for index, whole_line in lines {
     line = unicode.trim(if index == 0 { opening } else { whole_line })
     if line.strip_prefix(">") is some(quoted) {
       quotes.push(quoted_name(quoted.trim()))
-    } else if attachment_in(line) is some((name, caption)) {
+    } else if picture_in(line) is some((name, caption)) {
       attachments.push(name)
       said.push(caption)
+      is_notice = false
     } else {
+      if is_notice and attachment_in(line, _ => true) is not none { is_notice = false }
       said.push(line)
     }
   }
 
   said.retain(line => not line.is_empty())
-  message = Message { time, sender, text: said.join("\n"), quote: quotes.first() }
+  message = Message { time, sender, text: said.join("\n"), quote: quotes.first(), is_notice }
   if attachments.is_empty() { return [message] }
   attachments.map(name => Message { ..message, attachment: name })
 }
 
 // A quote may repeat the whole line that attached a picture.
-fn quoted_name(quote: Str) -> Str { attachment_in(quote)?.0 else quote }
+fn quoted_name(quote: Str) -> Str { picture_in(quote)?.0 else quote }
 
-// Returns the name of the picture that this line attaches, and the rest of what the line says.
+fn picture_in(line: Str) -> (Str, Str)? { attachment_in(line, name => names.is_picture(name)) }
+
+// Returns the name of the file that this line attaches, and the rest of what the line says.
 // A note such as "<This message was edited>" may follow it.
-fn attachment_in(line: Str) -> (Str, Str)? {
-  attachment_ending(line)
-    else attachment_ending((try line.strip_suffix(">")).cut_last('<').0.trim())
+fn attachment_in(line: Str, is_wanted: fn(Str) -> Bool) -> (Str, Str)? {
+  attachment_ending(line, is_wanted)
+    else attachment_ending((try line.strip_suffix(">")).cut_last('<').0.trim(), is_wanted)
 }
 
-fn attachment_ending(line: Str) -> (Str, Str)? {
+fn attachment_ending(line: Str, is_wanted: fn(Str) -> Bool) -> (Str, Str)? {
   if line.strip_suffix(">") is some(open) and open.cut_last('<') is (caption, some(tag)) {
     name = (try tag.cut(':').1).trim()
-    return if names.is_picture(name) { (name, caption.trim()) } else { none }
+    return if is_wanted(name) { (name, caption.trim()) } else { none }
   }
 
   (before, some(note)) = (try line.strip_suffix(")")).cut_last('(') else return none
-  if attached_notes.has(note) and names.is_picture(before.trim()) {
-    (before.trim(), "")
-  } else {
-    none
-  }
+  if attached_notes.has(note) and is_wanted(before.trim()) { (before.trim(), "") } else { none }
 }

@@ -154,3 +154,16 @@ test "no pasted line changes a picture's date" (
   pictures = parse(text, own.order).filter(message => message.attachment is not none)
   expect pictures.map(message => message.time) == days.sorted().map(day => noon(day))
 }
+
+test "a message that begins with the mark is a notice, unless it attaches some file" {
+  (said, is_notice) = each(
+    ("\u{200e}Missed voice call", true),
+    ("\u{200e}image omitted", true),
+    ("\u{200e}Deleted\n> <attached: a.jpg>", true),
+    ("Missed you\n\u{200e}today", false),
+    ("\u{200e}Look\n<attached: a.jpg>", false),
+    ("\u{200e}VID-1.mp4 (file attached)\nPicnic", false),
+  )
+  messages = parse("[25/6/21, 10:00:00] Ana: {said}\n[25/6/21, 10:01:00] Ben: Hello")
+  expect messages.map(message => message.is_notice) == [is_notice, false]
+}

@@ -2,6 +2,7 @@
 import time
 import unicode
 import ./chat { Chat }
+import ./export { Message }
 import ./timeline { Burst }
 
 const words_in_title = 3
@@ -23,7 +24,7 @@ pub fn Vocabulary.of(chat: Chat) -> Vocabulary {
   for day in chat.entries.chunks_by(entry => time.date(entry.message.time)) {
     days += 1
     var used = Set<Text>()
-    for entry in day { used.extend(words(entry.message.text)) }
+    for entry in day { used.extend(words(entry.message)) }
     for word in used { days_by_word.increment(word) }
   }
 
@@ -36,7 +37,7 @@ pub fn Vocabulary.title(self, chat: Chat, burst: Burst) -> Text {
   for at in burst.talk {
     message = chat.entries[at].message
     weight = if message.attachment is none { 1 } else { caption_weight }
-    for word in Set.of(words(message.text)) {
+    for word in Set.of(words(message)) {
       if not @is_filler(word) { weights.get_or_insert(word, 0) += weight }
     }
   }
@@ -59,10 +60,11 @@ fn byline(sender: Str) -> Text {
 }
 
 // Returns what was said as lower-case words, without links, file names and the phone's own notes,
-// such as "<Media omitted>".
-fn words(text: Str) -> List<Text> {
+// such as "<Media omitted>". A notice has none.
+fn words(message: Message) -> List<Text> {
+  if message.is_notice { return [] }
   var found = List<Text>()
-  for line in text.lines() {
+  for line in message.text.lines() {
     if line.ends_with("(file attached)") { continue }
     said = if line.ends_with(">") { line.cut_last('<').0 } else { line }
     for token in said.words() {

@@ -1,4 +1,3 @@
-import ./export { Message }
 import ./samples { chat_of, chat_with }
 import ./timeline { Timeline }
 
