@@ -991,3 +991,33 @@ test "an iPhone's notices don't name a folder" with scenarios {
     expect run_command("a") == CommandResult { stdout: "{name} -> 2021-06-19 {title}/{name}\n" }
   })
 }
+
+test "a new picture where a person had put another stays, until a person moves it" with scenarios {
+  with_tool(() => {
+    unpack(["1 10:00 Ana: [a.jpg] | picnic"])
+    sort_album()
+    move("2021-06-01 picnic/a.jpg", "a.jpg")
+    sort_album()
+    move("a.jpg", ".trash/a.jpg")
+    unpack(["1 10:00 Mum: [a~2.jpg] | picnic", "5 18:00 Ben: [a.jpg] | concert"])
+    write_file("a/a.jpg", "concert")
+    sort_album()
+    for _ in 0..2 {
+      sort_album()
+      expect pictures() == ["Removed before/a~2.jpg", "a.jpg"]
+    }
+
+    // Neither a run that can't read it nor an edit ends that.
+    while_private("a.jpg", () => expect run_command("a").exit_code == 1)
+    write_file("a/a.jpg", "concert, cropped")
+    sort_album()
+    expect pictures() == ["Removed before/a~2.jpg", "a.jpg"]
+
+    // Once it's gone, the path is like any other.
+    move("a.jpg", "Best/gig.jpg")
+    sort_album()
+    unpack(["9 12:00 Cy: [a.jpg] | zoo"])
+    write_file("a/a.jpg", "zoo")
+    expect run_command("a") == CommandResult { stdout: "a.jpg -> 2021-06-09 zoo/a.jpg\n" }
+  })
+}
