@@ -17,6 +17,7 @@
 6. A picture's time is that of the first message that sent it.
 7. A dry run changes nothing, and nor does a run that's refused.
 8. A file that the program filed is never newly matched with a message by an undated name alone.
+9. After a run that went well, running again with nothing changed moves nothing.
 
 ## Other rules
 - Two files are the same picture if their bytes are the same. A recompressed one is another picture.
@@ -69,7 +70,8 @@
   if it's new, a new export names it, and the picture is still in its place. A removed picture that
   comes back with its old time or inode, or that no new export names, stays at the top.
 - So a second file of a picture, which a person puts at the top under an attachment's name, may go
-  to the copies. The picture itself stays.
+  to the copies. The picture itself stays. A copy that was left for having its picture's time still
+  stays if that picture's time is corrected.
 - If phones' time zones disagree, a picture gets the earliest time shown, and one that's only in one
   export may miss its occasion. Changing `TZ` doesn't correct a time that has been set.
 - A picture's time is set again if something changes it, even where a person has placed the picture.
@@ -80,6 +82,7 @@
   copies of it wait at the top until it can be read. One that has been moved to a hidden or private
   place since the last run does count as removed.
 - A file at the top, at a path where a person had put a picture, is taken for their edit of it. It
-  stays there, unsorted, even if it's a copy of another picture or a new one.
+  stays there, unsorted, even if it's a copy of another picture or a new one, until a person moves
+  or renames it. The path is free again once a run finds no file there.
 - After an interrupted run, a picture that's back at exactly its old path is taken not to have
   moved.

@@ -15,6 +15,10 @@ pub data Catalog {
   pictures: Map<Digest, Picture> = Map(),
   greetings_folder: Text = "Greetings",
   files: Map<Text, File> = Map(),  // This saves reading a file again if it hasn't changed.
+  // Paths at the top where a person had put a picture, and where there's now another file.
+  held_paths: Set<Text> = Set(),
+  // The files at the top that came from the album, whatever time their pictures have got since.
+  own_files: Set<File> = Set(),
 }
 
 pub Catalog is Bytes { is_saved = true }
@@ -65,11 +69,11 @@ pub fn Catalog.pictures_in(self, folder: Str) -> List<Digest> {
 pub fn Catalog.placed_paths(self) -> Set<Text> {
   claim every path in result { @was_placed_at(path) }
 
-  Set.of(@pictures.filter_map((_, picture) => if picture.standing is :placed {
+  @held_paths.union(Set.of(@pictures.filter_map((_, picture) => if picture.standing is :placed {
     picture.path
   } else {
     none
-  }))
+  })))
 }
 
 pub fn Catalog.record_time(edit self, path: Str, sent: Moment, stat: io.Stat) {

@@ -1,12 +1,14 @@
 // The terms that claims use about a catalog. None of this is compiled.
 part of catalog
 
-// Whether this file, going by its time or its inode, is one that we had in the album.
+// Whether this file, going by its time or its inode now or in the last run, is one that we had in
+// the album.
 pub spec fn Catalog.knows(self, file: File) -> Bool {
   opaque
 
   @pictures.get(file.digest) is some(picture)
     and ((picture.dating is some(dating) and dating.modified == file.stat.modified)
+      or @own_files.has(file)
       or (@files.get(picture.path) is some(was)
         and was.digest == file.digest
         and was.stat.is_same_file(file.stat)))
@@ -71,7 +73,8 @@ pub spec fn Catalog.is_placed(self, path: Str) -> Bool {
 pub spec fn Catalog.was_placed_at(self, path: Str) -> Bool {
   opaque
 
-  any _, picture in @pictures { picture.standing is :placed and picture.path == path }
+  @held_paths.has(path)
+    or any _, picture in @pictures { picture.standing is :placed and picture.path == path }
 }
 
 // Whether every picture that was a person's in the `earlier` catalog still is.
@@ -99,13 +102,17 @@ pub spec fn Catalog.keeps_track(self, earlier: Catalog) -> Bool {
 
 // Whether this has the same messages, files and pictures as `earlier`, all in the same places.
 pub spec fn Catalog.has_same_places(self, earlier: Catalog) -> Bool {
-  identical(@chat, earlier.chat) and identical(@files, earlier.files) and every digest: Digest {
-    match earlier.pictures.get(digest) {
-      some(was) =>
-        @pictures.get(digest) is some(now) and now.path == was.path and now.standing == was.standing
-      none => not @pictures.has(digest)
+  identical(@chat, earlier.chat)
+    and identical(@files, earlier.files)
+    and identical(@held_paths, earlier.held_paths)
+    and every digest: Digest {
+      match earlier.pictures.get(digest) {
+        some(was) => @pictures.get(digest) is some(now)
+          and now.path == was.path
+          and now.standing == was.standing
+        none => not @pictures.has(digest)
+      }
     }
-  }
 }
 
 // Whether each picture that's waiting, and had no home in the `earlier` catalog, still has none.

@@ -1,8 +1,8 @@
 // Running again with nothing changed moves nothing, whatever led up to the run before.
 import file_details
 import io
-import server/scenarios { main_host, remove_file, run_command, write_file }
-import ./family { in_album, move, pictures, sort_album, unpack, with_tool }
+import server/scenarios { CommandResult, main_host, remove_file, run_command, write_file }
+import ./family { in_album, move, pictures, sort_album, time_of, unpack, with_tool }
 import ./samples { export_of }
 
 // There are few of these, so that phones often give one name to different pictures.
@@ -84,4 +84,33 @@ test "a second run moves nothing, whatever follows a person's file at the top" (
   set_time_limit(120s)
   change: Change = if is_copy { :copy_to_top(name) } else { :take_to_top(name) }
   check_reruns([Round { change, a: none, b: none }] + rounds, has_dates)
+}
+
+test "a person's copy at the top stays, and isn't matched, after its picture's time is corrected"
+    with scenarios {
+  with_tool(() => {
+    unpack(["9 10:00 Ana: [a.jpg] | picnic"])
+    sort_album()
+    Change.copy_to_top(:a).make(0, ".jpg")
+    unpack(["5 10:00 Ben: [a~2.jpg]"])
+    sort_album()
+    expect run_command("a") == CommandResult {}
+    write_file("a/chat.txt", export_of(["2 10:00 Cy: [a.jpg]"]))
+    expect run_command("a") == CommandResult {}
+    expect time_of("2021-06-09 picnic/a.jpg") == "2021-06-05T10:00:00.000Z"
+  })
+}
+
+test "a file at a person's path counts as a sending in the run that learns of its picture"
+    with scenarios {
+  with_tool(() => {
+    unpack(["1 10:00 Ana: [a.jpg] | picnic"])
+    sort_album()
+    Change.take_to_top(:a).make(0, ".jpg")
+    sort_album()
+    unpack(["3 07:00 Gran: [a.jpg] | Good morning", "6 07:00 Gran: [g.jpg]"])
+    write_file("a/a.jpg", "g")
+    expect run_command("a") == CommandResult { stdout: "g.jpg -> Greetings/g.jpg\n" }
+    expect run_command("a") == CommandResult {}
+  })
 }

@@ -24,7 +24,8 @@ pub spec fn was_brought(catalog: Catalog, survey: Survey, name: Text, digest: Di
     names.is_at_top(path)
       and names.without_invisible_marks(names.file_name(path)) == name
       and file.digest == digest
-      and (catalog.pictures.get(digest)?.dating?.modified != file.stat.modified
+      and ((catalog.pictures.get(digest)?.dating?.modified != file.stat.modified
+          and not catalog.own_files.has(file))
         or catalog.is_new_beside_picture(survey, path, file))
   }
 }
@@ -81,13 +82,35 @@ pub fn update(
   }
 
   unpacked = unpacked_paths(catalog, survey, just_sent)
+  own_files = survey.files.filter_map((path, file) => {
+    is_own = names.is_at_top(path) and came_from_album(catalog, file) and not unpacked.has(path)
+    if is_own { file } else { none }
+  })
+
   copies = paths_by_digest(survey.files)
   find_known_pictures(edit catalog, survey, copies, unpacked, just_sent)
   placed = catalog.placed_paths()
   match_messages(edit catalog, survey, placed, unpacked, just_sent, just_shown)
-  catalog.files = survey.files
   add_new_pictures(edit catalog, copies)
+
+  // A file at a person's path only counts once its picture is known, which it may be by now.
+  if placed.any(path => is_held(catalog, survey, path)) {
+    match_messages(edit catalog, survey, placed, unpacked, just_sent, just_shown)
+  }
+
+  // The moves and times that follow can wipe out the signs that these files are a person's.
+  catalog.held_paths = Set.of(placed.keys().filter(path => is_held(catalog, survey, path)))
+  catalog.own_files = Set.of(own_files)
+  catalog.files = survey.files
   unpacked.difference(placed)
+}
+
+// Whether there may be a file at the top by this name, other than a picture that was placed there.
+fn is_held(catalog: Catalog, survey: Survey, path: Text) -> Bool {
+  if not names.is_at_top(path) { return false }
+  file = survey.files.get(path) else return survey.was_skipped(path)
+  picture = catalog.pictures.get(file.digest) else return true
+  picture.path != path or picture.standing is not :placed
 }
 
 // Returns the old paths of the pictures that an interrupted move has left with two names.
@@ -187,7 +210,7 @@ fn match_messages(
     if placed.has(path) and not catalog.pictures.has(file.digest) { continue }
     if not names.holds_date(name) {
       // No export brought a file that a person took here from the album, so only its name matches.
-      if has_its_time(catalog, file) and not unpacked.has(path) { continue }
+      if is_untouched(catalog, file) and not unpacked.has(path) { continue }
       if just_sent.has(name) or catalog.files.get(path) == file { spoken_for.add(name) }
     }
 
@@ -276,12 +299,14 @@ fn unpacked_paths(catalog: Catalog, survey: Survey, just_sent: Set<Text>) -> Set
 // has its inode. A wrong yes only leaves a file at the top.
 fn came_from_album(catalog: Catalog, file: File) -> Bool {
   if not catalog.pictures.has(file.digest) { return false }
-  has_its_time(catalog, file)
+  is_untouched(catalog, file)
     or (catalog.file_of(file.digest) is some(was) and was.stat.is_same_file(file.stat))
 }
 
-fn has_its_time(catalog: Catalog, file: File) -> Bool {
+// Whether the file has the time that we gave its picture, or the last run knew it for the album's.
+fn is_untouched(catalog: Catalog, file: File) -> Bool {
   catalog.pictures.get(file.digest)?.dating?.modified == file.stat.modified
+    or catalog.own_files.has(file)
 }
 
 // Whether this file has appeared since the last run, while its picture has stayed where it was.
