@@ -14,11 +14,19 @@ pub spec fn Catalog.knows(self, file: File) -> Bool {
         and was.stat.is_same_file(file.stat)))
 }
 
-// Whether this file is new since the last run, and its picture is still where it was.
-pub spec fn Catalog.is_new_beside_picture(self, survey: Survey, path: Text, file: File) -> Bool {
+// Whether a new export names this file, it's new since the last run, and its picture is still where
+// it was.
+pub spec fn Catalog.is_fresh_copy(
+  self,
+  survey: Survey,
+  just_sent: Set<Text>,
+  path: Text,
+  file: File,
+) -> Bool {
   opaque
 
-  @files.get(path) != file
+  names.is_among(path, just_sent)
+    and @files.get(path) != file
     and @pictures.get(file.digest) is some(picture)
     and ((picture.path != path and survey.files.get(picture.path)?.digest == file.digest)
       or (picture.moving_to is some(to)
@@ -27,15 +35,27 @@ pub spec fn Catalog.is_new_beside_picture(self, survey: Survey, path: Text, file
 }
 
 // Whether this file is at the top, and isn't a picture that a person took there from the album.
-pub spec fn Catalog.may_be_unpacked(self, survey: Survey, path: Text, file: File) -> Bool {
-  names.is_at_top(path) and (not @knows(file) or @is_new_beside_picture(survey, path, file))
+pub spec fn Catalog.may_be_unpacked(
+  self,
+  survey: Survey,
+  just_sent: Set<Text>,
+  path: Text,
+  file: File,
+) -> Bool {
+  names.is_at_top(path) and (not @knows(file) or @is_fresh_copy(survey, just_sent, path, file))
 }
 
 // Whether a file that's found at this path is the program's to move. It is if it's where the
 // program left it, or else if it may have come from an export.
-pub spec fn Catalog.may_move(self, survey: Survey, path: Text, file: File) -> Bool {
+pub spec fn Catalog.may_move(
+  self,
+  survey: Survey,
+  just_sent: Set<Text>,
+  path: Text,
+  file: File,
+) -> Bool {
   (@pictures.get(file.digest) is some(picture) and picture.is_ours_at(path))
-    or @may_be_unpacked(survey, path, file)
+    or @may_be_unpacked(survey, just_sent, path, file)
 }
 
 // Whether the program was moving a picture from this path, and the same file has arrived.

@@ -32,12 +32,13 @@ claim before io.Folder.save(_, path, _, _, _) { path == ".occasions/catalog" }
 
 // The only file that's ever moved is one that the survey found where we had left it, or at the top
 // with neither the time nor the inode that its picture had in the album, or else a new file at the
-// top whose picture is still in its place.
+// top that a new export names, and whose picture is still in its place.
 claim before io.Folder.rename_new(_, from, _, _) {
   last Album.load returned saved
     and last Album.survey returned survey
+    and last import_exports returned imported
     and survey.files.get(from) is some(file)
-    and saved.may_move(survey, from, file)
+    and saved.may_move(survey, imported.attachments, from, file)
 }
 
 // Each move is one that was planned, so `plan.make`'s claims are about what's really done.
@@ -98,9 +99,19 @@ data Imported { exports: Map<Digest, List<Message>> = Map(), attachments: Set<Te
 
 // Adds the messages of the exports that are new.
 fn import_exports(edit catalog: Catalog, texts: [TextFile], dates: DateOrder?) -> Imported {
+  // Only an export that hadn't been imported can name a file as just sent.
+  claim if succeeds {
+    every name in result.attachments {
+      any digest, messages in result.exports {
+        not (old catalog.exports).has(digest)
+          and messages.any(message => message.attachment == name)
+      }
+    }
+  }
+
   var imported = Imported {}
   for file in texts {
-    if catalog.exports.has(file.digest) { continue }
+    if catalog.exports.has(file.digest) or imported.exports.has(file.digest) { continue }
     messages = export.parse(file.text, dates) catch _ { fail Refusal.ambiguous_dates(file.name) }
     if messages.is_empty() { continue }
     catalog.chat.merge(messages)

@@ -67,7 +67,8 @@ pub fn make(
   // A file that a person has moved or renamed since the last run isn't moved, and nor is a picture
   // that's where they put it earlier.
   claim every move in result.moves {
-    survey.files.get(move.from) is some(file) and (old catalog).may_move(survey, move.from, file)
+    survey.files.get(move.from) is some(file)
+      and (old catalog).may_move(survey, just_sent, move.from, file)
   }
 
   claim every move in result.moves { not catalog.is_placed(move.from) }
@@ -131,7 +132,7 @@ pub fn make(
   }
 
   // No file in a folder, and none that we filed, is matched by an undated name alone.
-  claim sightings.has_sound_matches(catalog.chat, old catalog, survey)
+  claim sightings.has_sound_matches(catalog.chat, old catalog, survey, just_sent)
 
   // A picture's time is that of its first message.
   claim catalog.chat.keeps_messages(old catalog.chat)
@@ -154,7 +155,7 @@ pub fn make(
   }
 
   prove every path in spare {
-    survey.files.get(path) is some(file) and (old catalog).may_move(survey, path, file)
+    survey.files.get(path) is some(file) and (old catalog).may_move(survey, just_sent, path, file)
   }
 
   aside = set_aside(catalog, spare, edit taken)

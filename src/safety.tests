@@ -178,6 +178,21 @@ test "however a picture is taken to the top, it stays, and an export's other fil
   })
 }
 
+test "a person's copy at the top, with its picture's time, stays unless a new export names it"
+    with scenarios {
+  with_tool(() => {
+    unpack(["1 10:00 Ana: [a.jpg] | picnic"])
+    sort_album()
+    sorted = in_album("2021-06-01 picnic/a.jpg")
+    main_host().run_function(() => file_details.copy_with_times(sorted, "a/a.jpg"))
+    if each(false, true) {
+      write_file("a/other.txt", export_of(["9 10:00 Cy: [b.jpg]"]))
+    }
+
+    expect run_command("a") == CommandResult {}
+  })
+}
+
 test "a person's copy at the top stays when an export's text names it again" with scenarios {
   with_tool(() => {
     unpack(["1 10:00 Ana: [a.jpg] | picnic"])

@@ -18,26 +18,37 @@ pub spec fn is_from_export(catalog: Catalog, survey: Survey, path: Text, file: F
 }
 
 // Whether an export may have brought these bytes to the top under this name. A file that has the
-// time that we gave it is the album's own, unless it's a new one beside its picture.
-pub spec fn was_brought(catalog: Catalog, survey: Survey, name: Text, digest: Digest) -> Bool {
+// time that we gave it is the album's own, unless it's a new export's copy.
+pub spec fn was_brought(
+  catalog: Catalog,
+  survey: Survey,
+  just_sent: Set<Text>,
+  name: Text,
+  digest: Digest,
+) -> Bool {
   any path, file in survey.files {
     names.is_at_top(path)
       and names.without_invisible_marks(names.file_name(path)) == name
       and file.digest == digest
       and ((catalog.pictures.get(digest)?.dating?.modified != file.stat.modified
           and not catalog.own_files.has(file))
-        or catalog.is_new_beside_picture(survey, path, file))
+        or catalog.is_fresh_copy(survey, just_sent, path, file))
   }
 }
 
 // Whether each match that `chat` has, and the `earlier` catalog didn't, rests on more than an
 // undated name.
-pub spec fn has_sound_matches(chat: Chat, earlier: Catalog, survey: Survey) -> Bool {
+pub spec fn has_sound_matches(
+  chat: Chat,
+  earlier: Catalog,
+  survey: Survey,
+  just_sent: Set<Text>,
+) -> Bool {
   chat.entries.size == earlier.chat.entries.size and every at, entry in chat.entries {
     if entry.picture != earlier.chat.entries[at].picture {
       entry.message.attachment is some(name)
         and entry.picture is some(digest)
-        and (names.holds_date(name) or was_brought(earlier, survey, name, digest))
+        and (names.holds_date(name) or was_brought(earlier, survey, just_sent, name, digest))
     }
   }
 }
@@ -54,10 +65,11 @@ pub fn update(
 ) -> Set<Text> {
   claim identical(catalog.files, survey.files)
   claim catalog.chat.keeps_messages(old catalog.chat)
-  claim has_sound_matches(catalog.chat, old catalog, survey)
+  claim has_sound_matches(catalog.chat, old catalog, survey, just_sent)
   claim catalog.keeps_track(old catalog)
   claim every path in result {
-    survey.files.get(path) is some(file) and (old catalog).may_be_unpacked(survey, path, file)
+    survey.files.get(path) is some(file)
+      and (old catalog).may_be_unpacked(survey, just_sent, path, file)
   }
 
   claim every path, file in survey.files {
@@ -262,7 +274,7 @@ fn add_new_pictures(edit catalog: Catalog, copies: Map<Digest, List<Text>>) {
 
 fn unpacked_paths(catalog: Catalog, survey: Survey, just_sent: Set<Text>) -> Set<Text> {
   claim every path in result {
-    survey.files.get(path) is some(file) and catalog.may_be_unpacked(survey, path, file)
+    survey.files.get(path) is some(file) and catalog.may_be_unpacked(survey, just_sent, path, file)
   }
 
   claim every path in result {
