@@ -76,6 +76,23 @@ pub fn Catalog.placed_paths(self) -> Set<Text> {
   })))
 }
 
+// Whether there may be a file at the top by this name, other than a picture that was placed there.
+pub fn Catalog.is_held(self, survey: Survey, path: Text) -> Bool {
+  if not names.is_at_top(path) { return false }
+  file = survey.files.get(path) else return survey.was_skipped(path)
+  picture = @pictures.get(file.digest) else return true
+  picture.path != path or picture.standing is not :placed
+}
+
+// Remembers each of these paths for as long as another file is there.
+pub fn Catalog.hold(edit self, placed: Set<Text>, survey: Survey) {
+  claim every path in placed {
+    if names.is_at_top(path) and survey.files.has(path) { @was_placed_at(path) }
+  }
+
+  @held_paths = Set.of(placed.keys().filter(path => @is_held(survey, path)))
+}
+
 pub fn Catalog.record_time(edit self, path: Str, sent: Moment, stat: io.Stat) {
   claim @keeps_placed(old self)
 

@@ -107,6 +107,14 @@ pub fn Chat.attach(edit self, files: Map<Text, Digest>, passed_over: Set<Message
       }
   }
 
+  claim every at, entry in @entries {
+    if entry.picture != (old @entries)[at].picture {
+      entry.message.attachment is some(name)
+        and files.has(name)
+        and entry.picture == files.get(name)
+    }
+  }
+
   awaited = Set.of(@entries.filter_map(entry => if entry.picture is none {
     entry.message.attachment
   } else {
@@ -129,6 +137,14 @@ pub fn Chat.guess(edit self, take files: Map<Text, Digest>) {
   claim @entries.size == old @entries.size
   claim every at, was in old @entries {
     @entries[at].message == was.message and if was.picture is not none { @entries[at] == was }
+  }
+
+  claim every at, entry in @entries {
+    if entry.picture != (old @entries)[at].picture {
+      entry.picture is not none
+        and entry.message.attachment is some(name)
+        and names.holds_date(name)
+    }
   }
 
   for entry in @entries {

@@ -1,4 +1,6 @@
 // Brings the catalog up to date with the files that are in the album now.
+part sightings_terms
+
 import ./catalog { Catalog }
 import ./chat { Chat, Digest }
 import ./export { Message }
@@ -15,42 +17,6 @@ pub spec fn is_from_export(catalog: Catalog, survey: Survey, path: Text, file: F
     and (any entry in catalog.chat.entries { entry.message.attachment == path })
     and not catalog.knows(file)
     and (survey.skipped.is_empty() or not catalog.pictures.has(file.digest))
-}
-
-// Whether an export may have brought these bytes to the top under this name. A file that has the
-// time that we gave it is the album's own, unless it's a new export's copy.
-pub spec fn was_brought(
-  catalog: Catalog,
-  survey: Survey,
-  just_sent: Set<Text>,
-  name: Text,
-  digest: Digest,
-) -> Bool {
-  any path, file in survey.files {
-    names.is_at_top(path)
-      and names.without_invisible_marks(names.file_name(path)) == name
-      and file.digest == digest
-      and ((catalog.pictures.get(digest)?.dating?.modified != file.stat.modified
-          and not catalog.own_files.has(file))
-        or catalog.is_fresh_copy(survey, just_sent, path, file))
-  }
-}
-
-// Whether each match that `chat` has, and the `earlier` catalog didn't, rests on more than an
-// undated name.
-pub spec fn has_sound_matches(
-  chat: Chat,
-  earlier: Catalog,
-  survey: Survey,
-  just_sent: Set<Text>,
-) -> Bool {
-  chat.entries.size == earlier.chat.entries.size and every at, entry in chat.entries {
-    if entry.picture != earlier.chat.entries[at].picture {
-      entry.message.attachment is some(name)
-        and entry.picture is some(digest)
-        and (names.holds_date(name) or was_brought(earlier, survey, just_sent, name, digest))
-    }
-  }
 }
 
 // Returns the paths of the files that seem to have come straight from an export, and not from a
@@ -94,35 +60,28 @@ pub fn update(
   }
 
   unpacked = unpacked_paths(catalog, survey, just_sent)
-  own_files = survey.files.filter_map((path, file) => {
-    is_own = names.is_at_top(path) and came_from_album(catalog, file) and not unpacked.has(path)
-    if is_own { file } else { none }
-  })
-
+  own_files = own_files_at_top(catalog, survey, unpacked)
+  untouched = untouched_paths(catalog, survey, unpacked)
   copies = paths_by_digest(survey.files)
   find_known_pictures(edit catalog, survey, copies, unpacked, just_sent)
   placed = catalog.placed_paths()
-  match_messages(edit catalog, survey, placed, unpacked, just_sent, just_shown)
+  match_messages(edit catalog, survey, placed, untouched, just_sent, just_shown)
   add_new_pictures(edit catalog, copies)
 
   // A file at a person's path only counts once its picture is known, which it may be by now.
-  if placed.any(path => is_held(catalog, survey, path)) {
-    match_messages(edit catalog, survey, placed, unpacked, just_sent, just_shown)
+  if placed.any(path => catalog.is_held(survey, path)) {
+    match_messages(edit catalog, survey, placed, untouched, just_sent, just_shown)
+  }
+
+  prove has_sound_matches(catalog.chat, old catalog, survey, just_sent) by {
+    only_brought_files_match(catalog.chat, old catalog, survey, just_sent, unpacked, untouched)
   }
 
   // The moves and times that follow can wipe out the signs that these files are a person's.
-  catalog.held_paths = Set.of(placed.keys().filter(path => is_held(catalog, survey, path)))
-  catalog.own_files = Set.of(own_files)
+  catalog.hold(placed, survey)
+  catalog.own_files = own_files
   catalog.files = survey.files
   unpacked.difference(placed)
-}
-
-// Whether there may be a file at the top by this name, other than a picture that was placed there.
-fn is_held(catalog: Catalog, survey: Survey, path: Text) -> Bool {
-  if not names.is_at_top(path) { return false }
-  file = survey.files.get(path) else return survey.was_skipped(path)
-  picture = catalog.pictures.get(file.digest) else return true
-  picture.path != path or picture.standing is not :placed
 }
 
 // Returns the old paths of the pictures that an interrupted move has left with two names.
@@ -200,18 +159,23 @@ fn find_known_pictures(
   }
 }
 
+// `untouched` has the files at the top that no export brought, so that only their names could
+// match.
 fn match_messages(
   edit catalog: Catalog,
   survey: Survey,
   placed: Set<Text>,
-  unpacked: Set<Text>,
+  untouched: Set<Text>,
   just_sent: Set<Text>,
   just_shown: Set<Message>,
 ) {
   claim catalog.chat.keeps_messages(old catalog.chat)
+  claim has_matches_from(catalog.chat, old catalog.chat, survey, untouched)
 
   var loose = Map<Text, Digest>(), filed = Map<Text, Digest>(), spoken_for = Set<Text>()
   for path, file in survey.files {
+    invariant every name, digest in loose { may_match(survey, untouched, name, digest) }
+
     name = names.without_invisible_marks(names.file_name(path))
     if not names.is_at_top(path) {
       filed[name] = file.digest
@@ -221,8 +185,7 @@ fn match_messages(
     // An unknown file where a person had put a picture is their edit of it, and not a new arrival.
     if placed.has(path) and not catalog.pictures.has(file.digest) { continue }
     if not names.holds_date(name) {
-      // No export brought a file that a person took here from the album, so only its name matches.
-      if is_untouched(catalog, file) and not unpacked.has(path) { continue }
+      if untouched.has(path) { continue }
       if just_sent.has(name) or catalog.files.get(path) == file { spoken_for.add(name) }
     }
 
@@ -305,6 +268,26 @@ fn unpacked_paths(catalog: Catalog, survey: Survey, just_sent: Set<Text>) -> Set
   }
 
   unpacked
+}
+
+fn own_files_at_top(catalog: Catalog, survey: Survey, unpacked: Set<Text>) -> Set<File> {
+  Set.of(survey.files.filter_map((path, file) => {
+    is_own = names.is_at_top(path) and came_from_album(catalog, file) and not unpacked.has(path)
+    if is_own { file } else { none }
+  }))
+}
+
+fn untouched_paths(catalog: Catalog, survey: Survey, unpacked: Set<Text>) -> Set<Text> {
+  claim every path, file in survey.files {
+    if names.is_at_top(path) and not result.has(path) {
+      unpacked.has(path) or not has_album_time(catalog, file)
+    }
+  }
+
+  Set.of(survey.files.filter_map((path, file) => {
+    is_own = names.is_at_top(path) and is_untouched(catalog, file) and not unpacked.has(path)
+    if is_own { path } else { none }
+  }))
 }
 
 // A move keeps the time that we gave a file. If an export has since been copied over it, it still
