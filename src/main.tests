@@ -938,6 +938,32 @@ test "a picture that was filed by hand with an undated name is recognized once i
   })
 }
 
+test "a scan with a missing picture's name stays as it is when a person takes it to the top"
+    with scenarios {
+  with_tool(() => {
+    write_file("a/chat.txt", export_of(two_days[..1]))
+    write_file("a/Scans/a.jpg", "a scan")
+    own_time = time_of("Scans/a.jpg")
+    sort_album()
+    move("Scans/a.jpg", "a.jpg")
+    if each(false, true) { write_file("a/chat.txt", export_of(two_days)) }
+    for _ in 0..2 { sort_album() }
+    expect pictures() == ["a.jpg"] and time_of("a.jpg") == own_time
+  })
+}
+
+test "an export that was unpacked into a folder is sorted once it's moved to the top"
+    with scenarios {
+  with_tool(() => {
+    unpack(two_days[..1])
+    write_file("a/Inbox/later.txt", export_of(two_days[2..]))
+    write_file("a/Inbox/c.jpg", "c")
+    sort_album()
+    for name in ["later.txt", "c.jpg"] { move("Inbox/{name}", name) }
+    expect run_command("a") == CommandResult { stdout: "c.jpg -> 2021-06-05 concert/c.jpg\n" }
+  })
+}
+
 test "a missing picture that comes after all is sorted, though a scan has its name" with scenarios {
   with_tool(() => {
     write_file("a/chat.txt", export_of(two_days[..1]))
