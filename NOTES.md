@@ -34,9 +34,10 @@
   made without a date stays. It gives way to a file of that name that arrives at the top, unless a
   new message names that file.
 - With no date in the name, the message waits for a file to arrive at the top. A picture that a
-  person took there, with the time that we gave it, doesn't count. If another message's picture or
-  a different file in a subfolder has the name, nor does a file that comes with a new export that
-  names it in other messages only.
+  person took there, with the time that the program gave it, doesn't count. Nor does a file of that
+  name that they took there from a subfolder, after a run had seen both it and the message.
+- If that undated name is also another message's picture's, or a different file's in a subfolder,
+  the message doesn't get a file that comes with a new export that only names it in other messages.
 - A picture continues the latest burst within 3 hours of that burst's last picture. Otherwise it
   continues its sender's own last burst within 10 hours, or else starts an occasion, even by itself.
 - A reply is a message with a line that begins with `>`. An export with no such lines is sorted by

@@ -15,7 +15,8 @@ pub data Catalog {
   pictures: Map<Digest, Picture> = Map(),
   greetings_folder: Text = "Greetings",
   files: Map<Text, File> = Map(),  // This saves reading a file again if it hasn't changed.
-  // Paths at the top where a person had put a picture, and where there's now another file.
+  // Paths at the top where a person had put a picture, and where there's now a file that's not
+  // marked as theirs.
   held_paths: Set<Text> = Set(),
   // The files at the top that came from the album, whatever time their pictures have got since.
   own_files: Set<File> = Set(),

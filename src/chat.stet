@@ -115,12 +115,7 @@ pub fn Chat.attach(edit self, files: Map<Text, Digest>, passed_over: Set<Message
     }
   }
 
-  awaited = Set.of(@entries.filter_map(entry => if entry.picture is none {
-    entry.message.attachment
-  } else {
-    none
-  }))
-
+  awaited = @awaited_names()
   for edit entry in @entries {
     name = entry.message.attachment else continue
     file = files.get(name) else continue
@@ -159,6 +154,15 @@ pub fn Chat.guess(edit self, take files: Map<Text, Digest>) {
       entry.is_guess = true
     }
   }
+}
+
+// Returns the attachments of the messages that have no picture yet.
+pub fn Chat.awaited_names(self) -> Set<Text> {
+  Set.of(@entries.filter_map(entry => if entry.picture is none {
+    entry.message.attachment
+  } else {
+    none
+  }))
 }
 
 // Returns the attachments of the messages that have a picture.

@@ -12,6 +12,7 @@ import ./export { DateOrder, Message }
 import ./mixups
 import ./names
 import ./plan { Move, Plan }
+import ./sightings
 import ./survey { TextFile }
 
 // No picture is deleted or overwritten: none of these calls can do that but `save`, and all that's
@@ -154,6 +155,7 @@ fn sort(path: Path, dates: DateOrder?, is_dry_run: Bool) -> Outcome {
   var saved = album.load()
   survey = album.survey(saved.files)
   var catalog = copy saved
+  sightings.hold_taken_files(edit catalog, survey)
   imported = import_exports(edit catalog, survey.texts, dates)
   if catalog.chat.entries.is_empty() {
     for problem in album.problems {

@@ -84,6 +84,24 @@ pub fn update(
   unpacked.difference(placed)
 }
 
+// A file in a folder isn't recognized by a waiting message's undated name. If a person then takes
+// it to the top, it's still theirs. This has to come before the new exports' messages are added.
+pub fn hold_taken_files(edit catalog: Catalog, survey: Survey) {
+  awaited = catalog.chat.awaited_names()
+  namesakes = Set.of(catalog.files.filter_map((path, file) => {
+    is_unknown = not names.is_at_top(path) and not catalog.pictures.has(file.digest)
+    if is_unknown and awaited.has(names.without_invisible_marks(names.file_name(path))) {
+      file
+    } else {
+      none
+    }
+  }))
+
+  for path, file in survey.files {
+    if names.is_at_top(path) and namesakes.has(file) { catalog.held_paths.add(path) }
+  }
+}
+
 // Returns the old paths of the pictures that an interrupted move has left with two names.
 pub fn half_moved(catalog: Catalog, survey: Survey) -> Set<Text> {
   claim every path in result { catalog.was_leaving(survey, path) }
