@@ -84,6 +84,7 @@
   place since the last run does count as removed.
 - A file at the top, at a path where a person had put a picture, is taken for their edit of it. It
   stays there, unsorted, even if it's a copy of another picture or a new one, until a person moves
-  or renames it. The path is free again once a run finds no file there.
+  or renames it. The path is free again once a run finds no file there. A removed picture that comes
+  back at such a path gets its time one run later.
 - After an interrupted run, a picture that's back at exactly its old path is taken not to have
   moved.
