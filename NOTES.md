@@ -1,23 +1,28 @@
 # Notes
 
 ## Open questions
-- **Should two exports be refused if a file that may be mixed up can't be read?** They are, since
-  its bytes may differ, and a wrong match would be for good.
-- **Does a date count if other digits touch it?** It does, since some cameras write
-  IMG20210619140700.jpg. So a long serial number can hold a date by chance.
+- **Does a hidden file, such as .DS_Store, make a folder ours?** It does, since we may have added
+  it, and gathering can't be undone. Delete it to have that folder gathered.
+- **Has someone who sends a trip's picture again "sent a picture" of the trip?** They have. That also
+  covers one person who has different names in two phones' exports.
 
 ## Rules that must always hold
 1. No picture of ours is ever deleted or overwritten, even if a run is cut short.
 2. A picture that one of us has moved or renamed is never moved again.
 3. What was sorted earlier stays where it is when more arrives, unless it proves to be a greeting.
-4. A late picture sent in reply to an occasion joins that occasion, whatever we now call its folder.
-   The exceptions are a reply that's sent 5 times, which is a greeting, and one whose quote or
-   original only comes after it was sorted, which stays where it is.
+   Only a run with `--gather` may regroup it.
+4. A late picture sent in reply to an occasion joins that occasion, whatever we now call its folder,
+   and wherever gathering has put it. The exceptions are a reply that's sent 5 times, which is a
+   greeting, and one whose quote or original only comes after it was sorted, which stays in the
+   occasion that it was sorted into.
 5. However our exports overlap, each picture is added once.
 6. A picture's time is that of the first message that sent it.
 7. A dry run changes nothing, and nor does a run that's refused.
 8. A file that the program filed is never newly matched with a message by an undated name alone.
-9. After a run that went well, running again with nothing changed moves nothing.
+9. After a run that went well, running again with nothing changed moves nothing. After a gather,
+   that holds with or without `--gather`.
+10. Gathering never moves a picture that we placed, and regroups nothing out of a folder of ours.
+11. If a gather is cut short, gathering again gives the same album as if it hadn't been.
 
 ## Other rules
 - Two files are the same picture if their bytes are the same. A recompressed one is another picture.
@@ -26,13 +31,14 @@
 - A message keeps the first file that it was matched with. A different file of that name stays at
   the top, unless a new message names it. That holds even if the first was cut short.
 - A run is refused if two exports that are new in it give one name to messages of different minutes,
-  and the top has both that name and a numbered form of it with other bytes. Two text files with the
-  same bytes are one export.
+  and the top has both that name and a numbered form of it with other bytes. It's also refused if one
+  of those files can't be read. Two text files with the same bytes are one export.
 - If a message's file never came, and its name holds a real date from 2000 to 2099, as 20210619 or
   2021-06-19, it's matched with the picture that had that name in another message, or else with a
   file of that name in a subfolder. That match survives a rename, and one that an earlier version
   made without a date stays. It gives way to a file of that name that arrives at the top, unless a
   new message names that file.
+- A date in a name counts even if other digits touch it, as in IMG20210619140700.jpg.
 - With no date in the name, the message waits for a file to arrive at the top. A picture that a
   person took there, with the time that the program gave it, doesn't count. Nor does a file of that
   name that they took there from a subfolder, after a run had seen both it and the message.
@@ -46,8 +52,8 @@
   reply doesn't draw in the other pictures of its day.
 - A quote counts if any export has it, so long as the picture hasn't been sorted yet.
 - A folder is named by its first day and up to three words, with captions counting most, or else by
-  its first sender. A name that's in use gets a number. Folders are never renamed or merged later,
-  and a new picture that falls between two goes with the nearer.
+  its first sender. A name that's in use gets a number. Folders are never renamed later, and
+  only a gather merges them. A new picture that falls between two goes with the nearer.
 - A message whose text begins with the invisible mark U+200E, and that attaches no file of any kind,
   is a phone's notice. Its words don't count toward a name, unless an earlier version imported it.
 - A picture is a greeting once it has been sent in 3 different minutes, or 2 with a caption such as
@@ -88,3 +94,31 @@
   back at such a path gets its time one run later.
 - After an interrupted run, a picture that's back at exactly its old path is taken not to have
   moved.
+
+## Other rules of gathering
+- A folder is ours if we made, renamed or moved it, or it holds anything that we added, renamed or
+  edited. Deleting pictures or taking some out doesn't make it ours. An occasion whose folder is
+  ours, has no pictures left, or can't all be read gives no pictures and takes none.
+- In an album that an earlier version sorted, a folder counts as one that we made or renamed if the
+  program couldn't have chosen its name, or if we placed the first of the pictures last seen in it.
+- An occasion is big if 3 pictures or more belong to it, including late replies, favorites and
+  deleted ones, but no greetings. Its days run from its first picture's date to its last's, leaving
+  out late replies, unless it has nothing else. A late reply is still one if its original proves to
+  be a greeting.
+- Big occasions are taken in order of their first pictures. Each joins the chain before it, if it
+  begins by the day after that chain's last day, and the chain then covers 21 days at most. A chain
+  of 3 days or more is a trip, and goes to its first occasion's folder.
+- A small occasion stays if its last picture, late replies aside, is within 10 hours of the chat's
+  last message. Otherwise it joins the earliest trip that has all its days, and a big occasion with
+  a picture from its first sender. Failing that, it goes to its first day's month, as in
+  `2021-06 everyday`, even if that folder is ours. It stays while that folder can't be opened.
+- Occasions are judged as they'll be once the run has sorted its new pictures.
+- A later gather treats a trip as one big occasion, however few pictures it has left, and regroups
+  nothing that's in a month's folder.
+- A new picture that replies to a gathered one, or continues its burst, joins it where it is. A
+  gathered occasion that has none of its pictures left in its trip's or month's folder is wherever
+  most of them are now, even in a subfolder. If they were all deleted, it stays with that folder.
+- A favorite that we keep in a month's folder still belongs to its own occasion when a gather starts
+  to use that folder.
+- A run without `--gather` doesn't finish a gather that was cut short. The next gather does, apart
+  from the folders that have become ours.
