@@ -155,6 +155,11 @@ pub fn Album.survey(edit self, known: Map<Text, File>) -> Survey {
   var survey = Survey {}, unread = List<io.Entry>()
   for entry in entries {
     survey.taken.add(entry.name)
+    if entry.stat.kind is :folder { _ = survey.contents.get_or_insert(entry.name, []) }
+    if not names.is_at_top(entry.name) {
+      survey.contents.get_or_insert(names.folder_of(entry.name), []).push(entry.name)
+    }
+
     if entry.stat.kind is not :file | :folder { @unopenable.add(entry.name) }
     if entry.stat.kind is not :file or entry.stat.size == 0 or names.is_hidden(entry.name) {
       continue

@@ -20,6 +20,8 @@ pub data Catalog {
   held_paths: Set<Text> = Set(),
   // The files at the top that came from the album, whatever time their pictures have got since.
   own_files: Set<File> = Set(),
+  made_folders: Set<Text> = Set(),   // the occasions' folders that the program named
+  lists_made_folders: Bool = false,  // An earlier version didn't.
 }
 
 pub Catalog is Bytes { is_saved = true }
@@ -60,6 +62,14 @@ pub fn Catalog.folder_of(self, digest: Digest) -> Text? {
   } else {
     folder
   }
+}
+
+// Whether the file at this path is a picture that the program put there.
+pub fn Catalog.is_sorted_at(self, path: Str) -> Bool {
+  file = @files.get(path) else return false
+  @pictures.get(file.digest) is some(picture)
+    and picture.path == path
+    and picture.standing is :sorted
 }
 
 pub fn Catalog.pictures_in(self, folder: Str) -> List<Digest> {

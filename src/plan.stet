@@ -8,6 +8,7 @@ import ./folders
 import ./greetings
 import ./homes
 import ./names { Taken }
+import ./ownership
 import ./picture { Dating }
 import ./replies
 import ./sightings
@@ -141,6 +142,7 @@ pub fn make(
     if entry.picture is some(digest) { is_dated(digest, catalog, result.redatings, result.moves) }
   }
 
+  ownership.update_made_folders(edit catalog)
   earlier_greetings = catalog.pictures_in(catalog.greetings_folder)
   left_behind = sightings.half_moved(catalog, survey)
   unpacked = sightings.update(edit catalog, survey, just_sent, just_shown)
@@ -297,11 +299,15 @@ fn find_occasions(edit catalog: Catalog, edit taken: Taken) {
   kept = timeline.posts.map(post => catalog.pictures[post.picture].home.folder())
   for folder in kept.filter_map(folder => folder) { taken.add(folder) }
   posts_by_burst = timeline.posts.filter(post => not post.is_late).group_by(post => post.burst)
+  var made = List<Text>()
   chosen = homes.choose(timeline, kept, burst => {
-    family_folder(catalog, posts_by_burst[burst])
-      else taken.new_folder(vocabulary.title(catalog.chat, timeline.bursts[burst]))
+    if family_folder(catalog, posts_by_burst[burst]) is some(folder) { return folder }
+    folder = taken.new_folder(vocabulary.title(catalog.chat, timeline.bursts[burst]))
+    made.push(folder)
+    folder
   })
 
+  catalog.made_folders.extend(made)
   for at, post in timeline.posts {
     invariant every i in 0..at {
       catalog.pictures.get(timeline.posts[i].picture) is some(picture)

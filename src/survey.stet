@@ -12,6 +12,7 @@ pub data TextFile { name: Text, digest: Digest, text: Text }
 pub data Survey {
   files: Map<Text, File> = Map(),
   texts: List<TextFile> = [],
+  contents: Map<Text, List<Text>> = Map(),  // the paths of all that's directly in each subfolder
   taken: names.Taken = names.Taken(),
   skipped: Set<Text> = Set(),  // the files and folders that couldn't be read
 }

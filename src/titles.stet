@@ -49,6 +49,23 @@ pub fn Vocabulary.title(self, chat: Chat, burst: Burst) -> Text {
   "{time.date(burst.start)} {description}"
 }
 
+// Whether a folder's name has the shape of a title, with or without a number.
+pub fn could_be_title(folder: Str) -> Bool {
+  (date, some(description)) = folder.cut(' ') else return false
+  time.Date.parse(date) is not none
+    and not folder.has('/')
+    and (description.starts_with("from ") or description == unicode.lower(description))
+}
+
+test could_be_title {
+  "2021-06-12 lake picnic (2)" => true
+  "2021-06-12 from Ana"        => true
+  "2021-06-12 Lake"            => false
+  "2021-06-12 lake/best"       => false
+  "2021-06-12"                 => false
+  "2021-06 everyday"           => false
+}
+
 fn Vocabulary.is_filler(self, word: Str) -> Bool {
   filler.has(word) or (@days >= days_to_learn_filler and @days_by_word[word] * 4 > @days)
 }

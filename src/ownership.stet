@@ -1,0 +1,34 @@
+// Tells the folders that are the program's to regroup from those that are the family's.
+import ./catalog { Catalog }
+import ./names
+import ./survey { Survey }
+import ./titles
+
+// Forgets the folders that no occasion has any more, since the family may make one of that name.
+pub fn update_made_folders(edit catalog: Catalog) {
+  homes = Set.of(catalog.pictures.filter_map((_, picture) => picture.home.folder()))
+  made = if catalog.lists_made_folders { catalog.made_folders } else { guess_made_folders(catalog) }
+  catalog.made_folders = made.intersection(homes)
+  catalog.lists_made_folders = true
+}
+
+// An earlier version kept no list. In a folder that the family made or renamed, they had placed a
+// picture before the program sorted any.
+fn guess_made_folders(catalog: Catalog) -> Set<Text> {
+  by_folder = catalog.pictures.values().group_by(picture => Text(names.folder_of(picture.path)))
+  Set.of(catalog.pictures.filter_map((_, picture) => {
+    folder = try picture.home.folder()
+    is_theirs = by_folder.get(folder) is some(seen) and seen[0].standing is :placed
+    if titles.could_be_title(folder) and not is_theirs { folder } else { none }
+  }))
+}
+
+// Returns the folders that a gather may take pictures out of: those that the program made, that
+// could be read, and that hold nothing but what it sorted there or `left_behind` in a move.
+pub fn open_folders(catalog: Catalog, survey: Survey, left_behind: Set<Text>) -> Set<Text> {
+  catalog.made_folders.filter(folder => {
+    not survey.was_skipped(folder) and (survey.contents.get(folder) else []).all(path => {
+      left_behind.has(path) or catalog.is_sorted_at(path)
+    })
+  })
+}
