@@ -122,13 +122,11 @@ fn move_file(folder: io.Folder, move: Move, file: File) {
   folder.rename_new(move.from, move.to, durable: false)
 }
 
-// A greeting that leaves an occasion's folder may have been its only picture.
+// A gather empties folders, and a greeting may have been the only picture in its own.
 pub fn Album.remove_emptied_folders(edit self, moves: [Move]) {
-  for move in moves {
-    if names.is_at_top(move.from) { continue }
-    _ = @folder.remove_folder_if_empty(names.folder_of(move.from)) catch failure {
-      @problems.push(failure)
-    }
+  for folder in Set.of(moves.map(move => Text(names.folder_of(move.from)))) {
+    if folder == "" { continue }
+    _ = @folder.remove_folder_if_empty(folder) catch failure { @problems.push(failure) }
   }
 }
 

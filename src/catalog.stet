@@ -21,6 +21,7 @@ pub data Catalog {
   // The files at the top that came from the album, whatever time their pictures have got since.
   own_files: Set<File> = Set(),
   made_folders: Set<Text> = Set(),   // the occasions' folders that the program named
+  trip_folders: Set<Text> = Set(),   // those of them that a gather made into trips
   lists_made_folders: Bool = false,  // An earlier version didn't.
 }
 
@@ -70,6 +71,10 @@ pub fn Catalog.is_sorted_at(self, path: Str) -> Bool {
   @pictures.get(file.digest) is some(picture)
     and picture.path == path
     and picture.standing is :sorted
+}
+
+pub fn Catalog.greetings(self) -> Set<Digest> {
+  Set.of(@pictures.keys().filter(digest => @pictures[digest].home is :greetings))
 }
 
 pub fn Catalog.pictures_in(self, folder: Str) -> List<Digest> {

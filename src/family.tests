@@ -30,6 +30,28 @@ pub fn sort_album() {
   expect result.exit_code == 0 and result.stderr == ""
 }
 
+// Returns what the run printed. A dry run has to print the same, and a second run to move nothing.
+pub fn gather() -> Text {
+  before = snapshot()
+  preview = run_command("a --gather --dry-run")
+  expect snapshot() == before
+  result = run_command("a --gather")
+  expect result == preview and result.exit_code == 0 and result.stderr == ""
+  for command in ["a --gather", "a", "a --gather"] {
+    expect not run_command(command).stdout.contains(" -> ")
+  }
+
+  result.stdout
+}
+
+// The album's subfolders, without the hidden ones.
+pub fn folders() -> List<Text> {
+  entries = main_host().run_function(() => io.walk("a", path => not path.starts_with(".")))
+  entries
+    .filter(entry => entry.stat.kind is :folder and not names.is_hidden(entry.name))
+    .map(entry => entry.name)
+}
+
 // The paths of the album's pictures, without those in hidden folders.
 pub fn pictures() -> List<Text> {
   entries = main_host().run_function(() => io.walk("a", path => not path.starts_with(".")))

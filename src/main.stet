@@ -71,12 +71,13 @@ claim before Album.save(_, catalog, _) {
 // export of the messages.
 data Options {
   folder: cli.File,
+  gather: Bool,       // also regroup the occasions into trips, and a folder for each month
   dry_run: Bool,      // print the moves, and change nothing
   dates: DateOrder?,  // how to read a date such as 3/4/21, if an export doesn't show that
 }
 
 Options is cli.Cli {
-  folder as "FOLDER", dry_run as "-n --dry-run", dates as "--dates"
+  folder as "FOLDER", gather as "--gather", dry_run as "-n --dry-run", dates as "--dates"
 }
 
 type Refusal = no_export | ambiguous_dates(file: Text) | mixed_up(file: Text)
@@ -125,7 +126,7 @@ fn import_exports(edit catalog: Catalog, texts: [TextFile], dates: DateOrder?) -
 
 fn count_set_aside(moves: [Move]) -> Int { moves.count(move => move.reason is not :home) }
 
-fn sort(path: Path, dates: DateOrder?, is_dry_run: Bool) -> Outcome {
+fn sort(path: Path, dates: DateOrder?, is_gathering: Bool, is_dry_run: Bool) -> Outcome {
   // Neither a dry run nor one that's refused changes anything.
   claim if is_dry_run or fails Refusal(_) {
     io.Folder.make_folders never called
@@ -167,7 +168,7 @@ fn sort(path: Path, dates: DateOrder?, is_dry_run: Bool) -> Outcome {
 
   if mixups.find(imported.exports, survey) is some(file) { fail Refusal.mixed_up(file) }
   just_shown = Set.of(imported.exports.values().flat_map(messages => messages))
-  work = plan.make(edit catalog, survey, just_sent: imported.attachments, just_shown)
+  work = plan.make(edit catalog, survey, just_sent: imported.attachments, just_shown, is_gathering)
   if is_dry_run {
     return Outcome { moves: work.moves, unsent: work.unsent, problems: album.problems }
   }
@@ -230,7 +231,7 @@ fn print(outcome: Outcome) {
 // Exits with 1 if some files were skipped, and with 2 if the run couldn't go on.
 fn main() -> u8 {
   options = cli.read<Options>("occasions") catch e { return cli.report(e) }
-  outcome = sort(options.folder.path(), options.dates, options.dry_run) catch e {
+  outcome = sort(options.folder.path(), options.dates, options.gather, options.dry_run) catch e {
     return io.report(2, "occasions: {e}")
   }
 

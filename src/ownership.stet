@@ -9,6 +9,7 @@ pub fn update_made_folders(edit catalog: Catalog) {
   homes = Set.of(catalog.pictures.filter_map((_, picture) => picture.home.folder()))
   made = if catalog.lists_made_folders { catalog.made_folders } else { guess_made_folders(catalog) }
   catalog.made_folders = made.intersection(homes)
+  catalog.trip_folders = catalog.trip_folders.intersection(homes)
   catalog.lists_made_folders = true
 }
 

@@ -67,12 +67,14 @@ pub fn Picture.found_at(edit self, path: Str) {
   @moving_to = none
 }
 
-pub fn Picture.may_move(self) -> Bool {
-  @standing is :waiting or (@standing is :sorted and @home is :greetings)
+// `open` has the folders that this run may regroup, so none unless it's a gather.
+pub fn Picture.may_move(self, open: Set<Text>) -> Bool {
+  @standing is :waiting
+    or (@standing is :sorted and (@home is :greetings or open.has(names.folder_of(@path))))
 }
 
-pub fn Picture.send_to(edit self, path: Str) {
-  proved require @may_move() and not names.is_at_top(path)
+pub fn Picture.send_to(edit self, path: Str, open: Set<Text>) {
+  proved require @may_move(open) and not names.is_at_top(path)
 
   @moving_to = path
 }

@@ -5,6 +5,7 @@ import ./catalog { Catalog }
 import ./chat { Digest }
 import ./export { Message }
 import ./folders
+import ./gathering
 import ./greetings
 import ./homes
 import ./names { Taken }
@@ -64,6 +65,7 @@ pub fn make(
   survey: Survey,
   just_sent: Set<Text>,
   just_shown: Set<Message>,
+  is_gathering: Bool,
 ) -> Plan {
   // A file that a person has moved or renamed since the last run isn't moved, and nor is a picture
   // that's where they put it earlier.
@@ -149,7 +151,12 @@ pub fn make(
   spec sighted = catalog
   var taken = copy survey.taken
   find_homes(edit catalog, survey, earlier_greetings, edit taken)
-  homeward = send_pictures_home(edit catalog, edit taken)
+  open = if is_gathering { ownership.open_folders(catalog, survey, left_behind) } else { Set() }
+  if is_gathering {
+    gathering.regroup(edit catalog, rehearse(catalog, survey, open))
+  }
+
+  homeward = send_pictures_home(edit catalog, open, edit taken)
   spare = left_behind.union(unpacked)
   prove every path in unpacked { spare.has(path) }
   prove every path in spare {
@@ -168,7 +175,7 @@ pub fn make(
   prove catalog.has_same_places(sighted)
   proof places_agree(catalog, sighted)
   prove every move in homeward { adds_no_second_file(move, old catalog, survey) } by {
-    only_a_waiting_picture_leaves_the_top(move, old catalog, sighted, catalog, survey)
+    only_a_waiting_picture_leaves_the_top(move, old catalog, sighted, catalog, survey, open)
   }
 
   prove every move in aside { adds_no_second_file(move, old catalog, survey) }
@@ -293,8 +300,7 @@ fn find_occasions(edit catalog: Catalog, edit taken: Taken) {
     }
   }
 
-  left_out = catalog.pictures.keys().filter(digest => catalog.pictures[digest].home is :greetings)
-  timeline = Timeline.of(catalog.chat, greetings: Set.of(left_out))
+  timeline = Timeline.of(catalog.chat, catalog.greetings())
   vocabulary = Vocabulary.of(catalog.chat)
   kept = timeline.posts.map(post => catalog.pictures[post.picture].home.folder())
   for folder in kept.filter_map(folder => folder) { taken.add(folder) }
@@ -325,17 +331,30 @@ fn family_folder(catalog: Catalog, posts: [Post]) -> Text? {
   if count * 2 > posts.size { folder } else { none }
 }
 
-fn send_pictures_home(edit catalog: Catalog, edit taken: Taken) -> List<Move> {
+// Returns where a gather sends the occasions in the `open` folders. It makes the run's other moves
+// in a copy of the catalog first, so that each picture only has to move once on the disk.
+fn rehearse(catalog: Catalog, survey: Survey, open: Set<Text>) -> Map<Text, Text> {
+  var trial = copy catalog, taken = copy survey.taken
+  for move in send_pictures_home(edit trial, open, edit taken) {
+    trial.record_move(trial.files[move.from], move.from, move.to)
+  }
+
+  gathering.choose(trial, survey, open)
+}
+
+fn send_pictures_home(edit catalog: Catalog, open: Set<Text>, edit taken: Taken) -> List<Move> {
   claim catalog.has_same_places(old catalog)
   claim catalog.greetings_folder == old catalog.greetings_folder
   claim every digest, was in old catalog.pictures { catalog.pictures[digest].home == was.home }
 
-  // Only a new picture or a sorted greeting is sent anywhere, so none that a person has placed.
+  // Only a new picture, a sorted greeting or one that's sorted into an open folder is sent
+  // anywhere, so none that a person has placed.
   claim every move in result {
     any _, picture in old catalog.pictures {
       picture.path == move.from
         and (picture.standing is :waiting
-          or (picture.standing is :sorted and picture.home is :greetings))
+          or (picture.standing is :sorted
+            and (picture.home is :greetings or open.has(names.folder_of(picture.path)))))
     }
   }
 
@@ -343,7 +362,7 @@ fn send_pictures_home(edit catalog: Catalog, edit taken: Taken) -> List<Move> {
     move.reason is :home
       and move.goes_where_it_belongs(catalog)
       and catalog.picture_at(move.from) is some(picture)
-      and picture.may_move()
+      and picture.may_move(open)
   }
 
   claim keeps_each_once(result, catalog.files)
@@ -368,10 +387,10 @@ fn send_pictures_home(edit catalog: Catalog, edit taken: Taken) -> List<Move> {
         and not _rest.has(file.digest)
         and move.goes_where_it_belongs(catalog)
         and catalog.picture_at(move.from) is some(moved)
-        and moved.may_move()
+        and moved.may_move(open)
     }
 
-    if not picture.may_move() or catalog.files.get(picture.path)?.digest != digest { continue }
+    if not picture.may_move(open) or catalog.files.get(picture.path)?.digest != digest { continue }
     folder = match picture.home {
       :occasion(folder) => folder
       :greetings => catalog.greetings_folder
@@ -380,7 +399,7 @@ fn send_pictures_home(edit catalog: Catalog, edit taken: Taken) -> List<Move> {
 
     if picture.standing is :sorted and names.folder_of(picture.path) == folder { continue }
     to = taken.new_file(folder, names.file_name(picture.path))
-    picture.send_to(to)
+    picture.send_to(to, open)
     moves.push(Move { from: picture.path, to, reason: :home })
   }
 

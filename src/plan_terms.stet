@@ -84,6 +84,7 @@ proof fn only_a_waiting_picture_leaves_the_top(
   sighted: Catalog,
   catalog: Catalog,
   survey: Survey,
+  open: Set<Text>,
 ) {
   require sighted.keeps_track(earlier),
     catalog.has_same_places(sighted),
@@ -92,6 +93,6 @@ proof fn only_a_waiting_picture_leaves_the_top(
     if not earlier.pictures.has(digest) and survey.has_filed(digest) { picture.standing is :placed }
   }
 
-  require catalog.picture_at(move.from) is some(picture) and picture.may_move()
+  require catalog.picture_at(move.from) is some(picture) and picture.may_move(open)
   claim adds_no_second_file(move, earlier, survey)
 }
