@@ -2,6 +2,7 @@
 import ./catalog { Catalog }
 import ./chat { Digest }
 import ./names
+import ./picture { OccasionId }
 import ./survey { Survey }
 
 // `greetings` has the pictures that were in the greetings' folder after the last run.
@@ -12,6 +13,7 @@ pub fn follow(edit catalog: Catalog, survey: Survey, greetings: [Digest]) {
 
   follow_greetings(edit catalog, greetings)
   follow_occasions(edit catalog, survey)
+  follow_gathered_occasions(edit catalog, survey)
   adopt_refiled_pictures(edit catalog)
 }
 
@@ -45,6 +47,22 @@ fn follow_greetings(edit catalog: Catalog, greetings: [Digest]) {
   }
 }
 
+// Returns the folder that shows where the picture's occasion is now, if it shows that.
+fn trace_of(catalog: Catalog, survey: Survey, digest: Digest) -> Text? {
+  path = catalog.pictures[digest].path
+  folder = if survey.was_skipped(path) {
+    Text(names.folder_of(path))
+  } else {
+    try catalog.folder_of(digest)
+  }
+
+  if folder is "" | names.removed_folder or folder == catalog.greetings_folder {
+    none
+  } else {
+    folder
+  }
+}
+
 // An occasion whose folder has none of its pictures left is now wherever most of them are. Going by
 // pictures, and not by the folder's inode, also works after a restore or a move to another disk.
 fn follow_occasions(edit catalog: Catalog, survey: Survey) {
@@ -53,13 +71,7 @@ fn follow_occasions(edit catalog: Catalog, survey: Survey) {
 
   var whereabouts = Map<Text, List<Text>>()
   for digest, picture in catalog.pictures {
-    folder = if survey.was_skipped(picture.path) {
-      Text(names.folder_of(picture.path))
-    } else {
-      catalog.folder_of(digest) else continue
-    }
-
-    if folder is "" | names.removed_folder or folder == catalog.greetings_folder { continue }
+    folder = trace_of(catalog, survey, digest) else continue
     whereabouts.get_or_insert(picture.home.folder() else continue, []).push(folder)
   }
 
@@ -70,7 +82,34 @@ fn follow_occasions(edit catalog: Catalog, survey: Survey) {
   }
 
   for _, edit picture in catalog.pictures {
-    picture.home = :occasion(renamed.get(picture.home.folder() else continue) else continue)
+    home = picture.home.folder() else continue
+
+    // Gathered occasions only move as one if their folder has gone.
+    if picture.gathered_as is not none and survey.contents.has(home) { continue }
+    picture.home = :occasion(renamed.get(home) else continue)
+  }
+}
+
+// A gathered occasion can also leave by itself, while the others stay in the folder.
+fn follow_gathered_occasions(edit catalog: Catalog, survey: Survey) {
+  claim catalog.has_same_places(old catalog)
+  claim catalog.keeps_undecided(old catalog)
+
+  var whereabouts = Map<OccasionId, List<Text>>()
+  for digest, picture in catalog.pictures {
+    if picture.gathered_as is none { continue }
+    folder = trace_of(catalog, survey, digest) else continue
+    whereabouts.get_or_insert(picture.occasion() else continue, []).push(folder)
+  }
+
+  var moved = Map<OccasionId, Text>()
+  for occasion, folders in whereabouts {
+    if folders.has(occasion.folder) { continue }
+    if most_common(folders) is some((folder, _)) { moved[occasion] = folder }
+  }
+
+  for _, edit picture in catalog.pictures {
+    picture.home = :occasion(moved.get(picture.occasion() else continue) else continue)
   }
 }
 
@@ -118,7 +157,8 @@ fn adopt_refiled_pictures(edit catalog: Catalog) {
     if folder == catalog.greetings_folder {
       catalog.pictures[digest].home = :greetings
     } else if ours.has(folder) or margins[folder] > 0 {
-      catalog.pictures[digest].home = :occasion(folder)
+      edit picture = catalog.pictures[digest]
+      if picture.home.folder() != folder { picture.join(OccasionId { folder }) }
     }
   }
 }

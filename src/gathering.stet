@@ -1,6 +1,9 @@
 // Finds the occasions that a gather may regroup, and gives their pictures new homes.
 import ./catalog { Catalog }
+import ./chat { Digest }
 import ./greetings
+import ./picture { OccasionId }
+import ./replies
 import ./survey { Survey }
 import ./timeline { Post, Timeline }
 import ./trips { Occasion }
@@ -30,13 +33,15 @@ fn occasions_in(catalog: Catalog, open: Set<Text>) -> List<Occasion> {
     }
   }
 
-  senders = Map.of_pairs(catalog.chat.sendings().map((picture, positions) => {
+  sendings = catalog.chat.sendings()
+  senders = Map.of_pairs(sendings.map((picture, positions) => {
     (picture, positions.map(at => catalog.chat.entries[at].message.sender))
   }))
 
+  late = late_replies(catalog, posts, sendings)
   var found = List<(Size, Occasion)>()
   for folder, all in members {
-    on_time = all.filter(at => not posts[at].is_late)
+    on_time = all.filter(at => not late.has(posts[at].picture))
     dated = if on_time.is_empty() { all } else { on_time }
     (first, last) = (posts[dated[0]], posts[dated[dated.size - 1]])
     found.push(
@@ -58,11 +63,33 @@ fn occasions_in(catalog: Catalog, open: Set<Text>) -> List<Occasion> {
   found.sorted_by(((position, _)) => position).map(((_, occasion)) => occasion)
 }
 
+// A late reply starts a burst of its own once its original proves to be a greeting. It's still in
+// the original's occasion, which it mustn't stretch into a trip.
+fn late_replies(catalog: Catalog, posts: [Post], sendings: Map<Digest, List<Size>>) -> Set<Digest> {
+  answered = replies.answered(catalog.chat)
+  var late = Set<Digest>(), first_bursts = Map<OccasionId, Size>()
+  for post in posts {
+    occasion = catalog.pictures[post.picture].occasion() else continue
+    first_burst = first_bursts.get_or_insert(occasion, post.burst)
+    answers_greeting = post.answers is none
+      and answered[sendings[post.picture][0]] is some(original)
+      and catalog.chat.entries[original].picture is not none
+    if post.is_late or (answers_greeting and post.burst != first_burst) { late.add(post.picture) }
+  }
+
+  late
+}
+
 // Changes the home of all that belongs to these folders' occasions, so that a reply to a favorite
 // or to a deleted picture finds the new folder too.
 pub fn regroup(edit catalog: Catalog, destinations: Map<Text, Text>) {
+  unused = (catalog.pictures.filter_map((_, picture) => picture.gathered_as).max() else 0) + 1
+  var numbers = Map<Text, Int>()
   for _, edit picture in catalog.pictures {
-    picture.home = :occasion(destinations.get(picture.home.folder() else continue) else continue)
+    from = picture.home.folder() else continue
+    folder = destinations.get(from) else continue
+    number = picture.gathered_as else numbers.get_or_insert(from, unused + numbers.size)
+    picture.join(OccasionId { folder, gathered_as: number })
   }
 
   for _, to in destinations {

@@ -241,3 +241,93 @@ test "an occasion that only has a late reply goes by that reply's day" with scen
     expect pictures() == ["2021-05 everyday/a.jpg", "{june}/late.jpg"]
   })
 }
+
+fn gather_two_meals() {
+  unpack([
+    "1 12:00 Ana: [a.jpg] | lunch",
+    "1 12:01 Ana: [b.jpg]",
+    "5 19:00 Ben: [c.jpg] | dinner",
+    quiet,
+  ])
+  _ = gather()
+}
+
+test "a gathered occasion's new pictures follow it when all of it is moved" with scenarios {
+  with_tool(() => {
+    gather_two_meals()
+    unpack(["1 12:30 Cy: [d.jpg]"])
+    sort_album()
+    folder = each("Lunch", "{june}/Lunch", "2021-07 everyday")
+    for name in ["a.jpg", "b.jpg"] { move("{june}/{name}", "{folder}/{name}") }
+    is_all = each(true, false)
+    if is_all { move("{june}/d.jpg", "{folder}/d.jpg") }
+    if each(true, false) { expect gather() == "" }
+    unpack(["1 13:00 Cy: [e.jpg]", "5 19:30 Cy: [f.jpg]", "20 10:00 Cy: > d.jpg | [late.jpg]"])
+    home = if is_all { folder } else { Text(june) }
+    expect gather() == "e.jpg -> {home}/e.jpg\nf.jpg -> {june}/f.jpg\nlate.jpg -> {home}/late.jpg\n"
+  })
+}
+
+test "one occasion can leave a trip, even its first" with scenarios {
+  with_tool(() => {
+    sort_june()
+    _ = gather()
+    (day, other) = each(("0619", "0621"), ("0621", "0619"))
+    for number in 1..=3 {
+      move("{lisbon}/{img(day, number)}", "Ours/{img(day, number)}")
+    }
+
+    unpack_all([
+      sent("0705", "20:00", "Cy", 1, "> {img(day, 2)}"),
+      sent("0706", "20:00", "Cy", 1, "> {img(other, 2)}"),
+    ])
+    expect run_command("a").stdout
+      == moved("", "Ours", "0705", [1]) + moved("", lisbon, "0706", [1])
+  })
+}
+
+test "a gathered occasion that was deleted follows its folder, and not another occasion"
+    with scenarios {
+  with_tool(() => {
+    gather_two_meals()
+    move("{june}/c.jpg", ".trash/c.jpg")
+    is_renamed = each(true, false)
+    if is_renamed {
+      move(june, "June")
+    } else {
+      for name in ["a.jpg", "b.jpg"] { move("{june}/{name}", "Lunch/{name}") }
+    }
+
+    unpack(["20 10:00 Cy: > c.jpg | [late.jpg]"])
+    home = if is_renamed { "June" } else { june }
+    expect run_command("a") == CommandResult { stdout: "late.jpg -> {home}/late.jpg\n" }
+  })
+}
+
+test "a gathered occasion with a favorite follows its renamed folder" with scenarios {
+  with_tool(() => {
+    gather_two_meals()
+    name = each("a.jpg", "b.jpg")
+    move("{june}/{name}", "Best/{name}")
+    move(june, "June")
+    unpack(["20 10:00 Cy: > {name} | [late.jpg]"])
+    expect gather() == "late.jpg -> June/late.jpg\n"
+  })
+}
+
+test "a late reply doesn't make a trip, though its original proves to be a greeting"
+    with scenarios {
+  with_tool(() => {
+    unpack([
+      "1 10:00 Ana: [a.jpg] | picnic",
+      "1 10:01 Ana: [b.jpg]",
+      "1 10:30 Gran: [g.jpg]",
+      "5 12:00 Ana: [c.jpg] | lunch",
+      "9 10:00 Cy: > g.jpg | [late.jpg]",
+    ])
+    sort_album()
+    unpack(["19 07:00 Gran: [g.jpg] | Good morning", quiet])
+    _ = gather()
+    expect pictures().has("{june}/c.jpg") and pictures().has("2021-06-01 picnic/late.jpg")
+  })
+}

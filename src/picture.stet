@@ -16,6 +16,9 @@ pub fn Home.folder(self) -> Text? {
   if self is :occasion(folder) { folder } else { none }
 }
 
+// Which occasion a picture belongs to.
+pub data OccasionId { folder: Text, gathered_as: Int? = none }
+
 // The time of a picture's first message, and the file time that the disk stored for it.
 pub data Dating { sent: Moment, modified: FileTime }
 
@@ -26,6 +29,7 @@ pub type Picture {
   pub readonly moving_to: Text? = none,
   pub home: Home = :undecided,
   pub dating: Dating? = none,
+  pub gathered_as: Int? = none,  // tells apart the occasions that a gather has put in one folder
 }
   // Once a person has placed a picture it stays theirs, and it's never on its way anywhere.
   claim every method {
@@ -46,6 +50,15 @@ pub fn Picture.arrived(path: Str) -> Picture {
 }
 
 pub fn Picture.placed(path: Str) -> Picture { Picture { path, standing: :placed } }
+
+pub fn Picture.occasion(self) -> OccasionId? {
+  OccasionId { folder: try @home.folder(), gathered_as: @gathered_as }
+}
+
+pub fn Picture.join(edit self, occasion: OccasionId) {
+  @home = :occasion(occasion.folder)
+  @gathered_as = occasion.gathered_as
+}
 
 // Whether the picture is at this path by our doing, or was left there by an export.
 pub spec fn Picture.is_ours_at(self, path: Str) -> Bool {

@@ -10,7 +10,7 @@ import ./greetings
 import ./homes
 import ./names { Taken }
 import ./ownership
-import ./picture { Dating }
+import ./picture { Dating, OccasionId }
 import ./replies
 import ./sightings
 import ./survey { File, Survey }
@@ -302,25 +302,28 @@ fn find_occasions(edit catalog: Catalog, edit taken: Taken) {
 
   timeline = Timeline.of(catalog.chat, catalog.greetings())
   vocabulary = Vocabulary.of(catalog.chat)
-  kept = timeline.posts.map(post => catalog.pictures[post.picture].home.folder())
-  for folder in kept.filter_map(folder => folder) { taken.add(folder) }
+  kept = timeline.posts.map(post => catalog.pictures[post.picture].occasion())
+  for folder in kept.filter_map(occasion => occasion?.folder) { taken.add(folder) }
   posts_by_burst = timeline.posts.filter(post => not post.is_late).group_by(post => post.burst)
   var made = List<Text>()
   chosen = homes.choose(timeline, kept, burst => {
-    if family_folder(catalog, posts_by_burst[burst]) is some(folder) { return folder }
+    if family_folder(catalog, posts_by_burst[burst]) is some(folder) {
+      return OccasionId { folder }
+    }
+
     folder = taken.new_folder(vocabulary.title(catalog.chat, timeline.bursts[burst]))
     made.push(folder)
-    folder
+    OccasionId { folder }
   })
 
   catalog.made_folders.extend(made)
   for at, post in timeline.posts {
     invariant every i in 0..at {
       catalog.pictures.get(timeline.posts[i].picture) is some(picture)
-        and picture.home == :occasion(chosen[i])
+        and picture.home == :occasion(chosen[i].folder)
     }
 
-    catalog.pictures[post.picture].home = :occasion(chosen[at])
+    catalog.pictures[post.picture].join(chosen[at])
   }
 }
 
