@@ -5,8 +5,9 @@ import ./names
 import ./picture { OccasionId }
 import ./survey { Survey }
 
-// `greetings` has the pictures that were in the greetings' folder after the last run.
-pub fn follow(edit catalog: Catalog, survey: Survey, greetings: [Digest]) {
+// `greetings` has the pictures that were in the greetings' folder after the last run, and `settled`
+// has the paths where a person had put pictures by then.
+pub fn follow(edit catalog: Catalog, survey: Survey, greetings: [Digest], settled: Set<Text>) {
   claim catalog.has_same_places(old catalog)
   claim catalog.keeps_undecided(old catalog)
   claim catalog.sorted_pictures_are_home()
@@ -14,7 +15,18 @@ pub fn follow(edit catalog: Catalog, survey: Survey, greetings: [Digest]) {
   follow_greetings(edit catalog, greetings)
   follow_occasions(edit catalog, survey)
   follow_gathered_occasions(edit catalog, survey)
-  adopt_refiled_pictures(edit catalog)
+  adopt_refiled_pictures(edit catalog, settled)
+}
+
+// Does what any number of later runs would, if nothing changed. One change of home can lead to
+// another. This ends, since each change leaves more pictures in the folders that are their homes.
+pub fn follow_fully(edit catalog: Catalog, survey: Survey) {
+  settled = catalog.placed_paths()
+  loop {
+    before = copy catalog.pictures
+    follow(edit catalog, survey, greetings: [], settled)
+    if catalog.pictures == before { return }
+  }
 }
 
 // Returns the folder that's listed most often, and how often.
@@ -115,7 +127,7 @@ fn follow_gathered_occasions(edit catalog: Catalog, survey: Survey) {
 
 // A picture that a person moves into another occasion's folder now belongs to that occasion. A
 // folder that mostly has pictures from elsewhere, and none that we sorted, is a collection instead.
-fn adopt_refiled_pictures(edit catalog: Catalog) {
+fn adopt_refiled_pictures(edit catalog: Catalog, settled: Set<Text>) {
   claim catalog.has_same_places(old catalog)
   claim catalog.keeps_undecided(old catalog)
   claim catalog.sorted_pictures_are_home()
@@ -158,7 +170,11 @@ fn adopt_refiled_pictures(edit catalog: Catalog) {
       catalog.pictures[digest].home = :greetings
     } else if ours.has(folder) or margins[folder] > 0 {
       edit picture = catalog.pictures[digest]
-      if picture.home.folder() != folder { picture.join(OccasionId { folder }) }
+
+      // A month's folder may have been a collection until a gather began to use it.
+      is_favorite =
+        picture.standing is :placed and settled.has(picture.path) and names.is_month_folder(folder)
+      if picture.home.folder() != folder and not is_favorite { picture.join(OccasionId { folder }) }
     }
   }
 }

@@ -331,3 +331,34 @@ test "a late reply doesn't make a trip, though its original proves to be a greet
     expect pictures().has("{june}/c.jpg") and pictures().has("2021-06-01 picnic/late.jpg")
   })
 }
+
+test "a picture that's filed with another occasion doesn't count, from the first run"
+    with scenarios {
+  with_tool(() => {
+    unpack_all(batch("0601", "12", "Ana", "picnic") + batch("0605", "12", "Ben", "lake") + [quiet])
+    for name in [img("0601", 1), img("0605", 1), img("0605", 2), img("0605", 3)] {
+      move(name, "Lake day/{name}")
+    }
+
+    expect gather() == moved("", june, "0601", [2, 3])
+  })
+}
+
+test "a favorite in a month's folder keeps its occasion, and one that's put there later doesn't"
+    with scenarios {
+  with_tool(() => {
+    unpack_all(
+      batch("0601", "12", "Ana", "picnic") + [sent("0605", "12:00", "Ben", 1, "lunch"), quiet]
+    )
+    sort_album()
+    picnic = "2021-06-01 picnic"
+    move("{picnic}/{img("0601", 1)}", "{june}/favorite.jpg")
+    expect gather() == moved("2021-06-05 lunch", june, "0605", [1])
+    move("{picnic}/{img("0601", 2)}", "{june}/refiled.jpg")
+    unpack_all([
+      sent("0705", "20:00", "Cy", 1, "> {img("0601", 1)}"),
+      sent("0706", "20:00", "Cy", 1, "> {img("0601", 2)}"),
+    ])
+    expect gather() == moved("", picnic, "0705", [1]) + moved("", june, "0706", [1])
+  })
+}

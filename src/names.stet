@@ -20,6 +20,14 @@ expect is_picture("a.b.JPG") and not is_picture("jpg") and not is_picture("a.jpg
 
 pub fn is_text(name: Str) -> Bool { extension(name) == "txt" }
 
+pub fn month_folder(day: time.Date) -> Text { "{day.year_month()} everyday" }
+
+pub fn is_month_folder(folder: Str) -> Bool {
+  folder.strip_suffix(" everyday") is some(month) and time.Date.parse("{month}-01") is not none
+}
+
+expect is_month_folder("2021-06 everyday") and not is_month_folder("2021-06-19 everyday")
+
 pub fn is_at_top(path: Str) -> Bool { not path.has('/') }
 
 // Returns "" for a path at the top.

@@ -146,11 +146,12 @@ pub fn make(
 
   ownership.update_made_folders(edit catalog)
   earlier_greetings = catalog.pictures_in(catalog.greetings_folder)
+  settled = catalog.placed_paths()
   left_behind = sightings.half_moved(catalog, survey)
   unpacked = sightings.update(edit catalog, survey, just_sent, just_shown)
   spec sighted = catalog
   var taken = copy survey.taken
-  find_homes(edit catalog, survey, earlier_greetings, edit taken)
+  find_homes(edit catalog, survey, earlier_greetings, settled, edit taken)
   open = if is_gathering { ownership.open_folders(catalog, survey, left_behind) } else { Set() }
   if is_gathering {
     gathering.regroup(edit catalog, rehearse(catalog, survey, open))
@@ -242,6 +243,7 @@ fn find_homes(
   edit catalog: Catalog,
   survey: Survey,
   earlier_greetings: [Digest],
+  settled: Set<Text>,
   edit taken: Taken,
 ) {
   claim catalog.has_same_places(old catalog)
@@ -258,7 +260,7 @@ fn find_homes(
     }
   }
 
-  folders.follow(edit catalog, survey, earlier_greetings)
+  folders.follow(edit catalog, survey, earlier_greetings, settled)
   find_greetings(edit catalog)
   find_occasions(edit catalog, edit taken)
 }
@@ -334,15 +336,22 @@ fn family_folder(catalog: Catalog, posts: [Post]) -> Text? {
   if count * 2 > posts.size { folder } else { none }
 }
 
-// Returns where a gather sends the occasions in the `open` folders. It makes the run's other moves
-// in a copy of the catalog first, so that each picture only has to move once on the disk.
+// Returns where a gather sends the occasions in the `open` folders. It tries the run on a copy of
+// the catalog until another gather would do nothing, so that each picture moves once on the disk.
 fn rehearse(catalog: Catalog, survey: Survey, open: Set<Text>) -> Map<Text, Text> {
-  var trial = copy catalog, taken = copy survey.taken
-  for move in send_pictures_home(edit trial, open, edit taken) {
-    trial.record_move(trial.files[move.from], move.from, move.to)
-  }
+  var trial = copy catalog, taken = copy survey.taken, destinations = Map<Text, Text>()
+  loop {
+    for move in send_pictures_home(edit trial, open, edit taken) {
+      trial.record_move(trial.files[move.from], move.from, move.to)
+    }
 
-  gathering.choose(trial, survey, open)
+    folders.follow_fully(edit trial, survey)
+    step = gathering.choose(trial, survey, open)
+    if step.all((from, to) => destinations.get(from) == to) { return destinations }
+    gathering.regroup(edit trial, step)
+    for _, edit to in destinations { to = step.get(to) else continue }
+    for from, to in step { destinations[from] = to }
+  }
 }
 
 fn send_pictures_home(edit catalog: Catalog, open: Set<Text>, edit taken: Taken) -> List<Move> {

@@ -1,5 +1,6 @@
 // The rules by which occasions are gathered into trips, and into a folder for each month.
 import time
+import ./names
 
 const pictures_in_big_occasion = 3
 const min_trip_days = 3
@@ -51,8 +52,6 @@ fn chains_of(big: [Occasion]) -> List<Chain> {
   chains
 }
 
-fn month_folder(moment: Moment) -> Text { "{time.date(moment).year_month()} everyday" }
-
 // Returns where each occasion that's gathered goes, by its folder. A trip's first occasion goes to
 // its own. The occasions have to be in order of their first pictures.
 pub fn destinations(occasions: [Occasion], last_message: Moment) -> Map<Text, Text> {
@@ -66,8 +65,8 @@ pub fn destinations(occasions: [Occasion], last_message: Moment) -> Map<Text, Te
 
   for occasion in occasions {
     if occasion.is_big() or last_message - occasion.last <= party_pause { continue }
-    chosen[occasion.folder] =
-      trips.first_where(trip => trip.takes(occasion))?.folder else month_folder(occasion.first)
+    chosen[occasion.folder] = trips.first_where(trip => trip.takes(occasion))?.folder
+      else names.month_folder(time.date(occasion.first))
   }
 
   chosen
