@@ -123,11 +123,17 @@ fn move_file(folder: io.Folder, move: Move, file: File) {
 }
 
 // A gather empties folders, and a greeting may have been the only picture in its own.
-pub fn Album.remove_emptied_folders(edit self, moves: [Move]) {
-  for folder in Set.of(moves.map(move => Text(names.folder_of(move.from)))) {
-    if folder == "" { continue }
-    _ = @folder.remove_folder_if_empty(folder) catch failure { @problems.push(failure) }
+// Returns the folders that there was a problem with.
+pub fn Album.remove_emptied_folders(edit self, folders: Set<Text>) -> Set<Text> {
+  var failed = Set<Text>()
+  for folder in folders {
+    _ = @folder.remove_folder_if_empty(folder) catch failure {
+      @problems.push(failure)
+      failed.add(folder)
+    }
   }
+
+  failed
 }
 
 // Makes these moves survive a power cut.

@@ -20,8 +20,9 @@ pub data Catalog {
   held_paths: Set<Text> = Set(),
   // The files at the top that came from the album, whatever time their pictures have got since.
   own_files: Set<File> = Set(),
-  made_folders: Set<Text> = Set(),   // the occasions' folders that the program named
-  trip_folders: Set<Text> = Set(),   // those of them that a gather made into trips
+  made_folders: Set<Text> = Set(),  // the occasions' folders that the program named
+  trip_folders: Set<Text> = Set(),  // those of them that a gather made into trips
+  vacated: Set<Text> = Set(),  // the folders that a gather has yet to remove, if they're empty
   lists_made_folders: Bool = false,  // An earlier version didn't.
 }
 

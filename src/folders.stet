@@ -13,8 +13,10 @@ pub fn follow(edit catalog: Catalog, survey: Survey, greetings: [Digest], settle
   claim catalog.sorted_pictures_are_home()
 
   follow_greetings(edit catalog, greetings)
-  follow_occasions(edit catalog, survey)
-  follow_gathered_occasions(edit catalog, survey)
+  recall_unmoved(edit catalog, survey)
+  traces = find_traces(catalog, survey, settled)
+  follow_occasions(edit catalog, survey, traces)
+  follow_gathered_occasions(edit catalog, traces)
   adopt_refiled_pictures(edit catalog, settled)
 }
 
@@ -75,16 +77,52 @@ fn trace_of(catalog: Catalog, survey: Survey, digest: Digest) -> Text? {
   }
 }
 
+// Returns each picture's trace. An occasion whose new pictures a gather has yet to move doesn't
+// follow the favorites that it already had.
+fn find_traces(catalog: Catalog, survey: Survey, settled: Set<Text>) -> Map<Digest, Text> {
+  awaited = Set.of(catalog.pictures.filter_map((digest, picture) => {
+    is_due = picture.bound_for is not none
+      and picture.standing is :waiting
+      and catalog.file_of(digest) is not none
+    if is_due { picture.occasion() } else { none }
+  }))
+
+  Map.of_pairs(catalog.pictures.filter_map((digest, picture) => {
+    occasion = try picture.occasion()
+    folder = try trace_of(catalog, survey, digest)
+    is_favorite = folder != occasion.folder and settled.has(picture.path)
+    if is_favorite and awaited.has(occasion) { none } else { (digest, folder) }
+  }))
+}
+
+// If a gather was cut short, what it didn't move of an occasion belongs to the old folder again.
+fn recall_unmoved(edit catalog: Catalog, survey: Survey) {
+  claim catalog.has_same_places(old catalog)
+  claim catalog.keeps_undecided(old catalog)
+
+  var old_folders = Map<OccasionId, Text>()
+  for digest, picture in catalog.pictures {
+    if picture.bound_for is none { continue }
+    folder = trace_of(catalog, survey, digest) else continue
+    old_folders[picture.occasion() else continue] = folder
+  }
+
+  for _, edit picture in catalog.pictures {
+    occasion = picture.occasion() else continue
+    if names.folder_of(picture.path) == occasion.folder { continue }
+    picture.home = :occasion(old_folders.get(occasion) else continue)
+  }
+}
+
 // An occasion whose folder has none of its pictures left is now wherever most of them are. Going by
 // pictures, and not by the folder's inode, also works after a restore or a move to another disk.
-fn follow_occasions(edit catalog: Catalog, survey: Survey) {
+fn follow_occasions(edit catalog: Catalog, survey: Survey, traces: Map<Digest, Text>) {
   claim catalog.has_same_places(old catalog)
   claim catalog.keeps_undecided(old catalog)
 
   var whereabouts = Map<Text, List<Text>>()
-  for digest, picture in catalog.pictures {
-    folder = trace_of(catalog, survey, digest) else continue
-    whereabouts.get_or_insert(picture.home.folder() else continue, []).push(folder)
+  for digest, folder in traces {
+    whereabouts.get_or_insert(catalog.pictures[digest].home.folder() else continue, []).push(folder)
   }
 
   var renamed = Map<Text, Text>()
@@ -96,21 +134,26 @@ fn follow_occasions(edit catalog: Catalog, survey: Survey) {
   for _, edit picture in catalog.pictures {
     home = picture.home.folder() else continue
 
-    // Gathered occasions only move as one if their folder has gone.
-    if picture.gathered_as is not none and survey.contents.has(home) { continue }
+    // Gathered occasions only move as one if their folder has gone. If a picture is still waiting,
+    // that folder may never have been made.
+    if picture.gathered_as is not none
+        and (survey.contents.has(home) or picture.standing is :waiting) {
+      continue
+    }
+
     picture.home = :occasion(renamed.get(home) else continue)
   }
 }
 
 // A gathered occasion can also leave by itself, while the others stay in the folder.
-fn follow_gathered_occasions(edit catalog: Catalog, survey: Survey) {
+fn follow_gathered_occasions(edit catalog: Catalog, traces: Map<Digest, Text>) {
   claim catalog.has_same_places(old catalog)
   claim catalog.keeps_undecided(old catalog)
 
   var whereabouts = Map<OccasionId, List<Text>>()
-  for digest, picture in catalog.pictures {
+  for digest, folder in traces {
+    picture = catalog.pictures[digest]
     if picture.gathered_as is none { continue }
-    folder = trace_of(catalog, survey, digest) else continue
     whereabouts.get_or_insert(picture.occasion() else continue, []).push(folder)
   }
 

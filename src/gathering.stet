@@ -2,6 +2,7 @@
 import ./catalog { Catalog }
 import ./chat { Digest }
 import ./greetings
+import ./names
 import ./picture { OccasionId }
 import ./replies
 import ./survey { Survey }
@@ -16,11 +17,24 @@ pub fn choose(catalog: Catalog, survey: Survey, open: Set<Text>) -> Map<Text, Te
     .filter((_, to) => not survey.was_skipped(to))
 }
 
+// Returns what's left of a gather that was cut short. Its choices can't be made again, since the
+// occasions that it had begun to move have changed.
+pub fn unfinished(catalog: Catalog, survey: Survey, open: Set<Text>) -> Map<Text, Text> {
+  in_use = folders_in_use(catalog, open)
+  Map.of_pairs(catalog.pictures.filter_map((digest, picture) => {
+    (from, to) = (try catalog.folder_of(digest), names.folder_of(try picture.bound_for))
+    can_take = in_use.has(to) or (names.is_month_folder(to) and not survey.was_skipped(to))
+    if in_use.has(from) and can_take { (from, Text(to)) } else { none }
+  }))
+}
+
+fn folders_in_use(catalog: Catalog, open: Set<Text>) -> Set<Text> {
+  open.intersection(Set.of(catalog.pictures.keys().filter_map(digest => catalog.folder_of(digest))))
+}
+
 // Returns the occasions whose folders are open and have pictures, in order of their first pictures.
 fn occasions_in(catalog: Catalog, open: Set<Text>) -> List<Occasion> {
-  in_use = open.intersection(
-    Set.of(catalog.pictures.keys().filter_map(digest => catalog.folder_of(digest)))
-  )
+  in_use = folders_in_use(catalog, open)
 
   // A favorite keeps its home when it proves to be a greeting.
   left_out = greetings.find(catalog.chat)

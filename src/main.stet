@@ -173,6 +173,13 @@ fn sort(path: Path, dates: DateOrder?, is_gathering: Bool, is_dry_run: Bool) -> 
     return Outcome { moves: work.moves, unsent: work.unsent, problems: album.problems }
   }
 
+  // A gather also removes the folders that one before it had emptied when it was cut short.
+  if is_gathering {
+    catalog.vacated = catalog.vacated
+      .filter(folder => survey.contents.has(folder))
+      .union(plan.folders_left(work.moves))
+  }
+
   var moves = List<Move>()
   if not work.moves.is_empty() {
     // If this run doesn't set these files aside, the next has to see them as new.
@@ -189,8 +196,12 @@ fn sort(path: Path, dates: DateOrder?, is_gathering: Bool, is_dry_run: Bool) -> 
       catalog.record_move(survey.files[move.from], move.from, move.to)
     }
 
-    album.remove_emptied_folders(moves)
+    if not is_gathering { _ = album.remove_emptied_folders(plan.folders_left(moves)) }
     album.sync_moves(moves)  // Or a power cut could undo a move, but keep the time that's set next.
+  }
+
+  if is_gathering {
+    catalog.vacated = album.remove_emptied_folders(catalog.vacated)
   }
 
   // The times come last, since setting one also changes any copy that's a hard link to that file.

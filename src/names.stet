@@ -151,6 +151,22 @@ pub fn Taken.new_file(edit self, folder: Str, name: Str) -> Text {
   @first_free("{folder}/", stem, if suffix is some(text) { ".{text}" } else { "" })
 }
 
+// The same, but `planned` is used if it's in that folder and still free.
+pub fn Taken.planned_file(edit self, folder: Str, name: Str, planned: Text?) -> Text {
+  claim not is_at_top(result)
+  claim if is_at_top(name) { folder_of(result) == folder }
+
+  if planned is some(path)
+      and not is_at_top(path)
+      and folder_of(path) == folder
+      and not @paths.has(unicode.lower(path)) {
+    @add(path)
+    return path
+  }
+
+  @new_file(folder, name)
+}
+
 pub fn Taken.new_folder(edit self, name: Str) -> Text { @first_free("", name, "") }
 
 fn Taken.first_free(edit self, prefix: Str, stem: Str, suffix: Str) -> Text {

@@ -4,12 +4,17 @@ import ./names
 import ./survey { Survey }
 import ./titles
 
-// Forgets the folders that no occasion has any more, since the family may make one of that name.
+// Forgets the folders that no occasion has any more, since the family may make one of that name. A
+// gather that was cut short still has the folders that it was to empty.
 pub fn update_made_folders(edit catalog: Catalog) {
-  homes = Set.of(catalog.pictures.filter_map((_, picture) => picture.home.folder()))
+  var in_use = Set.of(catalog.pictures.filter_map((_, picture) => picture.home.folder()))
+  for _, picture in catalog.pictures {
+    if picture.bound_for is not none { in_use.add(names.folder_of(picture.path)) }
+  }
+
   made = if catalog.lists_made_folders { catalog.made_folders } else { guess_made_folders(catalog) }
-  catalog.made_folders = made.intersection(homes)
-  catalog.trip_folders = catalog.trip_folders.intersection(homes)
+  catalog.made_folders = made.intersection(in_use)
+  catalog.trip_folders = catalog.trip_folders.intersection(in_use)
   catalog.lists_made_folders = true
 }
 

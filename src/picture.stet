@@ -27,6 +27,8 @@ pub type Picture {
   pub readonly standing: Standing,
   // This is saved before the move, so that after a crash our move isn't taken for a person's.
   pub readonly moving_to: Text? = none,
+  // Where a gather meant to move it. This lasts until it's moved, whatever runs come in between.
+  pub readonly bound_for: Text? = none,
   pub home: Home = :undecided,
   pub dating: Dating? = none,
   pub gathered_as: Int? = none,  // tells apart the occasions that a gather has put in one folder
@@ -76,6 +78,7 @@ pub fn Picture.found_at(edit self, path: Str) {
     @standing = :placed
   }
 
+  if path != @path { @bound_for = none }
   @path = path
   @moving_to = none
 }
@@ -86,8 +89,9 @@ pub fn Picture.may_move(self, open: Set<Text>) -> Bool {
     or (@standing is :sorted and (@home is :greetings or open.has(names.folder_of(@path))))
 }
 
-pub fn Picture.send_to(edit self, path: Str, open: Set<Text>) {
+pub fn Picture.send_to(edit self, path: Str, open: Set<Text>, is_gathering: Bool) {
   proved require @may_move(open) and not names.is_at_top(path)
 
   @moving_to = path
+  if is_gathering { @bound_for = path }
 }

@@ -24,6 +24,11 @@ pub type Reason =
 
 pub data Move { from: Text, to: Text, reason: Reason }
 
+// Returns the subfolders that these moves take a file out of.
+pub fn folders_left(moves: [Move]) -> Set<Text> {
+  Set.of(moves.map(move => Text(names.folder_of(move.from))).filter(folder => folder != ""))
+}
+
 // The file at `path` should have the time of its first message, which was `sent`.
 pub data Redating { path: Text, sent: Moment }
 
@@ -157,7 +162,7 @@ pub fn make(
     gathering.regroup(edit catalog, rehearse(catalog, survey, open))
   }
 
-  homeward = send_pictures_home(edit catalog, open, edit taken)
+  homeward = send_pictures_home(edit catalog, open, is_gathering, edit taken)
   spare = left_behind.union(unpacked)
   prove every path in unpacked { spare.has(path) }
   prove every path in spare {
@@ -341,12 +346,13 @@ fn family_folder(catalog: Catalog, posts: [Post]) -> Text? {
 fn rehearse(catalog: Catalog, survey: Survey, open: Set<Text>) -> Map<Text, Text> {
   var trial = copy catalog, taken = copy survey.taken, destinations = Map<Text, Text>()
   loop {
-    for move in send_pictures_home(edit trial, open, edit taken) {
+    for move in send_pictures_home(edit trial, open, true, edit taken) {
       trial.record_move(trial.files[move.from], move.from, move.to)
     }
 
     folders.follow_fully(edit trial, survey)
-    step = gathering.choose(trial, survey, open)
+    rest = gathering.unfinished(trial, survey, open)
+    step = if rest.is_empty() { gathering.choose(trial, survey, open) } else { rest }
     if step.all((from, to) => destinations.get(from) == to) { return destinations }
     gathering.regroup(edit trial, step)
     for _, edit to in destinations { to = step.get(to) else continue }
@@ -354,7 +360,12 @@ fn rehearse(catalog: Catalog, survey: Survey, open: Set<Text>) -> Map<Text, Text
   }
 }
 
-fn send_pictures_home(edit catalog: Catalog, open: Set<Text>, edit taken: Taken) -> List<Move> {
+fn send_pictures_home(
+  edit catalog: Catalog,
+  open: Set<Text>,
+  is_gathering: Bool,
+  edit taken: Taken,
+) -> List<Move> {
   claim catalog.has_same_places(old catalog)
   claim catalog.greetings_folder == old catalog.greetings_folder
   claim every digest, was in old catalog.pictures { catalog.pictures[digest].home == was.home }
@@ -410,8 +421,8 @@ fn send_pictures_home(edit catalog: Catalog, open: Set<Text>, edit taken: Taken)
     }
 
     if picture.standing is :sorted and names.folder_of(picture.path) == folder { continue }
-    to = taken.new_file(folder, names.file_name(picture.path))
-    picture.send_to(to, open)
+    to = taken.planned_file(folder, names.file_name(picture.path), picture.bound_for)
+    picture.send_to(to, open, is_gathering)
     moves.push(Move { from: picture.path, to, reason: :home })
   }
 

@@ -3,9 +3,11 @@ import file_details
 import io
 import sim
 import server/scenarios {
-  CommandResult, check_concurrent, main_host, power_loss, run_command, write_file,
+  CommandResult, check_concurrent, main_host, power_loss, remove_file, run_command, write_file,
 }
-import ./family { in_album, move, pictures, sort_album, time_of, unpack, with_tool }
+import ./family {
+  folders, gather, in_album, move, pictures, sort_album, time_of, unpack, with_tool,
+}
 import ./samples { export_of }
 
 // Leaves a run with every kind of work: a new occasion, a late reply, extra copies, a hard link, a
@@ -73,10 +75,10 @@ test "two runs at once act as if one ran after the other" with scenarios {
 }
 
 // Does `interfere` before one of the run's file operations. The test tries each in turn.
-fn run_while(interfere: concurrent fn(), max_operations: Int = 300) {
+fn run_while(interfere: concurrent fn(), max_operations: Int = 300, command: Str = "a") {
   operation = each(1..=max_operations)
   (_, interfered) =
-    sim.pause_at_file_operation(operation, 1m, () => run_command("a"), _ => interfere())
+    sim.pause_at_file_operation(operation, 1m, () => run_command(command), _ => interfere())
   if operation == max_operations { expect interfered is none }  // So none was left out.
   if interfered is none { interfere() }
 }
@@ -236,5 +238,171 @@ test "a greeting whose move was half done ends up in one folder" with scenarios 
 
     sort_album()
     expect pictures() == ["Greetings/g.jpg"]
+  })
+}
+
+// Leaves a gather with a trip that's partly new, small occasions that are sorted and new, a deleted
+// picture, a favorite, and a greeting that leaves a name free in the month's folder.
+fn prepare_gather() {
+  unpack(["1 07:00 Gran: [x.jpg] | Good morning", "30 23:00 Ana: ok"])
+  _ = gather()
+  unpack([
+    "3 12:00 Ben: [x.jpg] | lunch",
+    "3 12:01 Ben: [y.jpg]",
+    "11 12:00 Ben: [d.jpg] | castle",
+    "11 12:01 Ben: [e.jpg]",
+    "11 12:02 Ben: [f.jpg]",
+    "11 20:00 Ana: [t.jpg] | tram",
+  ])
+  write_file("a/x.jpg", "lunch")
+  sort_album()
+  move("2021-06-11 castle/f.jpg", ".trash/f.jpg")
+  unpack([
+    "9 22:00 Ana: [a.jpg] | lisbon",
+    "10 00:30 Ana: [b.jpg]",
+    "10 00:31 Ana: [c.jpg]",
+    "20 07:00 Gran: [x~2.jpg]",
+    "22 12:00 Cy: [p.jpg] | puppy",
+    "22 12:01 Cy: [q~20210622.jpg]",
+  ])
+  move("q~20210622.jpg", "Best/q~20210622.jpg")
+  main_host().run_function(() => io.sync_tree("a"))
+}
+
+const after_gather: List<Text> = [
+  "2021-06 everyday/p.jpg",
+  "2021-06 everyday/x (2).jpg",
+  "2021-06 everyday/y.jpg",
+  "2021-06-09 lisbon/a.jpg",
+  "2021-06-09 lisbon/b.jpg",
+  "2021-06-09 lisbon/c.jpg",
+  "2021-06-09 lisbon/d.jpg",
+  "2021-06-09 lisbon/e.jpg",
+  "2021-06-09 lisbon/t.jpg",
+  "Best/q~20210622.jpg",
+  "Greetings/x.jpg",
+]
+
+test "whatever cuts a gather short, the next gives the same album" with scenarios {
+  set_time_limit(120s)
+  with_tool(() => {
+    prepare_gather()
+    _ = simulate(() => run_command("a --gather"))
+    var expected = copy after_gather
+    if each(false, true) {
+      // A plain run finishes the usual work, and regroups nothing.
+      printed = run_command("a").stdout.lines().map(line => Text(line))
+      expect printed.all(line => {
+        not line.starts_with("2021")
+          or line.contains("-> Greetings")
+          or line.contains("-> .occasions")
+      })
+
+      // If the gather had saved no choices, it's as if the plain run came first, and freed a name.
+      if folders().has("2021-06-22 puppy") { expected[1] = "2021-06 everyday/x.jpg" }
+    }
+
+    expect run_command("a --gather").exit_code == 0
+    power_loss()
+    expect pictures() == expected
+    expect folders() == ["2021-06 everyday", "2021-06-09 lisbon", "Best", "Greetings"]
+    expect time_of("2021-06-09 lisbon/d.jpg") == "2021-06-11T12:00:00.000Z"
+
+    // No move was taken for a person's, and the deleted picture went along, or this couldn't grow.
+    unpack([
+      "8 12:00 Cy: [u.jpg] | porto",
+      "8 12:01 Cy: [v.jpg]",
+      "8 12:02 Cy: [w.jpg]",
+      "25 12:00 Cy: > f.jpg | [late.jpg]",
+    ])
+    expect run_command("a --gather").exit_code == 0
+    expect folders() == ["2021-06 everyday", "2021-06-08 porto", "Best", "Greetings"]
+  })
+}
+
+test "two gathers at once, or a gather and a plain run, act as if one came after the other"
+    with scenarios {
+  set_time_limit(120s)
+  with_tool(() => {
+    prepare_gather()
+    check_concurrent("a --gather", each("a --gather", "a"))
+  })
+}
+
+// A file is in the way of the month's folder, so the gather makes its choices and no move.
+fn fail_to_gather() {
+  unpack(["1 12:00 Ana: [a.jpg] | lunch", "1 12:01 Ana: [b.jpg]", "30 23:00 Ana: ok"])
+  sort_album()
+  move("2021-06-01 lunch/b.jpg", "Best/b.jpg")
+  unpack(["5 12:00 Ben: [c.jpg] | dinner"])
+  write_file("a/2021-06 everyday", "in the way")
+  expect run_command("a --gather").exit_code == 1
+  remove_file("a/2021-06 everyday")
+}
+
+test "a late reply joins an occasion that a gather failed to move, and goes on with it"
+    with scenarios {
+  with_tool(() => {
+    fail_to_gather()
+    unpack(["20 12:00 Cy: > {each("a.jpg", "b.jpg")} | [late.jpg]"])
+    expect run_command("a") == CommandResult {
+      stdout: "c.jpg -> 2021-06 everyday/c.jpg\nlate.jpg -> 2021-06-01 lunch/late.jpg\n",
+    }
+
+    _ = gather()
+    expect folders() == ["2021-06 everyday", "Best"]
+  })
+}
+
+test "a gather isn't finished in a folder that has become the family's" with scenarios {
+  with_tool(() => {
+    fail_to_gather()
+    if each(true, false) {
+      write_file("a/2021-06-01 lunch/notes.txt", "")
+    } else {
+      move("2021-06-01 lunch", "Lunch")
+    }
+
+    expect gather() == "c.jpg -> 2021-06 everyday/c.jpg\n"
+  })
+}
+
+test "a picture that a person moves during a gather stays where they put it" with scenarios {
+  set_time_limit(120s)
+  with_tool(() => {
+    unpack(["1 12:00 Ana: [a.jpg] | lunch", "1 12:01 Ana: [b.jpg]", "30 23:00 Ana: ok"])
+    sort_album()
+    run_while(
+      () => {
+        move(
+          pictures().first_where(path => path.ends_with("b.jpg")) else panic("it's lost"),
+          "Best/b.jpg",
+        )
+      },
+      max_operations: 150,
+      command: "a --gather",
+    )
+
+    _ = gather()
+    expect pictures() == ["2021-06 everyday/a.jpg", "Best/b.jpg"]
+    expect folders() == ["2021-06 everyday", "Best"]
+  })
+}
+
+test "a gather's half-done move doesn't make a folder the family's" with scenarios {
+  with_tool(() => {
+    unpack(["1 12:00 Ana: [a.jpg] | lunch", "1 12:01 Ana: [b.jpg]", "30 23:00 Ana: ok"])
+    sort_album()
+    write_file("a/2021-06 everyday", "in the way")
+    expect run_command("a --gather").exit_code == 1
+    main_host().run_function(() => {
+      io.remove("a/2021-06 everyday")
+      io.make_folders("a/2021-06 everyday")
+      file_details.make_hard_link("a/2021-06-01 lunch/a.jpg", "a/2021-06 everyday/a.jpg")
+    })
+
+    _ = gather()
+    expect pictures() == ["2021-06 everyday/a.jpg", "2021-06 everyday/b.jpg"]
+    expect folders() == ["2021-06 everyday"]
   })
 }

@@ -1,6 +1,6 @@
 test "a picture that an interrupted run moved is found there, and not at a new copy" {
   var picture = Picture.arrived("a.jpg")
-  picture.send_to("Park/a.jpg", open: Set())
+  picture.send_to("Park/a.jpg", open: Set(), is_gathering: false)
   expect locate(picture, ["Best/a.jpg", "Park/a.jpg"], Set(), Map()) == "Park/a.jpg"
 }
 
