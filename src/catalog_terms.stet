@@ -144,15 +144,28 @@ pub spec fn Catalog.keeps_undecided(self, earlier: Catalog) -> Bool {
   }
 }
 
-// Whether the home of each picture that we sorted is the folder that it's in, greetings aside.
-pub spec fn Catalog.sorted_pictures_are_home(self) -> Bool {
-  every digest, picture in @pictures {
-    folder = names.folder_of(picture.path)
-    if picture.standing is :sorted
-        and @has_file(digest)
-        and folder != ""
-        and folder != names.removed_folder {
-      picture.home is :greetings or (picture.home is :occasion(home) and home == folder)
-    }
+// Whether the pictures that shared a home in the `earlier` catalog still do, and its greetings are
+// still greetings.
+pub spec fn Catalog.keeps_together(self, earlier: Catalog) -> Bool {
+  every one: Digest {
+    (if earlier.home_of(one) is :greetings { @home_of(one) is :greetings })
+      and every other: Digest {
+        if earlier.home_of(one) == earlier.home_of(other) { @home_of(one) == @home_of(other) }
+      }
   }
+}
+
+// Whether this picture's home is the folder that it's in, if we sorted it and it's no greeting.
+pub spec fn Catalog.is_home_if_sorted(self, digest: Digest, picture: Picture) -> Bool {
+  folder = names.folder_of(picture.path)
+  if picture.standing is :sorted
+      and @has_file(digest)
+      and folder != ""
+      and folder != names.removed_folder {
+    picture.home is :greetings or (picture.home is :occasion(home) and home == folder)
+  }
+}
+
+pub spec fn Catalog.sorted_pictures_are_home(self) -> Bool {
+  every digest, picture in @pictures { @is_home_if_sorted(digest, picture) }
 }

@@ -3,7 +3,7 @@ import ./catalog { Catalog }
 import ./chat { Digest }
 import ./greetings
 import ./names
-import ./picture { OccasionId }
+import ./picture { Home, OccasionId }
 import ./replies
 import ./survey { Survey }
 import ./timeline { Post, Timeline }
@@ -12,6 +12,8 @@ import ./trips { Occasion }
 // Returns where the occasions in the `open` folders go, by their folders. The catalog has to show
 // the album with its new pictures already sorted.
 pub fn choose(catalog: Catalog, survey: Survey, open: Set<Text>) -> Map<Text, Text> {
+  claim every from, _ in result { open.has(from) }
+
   last_entry = catalog.chat.entries.last() else return Map()
   trips.destinations(occasions_in(catalog, open), last_entry.message.time)
     .filter((_, to) => not survey.was_skipped(to))
@@ -20,6 +22,8 @@ pub fn choose(catalog: Catalog, survey: Survey, open: Set<Text>) -> Map<Text, Te
 // Returns what's left of a gather that was cut short. Its choices can't be made again, since the
 // occasions that it had begun to move have changed.
 pub fn unfinished(catalog: Catalog, survey: Survey, open: Set<Text>) -> Map<Text, Text> {
+  claim every from, _ in result { open.has(from) }
+
   in_use = folders_in_use(catalog, open)
   Map.of_pairs(catalog.pictures.filter_map((digest, picture) => {
     (from, to) = (try catalog.folder_of(digest), names.folder_of(try picture.bound_for))
@@ -29,11 +33,15 @@ pub fn unfinished(catalog: Catalog, survey: Survey, open: Set<Text>) -> Map<Text
 }
 
 fn folders_in_use(catalog: Catalog, open: Set<Text>) -> Set<Text> {
+  claim every folder in result { open.has(folder) }
+
   open.intersection(Set.of(catalog.pictures.keys().filter_map(digest => catalog.folder_of(digest))))
 }
 
 // Returns the occasions whose folders are open and have pictures, in order of their first pictures.
 fn occasions_in(catalog: Catalog, open: Set<Text>) -> List<Occasion> {
+  claim every occasion in result { open.has(occasion.folder) }
+
   in_use = folders_in_use(catalog, open)
 
   // A favorite keeps its home when it proves to be a greeting.
@@ -41,6 +49,8 @@ fn occasions_in(catalog: Catalog, open: Set<Text>) -> List<Occasion> {
   posts = Timeline.of(catalog.chat, catalog.greetings()).posts
   var members = Map<Text, List<Size>>()
   for at, post in posts {
+    invariant every folder, _ in members { open.has(folder) }
+
     folder = catalog.pictures[post.picture].home.folder() else continue
     if in_use.has(folder) and not left_out.has(post.picture) {
       members.get_or_insert(folder, []).push(at)
@@ -55,6 +65,8 @@ fn occasions_in(catalog: Catalog, open: Set<Text>) -> List<Occasion> {
   late = late_replies(catalog, posts, sendings)
   var found = List<(Size, Occasion)>()
   for folder, all in members {
+    invariant every done in found { open.has(done.1.folder) }
+
     on_time = all.filter(at => not late.has(posts[at].picture))
     dated = if on_time.is_empty() { all } else { on_time }
     (first, last) = (posts[dated[0]], posts[dated[dated.size - 1]])
@@ -94,19 +106,42 @@ fn late_replies(catalog: Catalog, posts: [Post], sendings: Map<Digest, List<Size
   late
 }
 
+pub spec fn is_regrouped(was: Home, now: Home, destinations: Map<Text, Text>) -> Bool {
+  if was is :occasion(from) and destinations.get(from) is some(to) {
+    now is :occasion(folder) and folder == to
+  } else {
+    now == was
+  }
+}
+
 // Changes the home of all that belongs to these folders' occasions, so that a reply to a favorite
 // or to a deleted picture finds the new folder too.
 pub fn regroup(edit catalog: Catalog, destinations: Map<Text, Text>) {
+  claim catalog.has_same_places(old catalog)
+  claim identical(catalog.made_folders, old catalog.made_folders)
+
+  // No occasion is split, and no other home changes.
+  claim every digest, was in old catalog.pictures {
+    is_regrouped(was.home, catalog.home_of(digest), destinations)
+  }
+
   unused = (catalog.pictures.filter_map((_, picture) => picture.gathered_as).max() else 0) + 1
   var numbers = Map<Text, Int>()
   for _, edit picture in catalog.pictures {
+    invariant every digest, was in old catalog.pictures {
+      catalog.pictures.get(digest) is some(now)
+        and if _rest.has(digest) {
+          now.home == was.home
+        } else {
+          is_regrouped(was.home, now.home, destinations)
+        }
+    }
+
     from = picture.home.folder() else continue
     folder = destinations.get(from) else continue
     number = picture.gathered_as else numbers.get_or_insert(from, unused + numbers.size)
     picture.join(OccasionId { folder, gathered_as: number })
   }
 
-  for _, to in destinations {
-    if catalog.made_folders.has(to) { catalog.trip_folders.add(to) }
-  }
+  catalog.trip_folders.add_all(catalog.made_folders.intersection(Set.of(destinations.values())))
 }

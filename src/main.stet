@@ -11,6 +11,7 @@ import ./chat { Digest }
 import ./export { DateOrder, Message }
 import ./mixups
 import ./names
+import ./ownership
 import ./plan { Move, Plan }
 import ./sightings
 import ./survey { TextFile }
@@ -144,6 +145,8 @@ fn sort(path: Path, dates: DateOrder?, is_gathering: Bool, is_dry_run: Bool) -> 
       and every job in jobs { Album.set_time(path: job.path) called }
   }
 
+  claim before plan.make(is_gathering: may_regroup) { may_regroup == is_gathering }
+
   // The catalog only says that a time is set once it has been.
   claim before Catalog.record_time(_, dated, sent, stat) {
     last Album.set_time(_, asked, _, time) returned set
@@ -156,6 +159,7 @@ fn sort(path: Path, dates: DateOrder?, is_gathering: Bool, is_dry_run: Bool) -> 
   var saved = album.load()
   survey = album.survey(saved.files)
   var catalog = copy saved
+  ownership.update_made_folders(edit catalog)
   sightings.hold_taken_files(edit catalog, survey)
   imported = import_exports(edit catalog, survey.texts, dates)
   if catalog.chat.entries.is_empty() {

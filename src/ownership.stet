@@ -7,6 +7,13 @@ import ./titles
 // Forgets the folders that no occasion has any more, since the family may make one of that name. A
 // gather that was cut short still has the folders that it was to empty.
 pub fn update_made_folders(edit catalog: Catalog) {
+  claim identical(catalog, Catalog {
+    ..old catalog,
+    made_folders: catalog.made_folders,
+    trip_folders: catalog.trip_folders,
+    lists_made_folders: true,
+  })
+
   var in_use = Set.of(catalog.pictures.filter_map((_, picture) => picture.home.folder()))
   for _, picture in catalog.pictures {
     if picture.bound_for is not none { in_use.add(names.folder_of(picture.path)) }
@@ -29,9 +36,24 @@ fn guess_made_folders(catalog: Catalog) -> Set<Text> {
   }))
 }
 
+// Whether the program made the folder, it could be read, and all that's in it is a picture that the
+// program sorted there, or a file that it `left_behind` in a move.
+pub spec fn is_open(folder: Str, catalog: Catalog, survey: Survey, left_behind: Set<Text>) -> Bool {
+  catalog.made_folders.has(folder)
+    and not survey.was_skipped(folder)
+    and if survey.contents.get(folder) is some(paths) {
+      every path in paths {
+        left_behind.has(path)
+          or (catalog.picture_at(path) is some(picture) and picture.standing is :sorted)
+      }
+    }
+}
+
 // Returns the folders that a gather may take pictures out of: those that the program made, that
 // could be read, and that hold nothing but what it sorted there or `left_behind` in a move.
 pub fn open_folders(catalog: Catalog, survey: Survey, left_behind: Set<Text>) -> Set<Text> {
+  claim every folder in result { is_open(folder, catalog, survey, left_behind) }
+
   catalog.made_folders.filter(folder => {
     not survey.was_skipped(folder) and (survey.contents.get(folder) else []).all(path => {
       left_behind.has(path) or catalog.is_sorted_at(path)

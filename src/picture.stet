@@ -58,6 +58,8 @@ pub fn Picture.occasion(self) -> OccasionId? {
 }
 
 pub fn Picture.join(edit self, occasion: OccasionId) {
+  claim @home is :occasion(folder) and folder == occasion.folder
+
   @home = :occasion(occasion.folder)
   @gathered_as = occasion.gathered_as
 }

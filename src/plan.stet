@@ -10,7 +10,7 @@ import ./greetings
 import ./homes
 import ./names { Taken }
 import ./ownership
-import ./picture { Dating, OccasionId }
+import ./picture { Dating, OccasionId, Picture }
 import ./replies
 import ./sightings
 import ./survey { File, Survey }
@@ -85,13 +85,21 @@ pub fn make(
   // Each move goes to the folder that was chosen, and is noted before it's made.
   claim every move in result.moves { move.goes_where_it_belongs(catalog) }
 
-  // Nothing is taken out of a folder but a greeting, or what an interrupted move left behind.
+  // Nothing is taken out of a folder but a greeting, or what an interrupted move left behind. Only
+  // a gather takes more, and never from a folder of the family's.
   claim every move in result.moves {
     names.is_at_top(move.from)
       or (old catalog).was_leaving(survey, move.from)
       or (move.reason is :home
         and catalog.picture_at(move.from) is some(picture)
         and picture.home is :greetings)
+      or (is_gathering
+        and ownership.is_open(
+          names.folder_of(move.from),
+          catalog,
+          survey,
+          sightings.half_moved(old catalog, survey),
+        ))
   }
 
   // A new reply has the same home as the picture that it answers, unless either is a greeting.
@@ -107,7 +115,12 @@ pub fn make(
     }
   }
 
-  claim catalog.sorted_pictures_are_home()
+  // A sorted picture's home is the folder that it's in, unless a gather moves it.
+  claim every digest, picture in catalog.pictures {
+    catalog.is_home_if_sorted(digest, picture)
+      or (is_gathering
+        and any move in result.moves { move.from == picture.path and move.reason is :home })
+  }
 
   // Each picture is added once.
   claim keeps_each_once(result.moves, survey.files)
@@ -149,7 +162,6 @@ pub fn make(
     if entry.picture is some(digest) { is_dated(digest, catalog, result.redatings, result.moves) }
   }
 
-  ownership.update_made_folders(edit catalog)
   earlier_greetings = catalog.pictures_in(catalog.greetings_folder)
   settled = catalog.placed_paths()
   left_behind = sightings.half_moved(catalog, survey)
@@ -157,12 +169,7 @@ pub fn make(
   spec sighted = catalog
   var taken = copy survey.taken
   find_homes(edit catalog, survey, earlier_greetings, settled, edit taken)
-  open = if is_gathering { ownership.open_folders(catalog, survey, left_behind) } else { Set() }
-  if is_gathering {
-    gathering.regroup(edit catalog, rehearse(catalog, survey, open))
-  }
-
-  homeward = send_pictures_home(edit catalog, open, is_gathering, edit taken)
+  homeward = move_pictures(edit catalog, survey, left_behind, is_gathering, edit taken)
   spare = left_behind.union(unpacked)
   prove every path in unpacked { spare.has(path) }
   prove every path in spare {
@@ -181,7 +188,7 @@ pub fn make(
   prove catalog.has_same_places(sighted)
   proof places_agree(catalog, sighted)
   prove every move in homeward { adds_no_second_file(move, old catalog, survey) } by {
-    only_a_waiting_picture_leaves_the_top(move, old catalog, sighted, catalog, survey, open)
+    only_a_waiting_picture_leaves_the_top(move, old catalog, sighted, catalog, survey)
   }
 
   prove every move in aside { adds_no_second_file(move, old catalog, survey) }
@@ -341,9 +348,56 @@ fn family_folder(catalog: Catalog, posts: [Post]) -> Text? {
   if count * 2 > posts.size { folder } else { none }
 }
 
+// Sends the pictures home, after regrouping the occasions if this is a gather.
+fn move_pictures(
+  edit catalog: Catalog,
+  survey: Survey,
+  left_behind: Set<Text>,
+  is_gathering: Bool,
+  edit taken: Taken,
+) -> List<Move> {
+  proved require catalog.sorted_pictures_are_home()
+  claim catalog.has_same_places(old catalog)
+  claim catalog.keeps_together(old catalog)
+  claim keeps_each_once(result, catalog.files)
+  claim every move in result {
+    move.reason is :home
+      and move.goes_where_it_belongs(catalog)
+      and catalog.picture_at(move.from) is some(picture)
+      and picture.standing is not :placed
+      and (picture.standing is :waiting
+        or picture.home is :greetings
+        or (is_gathering
+          and ownership.is_open(names.folder_of(move.from), catalog, survey, left_behind)))
+  }
+
+  claim every digest, picture in catalog.pictures {
+    if picture.standing is :waiting and catalog.has_file(digest) {
+      any move in result { move.from == picture.path }
+    }
+  }
+
+  claim every digest, picture in catalog.pictures {
+    catalog.is_home_if_sorted(digest, picture)
+      or (is_gathering and any move in result { move.from == picture.path })
+  }
+
+  if not is_gathering {
+    return send_pictures_home(edit catalog, Set(), is_gathering, edit taken)
+  }
+
+  open = ownership.open_folders(catalog, survey, left_behind)
+  gathering.regroup(edit catalog, rehearse(catalog, survey, open))
+  moves = send_pictures_home(edit catalog, open, is_gathering, edit taken)
+  prove every folder in open { ownership.is_open(folder, catalog, survey, left_behind) }
+  moves
+}
+
 // Returns where a gather sends the occasions in the `open` folders. It tries the run on a copy of
 // the catalog until another gather would do nothing, so that each picture moves once on the disk.
 fn rehearse(catalog: Catalog, survey: Survey, open: Set<Text>) -> Map<Text, Text> {
+  claim every from, _ in result { open.has(from) }
+
   var trial = copy catalog, taken = copy survey.taken, destinations = Map<Text, Text>()
   loop {
     for move in send_pictures_home(edit trial, open, true, edit taken) {
@@ -368,6 +422,7 @@ fn send_pictures_home(
 ) -> List<Move> {
   claim catalog.has_same_places(old catalog)
   claim catalog.greetings_folder == old catalog.greetings_folder
+  claim identical(catalog.made_folders, old catalog.made_folders)
   claim every digest, was in old catalog.pictures { catalog.pictures[digest].home == was.home }
 
   // Only a new picture, a sorted greeting or one that's sorted into an open folder is sent
@@ -390,7 +445,7 @@ fn send_pictures_home(
 
   claim keeps_each_once(result, catalog.files)
   claim every digest, picture in catalog.pictures {
-    if picture.standing is :waiting and catalog.has_file(digest) {
+    if is_due(picture, open) and catalog.has_file(digest) {
       any move in result { move.from == picture.path }
     }
   }
@@ -399,7 +454,7 @@ fn send_pictures_home(
   for digest, edit picture in catalog.pictures {
     invariant keeps_each_once(moves, catalog.files)
     invariant every done, seen in catalog.pictures {
-      if not _rest.has(done) and seen.standing is :waiting and catalog.has_file(done) {
+      if not _rest.has(done) and is_due(seen, open) and catalog.has_file(done) {
         any move in moves { move.from == seen.path }
       }
     }

@@ -16,6 +16,16 @@ pub spec fn Move.goes_where_it_belongs(self, catalog: Catalog) -> Bool {
   }
 }
 
+// Whether the picture is new, or is in an open folder that's no longer its occasion's.
+spec fn is_due(picture: Picture, open: Set<Text>) -> Bool {
+  folder = names.folder_of(picture.path)
+  picture.standing is :waiting
+    or (picture.standing is :sorted
+      and open.has(folder)
+      and picture.home is :occasion(home)
+      and home != folder)
+}
+
 // Whether no file is moved twice, and no two files of one picture stay in sight.
 spec fn keeps_each_once(moves: [Move], files: Map<Text, File>) -> Bool {
   every j, second in moves {
@@ -84,7 +94,6 @@ proof fn only_a_waiting_picture_leaves_the_top(
   sighted: Catalog,
   catalog: Catalog,
   survey: Survey,
-  open: Set<Text>,
 ) {
   require sighted.keeps_track(earlier),
     catalog.has_same_places(sighted),
@@ -93,6 +102,6 @@ proof fn only_a_waiting_picture_leaves_the_top(
     if not earlier.pictures.has(digest) and survey.has_filed(digest) { picture.standing is :placed }
   }
 
-  require catalog.picture_at(move.from) is some(picture) and picture.may_move(open)
+  require catalog.picture_at(move.from) is some(picture) and picture.standing is not :placed
   claim adds_no_second_file(move, earlier, survey)
 }

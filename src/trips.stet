@@ -36,7 +36,19 @@ fn Chain.takes(self, small: Occasion) -> Bool {
     and @members.any(member => member.senders.has(small.first_sender))
 }
 
+// Whether the chain has only these occasions, and is named after the first of its own. It's within
+// its days, which are 21 at most unless it has just one.
+spec fn Chain.is_made_of(self, big: [Occasion]) -> Bool {
+  @members.size > 0
+    and @folder == @members[0].folder
+    and @first_day == day_of(@members[0].first)
+    and (@members.size == 1 or @last_day - @first_day < 21)
+    and every member in @members { big.has(member) and day_of(member.last) <= @last_day }
+}
+
 fn chains_of(big: [Occasion]) -> List<Chain> {
+  claim every chain in result { chain.is_made_of(big) }
+
   var chains = List<Chain>()
   for occasion in big {
     (first_day, last_day) = (day_of(occasion.first), day_of(occasion.last))
@@ -52,18 +64,78 @@ fn chains_of(big: [Occasion]) -> List<Chain> {
   chains
 }
 
+// A big occasion never goes to a month's folder, or to another that began 21 days or more before it
+// ended. A small one only goes once the chat is over 10 hours past it, to its month or a big one.
+spec fn Occasion.may_go_to(
+  self,
+  folder: Text,
+  occasions: [Occasion],
+  last_message: Moment,
+) -> Bool {
+  if @pictures >= 3 or @is_trip {
+    folder == @folder or any first in occasions {
+      first.folder == folder
+        and (first.pictures >= 3 or first.is_trip)
+        and day_of(@last) - day_of(first.first) < 21
+    }
+  } else {
+    last_message - @last > 10h
+      and (folder == names.month_folder(time.date(@first)) or any first in occasions {
+        first.folder == folder and (first.pictures >= 3 or first.is_trip)
+      })
+  }
+}
+
 // Returns where each occasion that's gathered goes, by its folder. A trip's first occasion goes to
 // its own. The occasions have to be in order of their first pictures.
 pub fn destinations(occasions: [Occasion], last_message: Moment) -> Map<Text, Text> {
-  trips = chains_of(occasions.filter(occasion => occasion.is_big()))
-    .filter(chain => chain.last_day - chain.first_day + 1 >= min_trip_days)
+  claim every from, to in result {
+    any occasion in occasions {
+      occasion.folder == from and occasion.may_go_to(to, occasions, last_message)
+    }
+  }
+
+  // No small occasion is left out, once the chat is over 10 hours past it.
+  claim every occasion in occasions {
+    if occasion.pictures < 3 and not occasion.is_trip and last_message - occasion.last > 10h {
+      result.has(occasion.folder)
+    }
+  }
+
+  big = occasions.filter(occasion => occasion.is_big())
+  trips = chains_of(big).filter(chain => chain.last_day - chain.first_day + 1 >= min_trip_days)
+
+  prove every trip in trips {
+    trip.is_made_of(big) and any first in occasions { first == trip.members[0] and first.is_big() }
+  }
 
   var chosen = Map<Text, Text>()
   for trip in trips {
-    for member in trip.members { chosen[member.folder] = trip.folder }
+    invariant every from, to in chosen {
+      any one in occasions {
+        one.folder == from and one.may_go_to(to, occasions, last_message)
+      }
+    }
+
+    for member in trip.members {
+      invariant every from, to in chosen {
+        any one in occasions {
+          one.folder == from and one.may_go_to(to, occasions, last_message)
+        }
+      }
+
+      prove occasions.has(member) and member.may_go_to(trip.folder, occasions, last_message)
+      chosen[member.folder] = trip.folder
+    }
   }
 
   for occasion in occasions {
+    invariant every from, to in chosen {
+      any one in occasions {
+        one.folder == from and one.may_go_to(to, occasions, last_message)
+      }
+    }
+
     if occasion.is_big() or last_message - occasion.last <= party_pause { continue }
     chosen[occasion.folder] = trips.first_where(trip => trip.takes(occasion))?.folder
       else names.month_folder(time.date(occasion.first))
