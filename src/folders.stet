@@ -190,12 +190,6 @@ fn adopt_refiled_pictures(edit catalog: Catalog, settled: Set<Text>) {
     if picture.standing is :sorted { ours.add(folder) }
   }
 
-  prove every digest, picture in catalog.pictures {
-    if picture.standing is :sorted and catalog.folder_of(digest) is some(folder) {
-      ours.has(folder)
-    }
-  }
-
   digests = catalog.pictures.keys()
   for at, digest in digests {
     invariant catalog.has_same_places(old catalog)

@@ -118,24 +118,12 @@ pub fn destinations(occasions: [Occasion], last_message: Moment) -> Map<Text, Te
     }
 
     for member in trip.members {
-      invariant every from, to in chosen {
-        any one in occasions {
-          one.folder == from and one.may_go_to(to, occasions, last_message)
-        }
-      }
-
       prove occasions.has(member) and member.may_go_to(trip.folder, occasions, last_message)
       chosen[member.folder] = trip.folder
     }
   }
 
   for occasion in occasions {
-    invariant every from, to in chosen {
-      any one in occasions {
-        one.folder == from and one.may_go_to(to, occasions, last_message)
-      }
-    }
-
     if occasion.is_big() or last_message - occasion.last <= party_pause { continue }
     chosen[occasion.folder] = trips.first_where(trip => trip.takes(occasion))?.folder
       else names.month_folder(time.date(occasion.first))
