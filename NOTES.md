@@ -98,7 +98,8 @@
 ## Other rules of gathering
 - A folder is ours if we made, renamed or moved it, or it holds anything that we added, renamed or
   edited. Deleting pictures or taking some out doesn't make it ours. An occasion whose folder is
-  ours, has no pictures left, or can't all be read gives no pictures and takes none.
+  ours, has no pictures left, or can't all be read gives no pictures and takes none. A picture that
+  hasn't changed since it was read counts as readable.
 - In an album that an earlier version sorted, a folder counts as one that we made or renamed if the
   program couldn't have chosen its name, or if we placed the first of the pictures last seen in it.
 - An occasion is big if 3 pictures or more belong to it, including late replies, favorites and
