@@ -63,27 +63,24 @@ fn occasions_in(catalog: Catalog, open: Set<Text>) -> List<Occasion> {
   }))
 
   late = late_replies(catalog, posts, sendings)
-  var found = List<(Size, Occasion)>()
+  var found = List<(Size, Occasion)>()  // each with the position of its first post
   for folder, all in members {
     invariant every done in found { open.has(done.1.folder) }
 
     on_time = all.filter(at => not late.has(posts[at].picture))
     dated = if on_time.is_empty() { all } else { on_time }
     (first, last) = (posts[dated[0]], posts[dated[dated.size - 1]])
-    found.push(
-      (
-        dated[0],
-        Occasion {
-          folder,
-          first: first.time,
-          last: last.time,
-          first_sender: senders[first.picture][0],
-          senders: Set.of(all.flat_map(at => senders[posts[at].picture])),
-          pictures: all.size,
-          is_trip: catalog.trip_folders.has(folder),
-        },
-      )
-    )
+    occasion = Occasion {
+      folder,
+      first: first.time,
+      last: last.time,
+      first_sender: senders[first.picture][0],
+      senders: Set.of(all.flat_map(at => senders[posts[at].picture])),
+      pictures: all.size,
+      is_trip: catalog.trip_folders.has(folder),
+    }
+
+    found.push((dated[0], occasion))
   }
 
   found.sorted_by(((position, _)) => position).map(((_, occasion)) => occasion)
@@ -106,7 +103,7 @@ fn late_replies(catalog: Catalog, posts: [Post], sendings: Map<Digest, List<Size
   late
 }
 
-pub spec fn is_regrouped(was: Home, now: Home, destinations: Map<Text, Text>) -> Bool {
+spec fn is_regrouped(was: Home, now: Home, destinations: Map<Text, Text>) -> Bool {
   if was is :occasion(from) and destinations.get(from) is some(to) {
     now is :occasion(folder) and folder == to
   } else {
