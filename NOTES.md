@@ -3,8 +3,8 @@
 ## Open questions
 - **Does a hidden file, such as .DS_Store, make a folder ours?** It does, since we may have added
   it, and gathering can't be undone. Delete it to have that folder gathered.
-- **Has someone who sends a trip's picture again "sent a picture" of the trip?** They have. That also
-  covers one person who has different names in two phones' exports.
+- **Has someone who sends a trip's picture again "sent a picture" of the trip?** They have. That
+  also covers one person who has different names in two phones' exports.
 
 ## Rules that must always hold
 1. No picture of ours is ever deleted or overwritten, even if a run is cut short.
