@@ -31,8 +31,8 @@
 - A message keeps the first file that it was matched with. A different file of that name stays at
   the top, unless a new message names it. That holds even if the first was cut short.
 - A run is refused if two exports that are new in it give one name to messages of different minutes,
-  and the top has both that name and a numbered form of it with other bytes. It's also refused if one
-  of those files can't be read. Two text files with the same bytes are one export.
+  and the top has both that name and a numbered form of it with other bytes. It's also refused if
+  one of those files can't be read. Two text files with the same bytes are one export.
 - If a message's file never came, and its name holds a real date from 2000 to 2099, as 20210619 or
   2021-06-19, it's matched with the picture that had that name in another message, or else with a
   file of that name in a subfolder. That match survives a rename, and one that an earlier version
