@@ -1,13 +1,14 @@
 # Notes
 
 ## Open questions
-- **Does a hidden file, such as .DS_Store, make a folder ours?** It does, since we may have added
-  it, and gathering can't be undone. Delete it to have that folder gathered.
-- **Has someone who sends a trip's picture again "sent a picture" of the trip?** They have. That
-  also covers one person who has different names in two phones' exports.
+- **Should `--clear-copies` delete a copy whose picture we've since deleted or edited?** It doesn't,
+  since that may be the only one, and rule 1 comes first. Each clearing names it and exits with 1,
+  until we take it out or delete it ourselves.
 
 ## Rules that must always hold
-1. No picture of ours is ever deleted or overwritten, even if a run is cut short.
+1. No picture of ours is ever deleted or overwritten, even if a run is cut short. The only files
+   that are deleted are those in `.occasions/copies` whose bytes stay in the album, and only by
+   `--clear-copies`.
 2. A picture that one of us has moved or renamed is never moved again.
 3. What was sorted earlier stays where it is when more arrives, unless it proves to be a greeting.
    Only a run with `--gather` may regroup it.
@@ -15,7 +16,7 @@
    and wherever gathering has put it. The exceptions are a reply that's sent 5 times, which is a
    greeting, and one whose quote or original only comes after it was sorted, which stays in the
    occasion that it was sorted into.
-5. However our exports overlap, each picture is added once.
+5. However our exports overlap, each picture is added once, even after the copies are cleared.
 6. A picture's time is that of the first message that sent it.
 7. A dry run changes nothing, and nor does a run that's refused.
 8. A file that the program filed is never newly matched with a message by an undated name alone.
@@ -23,6 +24,8 @@
    that holds with or without `--gather`.
 10. Gathering never moves a picture that we placed, and regroups nothing out of a folder of ours.
 11. If a gather is cut short, gathering again gives the same album as if it hadn't been.
+12. The numbers that `--clear-copies` prints are those of the files that it really deleted.
+13. Outside `.occasions`, the album ends up the same with or without `--clear-copies`.
 
 ## Other rules
 - Two files are the same picture if their bytes are the same. A recompressed one is another picture.
@@ -100,6 +103,8 @@
   edited. Deleting pictures or taking some out doesn't make it ours. An occasion whose folder is
   ours, has no pictures left, or can't all be read gives no pictures and takes none. A picture that
   hasn't changed since it was read counts as readable.
+- A hidden file, such as `.DS_Store`, makes a folder ours too. Delete it to have that folder
+  gathered.
 - In an album that an earlier version sorted, a folder counts as one that we made or renamed if the
   program couldn't have chosen its name, or if we placed the first of the pictures last seen in it.
 - An occasion is big if 3 pictures or more belong to it, including late replies, favorites and
@@ -113,6 +118,7 @@
   last message. Otherwise it joins the earliest trip that has all its days, and a big occasion with
   a picture from its first sender. Failing that, it goes to its first day's month, as in
   `2021-06 everyday`, even if that folder is ours. It stays while that folder can't be opened.
+- Someone who sends a trip's picture again has sent a picture of that trip.
 - Occasions are judged as they'll be once the run has sorted its new pictures.
 - A later gather treats a trip as one big occasion, however few pictures it has left, and regroups
   nothing that's in a month's folder.
@@ -123,3 +129,16 @@
   to use that folder.
 - A run without `--gather` doesn't finish a gather that was cut short. The next gather does, apart
   from the folders that have become ours.
+
+## Other rules of clearing
+- A file in `.occasions/copies` is an extra copy if a picture in the album has the same bytes,
+  whatever their names. That picture may be at the top, or in any folder that isn't hidden,
+  including `Removed before`. Both are read again for this, so one that's private or still being
+  written doesn't count.
+- All else in that folder is left and named: other files, even several with the same bytes, links,
+  and subfolders with all that's in them. If the folder is itself a link, nothing is cleared.
+- A run that skips some files still clears the rest. A copy that failed to be set aside stays where
+  it is.
+- A dry run names what would be left, and then exits with 1 too. Its numbers suppose that the moves
+  that it prints can be made.
+- Each name of a file that has hard links counts, with its full size.
