@@ -1,4 +1,6 @@
 // The album's folder on the disk. This is the only module that reads or changes files.
+part album_copies
+
 import cores
 import file_details
 import io
@@ -8,6 +10,7 @@ import time
 import zone { LocalTime, Zone }
 import ./catalog { Catalog }
 import ./chat { Digest }
+import ./clearing { Clearing, Extra }
 import ./names
 import ./plan { Move }
 import ./survey { File, Survey, TextFile }

@@ -8,6 +8,7 @@ import printf
 import ./album { Album }
 import ./catalog { Catalog }
 import ./chat { Digest }
+import ./clearing { Clearing }
 import ./export { DateOrder, Message }
 import ./mixups
 import ./names
@@ -16,14 +17,15 @@ import ./plan { Move, Plan }
 import ./sightings
 import ./survey { TextFile }
 
-// No picture is deleted or overwritten: none of these calls can do that but `save`, and all that's
-// saved is the catalog.
+// No picture is deleted or overwritten: none of these calls can do that but `save` and `remove`.
+// All that's saved is the catalog, and all that's removed is an extra copy.
 claim never uses files except [
   files.read,
   io.Folder.open_to_edit,
   io.Folder.lock,
   io.Folder.make_folders,
   io.Folder.rename_new,
+  io.Folder.remove,
   io.Folder.remove_folder_if_empty,
   io.Folder.sync_all,
   io.Folder.save,
@@ -72,13 +74,18 @@ claim before Album.save(_, catalog, _) {
 // export of the messages.
 data Options {
   folder: cli.File,
-  gather: Bool,       // also regroup the occasions into trips, and a folder for each month
-  dry_run: Bool,      // print the moves, and change nothing
-  dates: DateOrder?,  // how to read a date such as 3/4/21, if an export doesn't show that
+  gather: Bool,        // also regroup the occasions into trips, and a folder for each month
+  clear_copies: Bool,  // then delete the extra copies in .occasions/copies
+  dry_run: Bool,       // print the moves, and change nothing
+  dates: DateOrder?,   // how to read a date such as 3/4/21, if an export doesn't show that
 }
 
 Options is cli.Cli {
-  folder as "FOLDER", gather as "--gather", dry_run as "-n --dry-run", dates as "--dates"
+  folder as "FOLDER",
+  gather as "--gather",
+  clear_copies as "--clear-copies",
+  dry_run as "-n --dry-run",
+  dates as "--dates"
 }
 
 type Refusal = no_export | ambiguous_dates(file: Text) | mixed_up(file: Text)
@@ -95,7 +102,17 @@ Refusal is Shown {
   }
 }
 
-data Outcome { moves: List<Move>, unsent: Int, problems: List<io.Error> }
+data Outcome { moves: List<Move>, unsent: Int, cleared: Clearing?, problems: List<io.Error> }
+
+fn Outcome.kept(self) -> List<Text> { @cleared?.kept else [] }
+
+data OnlyCopy { path: Text }
+
+OnlyCopy is Shown {
+  fn text(self) -> LogLine {
+    "{@path}: may be the only copy, since no readable picture in the album is the same"
+  }
+}
 
 // The exports that are new in this run, each with its messages that send a picture.
 data Imported { exports: Map<Digest, List<Message>> = Map(), attachments: Set<Text> = Set() }
@@ -127,11 +144,18 @@ fn import_exports(edit catalog: Catalog, texts: [TextFile], dates: DateOrder?) -
 
 fn count_set_aside(moves: [Move]) -> Int { moves.count(move => move.reason is not :home) }
 
-fn sort(path: Path, dates: DateOrder?, is_gathering: Bool, is_dry_run: Bool) -> Outcome {
+fn sort(
+  path: Path,
+  dates: DateOrder?,
+  is_gathering: Bool,
+  is_clearing: Bool,
+  is_dry_run: Bool,
+) -> Outcome {
   // Neither a dry run nor one that's refused changes anything.
   claim if is_dry_run or fails Refusal(_) {
     io.Folder.make_folders never called
       and io.Folder.rename_new never called
+      and io.Folder.remove never called
       and io.Folder.remove_folder_if_empty never called
       and io.Folder.save never called
       and file_details.set_metadata never called
@@ -174,7 +198,8 @@ fn sort(path: Path, dates: DateOrder?, is_gathering: Bool, is_dry_run: Bool) -> 
   just_shown = Set.of(imported.exports.values().flat_map(messages => messages))
   work = plan.make(edit catalog, survey, just_sent: imported.attachments, just_shown, is_gathering)
   if is_dry_run {
-    return Outcome { moves: work.moves, unsent: work.unsent, problems: album.problems }
+    cleared = if is_clearing { album.find_copies(survey.files, unmade: work.moves) } else { none }
+    return Outcome { moves: work.moves, unsent: work.unsent, cleared, problems: album.problems }
   }
 
   // A gather also removes the folders that one before it had emptied when it was cut short.
@@ -223,16 +248,22 @@ fn sort(path: Path, dates: DateOrder?, is_gathering: Bool, is_dry_run: Bool) -> 
   }
 
   if catalog != saved { album.save(catalog, previous: saved) }
-  Outcome { moves, unsent: work.unsent, problems: album.problems }
+
+  // This comes last, since saving the catalog syncs the pictures whose copies are to be deleted.
+  cleared = if is_clearing { album.delete_copies(album.find_copies(catalog.files)) } else { none }
+  Outcome { moves, unsent: work.unsent, cleared, problems: album.problems }
 }
 
-fn print(outcome: Outcome) {
+fn print(outcome: Outcome, is_dry_run: Bool) {
   for move in outcome.moves {
     Console.print(printf.replace_control_chars("{move.from} -> {move.to}"))
   }
 
   copies = outcome.moves.count(move => move.reason is :extra_copy)
-  if copies > 0 {
+  if outcome.cleared is some(cleared) {
+    state = if is_dry_run { "to clear" } else { "cleared" }
+    Console.print("Extra copies {state}: {cleared.extras.size} ({cleared.bytes()} bytes)")
+  } else if copies > 0 {
     Console.print("Extra copies in {names.copies_folder}, which you can delete: {copies} more")
   }
 
@@ -241,15 +272,22 @@ fn print(outcome: Outcome) {
   }
 
   for problem in outcome.problems { io.print_error("occasions: {problem}") }
+  for path in outcome.kept() { io.print_error("occasions: {OnlyCopy { path }}") }
 }
 
-// Exits with 1 if some files were skipped, and with 2 if the run couldn't go on.
+// Exits with 1 if some files were skipped or not cleared, and with 2 if the run couldn't go on.
 fn main() -> u8 {
   options = cli.read<Options>("occasions") catch e { return cli.report(e) }
-  outcome = sort(options.folder.path(), options.dates, options.gather, options.dry_run) catch e {
+  outcome = sort(
+    options.folder.path(),
+    options.dates,
+    is_gathering: options.gather,
+    is_clearing: options.clear_copies,
+    is_dry_run: options.dry_run,
+  ) catch e {
     return io.report(2, "occasions: {e}")
   }
 
-  print(outcome)
-  if outcome.problems.is_empty() { 0 } else { 1 }
+  print(outcome, options.dry_run)
+  if outcome.problems.is_empty() and outcome.kept().is_empty() { 0 } else { 1 }
 }
