@@ -5,8 +5,9 @@ import cores
 import file_details
 import io
 import sha256
-import system { FileTime }
+import system { FileTime, FsError }
 import time
+import unix { FileControl }
 import zone { LocalTime, Zone }
 import ./catalog { Catalog }
 import ./chat { Digest }

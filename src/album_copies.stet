@@ -18,7 +18,22 @@ pub fn Album.find_copies(edit self, files: Map<Text, File>, unmade: [Move] = [])
   leaving = Set.of(arriving.map(move => move.from))
   likely = files.filter((path, file) => wanted.has(file.digest) and not leaving.has(path))
   (pictures, _) = read_afresh(@folder, Map.of(likely.keys(), path => (path, path)))
-  clearing.choose(copies, pictures)
+  chosen = clearing.choose(copies, pictures)
+
+  // This is asked beforehand, so that a dry run doesn't count what the real one couldn't delete.
+  if write_refusal(@folder) is some(reason) {
+    @problems.extend(chosen.extras.map(extra => @folder.error(extra.path, reason)))
+    return Clearing { kept: chosen.kept }
+  }
+
+  chosen
+}
+
+// Returns why the copies' folder can't be changed, if the system says that it can't.
+fn write_refusal(folder: io.Folder) -> FsError? {
+  copies = folder.subfolder(names.copies_folder) catch _ { return none }
+  answer = FileControl.check_write_access_in(copies.handle, "", false)
+  if answer is :failed(reason) and reason is :denied | :read_only { reason } else { none }
 }
 
 fn list_copies(folder: io.Folder) -> Map<Text, Text> {
@@ -45,6 +60,8 @@ type Rereading = read(File) | failed(io.Error)
 fn reread(folder: io.Folder, path: Str) -> Rereading {
   found = folder.stat(path) catch failure { return :failed(failure) }
   stat = found else return :failed(folder.error(path, :missing))
+  if stat.kind is :folder { return :failed(folder.error(path, :is_folder)) }
+  if stat.kind is :link { return :failed(folder.error(path, :link)) }
   if stat.kind is not :file { return :failed(folder.error(path, :not_file)) }
   match read_picture(folder, path) {
     :read(digest) => :read(File { digest, stat })
@@ -87,4 +104,17 @@ fn delete_copy(folder: io.Folder, extra: Extra) -> Bool {
   if stat != extra.file.stat { fail folder.error(extra.path, :changed) }
   folder.remove(extra.path, durable: false)
   true
+}
+
+// A file that wasn't cleared. Its path begins with the album's, like those of the `problems`.
+pub data OnlyCopy { path: Text }
+
+pub OnlyCopy is Shown {
+  fn text(self) -> LogLine {
+    "{@path}: it may be the only copy, since no readable picture in the album is the same"
+  }
+}
+
+pub fn Album.only_copies(self, cleared: Clearing?) -> List<OnlyCopy> {
+  (cleared?.kept else []).map(path => OnlyCopy { path: @folder.name_of(path) })
 }

@@ -1,6 +1,12 @@
 // These tests run the real main with --clear-copies, on a simulated machine.
-import server/scenarios { CommandResult, run_command, write_file }
-import ./family { snapshot, with_tool }
+import file_details
+import io
+import server/scenarios {
+  CommandResult, main_host, read_file, remove_file, run_command, write_file,
+}
+import ./family {
+  copies, in_album, move, pictures, snapshot, sort_album, unpack, while_private, with_tool,
+}
 
 fn has_copies_folder() -> Bool { snapshot().1.has(".occasions/copies") }
 
@@ -112,5 +118,195 @@ test "a gather clears too, and says so before the line about what's left at the 
 test "the help describes clearing" with scenarios {
   with_tool(() => {
     expect run_command("--help").stdout.contains("--clear-copies  then delete the extra copies")
+  })
+}
+
+const picnic: List<Str> = ["1 10:00 Ana: [lake.jpg] | picnic", "1 10:05 Ben: [swans.jpg]"]
+const lake = "2021-06-01 picnic/lake.jpg"
+
+fn set_picnic_aside() {
+  for _ in 0..2 {
+    unpack(picnic)
+    sort_album()
+  }
+}
+
+// Returns what the run did. A dry run has to change nothing, and to say the same.
+fn clear() -> CommandResult {
+  before = snapshot()
+  preview = run_command("a --clear-copies --dry-run")
+  expect snapshot() == before
+  result = run_command("a --clear-copies")
+  expect preview == CommandResult { ..result, stdout: result.stdout.replace("cleared", "to clear") }
+  result
+}
+
+fn complaint(name: Str, reason: Str) -> Text {
+  "occasions: \"a/.occasions/copies/{name}\": {reason}\n"
+}
+
+const only_copy = "it may be the only copy, since no readable picture in the album is the same"
+
+type Loss = deleted | hidden | edited | edited_with_same_time | replaced_by_link | moved_into_copies
+
+test "the only copy of a picture is left and named, and the rest are cleared" with scenarios {
+  with_tool(() => {
+    set_picnic_aside()
+    match each(Loss.all) {
+      :deleted => remove_file("a/{lake}")
+      :hidden => move(lake, ".trash/lake.jpg")
+      :edited => write_file("a/{lake}", "cropped")
+      :edited_with_same_time => main_host().run_function(() => {
+        before = io.stat(in_album(lake)) else panic("it was sorted")
+        io.open_to_write(in_album(lake)).write_at(0, "f")
+        file_details.set_times(in_album(lake), before.modified, before.modified)
+        expect io.stat(in_album(lake)) == before
+      })
+      :replaced_by_link => main_host().run_function(() => {
+        io.remove(in_album(lake))
+        file_details.make_symlink("../.occasions/copies/lake.jpg", in_album(lake))
+      })
+      :moved_into_copies => move(lake, ".occasions/copies/lake.jpg")
+    }
+
+    expect clear() == CommandResult {
+      exit_code: 1,
+      stdout: "Extra copies cleared: 1 (5 bytes)\n",
+      stderr: complaint("lake.jpg", only_copy),
+    }
+
+    expect copies() == ["lake.jpg"] and read_file("a/.occasions/copies/lake.jpg") == "lake"
+  })
+}
+
+test "all the copies of a deleted picture stay, until an export brings it back" with scenarios {
+  with_tool(() => {
+    set_picnic_aside()
+    set_picnic_aside()
+    remove_file("a/{lake}")
+    expect clear().stdout == "Extra copies cleared: 3 (15 bytes)\n"
+    expect copies() == ["lake (2).jpg", "lake (3).jpg", "lake.jpg"]
+    unpack(picnic + ["9 10:00 Cy: [lake~2.jpg]"])
+    expect clear() == CommandResult {
+      stdout: """
+        lake.jpg -> Removed before/lake.jpg
+        lake~2.jpg -> .occasions/copies/lake~2.jpg
+        swans.jpg -> .occasions/copies/swans.jpg
+        Extra copies cleared: 5 (21 bytes)
+
+        """,
+    }
+
+    expect pictures() == ["2021-06-01 picnic/swans.jpg", "Removed before/lake.jpg"]
+  })
+}
+
+test "a copy is cleared wherever the family has put its picture" with scenarios {
+  with_tool(() => {
+    set_picnic_aside()
+    move(lake, each("Best/2021/mine.jpg", "mine.jpg", "lake.jpg"))
+    expect clear() == CommandResult { stdout: "Extra copies cleared: 2 (9 bytes)\n" }
+    expect pictures().size == 2 and not has_copies_folder()
+  })
+}
+
+test "copies stay for as long as their pictures can't be read" with scenarios {
+  with_tool(() => {
+    set_picnic_aside()
+    move("2021-06-01 picnic/swans.jpg", "Best/swans.jpg")
+    while_private(each(lake, "2021-06-01 picnic"), () => {
+      result = run_command("a --clear-copies")
+      expect result.exit_code == 1 and result.stdout == "Extra copies cleared: 1 (5 bytes)\n"
+      expect result.stderr.ends_with(complaint("lake.jpg", only_copy))
+    })
+
+    expect clear() == CommandResult { stdout: "Extra copies cleared: 1 (4 bytes)\n" }
+  })
+}
+
+test "whatever else is in the copies' folder is left and named" with scenarios {
+  with_tool(() => {
+    set_picnic_aside()
+    write_file("a/.occasions/copies/.DS_Store", "")
+    write_file("a/.occasions/copies/scan.jpg", "passport")
+    write_file("a/.occasions/copies/keep/lake.jpg", "lake")
+    write_file("a/.occasions/copies/private.jpg", "lake")
+    main_host().run_function(() => {
+      file_details.make_symlink("../../2021-06-01 picnic/lake.jpg", "a/.occasions/copies/link.jpg")
+      file_details.make_pipe("a/.occasions/copies/pipe.jpg", 0o644)
+      file_details.chmod("a/.occasions/copies/private.jpg", 0)
+    })
+
+    expect clear() == CommandResult {
+      exit_code: 1,
+      stdout: "Extra copies cleared: 2 (9 bytes)\n",
+      stderr: complaint("keep", "it's a folder")
+        + complaint("link.jpg", "it's a symbolic link, which isn't followed")
+        + complaint("pipe.jpg", "it's a pipe, a socket or a device that can't be used here")
+        + complaint("private.jpg", "access is denied")
+        + complaint(".DS_Store", only_copy)
+        + complaint("scan.jpg", only_copy),
+    }
+
+    expect copies() == [".DS_Store", "keep", "link.jpg", "pipe.jpg", "private.jpg", "scan.jpg"]
+    expect read_file("a/.occasions/copies/keep/lake.jpg") == "lake"
+  })
+}
+
+type StandIn = link | file | private_folder
+
+test "nothing is cleared if the copies' folder can't be opened" with scenarios {
+  with_tool(() => {
+    unpack(picnic)
+    sort_album()
+    (stand_in, at) = (each(StandIn.all), in_album(".occasions/copies"))
+    main_host().run_function(() => match stand_in {
+      :link => file_details.make_symlink("../2021-06-01 picnic", at)
+      :file => io.save(at, "lake")
+      :private_folder => file_details.make_folder(at, 0)
+    })
+
+    result = run_command("a --clear-copies")
+    expect result.exit_code == 1 and result.stdout == "Extra copies cleared: 0 (0 bytes)\n"
+    expect result.stderr.lines().size == 1 and result.stderr.contains(".occasions/copies")
+    expect pictures().size == 2
+  })
+}
+
+test "no copy is counted in a folder that can't be changed, even by a dry run" with scenarios {
+  with_tool(() => {
+    set_picnic_aside()
+    main_host().run_function(() => file_details.chmod("a/.occasions/copies", 0o555))
+    expect clear() == CommandResult {
+      exit_code: 1,
+      stdout: "Extra copies cleared: 0 (0 bytes)\n",
+      stderr: ["lake.jpg", "swans.jpg"].map(name => complaint(name, "access is denied")).join(""),
+    }
+
+    unpack(picnic)
+    expect run_command("a --clear-copies -n").stdout.ends_with("to clear: 0 (0 bytes)\n")
+    expect run_command("a --clear-copies").stdout == "Extra copies cleared: 0 (0 bytes)\n"
+    expect copies() == ["lake.jpg", "swans.jpg"]
+  })
+}
+
+test "an empty copies' folder is removed, but only by clearing" with scenarios {
+  with_tool(() => {
+    set_picnic_aside()
+    for name in copies() { remove_file("a/.occasions/copies/{name}") }
+    sort_album()
+    expect has_copies_folder()
+    expect clear() == CommandResult { stdout: "Extra copies cleared: 0 (0 bytes)\n" }
+    expect not has_copies_folder()
+  })
+}
+
+test "a copy that's a hard link to its picture is cleared" with scenarios {
+  with_tool(() => {
+    unpack(picnic)
+    main_host().run_function(() => file_details.make_hard_link("a/lake.jpg", "a/lake (1).jpg"))
+    result = clear()
+    expect result.exit_code == 0 and result.stdout.ends_with("cleared: 1 (4 bytes)\n")
+    expect read_file("a/{lake}") == "lake"
   })
 }

@@ -58,6 +58,13 @@ pub fn pictures() -> List<Text> {
   entries.map(entry => entry.name).filter(name => name.ends_with(".jpg"))
 }
 
+// The names of all that's in the copies' folder.
+pub fn copies() -> List<Text> {
+  main_host().run_function(() => {
+    io.list_names(in_album(names.copies_folder)) catch io.Error { reason: :missing, .. } { [] }
+  })
+}
+
 pub fn in_album(path: Str) -> Path {
   album: Path = "a"
   album.inside(path) else panic("not a path")

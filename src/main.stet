@@ -5,7 +5,8 @@ import cli
 import file_details
 import io
 import printf
-import ./album { Album }
+import unix { FileControl }
+import ./album { Album, OnlyCopy }
 import ./catalog { Catalog }
 import ./chat { Digest }
 import ./clearing { Clearing }
@@ -30,6 +31,7 @@ claim never uses files except [
   io.Folder.sync_all,
   io.Folder.save,
   file_details.set_metadata,
+  FileControl.check_write_access_in,
 ]
 
 claim before io.Folder.save(_, path, _, _, _) { path == ".occasions/catalog" }
@@ -102,16 +104,17 @@ Refusal is Shown {
   }
 }
 
-data Outcome { moves: List<Move>, unsent: Int, cleared: Clearing?, problems: List<io.Error> }
+data Outcome {
+  moves: List<Move>,
+  unsent: Int,
+  cleared: Clearing?,
+  problems: List<io.Error>,
+  only_copies: List<OnlyCopy>,
+}
 
-fn Outcome.kept(self) -> List<Text> { @cleared?.kept else [] }
-
-data OnlyCopy { path: Text }
-
-OnlyCopy is Shown {
-  fn text(self) -> LogLine {
-    "{@path}: may be the only copy, since no readable picture in the album is the same"
-  }
+fn Outcome.of(album: Album, moves: [Move], unsent: Int, cleared: Clearing?) -> Outcome {
+  only_copies = album.only_copies(cleared)
+  Outcome { moves, unsent, cleared, problems: album.problems, only_copies }
 }
 
 // The exports that are new in this run, each with its messages that send a picture.
@@ -199,7 +202,7 @@ fn sort(
   work = plan.make(edit catalog, survey, just_sent: imported.attachments, just_shown, is_gathering)
   if is_dry_run {
     cleared = if is_clearing { album.find_copies(survey.files, unmade: work.moves) } else { none }
-    return Outcome { moves: work.moves, unsent: work.unsent, cleared, problems: album.problems }
+    return Outcome.of(album, work.moves, work.unsent, cleared)
   }
 
   // A gather also removes the folders that one before it had emptied when it was cut short.
@@ -251,7 +254,7 @@ fn sort(
 
   // This comes last, since saving the catalog syncs the pictures whose copies are to be deleted.
   cleared = if is_clearing { album.delete_copies(album.find_copies(catalog.files)) } else { none }
-  Outcome { moves, unsent: work.unsent, cleared, problems: album.problems }
+  Outcome.of(album, moves, work.unsent, cleared)
 }
 
 fn print(outcome: Outcome, is_dry_run: Bool) {
@@ -272,7 +275,7 @@ fn print(outcome: Outcome, is_dry_run: Bool) {
   }
 
   for problem in outcome.problems { io.print_error("occasions: {problem}") }
-  for path in outcome.kept() { io.print_error("occasions: {OnlyCopy { path }}") }
+  for file in outcome.only_copies { io.print_error("occasions: {file}") }
 }
 
 // Exits with 1 if some files were skipped or not cleared, and with 2 if the run couldn't go on.
@@ -289,5 +292,5 @@ fn main() -> u8 {
   }
 
   print(outcome, options.dry_run)
-  if outcome.problems.is_empty() and outcome.kept().is_empty() { 0 } else { 1 }
+  if outcome.problems.is_empty() and outcome.only_copies.is_empty() { 0 } else { 1 }
 }
