@@ -3,10 +3,11 @@ import file_details
 import io
 import sim
 import server/scenarios {
-  CommandResult, check_concurrent, main_host, power_loss, remove_file, run_command, write_file,
+  CommandResult, check_concurrent, main_host, power_loss, read_file, remove_file, run_command,
+  write_file,
 }
 import ./family {
-  folders, gather, in_album, move, pictures, sort_album, time_of, unpack, with_tool,
+  copies, folders, gather, in_album, move, pictures, sort_album, time_of, unpack, with_tool,
 }
 import ./samples { export_of }
 
@@ -404,5 +405,60 @@ test "a gather's half-done move doesn't make a folder the family's" with scenari
     _ = gather()
     expect pictures() == ["2021-06 everyday/a.jpg", "2021-06 everyday/b.jpg"]
     expect folders() == ["2021-06 everyday"]
+  })
+}
+
+// Leaves a clearing with an old copy, a new one, the only copy of a deleted picture, copies of a
+// picture that's coming back, and one whose picture a person has just written and not synced.
+fn prepare_clearing() {
+  unpack(["1 10:00 Ana: [a.jpg] | picnic", "1 10:01 Ana: [back.jpg]", "1 10:02 Ana: [deleted.jpg]"])
+  for name in ["a", "back", "deleted"] { write_file("a/{name} (1).jpg", name) }
+  sort_album()
+  for name in ["a", "back", "deleted"] { move("2021-06-01 picnic/{name}.jpg", ".trash/{name}") }
+  unpack(["1 10:01 Ana: [back.jpg]", "5 18:00 Ben: [fresh.jpg] | gig", "5 18:01 Cy: [fresh~2.jpg]"])
+  main_host().run_function(() => {
+    io.sync_tree("a")
+    io.make_folders("a/Best", durable: false)
+    io.save("a/Best/a.jpg", "a", durable: false)
+  })
+}
+
+// What each picture's file holds, in the album or among the copies.
+fn all_contents() -> List<Text> {
+  (pictures() + copies().map(name => ".occasions/copies/{name}")).map(
+    path => read_file("a/{path}") else panic("it was just listed")
+  )
+}
+
+fn expect_true_numbers(result: CommandResult, before: [Text]) {
+  after = all_contents()
+  bytes = before.sum(text => text.size) - after.sum(text => text.size)
+  expect result.stdout.contains("cleared: {before.size - after.size} ({bytes} bytes)\n")
+}
+
+test "whatever fails, clearing loses no picture, and counts just what it deleted" with scenarios {
+  set_time_limit(120s)
+  with_tool(() => {
+    prepare_clearing()
+    before = all_contents()
+    result = simulate(() => run_command("a --clear-copies"))
+    if result.exit_code is 0 | 1 { expect_true_numbers(result, before) }
+    power_loss()
+    expect Set.of(all_contents()).has_all(Set.of(before))
+
+    // A power cut may have undone the person's unsynced file, so it's put back.
+    write_file("a/Best/a.jpg", "a")
+    expect run_command("a --clear-copies").exit_code == 1
+    expect copies() == ["deleted (1).jpg"]
+    expect pictures() == ["2021-06-05 gig/fresh.jpg", "Best/a.jpg", "Removed before/back.jpg"]
+  })
+}
+
+test "two clearings at once, or one and a plain run, act as if one came after the other"
+    with scenarios {
+  set_time_limit(120s)
+  with_tool(() => {
+    prepare_clearing()
+    check_concurrent("a --clear-copies", each("a --clear-copies", "a"))
   })
 }
