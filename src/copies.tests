@@ -5,7 +5,7 @@ import server/scenarios {
   CommandResult, main_host, read_file, remove_file, run_command, write_file,
 }
 import ./family {
-  copies, in_album, move, pictures, snapshot, sort_album, unpack, while_private, with_tool,
+  clear, copies, in_album, move, pictures, snapshot, sort_album, unpack, while_private, with_tool,
 }
 
 fn has_copies_folder() -> Bool { snapshot().1.has(".occasions/copies") }
@@ -129,16 +129,6 @@ fn set_picnic_aside() {
     unpack(picnic)
     sort_album()
   }
-}
-
-// Returns what the run did. A dry run has to change nothing, and to say the same.
-fn clear() -> CommandResult {
-  before = snapshot()
-  preview = run_command("a --clear-copies --dry-run")
-  expect snapshot() == before
-  result = run_command("a --clear-copies")
-  expect preview == CommandResult { ..result, stdout: result.stdout.replace("cleared", "to clear") }
-  result
 }
 
 fn complaint(name: Str, reason: Str) -> Text {

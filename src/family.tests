@@ -2,7 +2,7 @@
 import file_details
 import io
 import system { FileTime }
-import server/scenarios { main_host, run_command, write_file }
+import server/scenarios { CommandResult, main_host, run_command, write_file }
 import ./export
 import ./main as tool
 import ./names
@@ -42,6 +42,16 @@ pub fn gather() -> Text {
   }
 
   result.stdout
+}
+
+// Returns what a clearing did. A dry run has to change nothing, and to say the same.
+pub fn clear(options: Str = "") -> CommandResult {
+  before = snapshot()
+  preview = run_command("a --clear-copies --dry-run{options}")
+  expect snapshot() == before
+  result = run_command("a --clear-copies{options}")
+  expect preview == CommandResult { ..result, stdout: result.stdout.replace("cleared", "to clear") }
+  result
 }
 
 // The album's subfolders, without the hidden ones.
