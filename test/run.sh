@@ -52,3 +52,17 @@ echo late > restored/late.jpg
 "$PROGRAM" restored > out
 test -f "$renamed/late.jpg"
 expect_equal "$("$PROGRAM" restored)" ''
+
+# A copy that's still being written isn't cleared, and nor is one whose picture is.
+echo lake > album/lake.jpg
+cp "$occasion/slow.jpg" album/slow.jpg
+"$PROGRAM" album > out
+exec 3>> album/.occasions/copies/lake.jpg 4>> "$occasion/slow.jpg"
+code=0
+"$PROGRAM" --clear-copies album > out 2> err || code=$?
+expect_equal "$code: $(cat out)" '1: Extra copies cleared: 0 (0 bytes)'
+grep -q copies/lake.jpg err
+grep -q copies/slow.jpg err
+exec 3>&- 4>&-
+expect_equal "$("$PROGRAM" --clear-copies album)" 'Extra copies cleared: 2 (28 bytes)'
+test ! -e album/.occasions/copies

@@ -1,5 +1,6 @@
 #!/usr/bin/env python3
-"""Sorts ten years of a busy chat with the built program, and then an overlapping export of it."""
+"""Sorts ten years of a busy chat with the built program, then an overlapping export of it, and
+clears the extra copies."""
 import datetime
 import os
 import pathlib
@@ -47,10 +48,12 @@ def import_days(start, end):
     run(f"{len(chosen)} messages")
 
 
-def run(what):
+def run(what, *options):
     started = time.monotonic()
-    subprocess.run([os.environ["PROGRAM"], ALBUM], check=True, stdout=subprocess.DEVNULL)
+    command = [os.environ["PROGRAM"], *options, ALBUM]
+    printed = subprocess.run(command, check=True, stdout=subprocess.PIPE, text=True).stdout
     print(f"{what}: {time.monotonic() - started:.1f} s")
+    return printed
 
 
 def pictures():
@@ -73,3 +76,11 @@ belongings = {(contents.split()[0], path.parent.name) for contents, path in afte
 assert ("greetings", "Greetings") in belongings
 assert len(belongings) == len(first_pictures) + 1, "an occasion was split"
 assert len({folder for _, folder in belongings}) == len(belongings), "occasions were mixed"
+
+sizes = [path.stat().st_size for path in (ALBUM / ".occasions/copies").iterdir()]
+numbers = f"{len(sizes)} ({sum(sizes)} bytes)\n"
+assert run("counting copies", "--clear-copies", "-n") == f"Extra copies to clear: {numbers}"
+assert run(f"clearing {len(sizes)} copies", "--clear-copies") == f"Extra copies cleared: {numbers}"
+assert not (ALBUM / ".occasions/copies").exists() and pictures() == after
+import_days(0, DAYS // 10)
+assert pictures() == after
