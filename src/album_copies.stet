@@ -71,6 +71,15 @@ fn reread(folder: io.Folder, path: Str) -> Rereading {
 
 // Deletes the extra copies, and then their folder if it's empty. Returns what was really done.
 pub fn Album.delete_copies(edit self, chosen: Clearing) -> Clearing {
+  // A file is counted just if it was removed.
+  claim every extra in result.extras {
+    chosen.extras.has(extra) and io.Folder.remove(path: extra.path) returned _
+  }
+
+  claim every io.Folder.remove(_, path, _) returned _ {
+    any extra in result.extras { extra.path == path }
+  }
+
   var done = Clearing { kept: chosen.kept }
   for extra in chosen.extras {
     if not has_original(@folder, extra) {
@@ -95,11 +104,21 @@ pub fn Album.delete_copies(edit self, chosen: Clearing) -> Clearing {
 }
 
 fn has_original(folder: io.Folder, extra: Extra) -> Bool {
+  claim if result {
+    last io.Folder.stat(_, path) returned stat
+      and path == extra.original_path
+      and stat == extra.original.stat
+  }
+
   (folder.stat(extra.original_path) catch _ { return false }) == extra.original.stat
 }
 
 // Returns false if a person has taken the file away.
 fn delete_copy(folder: io.Folder, extra: Extra) -> Bool {
+  claim before io.Folder.remove(_, path, _) {
+    last io.Folder.stat(_, checked) returned seen and checked == path and seen == extra.file.stat
+  }
+
   stat = folder.stat(extra.path) else return false
   if stat != extra.file.stat { fail folder.error(extra.path, :changed) }
   folder.remove(extra.path, durable: false)

@@ -36,6 +36,24 @@ claim never uses files except [
 
 claim before io.Folder.save(_, path, _, _, _) { path == ".occasions/catalog" }
 
+// A file is only deleted if it's in the copies' folder, and a picture in the album was read to have
+// the same bytes. That picture has just been seen to be unchanged.
+claim before io.Folder.remove(_, path, _) {
+  last clearing.choose returned chosen
+    and last album.has_original(_, extra) returned true
+    and chosen.extras.has(extra)
+    and extra.path == path
+    and extra.is_spare()
+}
+
+claim never uses io.Folder.remove except [album.delete_copy]
+claim never uses album.delete_copy except [Album.delete_copies]
+
+// Clearing comes after all the other work, so it can't affect that.
+claim before Album.move_all { Album.find_copies never called }
+claim before Album.set_time { Album.find_copies never called }
+claim before Album.save { Album.find_copies never called }
+
 // The only file that's ever moved is one that the survey found where we had left it, or at the top
 // with neither the time nor the inode that its picture had in the album, or else a new file at the
 // top that a new export names, and whose picture is still in its place.
@@ -162,6 +180,15 @@ fn sort(
       and io.Folder.remove_folder_if_empty never called
       and io.Folder.save never called
       and file_details.set_metadata never called
+  }
+
+  claim if not is_clearing { io.Folder.remove never called }
+
+  // What's reported as cleared is what was deleted.
+  claim if succeeds and is_clearing and not is_dry_run {
+    Album.delete_copies.calls.size <= 1
+      and last Album.delete_copies returned done
+      and result.cleared == done
   }
 
   // Unless the run fails, all the planned times and moves are passed on to be made.
