@@ -142,3 +142,5 @@
 - A dry run names what would be left, and then exits with 1 too. Its numbers suppose that the moves
   that it prints can be made.
 - Each name of a file that has hard links counts, with its full size.
+- If the disk fails to sync the deletions, they're still counted, and the folder is named. A power
+  cut may then bring those copies back.

@@ -430,20 +430,36 @@ fn all_contents() -> List<Text> {
   )
 }
 
-fn expect_true_numbers(result: CommandResult, before: [Text]) {
-  after = all_contents()
-  bytes = before.sum(text => text.size) - after.sum(text => text.size)
-  expect result.stdout.contains("cleared: {before.size - after.size} ({bytes} bytes)\n")
+// This looks straight at the disk, so it meets no faults.
+fn picture_sizes() -> List<Int> {
+  main_host().edit_disk(disk => disk.files).filter_map((path, contents) => {
+    if path.ends_with(".jpg") { contents.size } else { none }
+  })
+}
+
+fn expect_true_numbers(result: CommandResult, before: [Int]) {
+  after = picture_sizes()
+  (count, bytes) = (before.size - after.size, before.sum() - after.sum())
+  expect result.stdout.contains("cleared: {count} ({bytes} bytes)\n")
 }
 
 test "whatever fails, clearing loses no picture, and counts just what it deleted" with scenarios {
   set_time_limit(120s)
   with_tool(() => {
     prepare_clearing()
-    before = all_contents()
-    result = simulate(() => run_command("a --clear-copies"))
-    if result.exit_code is 0 | 1 { expect_true_numbers(result, before) }
+    (before, sizes) = (all_contents(), picture_sizes())
+    result = simulate(() => {
+      ended = run_command("a --clear-copies")
+      if ended.exit_code is 0 | 1 { expect_true_numbers(ended, sizes) }
+      ended
+    })
+
+    // The deletions last, unless the run said that it failed to sync their folder.
     power_loss()
+    if result.exit_code is 0 | 1 and not result.stderr.contains("/copies\":") {
+      expect_true_numbers(result, sizes)
+    }
+
     expect Set.of(all_contents()).has_all(Set.of(before))
 
     // A power cut may have undone the person's unsynced file, so it's put back.
