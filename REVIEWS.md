@@ -126,3 +126,124 @@ I saw each of these. README.md or NOTES.md names or implies all but the last two
 - **An export that the program can't read isn't named,** once the album has another. Nor is one
   whose word for "file attached" it doesn't know, such as Polish. The run exits with 0, and says
   that no message sent the pictures.
+
+## 2027-01-09, second review, at 3febfea
+
+I looked where the first review didn't, with the built program on a real disk: private and read-only
+files and folders, an iPhone's captions, two phones in different time zones, stray text files, a
+removed catalog, and albums that four earlier versions had sorted. That was about 90 albums made by
+hand, and 6,000 damaged or cut-short exports, which I only checked for panics and failures. For size
+I tried 120 exports at once (10 s and 1 GB), 305,000 copies to clear (8 s), one burst of 30,000
+pictures, and 6,000 replies with one sticker. Nothing panicked, hung or deleted a picture's last
+file, and the upgrades went well. I didn't try mounts or a really full disk, and had no export from
+a real phone.
+
+The notation and "the picnic" are as above, and the numbers go on from there. `X.jpg` stands for
+`IMG-20210619-WA0001.jpg`. Runs exited with 0 and printed no error, unless I say otherwise.
+
+### Bugs, worst first
+
+10. **An iPhone's picture is never sorted if its caption's last line begins with `>`.**
+    - Input, as written, with or without earlier messages:
+
+          [19/06/2021, 14:05:00] Ana: Mia said:
+          > I want more cake <attached: 00000001-PHOTO-2021-06-19-14-05-00.jpg>
+
+    - Right: it's sorted and dated, as the same message from Android is. If that line quotes an
+      earlier caption, as `> picnic <attached: …>` does, it joins that occasion (rule 4).
+    - Seen: `Pictures left at the top, since no message sent them: 1`, which is false, in every run.
+      The captions `> picnic` and `>_< so sunny` do the same. Unlike in bug 9, it gets no folder.
+
+11. **Unpacking an old export along with a new one gives a sorted picture the wrong time.**
+    - Input: sort Ana's `19/06/2021, 21:00 - Ana: X.jpg / concert`. Unpack her export again, and
+      then Ben's `19/06/2021, 09:00 - Ben: X.jpg / picnic`, keeping his different file as
+      `X (2).jpg`. Run.
+    - Right: the concert keeps 21:00 (rule 6), and the picnic is sorted, or else the run is refused,
+      as it is when both exports are new.
+    - Seen: the concert's time becomes 09:00, and Ben's picture is left "since no message sent" it.
+      This ends like bug 5, but the family has moved nothing.
+
+12. **Removing the catalog, as the program advises, can misdate a picture for good.**
+    - Input: sort Ben's `19/06/2021, 09:00 - Ben: X.jpg / picnic`, and then Ana's
+      `19/06/2021, 21:00 - Ana: X.jpg / wedding`, which is another picture. Both texts stay at the
+      top. Remove `.occasions/catalog`, and run.
+    - Right: the wedding keeps 21:00 (rule 6). The message for a damaged catalog says to "remove it
+      to keep all that's in folders as it is".
+    - Seen: the run prints nothing, and sets `2021-06-19 wedding/X.jpg` to 09:00. Unpacking Ana's
+      export again doesn't correct it.
+
+13. **With phones in two time zones, a new occasion is swallowed by an old one.**
+    - Input: sort Ana's export, and then Ben's, whose clock is an hour behind:
+
+          Ana's:  19/06/2021, 14:05 - Ana: p1.jpg / picnic
+                  14/08/2021, 11:00 - Cy: late.jpg / > p1.jpg
+          Ben's:  19/06/2021, 13:05 - Ana: p1.jpg / picnic
+                  14/08/2021, 10:00 - Cy: late.jpg / > p1.jpg
+                  14/08/2021, 11:03 - Cy: z1.jpg / zoo
+                  14/08/2021, 11:05 - Cy: z2.jpg
+
+    - Right: z1.jpg and z2.jpg go to `2021-08-14 zoo`, as with Ben's export alone. They came 63
+      minutes after the reply, and "a late reply doesn't draw in the other pictures of its day".
+    - Seen: both go to `2021-06-19 picnic`. NOTES.md excuses a picture "that's only in one export",
+      but they also join the picnic when both exports have them and are sorted in one run.
+
+14. **A gather moves a private picture, stops without printing its moves, and then loses track.**
+    - Input, run without the right to override file modes: sort
+      `25/06/2021, 10:00 - Ben: cat.jpg / cat` and `28/06/2021, 10:00 - Ben: hi`. `chmod 000` the
+      picture, and run `--gather`. Then import a longer export that has cat.jpg.
+    - Right: the gather finishes and prints its move, since NOTES.md counts an unchanged picture as
+      readable, or else it skips that one and exits with 1. Nobody removed the picture.
+    - Seen: the gather moves it to `2021-06 everyday`, prints only "access is denied", and exits
+      with 2. Any other moves of that run are made and not printed. The import then prints
+      `cat.jpg -> Removed before/cat.jpg` and exits with 1, so the album has it twice. A plain run
+      stops in the same way when a private picture proves to be a greeting. With 40 new pictures in
+      the same run, the gather goes well.
+
+15. **A picture that's moved into a small, renamed occasion doesn't take its replies along.**
+    - Input: sort the picnic with `25/06/2021, 10:00 - Ben: c1.jpg / cake`. Rename the cake's folder
+      to `Birthday`, and run. Move p3.jpg there, and run. Import
+      `14/08/2021, 10:00 - Cy: late.jpg / > p3.jpg`.
+    - Right: `Birthday/late.jpg`. NOTES.md says that a picture "that's moved into another occasion's
+      folder belongs to that occasion", and it does if that folder wasn't renamed.
+    - Seen: `late.jpg -> 2021-06-19 picnic/late.jpg`. The same happens when two pictures are moved
+      into a renamed occasion of two.
+
+16. **A note at the top that has no message in it gets every run refused.**
+    - Input: the picnic, and a `diary.txt` with the one line `03/04/2021 10:00 - dentist`.
+    - Right: the picnic is sorted. That file has no message, whichever way its date is read.
+    - Seen: exit 2, and "the dates in diary.txt could be read either way". With `--dates day-first`
+      the run works, but the next one without it is refused again, unlike for a real export.
+
+### Gaps for the owner to decide
+
+I saw each of these. README.md or NOTES.md names or implies all but the last three.
+
+- **A copy that you make before a picture is sorted becomes its only file.** Unpack the picnic, copy
+  p2.jpg to `To print`, and run `--clear-copies`. The file at the top is deleted, and the picnic's
+  folder never gets it, so throwing away `To print` loses the picture. If you extract an export into
+  a subfolder of the album, and *copy* its files to the top, that happens to all its new pictures.
+  Once that subfolder is deleted, the next export puts them all in `Removed before`.
+- **Rescuing the only greeting can make its occasion's folder the side folder.** A wedding picture
+  that was shared three times went to `Greetings`. I moved it back to `2021-06-19 wedding`, and left
+  `Greetings` there, empty. Gran's next "Good morning" went to the wedding's folder. A reply to a
+  picture that's rescued into a new folder doesn't join it either.
+- **Mixed-up exports are only noticed if the second file is numbered in parentheses.** With
+  `X 2.jpg`, `X (copy 1).jpg`, `X - Copy.jpg` or `X.jpg~`, the run isn't refused. The concert got
+  the picnic's time, and the folder `2021-06-19 picnic concert`.
+- **A reply is sorted for good while its original is being skipped.** With the original private or
+  still being written, the reply went to `2021-08-14 from Cy`, and stayed there when the next run
+  sorted the original.
+- **Renaming a folder that has a private picture** sends an export's copy of it to `Removed before`.
+- **A reply in words doesn't cover the pictures after it.** `> p1.jpg / Found more` at 10:00, and
+  the same sender's picture at 10:01, made a new occasion. Only a message's first `>` line counts,
+  so `> Ana / > p1.jpg` is no reply either.
+- **Three pictures that one export calls `image.jpg`** count as three sendings of the file with that
+  name, which goes to `Greetings`. `image (1).jpg` and `image (2).jpg` stay at the top as unsent.
+- **`--clear-copies` frees nothing if the catalog can't be saved,** as may happen when a new export
+  has just filled the disk. With a limit on file size in place of a full disk, it exited with 2, and
+  left the earlier runs' copies too.
+- **Privacy isn't carried over.** A `chat.txt` with mode 600 gave a catalog, which has its messages,
+  with mode 644. A gather moved a picture from a folder with mode 700 to one with 755.
+- **Words that nobody said can name a folder:** `live location shared` and `poll lunch option` from
+  Android's unmarked lines, and `img heic wedding` from a picture that was sent as a document. I
+  wrote those lines from memory of what WhatsApp exports.
