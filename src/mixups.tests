@@ -1,6 +1,6 @@
 // Several phones' exports that are unpacked together, with no run in between.
-import server/scenarios { read_file, run_command, write_file }
-import ./family { pictures, snapshot, sort_album, time_of, while_private, with_tool }
+import server/scenarios { CommandResult, read_file, run_command, write_file }
+import ./family { move, pictures, snapshot, sort_album, time_of, while_private, with_tool }
 import ./samples { export_of }
 
 // The chat's pictures. Each was sent once, at that hour.
@@ -74,5 +74,89 @@ test "it takes two exports, both new, and two minutes to refuse a run" with scen
     write_file("a/a.jpg", "picnic")
     write_file("a/a (2).jpg", "concert")
     expect run_command("a").exit_code == exit_code
+  })
+}
+
+const reused = "IMG-20210619-WA0001.jpg"
+const renumbered = "IMG-20210619-WA0001 (2).jpg"
+
+// Sorts Ana's concert, which then comes back to the top, and keeps Ben's picnic beside it.
+fn keep_both(is_taken_to_top: Bool) {
+  write_file("a/ana.txt", export_of(["19 21:00 Ana: [{reused}] | concert"]))
+  write_file("a/{reused}", "concert")
+  sort_album()
+  if is_taken_to_top {
+    move("2021-06-19 concert/{reused}", reused)
+    if each(false, true) { sort_album() }
+  } else {
+    write_file("a/{reused}", "concert")
+  }
+
+  write_file("a/ben.txt", export_of(["19 09:00 Ben: [{reused}] | picnic"]))
+  write_file("a/{renumbered}", "picnic")
+}
+
+fn expect_refusal(command: Str = "a") {
+  result = run_command(command)
+  expect result.exit_code == 2 and result.stdout == "" and result.stderr.contains(reused)
+}
+
+test "a new message isn't given an earlier picture while its own may be the numbered file"
+    with scenarios {
+  with_tool(() => {
+    keep_both(is_taken_to_top: each(false, true))
+    before = snapshot()
+    expect_refusal(each("a", "a --dry-run"))
+    while_private(each(reused, renumbered), () => expect_refusal())
+    expect snapshot() == before
+  })
+}
+
+test "after that refusal, each picture gets its own time, and a plain repeat isn't refused"
+    with scenarios {
+  with_tool(() => {
+    keep_both(is_taken_to_top: false)
+    expect_refusal()
+    write_file("a/{reused}", "picnic")
+    expect run_command("--clear-copies a") == CommandResult {
+      stdout: """
+        {reused} -> 2021-06-19 picnic/{reused}
+        {renumbered} -> .occasions/copies/{renumbered}
+        Extra copies cleared: 1 (6 bytes)
+
+        """,
+    }
+
+    write_file("a/ana.txt", export_of([
+      "19 21:00 Ana: [{reused}] | concert",
+      "25 10:00 Ana: [{reused}]",
+    ]))
+    for name in [reused, renumbered] { write_file("a/{name}", "concert") }
+    expect run_command("a") == CommandResult {
+      stdout: """
+        {renumbered} -> .occasions/copies/{renumbered}
+        {reused} -> .occasions/copies/{reused}
+        Extra copies in .occasions/copies, which you can delete: 2 more
+
+        """,
+    }
+
+    expect time_of("2021-06-19 concert/{reused}") == "2021-06-19T21:00:00.000Z"
+    expect time_of("2021-06-19 picnic/{reused}") == "2021-06-19T09:00:00.000Z"
+  })
+}
+
+test "an earlier picture at the top is no mix-up for a message of its minute, or one that's matched"
+    with scenarios {
+  with_tool(() => {
+    keep_both(is_taken_to_top: false)
+    write_file("a/{reused}", "picnic")
+    sort_album()
+    line = each("19 21:00:59 Mum: [{reused}]", "19 09:00 Ben: [{reused}] | picnic")
+    write_file("a/other.txt", export_of([line, "25 10:00 Cy: hello"]))
+    write_file("a/{reused}", "concert")
+    write_file("a/{renumbered}", "picnic")
+    sort_album()
+    expect pictures() == ["2021-06-19 concert/{reused}", "2021-06-19 picnic/{reused}"]
   })
 }
