@@ -1,6 +1,7 @@
 // Several phones' exports that are unpacked together, with no run in between.
-import server/scenarios { CommandResult, read_file, run_command, write_file }
+import server/scenarios { CommandResult, read_file, remove_file, run_command, write_file }
 import ./family { move, pictures, snapshot, sort_album, time_of, while_private, with_tool }
+import ./names
 import ./samples { export_of }
 
 // The chat's pictures. Each was sent once, at that hour.
@@ -14,19 +15,26 @@ table Shot | hour: Int {
 type Phone = List<Shot> where 1 <= it.size <= 3
 type Phones = List<Phone> where 2 <= it.size <= 3
 
-// Unpacks each phone's export, and keeps both files where a name is in use.
-fn unpack_together(phones: [Phone], stem: Str) {
-  for owner, phone in phones {
-    var lines = ["1 08:00 Ana: phone {owner}"] + List<Text>()
-    for number, shot in Set.of(phone).keys() {
-      name = "{stem}{number}"
-      lines.push("1 {shot.hour}:00 Ana: [{name}.jpg]")
-      is_free = read_file("a/{name}.jpg") is none
-      write_file(if is_free { "a/{name}.jpg" } else { "a/{name} ({owner}).jpg" }, shot.name)
+// Unpacks a phone's export, and keeps both files where a name is in use.
+fn unpack_beside(owner: Int, phone: Phone, stem: Str) {
+  var lines = ["1 08:00 Ana: phone {owner}"] + List<Text>()
+  for number, shot in Set.of(phone).keys() {
+    name = "{stem}{number}"
+    lines.push("1 {shot.hour}:00 Ana: [{name}.jpg]")
+    var path = "a/{name}.jpg", tries = 0
+    while read_file(path) is not none {
+      tries += 1
+      path = "a/{name} ({tries}).jpg"
     }
 
-    write_file("a/{owner}.txt", export_of(lines.map(line => line[..])))
+    write_file(path, shot.name)
   }
+
+  write_file("a/{owner}.txt", export_of(lines.map(line => line[..])))
+}
+
+fn unpack_together(phones: [Phone], stem: Str) {
+  for owner, phone in phones { unpack_beside(owner, phone, stem) }
 }
 
 test "exports that come together are refused, or else each picture is sorted with its own time" (
@@ -74,6 +82,56 @@ test "it takes two exports, both new, and two minutes to refuse a run" with scen
     write_file("a/a.jpg", "picnic")
     write_file("a/a (2).jpg", "concert")
     expect run_command("a").exit_code == exit_code
+  })
+}
+
+// What the family does before the next phone's export is unpacked.
+type Prelude = nothing | unpack_last_again | take_to_top(is_run_after: Bool)
+type Arrivals = List<(Prelude, Phone)> where 1 <= it.size <= 3
+
+// Sorts this phone's export, and does as README.md says for as long as that's refused.
+fn sort_as_advised(owner: Int, phone: Phone, stem: Str) {
+  for attempt in 0..=phone.size {
+    unpack_beside(owner, phone, stem)
+    before = snapshot()
+    result = run_command("a")
+    if result.exit_code == 0 { return }
+    expect result.exit_code == 2 and snapshot() == before
+    named = pictures().first_where(path => result.stderr.contains(path)) else panic("none is named")
+    remove_file("a/{owner}.txt")
+    sort_album()
+    if pictures().has(named) { move(named, "Ours {owner}-{attempt}/{named}") }
+  }
+
+  panic("the advice doesn't end the refusals")
+}
+
+test "whatever is at the top when an export comes, each picture ends up once, with its own time" (
+  first: Phone,
+  arrivals: Arrivals,
+  has_dates: Bool,
+) with scenarios {
+  set_time_limit(120s)
+  with_tool(() => {
+    stem = if has_dates { "IMG-20210601-" } else { "IMG-" }
+    sort_as_advised(0, first, stem)
+    var last = copy first, sent = Set.of(first)
+    for at, (prelude, phone) in arrivals {
+      if prelude is :unpack_last_again { unpack_beside(at, last, stem) }
+      if prelude is :take_to_top(is_run_after)
+          and pictures().first_where(path => not pictures().has(names.file_name(path)))
+            is some(path) {
+        move(path, names.file_name(path))
+        if is_run_after { sort_album() }
+      }
+
+      sort_as_advised(at + 1, phone, stem)
+      last = phone
+      sent.extend(phone)
+      found = pictures().map(path => (read_file("a/{path}") else panic("lost"), time_of(path)))
+      expect found.sorted()
+        == sent.map(shot => (Text(shot.name), "2021-06-01T{shot.hour}:00:00.000Z")).sorted()
+    }
   })
 }
 
