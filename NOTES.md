@@ -36,6 +36,10 @@
 - A run is refused if two exports that are new in it give one name to messages of different minutes,
   and the top has both that name and a numbered form of it with other bytes. It's also refused if
   one of those files can't be read. Two text files with the same bytes are one export.
+- A run is refused too if a new message names a file at the top that earlier runs matched only with
+  messages of other minutes, and the top has a numbered form of that name with other bytes. That
+  includes a picture that we took there. An old message counts as new if it has no file yet and a
+  new export shows it. A file that can't be read is taken for any picture that has had its name.
 - If a message's file never came, and its name holds a real date from 2000 to 2099, as 20210619 or
   2021-06-19, it's matched with the picture that had that name in another message, or else with a
   file of that name in a subfolder. That match survives a rename, and one that an earlier version

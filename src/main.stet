@@ -108,7 +108,11 @@ Options is cli.Cli {
   dates as "--dates"
 }
 
-type Refusal = no_export | ambiguous_dates(file: Text) | mixed_up(file: Text)
+type Refusal =
+  | no_export
+  | ambiguous_dates(file: Text)
+  | mixed_up(file: Text)
+  | name_reused(file: Text)
 
 Refusal is Shown {
   fn text(self) -> LogLine {
@@ -118,6 +122,8 @@ Refusal is Shown {
         "the dates in {file} could be read either way, so pass --dates day-first or month-first"
       :mixed_up(file) =>
         "two new exports may mean different pictures by {file}, so unpack the exports one at a time"
+      :name_reused(file) =>
+        "{file} is an earlier picture, but a new message may mean the numbered file. See README.md"
     }
   }
 }
@@ -224,8 +230,12 @@ fn sort(
     fail Refusal.no_export
   }
 
-  if mixups.find(imported.exports, survey) is some(file) { fail Refusal.mixed_up(file) }
   just_shown = Set.of(imported.exports.values().flat_map(messages => messages))
+  if mixups.between_exports(imported.exports, survey) is some(file) { fail Refusal.mixed_up(file) }
+  if mixups.with_earlier_picture(catalog, just_shown, survey) is some(file) {
+    fail Refusal.name_reused(file)
+  }
+
   work = plan.make(edit catalog, survey, just_sent: imported.attachments, just_shown, is_gathering)
   if is_dry_run {
     cleared = if is_clearing { album.find_copies(survey.files, unmade: work.moves) } else { none }

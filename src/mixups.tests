@@ -68,7 +68,8 @@ test "a mix-up isn't missed because one of its files can't be read yet" with sce
   })
 }
 
-test "it takes two exports, both new, and two minutes to refuse a run" with scenarios {
+test "if neither file was matched before, it takes two new exports and two minutes to refuse a run"
+    with scenarios {
   with_tool(() => {
     (ana, ben, is_run_between, exit_code) = each<(List<Str>, Str, Bool, Int)>(
       (["1 10:00:59 Ana: [a.jpg]"], "1 10:01:00 Ben: [a.jpg]", false, 2),
