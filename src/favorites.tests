@@ -1,6 +1,7 @@
 // A late reply joins its occasion, whichever favorites the family keeps.
-import server/scenarios { CommandResult, run_command }
-import ./family { move, sort_album, unpack, with_tool }
+import server/scenarios { CommandResult, read_file, run_command }
+import ./family { gather, move, pictures, sort_album, unpack, with_tool }
+import ./names
 
 const picnic = "2021-06-19 picnic"
 
@@ -75,5 +76,57 @@ test "a favorite that's moved on to another occasion's folder belongs to that on
     if folder == "Pets" { move("2021-06-25 cat", folder) }
     move("Favorites/p1.jpg", "{folder}/p1.jpg")
     expect_reply("p1", folder)
+  })
+}
+
+fn path_of(picture: Str) -> Text {
+  pictures().first_where(path => read_file("a/{path}") == picture) else panic("it's lost")
+}
+
+fn folder_of(picture: Str) -> Text { names.folder_of(path_of(picture)) }
+
+type Other = p2 | cat | dog
+
+type Step =
+  | add(Other)  // to the favorite's folder
+  | reply(Other)
+  | rename_favorite
+  | rename_its_folder
+  | sort
+  | gather
+
+type History = List<Step> where it.size <= 6
+
+test "nothing that happens in a favorite's folder changes its occasion" (
+  is_in_month: Bool,
+  history: History,
+) with scenarios {
+  set_time_limit(120s)
+  with_tool(() => {
+    unpack(three_occasions + ["30 23:00 Ana: ok"])
+    sort_album()
+    move(path_of("p1"), if is_in_month { "2021-06 everyday/p1.jpg" } else { "Favorites/p1.jpg" })
+    sort_album()
+    for number, step in history {
+      match step {
+        :add(other) => move(path_of(other.name), "{folder_of("p1")}/{other.name} {number}.jpg")
+        :reply(other) => {
+          unpack(["2021-08-1{number} 10:00 Cy: > {other.name}.jpg | [{number}.jpg]"])
+          sort_album()
+        }
+        :rename_favorite => move(path_of("p1"), "{folder_of("p1")}/best {number}.jpg")
+
+        // Between runs, or it would be the same as moving them all to a new folder.
+        :rename_its_folder => {
+          sort_album()
+          move(folder_of("p1"), "Best {number}")
+          sort_album()
+        }
+        :sort => sort_album()
+        :gather => _ = gather()
+      }
+    }
+
+    expect_reply("p1", picnic)
   })
 }
