@@ -76,6 +76,9 @@
   that's moved into another occasion's folder belongs to that occasion, and one that's moved to a
   folder of favorites still belongs to its own. An occasion that was deleted gets its folder again
   for a new picture.
+- Once a run has seen a picture as a favorite, nothing else that's put in its folder changes its
+  occasion, even if a gather starts to use that folder. Nor does renaming it or that folder. A new
+  folder counts as the old one renamed if over half of its pictures came from there, and left none.
 - Once `Removed before` is renamed, it counts as one of the family's folders.
 - The greetings' folder counts as renamed if it's emptied and over half of it went to one place,
   where greetings are over half of the pictures, and there's no other picture of the chat.
@@ -129,8 +132,6 @@
 - A new picture that replies to a gathered one, or continues its burst, joins it where it is. A
   gathered occasion that has none of its pictures left in its trip's or month's folder is wherever
   most of them are now, even in a subfolder. If they were all deleted, it stays with that folder.
-- A favorite that we keep in a month's folder still belongs to its own occasion when a gather starts
-  to use that folder.
 - A run without `--gather` doesn't finish a gather that was cut short. The next gather does, apart
   from the folders that have become ours.
 

@@ -24,6 +24,8 @@ pub data Catalog {
   trip_folders: Set<Text> = Set(),  // those of them that a gather made into trips
   vacated: Set<Text> = Set(),  // the folders that a gather has yet to remove, if they're empty
   lists_made_folders: Bool = false,  // An earlier version didn't.
+  // The pictures that only seem to be favorites, until they join the occasions of their folders.
+  joining: Set<Digest> = Set(),
 }
 
 pub Catalog is Bytes { is_saved = true }

@@ -58,6 +58,18 @@ test "so does one that was a favorite before the first run" with scenarios {
   })
 }
 
+test "a picture that was filed with another occasion before the first run is no favorite"
+    with scenarios {
+  with_tool(() => {
+    lines = three_occasions + ["25 10:01 Ben: [kitten.jpg]", "25 10:02 Ben: [basket.jpg]"]
+    dated = lines.map(line => line.replace(".jpg", "~20210619.jpg"))
+    unpack(dated.map(line => line[..]))
+    for name in ["p1", "p2", "cat"] { move("{name}~20210619.jpg", "Park/{name}~20210619.jpg") }
+    sort_album()
+    expect_reply("cat~20210619", "Park")
+  })
+}
+
 test "an occasion with no pictures left in its folder follows its favorites too" with scenarios {
   with_tool(() => {
     sort_and_keep_p1()

@@ -1,32 +1,33 @@
 // Follows what the family does to the folders: renaming, moving, merging and refiling.
 import ./catalog { Catalog }
 import ./chat { Digest }
+import ./favorites { Layout }
 import ./names
 import ./picture { OccasionId }
 import ./survey { Survey }
 
-// `greetings` has the pictures that were in the greetings' folder after the last run, and `settled`
-// has the paths where a person had put pictures by then.
-pub fn follow(edit catalog: Catalog, survey: Survey, greetings: [Digest], settled: Set<Text>) {
+// `greetings` has the pictures that were in the greetings' folder after the last run, and `kept`
+// has that run's favorites that are still in their folders.
+pub fn follow(edit catalog: Catalog, survey: Survey, greetings: [Digest], kept: Set<Digest>) {
   claim catalog.has_same_places(old catalog)
   claim catalog.keeps_undecided(old catalog)
   claim catalog.sorted_pictures_are_home()
 
   follow_greetings(edit catalog, greetings)
   recall_unmoved(edit catalog, survey)
-  traces = find_traces(catalog, survey, settled)
+  traces = find_traces(catalog, survey, kept)
   follow_occasions(edit catalog, survey, traces)
   follow_gathered_occasions(edit catalog, traces)
-  adopt_refiled_pictures(edit catalog, settled)
+  adopt_refiled_pictures(edit catalog, kept)
 }
 
 // Does what any number of later runs would, if nothing changed. One change of home can lead to
 // another. This ends, since each change leaves more pictures in the folders that are their homes.
 pub fn follow_fully(edit catalog: Catalog, survey: Survey) {
-  settled = catalog.placed_paths()
+  kept = Layout.of(catalog).kept_favorites(catalog)
   loop {
     before = copy catalog.pictures
-    follow(edit catalog, survey, greetings: [], settled)
+    follow(edit catalog, survey, greetings: [], kept)
     if catalog.pictures == before { return }
   }
 }
@@ -79,7 +80,7 @@ fn trace_of(catalog: Catalog, survey: Survey, digest: Digest) -> Text? {
 
 // Returns each picture's trace. An occasion whose new pictures a gather has yet to move doesn't
 // follow the favorites that it already had.
-fn find_traces(catalog: Catalog, survey: Survey, settled: Set<Text>) -> Map<Digest, Text> {
+fn find_traces(catalog: Catalog, survey: Survey, kept: Set<Digest>) -> Map<Digest, Text> {
   awaited = Set.of(catalog.pictures.filter_map((digest, picture) => {
     is_due = picture.bound_for is not none
       and picture.standing is :waiting
@@ -90,7 +91,7 @@ fn find_traces(catalog: Catalog, survey: Survey, settled: Set<Text>) -> Map<Dige
   Map.of_pairs(catalog.pictures.filter_map((digest, picture) => {
     occasion = try picture.occasion()
     folder = try trace_of(catalog, survey, digest)
-    is_favorite = folder != occasion.folder and settled.has(picture.path)
+    is_favorite = folder != occasion.folder and kept.has(digest)
     if is_favorite and awaited.has(occasion) { none } else { (digest, folder) }
   }))
 }
@@ -168,12 +169,14 @@ fn follow_gathered_occasions(edit catalog: Catalog, traces: Map<Digest, Text>) {
   }
 }
 
-// A picture that a person moves into another occasion's folder now belongs to that occasion. A
-// folder that mostly has pictures from elsewhere, and none that we sorted, is a collection instead.
-fn adopt_refiled_pictures(edit catalog: Catalog, settled: Set<Text>) {
-  claim catalog.has_same_places(old catalog)
-  claim catalog.keeps_undecided(old catalog)
-  claim catalog.sorted_pictures_are_home()
+// Returns the folders that are some occasion's. One that mostly has pictures from elsewhere, and
+// none that we sorted, is a collection instead.
+fn occasion_folders(catalog: Catalog) -> Set<Text> {
+  claim every digest, picture in catalog.pictures {
+    if picture.standing is :sorted and catalog.folder_of(digest) is some(folder) {
+      result.has(folder)
+    }
+  }
 
   var margins = Map<Text, Int>(), ours = Set<Text>()
   for digest, picture in catalog.pictures {
@@ -190,6 +193,17 @@ fn adopt_refiled_pictures(edit catalog: Catalog, settled: Set<Text>) {
     if picture.standing is :sorted { ours.add(folder) }
   }
 
+  ours.union(Set.of(margins.keys().filter(folder => margins[folder] > 0)))
+}
+
+// A picture that a person moves into another occasion's folder now belongs to that occasion. The
+// favorites that are `kept` where an earlier run saw them aren't judged again.
+fn adopt_refiled_pictures(edit catalog: Catalog, kept: Set<Digest>) {
+  claim catalog.has_same_places(old catalog)
+  claim catalog.keeps_undecided(old catalog)
+  claim catalog.sorted_pictures_are_home()
+
+  occasions = occasion_folders(catalog)
   digests = catalog.pictures.keys()
   for at, digest in digests {
     invariant catalog.has_same_places(old catalog)
@@ -205,13 +219,21 @@ fn adopt_refiled_pictures(edit catalog: Catalog, settled: Set<Text>) {
     folder = catalog.folder_of(digest) else continue
     if folder == catalog.greetings_folder {
       catalog.pictures[digest].home = :greetings
-    } else if ours.has(folder) or margins[folder] > 0 {
+    } else if occasions.has(folder) {
       edit picture = catalog.pictures[digest]
-
-      // A month's folder may have been a collection until a gather began to use it.
-      is_favorite =
-        picture.standing is :placed and settled.has(picture.path) and names.is_month_folder(folder)
+      is_favorite = picture.standing is :placed and kept.has(digest)
       if picture.home.folder() != folder and not is_favorite { picture.join(OccasionId { folder }) }
     }
   }
+}
+
+// Returns the pictures whose folders have only proved to be other occasions' now that the new
+// pictures have homes, as in a first run.
+pub fn find_joining(catalog: Catalog, kept: Set<Digest>) -> Set<Digest> {
+  occasions = occasion_folders(catalog)
+  Set.of(catalog.pictures.filter_map((digest, picture) => {
+    folder = try catalog.folder_of(digest)
+    is_away = picture.standing is :placed and picture.home.folder() != folder
+    if is_away and occasions.has(folder) and not kept.has(digest) { digest } else { none }
+  }))
 }

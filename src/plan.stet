@@ -4,6 +4,7 @@ part plan_terms
 import ./catalog { Catalog }
 import ./chat { Digest }
 import ./export { Message }
+import ./favorites { Layout }
 import ./folders
 import ./gathering
 import ./greetings
@@ -163,12 +164,12 @@ pub fn make(
   }
 
   earlier_greetings = catalog.pictures_in(catalog.greetings_folder)
-  settled = catalog.placed_paths()
+  layout = Layout.of(catalog)
   left_behind = sightings.half_moved(catalog, survey)
   unpacked = sightings.update(edit catalog, survey, just_sent, just_shown)
   spec sighted = catalog
   var taken = copy survey.taken
-  find_homes(edit catalog, survey, earlier_greetings, settled, edit taken)
+  find_homes(edit catalog, survey, earlier_greetings, layout, edit taken)
   homeward = move_pictures(edit catalog, survey, left_behind, is_gathering, edit taken)
   spare = left_behind.union(unpacked)
   prove every path in unpacked { spare.has(path) }
@@ -255,7 +256,7 @@ fn find_homes(
   edit catalog: Catalog,
   survey: Survey,
   earlier_greetings: [Digest],
-  settled: Set<Text>,
+  layout: Layout,
   edit taken: Taken,
 ) {
   claim catalog.has_same_places(old catalog)
@@ -272,9 +273,11 @@ fn find_homes(
     }
   }
 
-  folders.follow(edit catalog, survey, earlier_greetings, settled)
+  kept = layout.kept_favorites(catalog)
+  folders.follow(edit catalog, survey, earlier_greetings, kept)
   find_greetings(edit catalog)
   find_occasions(edit catalog, edit taken)
+  catalog.joining = folders.find_joining(catalog, kept)
 }
 
 // If the family keeps a greeting with an occasion, it's part of that occasion.
