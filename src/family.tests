@@ -99,6 +99,14 @@ pub fn move(from: Str, to: Str) {
   })
 }
 
+// A person copies a file, with its time.
+pub fn duplicate(from: Str, to: Str) {
+  main_host().run_function(() => {
+    if not names.is_at_top(to) { io.make_folders(in_album(names.folder_of(to))) }
+    file_details.copy_with_times(in_album(from), in_album(to))
+  })
+}
+
 // Makes a file or a folder unreadable for the length of `scene`.
 pub fn while_private(path: Str, scene: fn()) {
   main_host().run_function(() => file_details.chmod(in_album(path), 0))

@@ -1,6 +1,6 @@
-// A late reply joins its occasion, whichever favorites the family keeps.
+// A late reply joins its occasion, whichever favorites the family copies or keeps.
 import server/scenarios { CommandResult, read_file, run_command }
-import ./family { gather, move, pictures, sort_album, unpack, with_tool }
+import ./family { duplicate, gather, move, pictures, sort_album, unpack, with_tool }
 import ./names
 
 const picnic = "2021-06-19 picnic"
@@ -140,5 +140,43 @@ test "nothing that happens in a favorite's folder changes its occasion" (
     }
 
     expect_reply("p1", picnic)
+  })
+}
+
+test "a renamed occasion isn't taken over by copies of its pictures" with scenarios {
+  with_tool(() => {
+    unpack(three_occasions)
+    sort_album()
+    move(picnic, "Mia picnic")
+    for name in ["p1.jpg", "p2.jpg"] { duplicate("Mia picnic/{name}", "Favorites/{name}") }
+    expect_reply("p3", "Mia picnic")
+  })
+}
+
+test "an occasion that was deleted gets its folder again, though it had been copied"
+    with scenarios {
+  with_tool(() => {
+    unpack(three_occasions)
+    sort_album()
+    duplicate("{picnic}/p1.jpg", "Favorites/p1.jpg")
+    sort_album()
+    move(picnic, ".trash/picnic")
+    expect_reply("p1", picnic)
+    move(picnic, ".trash/again")
+    move("Favorites", "Best")
+    expect_reply("p1", picnic, 1)
+  })
+}
+
+test "after a restore, an occasion is taken to be where most of its pictures are new"
+    with scenarios {
+  with_tool(() => {
+    unpack(three_occasions)
+    sort_album()
+    for name in ["p1.jpg", "p2.jpg"] { duplicate("{picnic}/{name}", "Favorites/{name}") }
+    sort_album()
+    for name in ["p1.jpg", "p2.jpg", "p3.jpg"] { duplicate("{picnic}/{name}", "Mia picnic/{name}") }
+    move(picnic, ".trash/picnic")
+    expect_reply("p3", "Mia picnic")
   })
 }
