@@ -1,6 +1,6 @@
 // A late reply joins its occasion, whichever favorites the family copies or keeps.
 import server/scenarios { CommandResult, read_file, run_command }
-import ./family { duplicate, gather, move, pictures, sort_album, unpack, with_tool }
+import ./family { duplicate, folders, gather, move, pictures, sort_album, unpack, with_tool }
 import ./names
 
 const picnic = "2021-06-19 picnic"
@@ -178,5 +178,52 @@ test "after a restore, an occasion is taken to be where most of its pictures are
     for name in ["p1.jpg", "p2.jpg", "p3.jpg"] { duplicate("{picnic}/{name}", "Mia picnic/{name}") }
     move(picnic, ".trash/picnic")
     expect_reply("p3", "Mia picnic")
+  })
+}
+
+table Folder | path: Str {
+  first      | "A"
+  last       | "Z"
+  nested     | "2021/Best"
+  as_sorted  | "2021-06-19 picnic"
+}
+
+type Shot = p1 | p2 | p3
+type Change = rename(Folder) | duplicate([Bool; 3], Folder) | delete(Shot) | sort
+type Changes = List<Change> where it.size <= 6
+
+test "an occasion is where its own files are, whatever is copied and wherever" (
+  changes: Changes,
+  original: Shot,
+) with scenarios {
+  set_time_limit(120s)
+  with_tool(() => {
+    unpack(three_occasions[..3])
+    sort_album()
+    var home = Text(picnic), left = Set.of(Shot.all)
+    for change in changes {
+      match change {
+        :rename(to) => if not folders().has(to.path) {
+          move(home, to.path)
+          home = to.path
+        }
+        :duplicate(is_chosen, to) => for shot in left {
+          path = "{to.path}/{shot.name}.jpg"
+          if is_chosen[Int(shot)] and not pictures().has(path) {
+            duplicate("{home}/{shot.name}.jpg", path)
+          }
+        }
+
+        // Without the run, it would be the same as a move by way of another disk.
+        :delete(shot) => if left.has(shot) and left.size > 1 {
+          sort_album()
+          move("{home}/{shot.name}.jpg", ".trash/{shot.name}.jpg")
+          _ = left.swap_remove(shot)
+        }
+        :sort => sort_album()
+      }
+    }
+
+    expect_reply(original.name, home)
   })
 }
