@@ -76,6 +76,10 @@
   that's moved into another occasion's folder belongs to that occasion, and one that's moved to a
   folder of favorites still belongs to its own. An occasion that was deleted gets its folder again
   for a new picture.
+- An occasion follows the files that we moved, and never their copies, and so does the greetings'
+  folder. If a picture's own file is deleted, a copy that's left stays a favorite until we move it
+  to another folder. That takes a run that saw both files, or another picture that's moved out of
+  that folder at the same time. Otherwise copying and deleting counts as moving.
 - Once a run has seen a picture as a favorite, nothing else that's put in its folder changes its
   occasion, even if a gather starts to use that folder. Nor does renaming it or that folder. A new
   folder counts as the old one renamed if over half of its pictures came from there, and left none.

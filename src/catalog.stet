@@ -26,6 +26,7 @@ pub data Catalog {
   lists_made_folders: Bool = false,  // An earlier version didn't.
   // The pictures that only seem to be favorites, until they join the occasions of their folders.
   joining: Set<Digest> = Set(),
+  stand_ins: Set<Digest> = Set(),  // the pictures of which only a person's copy is left
 }
 
 pub Catalog is Bytes { is_saved = true }

@@ -3,17 +3,29 @@ import ./catalog { Catalog }
 import ./chat { Digest }
 import ./folders { most_common }
 import ./names
+import ./survey { File }
 
 // Where the pictures were after the last run.
 pub type Layout {
-  folders: Map<Digest, Text>,
-  favorites: Map<Digest, Text>,  // with their last folders, even if they were out of sight
+  folders: Map<Digest, Text> = Map(),
+  files: Map<Digest, File> = Map(),      // those that the pictures had in these folders
+  spares: Set<File> = Set(),             // the pictures' other files
+  favorites: Map<Digest, Text> = Map(),  // with their last folders, even if they were out of sight
 }
 
 pub fn Layout.of(catalog: Catalog) -> Layout {
-  var layout = Layout { folders: Map(), favorites: Map() }
+  var layout = Layout {}
+  for path, file in catalog.files {
+    picture = catalog.pictures.get(file.digest) else continue
+    if picture.path != path {
+      layout.spares.add(file)
+    } else if catalog.folder_of(file.digest) is some(folder) {
+      layout.folders[file.digest] = folder
+      layout.files[file.digest] = file
+    }
+  }
+
   for digest, picture in catalog.pictures {
-    if catalog.folder_of(digest) is some(folder) { layout.folders[digest] = folder }
     last_folder = names.folder_of(picture.path)
     if picture.standing is :placed
         and last_folder is not "" | names.removed_folder
@@ -34,6 +46,21 @@ pub fn Layout.kept_favorites(self, catalog: Catalog) -> Set<Digest> {
     folder = names.folder_of(catalog.pictures[digest].path)
     if folder == was or old_names.get(folder) == was { digest } else { none }
   }))
+}
+
+// Returns the pictures that are now in other folders only as copies, since their own files are
+// gone. A file that's moved by way of another disk is a new file too. So this takes a copy that the
+// last run saw, or else another picture that has left the same folder in its own file.
+pub fn Layout.new_stand_ins(self, catalog: Catalog) -> Set<Digest> {
+  var moved_from = Set<Text>(), new_files = List<File>()
+  for digest, was in @folders {
+    if (catalog.folder_of(digest) else continue) == was { continue }
+    file = catalog.files[catalog.pictures[digest].path]
+    if file.is_same_as(@files[digest]) { moved_from.add(was) } else { new_files.push(file) }
+  }
+
+  copies = new_files.filter(file => @spares.has(file) or moved_from.has(@folders[file.digest]))
+  Set.of(copies.map(file => file.digest))
 }
 
 // A new folder is an old one renamed if over half of its pictures came from that, and left none.

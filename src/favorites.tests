@@ -149,7 +149,23 @@ test "a renamed occasion isn't taken over by copies of its pictures" with scenar
     sort_album()
     move(picnic, "Mia picnic")
     for name in ["p1.jpg", "p2.jpg"] { duplicate("Mia picnic/{name}", "Favorites/{name}") }
+    if each(false, true) {
+      for name in ["p1.jpg", "p2.jpg"] { move("Mia picnic/{name}", ".trash/{name}") }
+    }
+
     expect_reply("p3", "Mia picnic")
+  })
+}
+
+test "the greetings' folder doesn't follow copies either" with scenarios {
+  with_tool(() => {
+    unpack(["1 07:00 Gran: [g.jpg] | Good morning", "3 07:00 Gran: [g.jpg]"])
+    sort_album()
+    duplicate("Greetings/g.jpg", "Favorites/g.jpg")
+    sort_album()
+    move("Greetings", ".trash/greetings")
+    unpack(["5 07:00 Gran: [h.jpg] | Good morning", "7 07:00 Gran: [h.jpg]"])
+    expect run_command("a") == CommandResult { stdout: "h.jpg -> Greetings/h.jpg\n" }
   })
 }
 

@@ -7,7 +7,7 @@ import ./picture { OccasionId }
 import ./survey { Survey }
 
 // `greetings` has the pictures that were in the greetings' folder after the last run, and `kept`
-// has that run's favorites that are still in their folders.
+// has the pictures that are known to be favorites.
 pub fn follow(edit catalog: Catalog, survey: Survey, greetings: [Digest], kept: Set<Digest>) {
   claim catalog.has_same_places(old catalog)
   claim catalog.keeps_undecided(old catalog)
@@ -51,8 +51,8 @@ fn follow_greetings(edit catalog: Catalog, greetings: [Digest]) {
   }
 
   if not catalog.pictures_in(catalog.greetings_folder).is_empty() { return }
-  (folder, count) =
-    most_common(greetings.filter_map(digest => catalog.folder_of(digest))) else return
+  moved = greetings.filter(digest => not catalog.stand_ins.has(digest))
+  (folder, count) = most_common(moved.filter_map(digest => catalog.folder_of(digest))) else return
   is_occasion = catalog.pictures.any((_, picture) => picture.home.folder() == folder)
   earlier = Set.of(greetings)
   is_mixed = catalog.pictures_in(folder).any(digest => not earlier.has(digest))
@@ -78,8 +78,8 @@ fn trace_of(catalog: Catalog, survey: Survey, digest: Digest) -> Text? {
   }
 }
 
-// Returns each picture's trace. An occasion whose new pictures a gather has yet to move doesn't
-// follow the favorites that it already had.
+// Returns each picture's trace. An occasion never follows a copy. Nor does it follow the favorites
+// that it already had, while a gather has yet to move its new pictures.
 fn find_traces(catalog: Catalog, survey: Survey, kept: Set<Digest>) -> Map<Digest, Text> {
   awaited = Set.of(catalog.pictures.filter_map((digest, picture) => {
     is_due = picture.bound_for is not none
@@ -92,7 +92,8 @@ fn find_traces(catalog: Catalog, survey: Survey, kept: Set<Digest>) -> Map<Diges
     occasion = try picture.occasion()
     folder = try trace_of(catalog, survey, digest)
     is_favorite = folder != occasion.folder and kept.has(digest)
-    if is_favorite and awaited.has(occasion) { none } else { (digest, folder) }
+    is_ignored = is_favorite and (catalog.stand_ins.has(digest) or awaited.has(occasion))
+    if is_ignored { none } else { (digest, folder) }
   }))
 }
 
@@ -196,8 +197,8 @@ fn occasion_folders(catalog: Catalog) -> Set<Text> {
   ours.union(Set.of(margins.keys().filter(folder => margins[folder] > 0)))
 }
 
-// A picture that a person moves into another occasion's folder now belongs to that occasion. The
-// favorites that are `kept` where an earlier run saw them aren't judged again.
+// A picture that a person moves into another occasion's folder now belongs to that occasion. Those
+// that are `kept` as favorites aren't judged again.
 fn adopt_refiled_pictures(edit catalog: Catalog, kept: Set<Digest>) {
   claim catalog.has_same_places(old catalog)
   claim catalog.keeps_undecided(old catalog)

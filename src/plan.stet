@@ -273,7 +273,9 @@ fn find_homes(
     }
   }
 
-  kept = layout.kept_favorites(catalog)
+  (stayed, copied) = (layout.kept_favorites(catalog), layout.new_stand_ins(catalog))
+  catalog.stand_ins = catalog.stand_ins.intersection(stayed).union(copied)
+  kept = stayed.union(copied)
   folders.follow(edit catalog, survey, earlier_greetings, kept)
   find_greetings(edit catalog)
   find_occasions(edit catalog, edit taken)

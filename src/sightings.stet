@@ -171,7 +171,7 @@ fn find_known_pictures(
     }
 
     if survey.was_skipped(picture.path) { continue }
-    path = locate(picture, copies.get(digest) else continue, unpacked, catalog.files)
+    path = locate(picture, copies.get(digest) else continue, unpacked, survey.files, catalog.files)
     is_sent_again = names.is_among(path, just_sent) and unpacked.has(path) and path != picture.path
     if not is_sent_again { picture.found_at(path) }
   }
@@ -312,8 +312,7 @@ fn untouched_paths(catalog: Catalog, survey: Survey, unpacked: Set<Text>) -> Set
 // has its inode. A wrong yes only leaves a file at the top.
 fn came_from_album(catalog: Catalog, file: File) -> Bool {
   if not catalog.pictures.has(file.digest) { return false }
-  is_untouched(catalog, file)
-    or (catalog.file_of(file.digest) is some(was) and was.stat.is_same_file(file.stat))
+  is_untouched(catalog, file) or file.is_same_as(catalog.file_of(file.digest))
 }
 
 // Whether the file has the time that we gave its picture, or the last run knew it for the album's.
@@ -331,19 +330,34 @@ fn is_new_copy(catalog: Catalog, survey: Survey, path: Text, file: File) -> Bool
     })
 }
 
-// Returns which of the files with this picture's contents is the picture itself. A copy that was in
-// the last run's files, `before`, as in a folder of favorites, isn't the one that has been moved.
-fn locate(picture: Picture, copies: [Text], unpacked: Set<Text>, before: Map<Text, File>) -> Text {
+// Returns which of the files with this picture's contents is the picture itself. A file that's
+// moved keeps the inode that it had in the last run's files, `before`. If none has that, as after a
+// restore, at least a copy that the last run saw isn't the one that has been moved.
+fn locate(
+  picture: Picture,
+  copies: [Text],
+  unpacked: Set<Text>,
+  now: Map<Text, File>,
+  before: Map<Text, File>,
+) -> Text {
   claim copies.has(result)
   claim if copies.any(path => not unpacked.has(path)) {
     not unpacked.has(result) or result == picture.path or picture.moving_to == result
   }
 
-  // It may have left the top, and an export may have put another file in its place.
-  is_replaced = unpacked.has(picture.path)
-    and copies.any(path => not unpacked.has(path) and not before.has(path))
+  was = before.get(picture.path)
+  originals = Set.of(copies.filter(path => now.get(path) is some(file) and file.is_same_as(was)))
+
+  // It may have left its place, and an export or a person may have put another file there.
+  is_replaced = copies.any(path => {
+    has_left = originals.has(path) and now.get(path) == was and not originals.has(picture.path)
+    (has_left or unpacked.has(picture.path)) and not unpacked.has(path) and not before.has(path)
+  })
+
   copies.first_where(path => picture.moving_to == path)
     else copies.first_where(path => path == picture.path and not is_replaced)
-    else copies.min_by(path => (unpacked.has(path), before.has(path), names.is_at_top(path)))
+    else copies.min_by(path => {
+      (unpacked.has(path), not originals.has(path), before.has(path), names.is_at_top(path))
+    })
     else panic("only a picture that has a copy is located")
 }

@@ -6,6 +6,11 @@ import ./names
 // A picture's file.
 pub data File { digest: Digest, stat: io.Stat }
 
+// Whether this is the `earlier` file, wherever it has been moved, and not a copy of it.
+pub fn File.is_same_as(self, earlier: File?) -> Bool {
+  earlier is some(was) and was.digest == @digest and was.stat.is_same_file(@stat)
+}
+
 // A text file at the top of the album, which may be an export.
 pub data TextFile { name: Text, digest: Digest, text: Text }
 
