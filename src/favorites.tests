@@ -139,7 +139,8 @@ test "nothing that happens in a favorite's folder changes its occasion" (
       }
     }
 
-    expect_reply("p1", picnic)
+    // Without p2, the picnic is small enough to be gathered. Its p3 is always in its folder.
+    expect_reply("p1", folder_of("p3"))
   })
 }
 
