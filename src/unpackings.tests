@@ -1,0 +1,70 @@
+// Unpacking an export again adds no picture twice, even if it gives its files their messages'
+// times.
+import server/scenarios { CommandResult, read_file, run_command, write_file }
+import ./family {
+  clear, duplicate, move, pictures, sort_album, time_of, unpack, while_private, with_tool,
+}
+import ./samples { export_of }
+
+const picnic = "2021-06-19 picnic"
+
+const lines: List<Str> = [
+  "19 14:05 Ana: [p1.jpg] | picnic",
+  "19 14:10 Ana: [p2.jpg]",
+  "19 14:15 Ana: [p3.jpg]",
+]
+
+fn all_in(folder: Str) -> List<Text> { ["p1", "p2", "p3"].map(name => "{folder}/{name}.jpg") }
+
+fn sort_picnic() {
+  unpack(lines, with_times: true)
+  expect clear().exit_code == 0
+}
+
+test "an old export's files are cleared, though they have their pictures' times" with scenarios {
+  with_tool(() => {
+    sort_picnic()
+    for _ in 0..2 {
+      unpack(lines, with_times: true)
+      expect clear() == CommandResult {
+        stdout: """
+          p1.jpg -> .occasions/copies/p1.jpg
+          p2.jpg -> .occasions/copies/p2.jpg
+          p3.jpg -> .occasions/copies/p3.jpg
+          Extra copies cleared: 3 (6 bytes)
+
+          """,
+      }
+
+      expect pictures() == all_in(picnic)
+    }
+  })
+}
+
+test "a picture that's moved to the top stays, and so does an edit, though a copy takes its place"
+    with scenarios {
+  with_tool(() => {
+    sort_picnic()
+    name = each("p1.jpg", "p1 (2).jpg")
+    move("{picnic}/p1.jpg", name)
+    duplicate(name, "{picnic}/p1.jpg")
+    if each(false, true) { write_file("a/{name}", "rotated") }
+    if each(false, true) {
+      write_file("a/chat.txt", export_of(lines + ["25 10:00 Cy: hello"]))
+    }
+
+    for _ in 0..2 { expect run_command("a") == CommandResult {} }
+  })
+}
+
+test "an old export's file isn't given to another phone's message by its undated name"
+    with scenarios {
+  with_tool(() => {
+    sort_picnic()
+    write_file("a/other.txt", export_of(["2 08:15 Ben: [p1.jpg]"]))
+    sort_album()
+    unpack(lines, with_times: true)
+    for _ in 0..2 { sort_album() }
+    expect pictures() == all_in(picnic) and time_of("{picnic}/p1.jpg") == "2021-06-19T14:05:00.000Z"
+  })
+}
