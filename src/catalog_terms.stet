@@ -14,6 +14,16 @@ pub spec fn Catalog.knows(self, file: File) -> Bool {
         and was.stat.is_same_file(file.stat)))
 }
 
+// Whether this file is new since the last run, while its picture's own file is unchanged elsewhere.
+pub spec fn Catalog.is_second_file(self, survey: Survey, path: Text, file: File) -> Bool {
+  @files.get(path) != file
+    and @pictures.get(file.digest) is some(picture)
+    and picture.path != path
+    and @files.get(picture.path) is some(own)
+    and own.digest == file.digest
+    and survey.files.get(picture.path) == own
+}
+
 // Whether a new export names this file, it's new since the last run, and its picture is still where
 // it was.
 pub spec fn Catalog.is_fresh_copy(

@@ -8,14 +8,15 @@ import ./names
 import ./picture { Picture }
 import ./survey { File, Survey }
 
-// Whether the file is at the top under the name that a message gave it, and hasn't been in the
-// album. If anything couldn't be read, that leaves out the copies of earlier pictures.
+// Whether the file is at the top under the name that a message gave it, and either hasn't been in
+// the album or is new beside its picture. If anything couldn't be read, that leaves out the copies
+// of earlier pictures.
 pub spec fn is_from_export(catalog: Catalog, survey: Survey, path: Text, file: File) -> Bool {
   opaque
 
   names.is_at_top(path)
     and (any entry in catalog.chat.entries { entry.message.attachment == path })
-    and not catalog.knows(file)
+    and (not catalog.knows(file) or catalog.is_second_file(survey, path, file))
     and (survey.skipped.is_empty() or not catalog.pictures.has(file.digest))
 }
 

@@ -4,6 +4,7 @@ import server/scenarios { CommandResult, read_file, run_command, write_file }
 import ./family {
   clear, duplicate, move, pictures, sort_album, time_of, unpack, while_private, with_tool,
 }
+import ./names
 import ./samples { export_of }
 
 const picnic = "2021-06-19 picnic"
@@ -66,5 +67,78 @@ test "an old export's file isn't given to another phone's message by its undated
     unpack(lines, with_times: true)
     for _ in 0..2 { sort_album() }
     expect pictures() == all_in(picnic) and time_of("{picnic}/p1.jpg") == "2021-06-19T14:05:00.000Z"
+  })
+}
+
+type Shot = p1 | p2 | p3
+
+// An archive has the picnic's first pictures. Its text is new if it has more than any before it.
+data Archive { last: Shot, has_times: Bool, keeps_both: Bool }
+
+type Step =
+  | unpack(Archive)
+  | rename_folder(Shot)
+  | refile(Shot)
+  | copy_to_top(Shot)
+  | sort
+  | sort_while_private(Shot)
+
+type History = List<Step> where it.size <= 6
+
+fn free_name(name: Str) -> Text {
+  var path = "{name}.jpg", number = 1
+  while pictures().has(path) {
+    number += 1
+    path = "{name} ({number}).jpg"
+  }
+
+  path
+}
+
+fn Archive.unpack(self) {
+  for shot in Shot.all[..Int(@last) + 1] {
+    name = "{shot.name}.jpg"
+    if @keeps_both and pictures().has(name) { move(name, free_name(shot.name)) }
+  }
+
+  unpack(lines[..Int(@last) + 1], with_times: @has_times)
+}
+
+test "however exports are unpacked again, the album has just the files that it had" (
+  history: History,
+) with scenarios {
+  set_time_limit(120s)
+  with_tool(() => {
+    sort_picnic()
+    var paths = all_in(picnic)
+    for number, step in history + [:sort] {
+      match step {
+        :unpack(archive) => archive.unpack()
+        :rename_folder(shot) => {
+          folder = Text(names.folder_of(paths[Int(shot)]))
+          move(folder, "Ours {number}")
+          paths = paths.map(path => path.replace(folder, "Ours {number}"))
+        }
+        :refile(shot) => {
+          move(paths[Int(shot)], "Best/{number}.jpg")
+          paths[Int(shot)] = "Best/{number}.jpg"
+        }
+        :copy_to_top(shot) => duplicate(paths[Int(shot)], free_name(shot.name))
+        :sort => {
+          sort_album()
+          expect pictures() == paths.sorted()
+        }
+
+        // A picture that has just been moved to a private folder would count as removed.
+        :sort_while_private(shot) => {
+          sort_album()
+          Archive { last: :p3, has_times: true, keeps_both: false }.unpack()
+          while_private(
+            names.folder_of(paths[Int(shot)]),
+            () => expect run_command("a").exit_code == 1,
+          )
+        }
+      }
+    }
   })
 }
