@@ -47,8 +47,9 @@
   new message names that file.
 - A date in a name counts even if other digits touch it, as in IMG20210619140700.jpg.
 - With no date in the name, the message waits for a file to arrive at the top. A picture that a
-  person took there, with the time that the program gave it, doesn't count. Nor does a file of that
-  name that they took there from a subfolder, after a run had seen both it and the message.
+  person took there, with the time that the program gave it, doesn't count. Nor does a copy with
+  that time, unless a new export names it. Nor does a file of that name that they took there from a
+  subfolder, after a run had seen both it and the message.
 - If that undated name is also another message's picture's, or a different file's in a subfolder,
   the message doesn't get a file that comes with a new export that only names it in other messages.
 - A picture continues the latest burst within 3 hours of that burst's last picture. Otherwise it
@@ -87,12 +88,13 @@
 - The greetings' folder counts as renamed if it's emptied and over half of it went to one place,
   where greetings are over half of the pictures, and there's no other picture of the chat.
 - A file at the top that has an attachment's name, or that name with a number, is taken for an
-  export's, unless it has the time or the inode that the picture had in the album. Even then it is,
-  if it's new, a new export names it, and the picture is still in its place. A removed picture that
-  comes back with its old time or inode, or that no new export names, stays at the top.
-- So a second file of a picture, which a person puts at the top under an attachment's name, may go
-  to the copies. The picture itself stays. A copy that was left for having its picture's time still
-  stays if that picture's time is corrected.
+  export's, unless it has the time or the inode that the picture had in the album. Even then it's an
+  extra copy, with or without a new export, if it's new and the picture is still in its place, or
+  has only been moved. A picture that we move to the top stays, even if we leave a copy in its
+  place. A removed picture that comes back with its old time or inode, or that no new export names,
+  stays at the top.
+- So our own new copy at the top, under an attachment's name, goes to the copies. One that has its
+  picture's time stays if an earlier run has left it there, even if that time is corrected.
 - If phones' time zones disagree, a picture gets the earliest time shown, and one that's only in one
   export may miss its occasion. Changing `TZ` doesn't correct a time that has been set.
 - A picture's time is set again if something changes it, even where a person has placed the picture.

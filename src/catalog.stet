@@ -26,7 +26,8 @@ pub data Catalog {
   lists_made_folders: Bool = false,  // An earlier version didn't.
   // The pictures that only seem to be favorites, until they join the occasions of their folders.
   joining: Set<Digest> = Set(),
-  stand_ins: Set<Digest> = Set(),  // the pictures of which only a person's copy is left
+  stand_ins: Set<Digest> = Set(),           // the pictures of which only a person's copy is left
+  out_of_sight: Map<Digest, File> = Map(),  // the last files of the pictures that couldn't be read
 }
 
 pub Catalog is Bytes { is_saved = true }
@@ -57,6 +58,11 @@ test "a catalog with any byte changed is refused" {
 pub fn Catalog.file_of(self, digest: Digest) -> File? {
   file = try @files.get(@pictures[digest].path)
   if file.digest == digest { file } else { none }
+}
+
+// The same, even if the last run couldn't read it.
+pub fn Catalog.last_file_of(self, digest: Digest) -> File? {
+  if @pictures.has(digest) { @file_of(digest) else @out_of_sight.get(digest) } else { none }
 }
 
 // Returns the folder that the picture is in, or none if it's at the top or the family removed it.

@@ -16,7 +16,7 @@ pub spec fn Catalog.knows(self, file: File) -> Bool {
 
 // Whether this file is new since the last run, while its picture's own file is unchanged elsewhere.
 pub spec fn Catalog.is_second_file(self, survey: Survey, path: Text, file: File) -> Bool {
-  @files.get(path) != file
+  not file.is_same_as(@files.get(path))
     and @pictures.get(file.digest) is some(picture)
     and picture.path != path
     and @files.get(picture.path) is some(own)
@@ -24,48 +24,33 @@ pub spec fn Catalog.is_second_file(self, survey: Survey, path: Text, file: File)
     and survey.files.get(picture.path) == own
 }
 
-// Whether a new export names this file, it's new since the last run, and its picture is still where
-// it was.
-pub spec fn Catalog.is_fresh_copy(
-  self,
-  survey: Survey,
-  just_sent: Set<Text>,
-  path: Text,
-  file: File,
-) -> Bool {
+// Whether this file is new, and its picture has another, either where it was or with the inode that
+// it had. If this one is just as the picture's own file was, the other has to be a hard link to it.
+pub spec fn Catalog.is_fresh_copy(self, survey: Survey, path: Text, file: File) -> Bool {
   opaque
 
-  names.is_among(path, just_sent)
-    and @files.get(path) != file
+  (not file.is_same_as(@files.get(path)) or @out_of_sight.has(file.digest))
     and @pictures.get(file.digest) is some(picture)
-    and ((picture.path != path and survey.files.get(picture.path)?.digest == file.digest)
-      or (picture.moving_to is some(to)
-        and to != path
-        and survey.files.get(to)?.digest == file.digest))
+    and any place, other in survey.files {
+      place != path
+        and other.digest == file.digest
+        and (place == picture.path
+          or picture.moving_to == place
+          or other.is_same_as(@last_file_of(file.digest)))
+        and (@last_file_of(file.digest) != file or other == file)
+    }
 }
 
 // Whether this file is at the top, and isn't a picture that a person took there from the album.
-pub spec fn Catalog.may_be_unpacked(
-  self,
-  survey: Survey,
-  just_sent: Set<Text>,
-  path: Text,
-  file: File,
-) -> Bool {
-  names.is_at_top(path) and (not @knows(file) or @is_fresh_copy(survey, just_sent, path, file))
+pub spec fn Catalog.may_be_unpacked(self, survey: Survey, path: Text, file: File) -> Bool {
+  names.is_at_top(path) and (not @knows(file) or @is_fresh_copy(survey, path, file))
 }
 
 // Whether a file that's found at this path is the program's to move. It is if it's where the
 // program left it, or else if it may have come from an export.
-pub spec fn Catalog.may_move(
-  self,
-  survey: Survey,
-  just_sent: Set<Text>,
-  path: Text,
-  file: File,
-) -> Bool {
+pub spec fn Catalog.may_move(self, survey: Survey, path: Text, file: File) -> Bool {
   (@pictures.get(file.digest) is some(picture) and picture.is_ours_at(path))
-    or @may_be_unpacked(survey, just_sent, path, file)
+    or @may_be_unpacked(survey, path, file)
 }
 
 // Whether the program was moving a picture from this path, and the same file has arrived.

@@ -56,13 +56,12 @@ claim before Album.save { Album.find_copies never called }
 
 // The only file that's ever moved is one that the survey found where we had left it, or at the top
 // with neither the time nor the inode that its picture had in the album, or else a new file at the
-// top that a new export names, and whose picture is still in its place.
+// top whose picture is still in its place, or has only been moved.
 claim before io.Folder.rename_new(_, from, _, _) {
   last Album.load returned saved
     and last Album.survey returned survey
-    and last import_exports returned imported
     and survey.files.get(from) is some(file)
-    and saved.may_move(survey, imported.attachments, from, file)
+    and saved.may_move(survey, from, file)
 }
 
 // Each move is one that was planned, so `plan.make`'s claims are about what's really done.

@@ -76,8 +76,7 @@ pub fn make(
   // A file that a person has moved or renamed since the last run isn't moved, and nor is a picture
   // that's where they put it earlier.
   claim every move in result.moves {
-    survey.files.get(move.from) is some(file)
-      and (old catalog).may_move(survey, just_sent, move.from, file)
+    survey.files.get(move.from) is some(file) and (old catalog).may_move(survey, move.from, file)
   }
 
   claim every move in result.moves { not catalog.is_placed(move.from) }
@@ -178,7 +177,7 @@ pub fn make(
   }
 
   prove every path in spare {
-    survey.files.get(path) is some(file) and (old catalog).may_move(survey, just_sent, path, file)
+    survey.files.get(path) is some(file) and (old catalog).may_move(survey, path, file)
   }
 
   aside = set_aside(catalog, spare, edit taken)

@@ -91,14 +91,26 @@ test "a person's copy at the top stays, and isn't matched, after its picture's t
   with_tool(() => {
     unpack(["9 10:00 Ana: [a.jpg] | picnic"])
     sort_album()
-    Change.copy_to_top(:a).make(0, ".jpg")
+    Change.copy_to_top(:b).make(0, ".jpg")
     unpack(["5 10:00 Ben: [a~2.jpg]"])
     sort_album()
     expect run_command("a") == CommandResult {}
-    write_file("a/chat.txt", export_of(["2 10:00 Cy: [a.jpg]"]))
+    write_file("a/chat.txt", export_of(["2 10:00 Cy: [b.jpg]"]))
     expect run_command("a") == CommandResult {}
     expect time_of("2021-06-09 picnic/a.jpg") == "2021-06-05T10:00:00.000Z"
   })
+}
+
+test "a hard link at the top doesn't become new when its picture's time is corrected"
+    with scenarios {
+  picnic = Sending { day: 1, shot: :picnic, is_greeting: false }
+  check_reruns(
+    [
+      Round { change: :link_to_top(:b), a: none, b: none },
+      Round { change: none, a: picnic, b: Sending { ..picnic, shot: none } },
+    ],
+    has_dates: false,
+  )
 }
 
 test "a file at a person's path counts as a sending in the run that learns of its picture"

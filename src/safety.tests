@@ -181,29 +181,35 @@ test "however a picture is taken to the top, it stays, and an export's other fil
   })
 }
 
-test "a person's copy at the top, with its picture's time, stays unless a new export names it"
+test "a person's new copy at the top is an extra copy, but only under an attachment's name"
     with scenarios {
   with_tool(() => {
     unpack(["1 10:00 Ana: [a.jpg] | picnic"])
     sort_album()
     sorted = in_album("2021-06-01 picnic/a.jpg")
-    main_host().run_function(() => file_details.copy_with_times(sorted, "a/a.jpg"))
+    main_host().run_function(() => {
+      file_details.copy_with_times(sorted, "a/a.jpg")
+      file_details.copy_with_times(sorted, "a/mine.jpg")
+    })
+
     if each(false, true) {
       write_file("a/other.txt", export_of(["9 10:00 Cy: [b.jpg]"]))
     }
 
-    expect run_command("a") == CommandResult {}
+    sort_album()
+    expect pictures() == ["2021-06-01 picnic/a.jpg", "mine.jpg"] and copies() == ["a.jpg"]
   })
 }
 
-test "a person's copy at the top stays when an export's text names it again" with scenarios {
+test "a person's copy that a run has left at the top stays when an export's text names it"
+    with scenarios {
   with_tool(() => {
     unpack(["1 10:00 Ana: [a.jpg] | picnic"])
     sort_album()
     sorted = in_album("2021-06-01 picnic/a.jpg")
-    main_host().run_function(() => file_details.copy_with_times(sorted, "a/a.jpg"))
+    main_host().run_function(() => file_details.copy_with_times(sorted, "a/b.jpg"))
     sort_album()
-    write_file("a/chat.txt", export_of(["1 10:00 Ana: [a.jpg] | picnic", "9 10:00 Cy: hello"]))
+    write_file("a/chat.txt", export_of(["1 10:00 Mum: [b.jpg] | picnic", "9 10:00 Cy: hello"]))
     expect run_command("a") == CommandResult {}
   })
 }

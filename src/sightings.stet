@@ -35,8 +35,7 @@ pub fn update(
   claim has_sound_matches(catalog.chat, old catalog, survey, just_sent)
   claim catalog.keeps_track(old catalog)
   claim every path in result {
-    survey.files.get(path) is some(file)
-      and (old catalog).may_be_unpacked(survey, just_sent, path, file)
+    survey.files.get(path) is some(file) and (old catalog).may_be_unpacked(survey, path, file)
   }
 
   claim every path, file in survey.files {
@@ -60,9 +59,11 @@ pub fn update(
     }
   }
 
-  unpacked = unpacked_paths(catalog, survey, just_sent)
-  own_files = own_files_at_top(catalog, survey, unpacked)
-  untouched = untouched_paths(catalog, survey, unpacked)
+  unpacked = unpacked_paths(catalog, survey)
+  just_unpacked = unpacked.filter(path => names.is_among(path, just_sent))
+  own_files = own_files_at_top(catalog, survey, just_unpacked)
+  untouched = untouched_paths(catalog, survey, just_unpacked)
+  out_of_sight = files_out_of_sight(catalog, survey)
   copies = paths_by_digest(survey.files)
   find_known_pictures(edit catalog, survey, copies, unpacked, just_sent)
   placed = catalog.placed_paths()
@@ -75,12 +76,13 @@ pub fn update(
   }
 
   prove has_sound_matches(catalog.chat, old catalog, survey, just_sent) by {
-    only_brought_files_match(catalog.chat, old catalog, survey, just_sent, unpacked, untouched)
+    only_brought_files_match(catalog.chat, old catalog, survey, just_sent, just_unpacked, untouched)
   }
 
   // The moves and times that follow can wipe out the signs that these files are a person's.
   catalog.hold(placed, survey)
   catalog.own_files = own_files
+  catalog.out_of_sight = out_of_sight
   catalog.files = survey.files
   unpacked.difference(placed)
 }
@@ -172,13 +174,15 @@ fn find_known_pictures(
     }
 
     if survey.was_skipped(picture.path) { continue }
-    path = locate(picture, copies.get(digest) else continue, unpacked, survey.files, catalog.files)
+    paths = copies.get(digest) else continue
+    own = catalog.files.get(picture.path) else catalog.out_of_sight.get(digest)
+    path = locate(picture, own, paths, unpacked, survey.files, catalog.files)
     is_sent_again = names.is_among(path, just_sent) and unpacked.has(path) and path != picture.path
     if not is_sent_again { picture.found_at(path) }
   }
 }
 
-// `untouched` has the files at the top that no export brought, so that only their names could
+// `untouched` has the files at the top that no new export brought, so that only their names could
 // match.
 fn match_messages(
   edit catalog: Catalog,
@@ -254,9 +258,9 @@ fn add_new_pictures(edit catalog: Catalog, copies: Map<Digest, List<Text>>) {
   }
 }
 
-fn unpacked_paths(catalog: Catalog, survey: Survey, just_sent: Set<Text>) -> Set<Text> {
+fn unpacked_paths(catalog: Catalog, survey: Survey) -> Set<Text> {
   claim every path in result {
-    survey.files.get(path) is some(file) and catalog.may_be_unpacked(survey, just_sent, path, file)
+    survey.files.get(path) is some(file) and catalog.may_be_unpacked(survey, path, file)
   }
 
   claim every path in result {
@@ -270,13 +274,15 @@ fn unpacked_paths(catalog: Catalog, survey: Survey, just_sent: Set<Text>) -> Set
   }
 
   attachments = Set.of(catalog.chat.entries.filter_map(entry => entry.message.attachment))
+  intact = intact_pictures(catalog, survey)
   var unpacked = Set<Text>()
   for path, file in survey.files {
     if not names.is_at_top(path) or not names.is_among(path, attachments) { continue }
 
     // An export's copy can have its picture's time too, if its files carry their messages' times.
-    is_fresh_copy = names.is_among(path, just_sent) and is_new_copy(catalog, survey, path, file)
-    if came_from_album(catalog, file) and not is_fresh_copy { continue }
+    if came_from_album(catalog, file) and not is_new_copy(catalog, survey, intact, path, file) {
+      continue
+    }
 
     // Until its picture can be seen again, this could be an extra copy or the only one.
     if catalog.pictures.get(file.digest) is some(picture) and survey.was_skipped(picture.path) {
@@ -322,20 +328,51 @@ fn is_untouched(catalog: Catalog, file: File) -> Bool {
     or catalog.own_files.has(file)
 }
 
-// Whether this file has appeared since the last run, while its picture has stayed where it was.
-fn is_new_copy(catalog: Catalog, survey: Survey, path: Text, file: File) -> Bool {
+// Whether this file has appeared since the last run, while its picture has another file in its
+// place, or is `intact` elsewhere. The picture's own file doesn't count, even if it left a copy.
+fn is_new_copy(
+  catalog: Catalog,
+  survey: Survey,
+  intact: Set<Digest>,
+  path: Text,
+  file: File,
+) -> Bool {
   picture = catalog.pictures.get(file.digest) else return false
-  catalog.files.get(path) != file
-    and [picture.path, picture.moving_to else picture.path].any(own => {
-      own != path and survey.files.get(own)?.digest == file.digest
-    })
+
+  // A copy that had to wait for its picture to be readable is still new.
+  if file.is_same_as(catalog.files.get(path)) and not catalog.out_of_sight.has(file.digest) {
+    return false
+  }
+
+  was = catalog.last_file_of(file.digest)
+  if intact.has(file.digest) and not file.is_same_as(was) { return true }
+  [picture.path, picture.moving_to else picture.path].any(place => {
+    place != path
+      and survey.files.get(place) is some(other)
+      and other.digest == file.digest
+      and (was != file or was == other)
+  })
+}
+
+// Returns the pictures whose own files are still somewhere in the album.
+fn intact_pictures(catalog: Catalog, survey: Survey) -> Set<Digest> {
+  Set.of(survey.files.filter_map((_, file) => {
+    if file.is_same_as(catalog.last_file_of(file.digest)) { file.digest } else { none }
+  }))
+}
+
+fn files_out_of_sight(catalog: Catalog, survey: Survey) -> Map<Digest, File> {
+  Map.of_pairs(catalog.pictures.filter_map((digest, picture) => {
+    if survey.was_skipped(picture.path) { (digest, try catalog.last_file_of(digest)) } else { none }
+  }))
 }
 
 // Returns which of the files with this picture's contents is the picture itself. A file that's
-// moved keeps the inode that it had in the last run's files, `before`. If none has that, as after a
-// restore, at least a copy that the last run saw isn't the one that has been moved.
+// moved keeps the inode of the file that it `was`. If none has that, as after a restore, at least a
+// copy that was in the last run's files, `before`, isn't the one that has been moved.
 fn locate(
   picture: Picture,
+  was: File?,
   copies: [Text],
   unpacked: Set<Text>,
   now: Map<Text, File>,
@@ -346,7 +383,6 @@ fn locate(
     not unpacked.has(result) or result == picture.path or picture.moving_to == result
   }
 
-  was = before.get(picture.path)
   originals = Set.of(copies.filter(path => now.get(path) is some(file) and file.is_same_as(was)))
 
   // It may have left its place, and an export or a person may have put another file there.

@@ -22,7 +22,7 @@ spec fn was_brought(
       and names.without_invisible_marks(names.file_name(path)) == name
       and file.digest == digest
       and (not has_album_time(catalog, file)
-        or catalog.is_fresh_copy(survey, just_sent, path, file))
+        or (names.is_among(path, just_sent) and catalog.is_fresh_copy(survey, path, file)))
   }
 }
 
@@ -78,7 +78,9 @@ proof fn only_brought_files_match(
 ) {
   require has_matches_from(chat, earlier.chat, survey, untouched)
   require every path in unpacked {
-    survey.files.get(path) is some(file) and earlier.may_be_unpacked(survey, just_sent, path, file)
+    names.is_among(path, just_sent)
+      and survey.files.get(path) is some(file)
+      and earlier.may_be_unpacked(survey, path, file)
   }
 
   require every path, file in survey.files {

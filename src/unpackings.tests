@@ -1,6 +1,6 @@
 // Unpacking an export again adds no picture twice, even if it gives its files their messages'
 // times.
-import server/scenarios { CommandResult, read_file, run_command, write_file }
+import server/scenarios { CommandResult, run_command, write_file }
 import ./family {
   clear, duplicate, move, pictures, sort_album, time_of, unpack, while_private, with_tool,
 }
@@ -54,7 +54,8 @@ test "a picture that's moved to the top stays, and so does an edit, though a cop
       write_file("a/chat.txt", export_of(lines + ["25 10:00 Cy: hello"]))
     }
 
-    for _ in 0..2 { expect run_command("a") == CommandResult {} }
+    for _ in 0..2 { sort_album() }
+    expect pictures() == all_in(picnic) + [Text(name)]
   })
 }
 
