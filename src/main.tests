@@ -1047,3 +1047,55 @@ test "a new picture where a person had put another stays, until a person moves i
     expect run_command("a") == CommandResult { stdout: "a.jpg -> 2021-06-09 zoo/a.jpg\n" }
   })
 }
+
+// The name of an iPhone's picture that was sent at 10:00 on a day of 2021.
+fn photo(number: Int, day: Str) -> Text { "0000000{number}-PHOTO-2021-{day}-10-00-00.jpg" }
+
+test "an iPhone's picture is sorted and dated though its line begins with >" with scenarios {
+  with_tool(() => {
+    sorted: List<(Text, Str)> = [
+      (photo(1, "06-19"), "2021-06-19 picnic"),
+      (photo(2, "06-30"), "2021-06-30 cake"),
+      (photo(3, "07-18"), "2021-07-18 from Ana"),
+      (photo(4, "08-14"), "2021-06-19 picnic"),
+      (photo(5, "08-20"), "2021-06-19 picnic"),
+    ]
+    tags = sorted.map(((name, _)) => "\u{200e}<attached: {name}>")
+    write_file(
+      "a/_chat.txt",
+      """
+        [19/06/2021, 10:00:00] Ana: picnic {tags[0]}
+        [21/06/2021, 10:00:00] Ben: > picnic {tags[0]}
+        [23/06/2021, 10:00:00] Gran: > picnic {tags[0]}
+        [25/06/2021, 10:00:00] Cy: > picnic {tags[0]}
+        [27/06/2021, 10:00:00] Ben: > picnic {tags[0]}
+        [30/06/2021, 10:00:00] Ben: Cake
+        > I want more {tags[1]}
+        [18/07/2021, 10:00:00] Ana: >_< so sunny {tags[2]}
+        [14/08/2021, 10:00:00] Cy: > picnic {tags[3]}
+        [20/08/2021, 10:00:00] Gran: > picnic {tags[0]}
+        {tags[4]}
+        """,
+    )
+    for (name, _) in sorted { write_file("a/{name}", name) }
+    stdout = sorted.map(((name, folder)) => "{name} -> {folder}/{name}\n").join("")
+    expect run_command("a") == CommandResult { stdout }
+    expect time_of("2021-07-18 from Ana/{sorted[2].0}") == "2021-07-18T10:00:00.000Z"
+  })
+}
+
+test "a picture that was taken for a quote is sorted with the next export" with scenarios {
+  with_tool(() => {
+    name = each("b.jpg", dated_b)
+    opening = "[19/06/2021, 14:05:00] Ana: picnic <attached: a.jpg>\n[14/08/2021, 10:00:00] Cy: >"
+
+    // This gives the same message as an earlier version made of the line below.
+    write_file("a/_chat.txt", "{opening} {name}")
+    write_file("a/a.jpg", "a")
+    write_file("a/{name}", "b")
+    sort_album()
+    write_file("a/_chat.txt", "{opening} picnic <attached: {name}>")
+    expect run_command("a") == CommandResult { stdout: "{name} -> 2021-06-19 picnic/{name}\n" }
+    expect time_of("2021-06-19 picnic/{name}") == "2021-08-14T10:00:00.000Z"
+  })
+}
