@@ -167,3 +167,32 @@ test "a message that begins with the mark is a notice, unless it attaches some f
   messages = parse("[25/6/21, 10:00:00] Ana: {said}\n[25/6/21, 10:01:00] Ben: Hello")
   expect messages.map(message => message.is_notice) == [is_notice, false]
 }
+
+table Line | text: Str {
+  words    | "Cake"
+  quote    | "> picnic"
+  face     | ">_< so sunny"
+  name     | "> first.jpg"
+  bare     | ">"
+  link     | "see <https://example.org/page>"
+  repeated | "> picnic <attached: first.jpg>"
+}
+
+type Caption = List<Line> where 1 <= it.size <= 3
+
+// Android writes a picture on a line of its own, so no caption can hide it there.
+test "whatever its caption, an iPhone's picture is read as Android's is" (
+  captions: [Caption; 2],
+  note: Bool,
+) {
+  var iphone = "[25/6/21, 09:00:00] Ana: <attached: first.jpg>\n"
+  var android = "25/6/21, 09:00 - Ana: first.jpg (file attached)\n"
+  for at, caption in captions {
+    said = caption.map(line => line.text).join("\n")
+    edited = if note { " <This message was edited>" } else { "" }
+    iphone.add("[25/6/21, 1{at}:00:00] Ben: {said} \u{200e}<attached: {at}.jpg>{edited}\n")
+    android.add("25/6/21, 1{at}:00 - Ben: {at}.jpg (file attached)\n{said}\n")
+  }
+
+  expect parse(iphone) == parse(android)
+}
