@@ -56,6 +56,10 @@
   continues its sender's own last burst within 10 hours, or else starts an occasion, even by itself.
 - A reply is a message with a line that begins with `>`. An export with no such lines is sorted by
   time and sender alone.
+- On a `>` line, `<attached: NAME>` is the message's own picture, unless the message attaches
+  another file of any kind, or an earlier message in that export sent NAME. What comes before it is
+  then the quote. Of two such lines, the last has the picture. If an earlier version missed that
+  picture, it's sorted with the next new export that has its message.
 - What a sender posts within 10 minutes of a picture that's a reply is part of that reply. A late
   reply doesn't draw in the other pictures of its day.
 - A quote counts if any export has it, so long as the picture hasn't been sorted yet.

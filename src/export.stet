@@ -56,9 +56,13 @@ pub fn parse(contents: Str, fallback: DateOrder? = none) -> List<Message> {
   // These are the same lines with their marks, after the blank ones that were trimmed.
   written = contents.lines()[text[..text.size - text.trim_start().size].count("\n")..]
   var messages = List<Message>(), body = List<Str>(), sent: Moment? = none, is_marked = false
+  var seen = Set<Text>()
   for at, line in lines {
     if parse_header(line) is some(header) and header.time(order) is some(next) {
-      if sent is some(time) { messages.append(parse_body(time, body, is_marked)) }
+      if sent is some(time) {
+        messages.append(parse_body(time, body, is_marked, edit seen))
+      }
+
       sent = next
       body = [header.rest]
       is_marked = written[at].cut_text(": ").1 is some(said) and said.starts_with(notice_mark)
@@ -67,7 +71,10 @@ pub fn parse(contents: Str, fallback: DateOrder? = none) -> List<Message> {
     }
   }
 
-  if sent is some(time) { messages.append(parse_body(time, body, is_marked)) }
+  if sent is some(time) {
+    messages.append(parse_body(time, body, is_marked, edit seen))
+  }
+
   messages
 }
 
@@ -154,15 +161,23 @@ fn names_date(line: Str, date: time.Date) -> Bool {
 }
 
 // Returns a message for each attached picture, or just one if there's no picture. Android's
-// notices, such as "Ana added Ben", have no sender, and aren't messages.
-fn parse_body(time: Moment, lines: [Str], is_marked: Bool) -> List<Message> {
-  (sender, some(opening)) = lines[0].cut_text(": ") else return []
+// notices, such as "Ana added Ben", have no sender, and aren't messages. `seen` has the pictures
+// that the export has sent so far.
+fn parse_body(time: Moment, body: [Str], is_marked: Bool, edit seen: Set<Text>) -> List<Message> {
+  (sender, some(opening)) = body[0].cut_text(": ") else return []
+  lines = List.filled_by(body.size, at => unicode.trim(if at == 0 { opening } else { body[at] }))
+  attaching = attaching_quote(lines, seen)
   var said = List<Text>(), attachments = List<Text>(), quotes = List<Text>()
   var is_notice = is_marked
-  for index, whole_line in lines {
-    line = unicode.trim(if index == 0 { opening } else { whole_line })
+  for index, line in lines {
     if line.strip_prefix(">") is some(quoted) {
-      quotes.push(quoted_name(quoted.trim()))
+      if index == attaching and picture_in(quoted) is some((name, quote)) {
+        attachments.push(name)
+        quotes.push(quoted_name(quote))
+        is_notice = false
+      } else {
+        quotes.push(quoted_name(quoted.trim()))
+      }
     } else if picture_in(line) is some((name, caption)) {
       attachments.push(name)
       said.push(caption)
@@ -173,10 +188,34 @@ fn parse_body(time: Moment, lines: [Str], is_marked: Bool) -> List<Message> {
     }
   }
 
+  seen.extend(attachments)
   said.retain(line => not line.is_empty())
   message = Message { time, sender, text: said.join("\n"), quote: quotes.first(), is_notice }
   if attachments.is_empty() { return [message] }
   attachments.map(name => Message { ..message, attachment: name })
+}
+
+// An iPhone writes the attachment at the end of the caption, even on a line that begins with `>`.
+// Returns that line's position, unless another line attaches a file or this one was `seen`.
+fn attaching_quote(lines: [Str], seen: Set<Text>) -> Size? {
+  at = try lines.find_last_where(line => {
+    line.starts_with(">") and tagged_file(line) is some(name) and not seen.has(name)
+  })
+
+  has_other = lines.any(line => {
+    not line.starts_with(">") and attachment_in(line, name => is_file_name(name)) is not none
+  })
+
+  if has_other { none } else { at }
+}
+
+// A link in angle brackets has a colon too.
+fn is_file_name(name: Str) -> Bool { name.has('.') and not name.has('/') }
+
+// Returns the name in an iPhone's "<attached: NAME>".
+fn tagged_file(line: Str) -> Str? {
+  (tag_ending(line, name => is_file_name(name))
+    else tag_ending(try without_note(line), name => is_file_name(name)))?.0
 }
 
 // A quote may repeat the whole line that attached a picture.
@@ -185,18 +224,21 @@ fn quoted_name(quote: Str) -> Str { picture_in(quote)?.0 else quote }
 fn picture_in(line: Str) -> (Str, Str)? { attachment_in(line, name => names.is_picture(name)) }
 
 // Returns the name of the file that this line attaches, and the rest of what the line says.
-// A note such as "<This message was edited>" may follow it.
 fn attachment_in(line: Str, is_wanted: fn(Str) -> Bool) -> (Str, Str)? {
-  attachment_ending(line, is_wanted)
-    else attachment_ending((try line.strip_suffix(">")).cut_last('<').0.trim(), is_wanted)
+  attachment_ending(line, is_wanted) else attachment_ending(try without_note(line), is_wanted)
 }
 
-fn attachment_ending(line: Str, is_wanted: fn(Str) -> Bool) -> (Str, Str)? {
-  if line.strip_suffix(">") is some(open) and open.cut_last('<') is (caption, some(tag)) {
-    name = (try tag.cut(':').1).trim()
-    return if is_wanted(name) { (name, caption.trim()) } else { none }
-  }
+// A note such as "<This message was edited>" may follow an attachment.
+fn without_note(line: Str) -> Str? { (try line.strip_suffix(">")).cut_last('<').0.trim() }
 
+fn attachment_ending(line: Str, is_wanted: fn(Str) -> Bool) -> (Str, Str)? {
+  if line.ends_with(">") { return tag_ending(line, is_wanted) }
   (before, some(note)) = (try line.strip_suffix(")")).cut_last('(') else return none
   if attached_notes.has(note) and is_wanted(before.trim()) { (before.trim(), "") } else { none }
+}
+
+fn tag_ending(line: Str, is_wanted: fn(Str) -> Bool) -> (Str, Str)? {
+  (caption, some(tag)) = (try line.strip_suffix(">")).cut_last('<') else return none
+  name = (try tag.cut(':').1).trim()
+  if is_wanted(name) { (name, caption.trim()) } else { none }
 }

@@ -105,6 +105,19 @@ test "a quoted picture isn't sent again" {
   ]
 }
 
+test "a picture on a > line is only quoted if it was sent before, or the message has another file" {
+  said = each(
+    "> x <attached: b.jpg>",
+    "> a.jpg (file attached)",
+    "> a.jpg (file attached) <This message was edited>",
+    "> x <attached: a.jpg>\n<attached: VID-1.mp4>",
+    "> x <attached: a.jpg>\n>_< <attached: VID-1.mp4>",
+  )
+  messages = parse("[25/6/21, 9:00:00] Ana: >_< <attached: b.jpg>\n[25/6/21, 10:00:00] Ben: {said}")
+  expect messages.filter_map(message => message.attachment) == ["b.jpg"]
+  expect messages[1].quote is some("a.jpg" | "b.jpg")
+}
+
 test "a pasted line doesn't turn a short export's dates around" {
   text = """
     03/04/2021, 10:00 - Ana: IMG-20210403-WA0001.jpg (file attached)
@@ -159,13 +172,15 @@ test "a message that begins with the mark is a notice, unless it attaches some f
   (said, is_notice) = each(
     ("\u{200e}Missed voice call", true),
     ("\u{200e}image omitted", true),
-    ("\u{200e}Deleted\n> <attached: a.jpg>", true),
+    ("\u{200e}Deleted\n> <attached: first.jpg>", true),
+    ("\u{200e}Look\n> <attached: a.jpg>", false),
     ("Missed you\n\u{200e}today", false),
     ("\u{200e}Look\n<attached: a.jpg>", false),
     ("\u{200e}VID-1.mp4 (file attached)\nPicnic", false),
   )
-  messages = parse("[25/6/21, 10:00:00] Ana: {said}\n[25/6/21, 10:01:00] Ben: Hello")
-  expect messages.map(message => message.is_notice) == [is_notice, false]
+  first = "[25/6/21, 09:00:00] Ben: <attached: first.jpg>"
+  messages = parse("{first}\n[25/6/21, 10:00:00] Ana: {said}\n[25/6/21, 10:01:00] Ben: Hello")
+  expect messages.map(message => message.is_notice) == [false, is_notice, false]
 }
 
 table Line | text: Str {
