@@ -1,9 +1,7 @@
 # Notes
 
 ## Open questions
-- **Should `--clear-copies` delete a copy whose picture we've since deleted or edited?** It doesn't,
-  since that may be the only one, and rule 1 comes first. Each clearing names it and exits with 1,
-  until we take it out or delete it ourselves.
+None.
 
 ## Rules that must always hold
 1. No picture of ours is ever deleted or overwritten, even if a run is cut short. The only files
@@ -150,6 +148,8 @@
   whatever their names. That picture may be at the top, or in any folder that isn't hidden,
   including `Removed before`. Both are read again for this, so one that's private or still being
   written doesn't count.
+- The copy of a picture that we've since deleted or edited isn't deleted, since it may be the only
+  one. Each clearing names it and exits with 1, until we take it out or delete it ourselves.
 - All else in that folder is left and named: other files, even several with the same bytes, links,
   and subfolders with all that's in them. If the folder is itself a link, nothing is cleared.
 - A run that skips some files still clears the rest. A copy that failed to be set aside stays where
