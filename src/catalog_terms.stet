@@ -29,15 +29,19 @@ pub spec fn Catalog.is_second_file(self, survey: Survey, path: Text, file: File)
 pub spec fn Catalog.is_fresh_copy(self, survey: Survey, path: Text, file: File) -> Bool {
   opaque
 
+  picture = @pictures.get(file.digest) else return false
+  was = if @has_file(file.digest) {
+    @files.get(picture.path)
+  } else {
+    @out_of_sight.get(file.digest)
+  }
+
   (not file.is_same_as(@files.get(path)) or @out_of_sight.has(file.digest))
-    and @pictures.get(file.digest) is some(picture)
     and any place, other in survey.files {
       place != path
         and other.digest == file.digest
-        and (place == picture.path
-          or picture.moving_to == place
-          or other.is_same_as(@last_file_of(file.digest)))
-        and (@last_file_of(file.digest) != file or other == file)
+        and (place == picture.path or picture.moving_to == place or other.is_same_as(was))
+        and (was != file or other == file)
     }
 }
 

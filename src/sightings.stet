@@ -337,6 +337,10 @@ fn is_new_copy(
   path: Text,
   file: File,
 ) -> Bool {
+  proved require lists_intact(intact, catalog, survey) and survey.files.get(path) == file
+  claim if result { catalog.is_fresh_copy(survey, path, file) }
+  claim if catalog.is_second_file(survey, path, file) { result }
+
   picture = catalog.pictures.get(file.digest) else return false
 
   // A copy that had to wait for its picture to be readable is still new.
@@ -356,6 +360,8 @@ fn is_new_copy(
 
 // Returns the pictures whose own files are still somewhere in the album.
 fn intact_pictures(catalog: Catalog, survey: Survey) -> Set<Digest> {
+  claim lists_intact(result, catalog, survey)
+
   Set.of(survey.files.filter_map((_, file) => {
     if file.is_same_as(catalog.last_file_of(file.digest)) { file.digest } else { none }
   }))

@@ -8,6 +8,15 @@ spec fn has_album_time(catalog: Catalog, file: File) -> Bool {
       or catalog.own_files.has(file))
 }
 
+// Whether each of these pictures has its own file somewhere in the album.
+spec fn lists_intact(intact: Set<Digest>, catalog: Catalog, survey: Survey) -> Bool {
+  every digest in intact {
+    any _, file in survey.files {
+      file.digest == digest and file.is_same_as(catalog.last_file_of(digest))
+    }
+  }
+}
+
 // Whether an export may have brought these bytes to the top under this name. A file that has the
 // time that we gave it is the album's own, unless it's a new export's copy.
 spec fn was_brought(
