@@ -66,3 +66,13 @@ grep -q copies/slow.jpg err
 exec 3>&- 4>&-
 expect_equal "$("$PROGRAM" --clear-copies album)" 'Extra copies cleared: 2 (28 bytes)'
 test ! -e album/.occasions/copies
+
+# Real inodes tell a renamed folder from copies of it, and both from an old export's files.
+mv "$occasion" album/Park
+cp -a album/Park album/Favorites
+cp -p album/Park/lake.jpg album/lake.jpg
+printf '14/08/2021, 10:00 - Cy: late.jpg (file attached)\n> lake.jpg\n' > album/later.txt
+echo late > album/late.jpg
+expect_equal "$("$PROGRAM" --clear-copies album)" 'late.jpg -> Park/late.jpg
+lake.jpg -> .occasions/copies/lake.jpg
+Extra copies cleared: 1 (5 bytes)'
