@@ -11,10 +11,11 @@ None.
 3. What was sorted earlier stays where it is when more arrives, unless it proves to be a greeting.
    Only a run with `--gather` may regroup it.
 4. A late picture sent in reply to an occasion joins that occasion, whatever we now call its folder,
-   and wherever gathering has put it. The exceptions are a reply that's sent 5 times, which is a
-   greeting, and one whose quote or original only comes after it was sorted, which stays in the
-   occasion that it was sorted into.
-5. However our exports overlap, each picture is added once, even after the copies are cleared.
+   whichever favorites we copy or keep, and wherever gathering has put it. The exceptions are a
+   reply that's sent 5 times, which is a greeting, and one whose quote or original only comes after
+   it was sorted, which stays in the occasion that it was sorted into.
+5. However our exports overlap, and however often we unpack one, each picture is added once, even
+   after the copies are cleared.
 6. A picture's time is that of the first message that sent it.
 7. A dry run changes nothing, and nor does a run that's refused.
 8. A file that the program filed is never newly matched with a message by an undated name alone.

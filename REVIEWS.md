@@ -1,5 +1,7 @@
 # Reviews
 
+Bugs 1, 2, 4, 10 and 11 have since been fixed, and so has bug 5, apart from its unsent scan.
+
 ## 2027-01-09, at 72eab6c
 
 I ran the built program on a real disk: about 50 albums made by hand, 14,000 random histories of
