@@ -80,6 +80,16 @@ test "an occasion with no pictures left in its folder follows its favorites too"
   })
 }
 
+test "a renamed occasion isn't outvoted by the favorites that it already had" with scenarios {
+  with_tool(() => {
+    sort_and_keep_p1()
+    move("{picnic}/p2.jpg", each("Favorites/p2.jpg", ".trash/p2.jpg"))
+    sort_album()
+    move(picnic, "Mia picnic")
+    expect_reply(each("p1", "p3"), "Mia picnic")
+  })
+}
+
 test "a favorite that's moved on to another occasion's folder belongs to that one" with scenarios {
   with_tool(() => {
     sort_and_keep_p1()
@@ -103,7 +113,7 @@ type Step =
   | add(Other)  // to the favorite's folder
   | reply(Other)
   | rename_favorite
-  | rename_its_folder
+  | rename_folder(is_favorites: Bool)
   | sort
   | gather
 
@@ -129,9 +139,9 @@ test "nothing that happens in a favorite's folder changes its occasion" (
         :rename_favorite => move(path_of("p1"), "{folder_of("p1")}/best {number}.jpg")
 
         // Between runs, or it would be the same as moving them all to a new folder.
-        :rename_its_folder => {
+        :rename_folder(is_favorites) => {
           sort_album()
-          move(folder_of("p1"), "Best {number}")
+          move(folder_of(if is_favorites { "p1" } else { "p3" }), "Ours {number}")
           sort_album()
         }
         :sort => sort_album()
