@@ -87,6 +87,8 @@ None.
 - Once a run has seen a picture as a favorite, nothing else that's put in its folder changes its
   occasion, even if a gather starts to use that folder. Nor does renaming it or that folder. A new
   folder counts as the old one renamed if over half of its pictures came from there, and left none.
+  If an occasion's folder is renamed in that way, and the old one is gone, it doesn't follow the
+  favorites that it already had.
 - Once `Removed before` is renamed, it counts as one of the family's folders.
 - The greetings' folder counts as renamed if it's emptied and over half of it went to one place,
   where greetings are over half of the pictures, and there's no other picture of the chat.

@@ -3,7 +3,7 @@ import ./catalog { Catalog }
 import ./chat { Digest }
 import ./folders { most_common }
 import ./names
-import ./survey { File }
+import ./survey { File, Survey }
 
 // Where the pictures were after the last run.
 pub type Layout {
@@ -39,9 +39,24 @@ pub fn Layout.of(catalog: Catalog) -> Layout {
   layout
 }
 
-// Returns the favorites that are still in the same folders, whatever those are now called.
-pub fn Layout.kept_favorites(self, catalog: Catalog) -> Set<Digest> {
+// What has become of a layout.
+pub data Changes {
+  kept: Set<Digest>,  // the favorites that are still in the same folders, and the new stand-ins
+  stand_ins: Set<Digest>,
+  renamed: Set<Text>,  // the old names of the folders that have been renamed
+}
+
+pub fn Layout.changes(self, catalog: Catalog, survey: Survey) -> Changes {
   old_names = @old_names(catalog)
+  (stayed, copied) = (@unmoved_favorites(catalog, old_names), @new_stand_ins(catalog))
+  Changes {
+    kept: stayed.union(copied),
+    stand_ins: catalog.stand_ins.intersection(stayed).union(copied),
+    renamed: Set.of(old_names.values().filter(folder => not survey.contents.has(folder))),
+  }
+}
+
+fn Layout.unmoved_favorites(self, catalog: Catalog, old_names: Map<Text, Text>) -> Set<Digest> {
   Set.of(@favorites.filter_map((digest, was) => {
     folder = names.folder_of(catalog.pictures[digest].path)
     if folder == was or old_names.get(folder) == was { digest } else { none }
@@ -51,7 +66,7 @@ pub fn Layout.kept_favorites(self, catalog: Catalog) -> Set<Digest> {
 // Returns the pictures that are now in other folders only as copies, since their own files are
 // gone. A file that's moved by way of another disk is a new file too. So this takes a copy that the
 // last run saw, or else another picture that has left the same folder in its own file.
-pub fn Layout.new_stand_ins(self, catalog: Catalog) -> Set<Digest> {
+fn Layout.new_stand_ins(self, catalog: Catalog) -> Set<Digest> {
   var moved_from = Set<Text>(), new_files = List<File>()
   for digest, was in @folders {
     if (catalog.folder_of(digest) else continue) == was { continue }

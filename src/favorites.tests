@@ -217,10 +217,10 @@ table Folder | path: Str {
 
 type Shot = p1 | p2 | p3
 type Change = rename(Folder) | duplicate([Bool; 3], Folder) | delete(Shot) | sort
-type Changes = List<Change> where it.size <= 6
+type ChangeList = List<Change> where it.size <= 6
 
 test "an occasion is where its own files are, whatever is copied and wherever" (
-  changes: Changes,
+  changes: ChangeList,
   original: Shot,
 ) with scenarios {
   set_time_limit(120s)

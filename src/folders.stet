@@ -1,33 +1,32 @@
 // Follows what the family does to the folders: renaming, moving, merging and refiling.
 import ./catalog { Catalog }
 import ./chat { Digest }
-import ./favorites { Layout }
+import ./favorites { Changes, Layout }
 import ./names
 import ./picture { OccasionId }
 import ./survey { Survey }
 
-// `greetings` has the pictures that were in the greetings' folder after the last run, and `kept`
-// has the pictures that are known to be favorites.
-pub fn follow(edit catalog: Catalog, survey: Survey, greetings: [Digest], kept: Set<Digest>) {
+// `greetings` has the pictures that were in the greetings' folder after the last run.
+pub fn follow(edit catalog: Catalog, survey: Survey, greetings: [Digest], changes: Changes) {
   claim catalog.has_same_places(old catalog)
   claim catalog.keeps_undecided(old catalog)
   claim catalog.sorted_pictures_are_home()
 
   follow_greetings(edit catalog, greetings)
   recall_unmoved(edit catalog, survey)
-  traces = find_traces(catalog, survey, kept)
+  traces = find_traces(catalog, survey, changes)
   follow_occasions(edit catalog, survey, traces)
   follow_gathered_occasions(edit catalog, traces)
-  adopt_refiled_pictures(edit catalog, kept)
+  adopt_refiled_pictures(edit catalog, changes.kept)
 }
 
 // Does what any number of later runs would, if nothing changed. One change of home can lead to
 // another. This ends, since each change leaves more pictures in the folders that are their homes.
 pub fn follow_fully(edit catalog: Catalog, survey: Survey) {
-  kept = Layout.of(catalog).kept_favorites(catalog)
+  changes = Layout.of(catalog).changes(catalog, survey)
   loop {
     before = copy catalog.pictures
-    follow(edit catalog, survey, greetings: [], kept)
+    follow(edit catalog, survey, greetings: [], changes)
     if catalog.pictures == before { return }
   }
 }
@@ -79,8 +78,8 @@ fn trace_of(catalog: Catalog, survey: Survey, digest: Digest) -> Text? {
 }
 
 // Returns each picture's trace. An occasion never follows a copy. Nor does it follow the favorites
-// that it already had, while a gather has yet to move its new pictures.
-fn find_traces(catalog: Catalog, survey: Survey, kept: Set<Digest>) -> Map<Digest, Text> {
+// that it already had, if its folder was renamed, or a gather has yet to move its new pictures.
+fn find_traces(catalog: Catalog, survey: Survey, changes: Changes) -> Map<Digest, Text> {
   awaited = Set.of(catalog.pictures.filter_map((digest, picture) => {
     is_due = picture.bound_for is not none
       and picture.standing is :waiting
@@ -91,8 +90,11 @@ fn find_traces(catalog: Catalog, survey: Survey, kept: Set<Digest>) -> Map<Diges
   Map.of_pairs(catalog.pictures.filter_map((digest, picture) => {
     occasion = try picture.occasion()
     folder = try trace_of(catalog, survey, digest)
-    is_favorite = folder != occasion.folder and kept.has(digest)
-    is_ignored = is_favorite and (catalog.stand_ins.has(digest) or awaited.has(occasion))
+    is_favorite = folder != occasion.folder and changes.kept.has(digest)
+    is_ignored = is_favorite
+      and (changes.stand_ins.has(digest)
+        or changes.renamed.has(occasion.folder)
+        or awaited.has(occasion))
     if is_ignored { none } else { (digest, folder) }
   }))
 }

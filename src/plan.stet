@@ -272,13 +272,12 @@ fn find_homes(
     }
   }
 
-  (stayed, copied) = (layout.kept_favorites(catalog), layout.new_stand_ins(catalog))
-  catalog.stand_ins = catalog.stand_ins.intersection(stayed).union(copied)
-  kept = stayed.union(copied)
-  folders.follow(edit catalog, survey, earlier_greetings, kept)
+  changes = layout.changes(catalog, survey)
+  catalog.stand_ins = changes.stand_ins
+  folders.follow(edit catalog, survey, earlier_greetings, changes)
   find_greetings(edit catalog)
   find_occasions(edit catalog, edit taken)
-  catalog.joining = folders.find_joining(catalog, kept)
+  catalog.joining = folders.find_joining(catalog, changes.kept)
 }
 
 // If the family keeps a greeting with an occasion, it's part of that occasion.
