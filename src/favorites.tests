@@ -168,6 +168,16 @@ test "a renamed occasion isn't taken over by copies of its pictures" with scenar
   })
 }
 
+test "nor is it by a copy in a folder that has its old name" with scenarios {
+  with_tool(() => {
+    unpack(three_occasions)
+    sort_album()
+    move(picnic, "Mia picnic")
+    duplicate("Mia picnic/p3.jpg", "{picnic}/p3.jpg")
+    expect_reply("p3", "Mia picnic")
+  })
+}
+
 test "the greetings' folder doesn't follow copies either" with scenarios {
   with_tool(() => {
     unpack(["1 07:00 Gran: [g.jpg] | Good morning", "3 07:00 Gran: [g.jpg]"])

@@ -71,6 +71,18 @@ test "an old export's file isn't given to another phone's message by its undated
   })
 }
 
+test "a copy that waited while its picture was private is set aside, though that has since moved"
+    with scenarios {
+  with_tool(() => {
+    sort_picnic()
+    unpack(lines, with_times: true)
+    while_private(picnic, () => expect run_command("a").exit_code == 1)
+    move(picnic, "Mia picnic")
+    sort_album()
+    expect pictures() == all_in("Mia picnic")
+  })
+}
+
 type Shot = p1 | p2 | p3
 
 // An archive has the picnic's first pictures. Its text is new if it has more than any before it.
