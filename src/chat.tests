@@ -1,7 +1,7 @@
 import ./export
 import ./samples { chat_of, digest, export_of }
 
-fn messages(lines: [Str]) -> List<Message> { export.parse(export_of(lines)) }
+fn messages(lines: [Text]) -> List<Message> { export.parse(export_of(lines)) }
 
 fn Chat.pictures(self) -> List<Digest?> { @entries.map(entry => entry.picture) }
 

@@ -2,7 +2,7 @@
 import server/scenarios { read_file, remove_file, run_command, write_file }
 import ./family { clear, copies, folders, move, pictures, time_of, unpack, with_tool }
 
-const script: List<Str> = [
+const script: List<Text> = [
   "1 10:00 Ana: [a.jpg] | picnic",
   "1 10:30 Ben: [bb.jpg]",
   "3 07:00 Gran: [rose.jpg] | Good morning",

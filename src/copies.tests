@@ -121,7 +121,7 @@ test "the help describes clearing" with scenarios {
   })
 }
 
-const picnic: List<Str> = ["1 10:00 Ana: [lake.jpg] | picnic", "1 10:05 Ben: [swans.jpg]"]
+const picnic: List<Text> = ["1 10:00 Ana: [lake.jpg] | picnic", "1 10:05 Ben: [swans.jpg]"]
 const lake = "2021-06-01 picnic/lake.jpg"
 
 fn set_picnic_aside() {

@@ -12,7 +12,7 @@ pub fn with_tool(scene: fn()) { scenarios.run(() => tool.main(), autostart: fals
 
 // Unpacks an export into the album: its text, and each picture that it names. `with_times` gives
 // each file its message's time, as some archives do.
-pub fn unpack(lines: [Str], with_times: Bool = false) {
+pub fn unpack(lines: [Text], with_times: Bool = false) {
   text = export_of(lines)
   write_file("a/chat.txt", text)
   for message in export.parse(text) catch _ { panic("ambiguous dates") } {

@@ -5,7 +5,7 @@ import ./names
 
 const picnic = "2021-06-19 picnic"
 
-const three_occasions: List<Str> = [
+const three_occasions: List<Text> = [
   "19 14:05 Ana: [p1.jpg] | picnic",
   "19 14:10 Ana: [p2.jpg]",
   "19 14:15 Ana: [p3.jpg]",
@@ -62,8 +62,7 @@ test "a picture that was filed with another occasion before the first run is no 
     with scenarios {
   with_tool(() => {
     lines = three_occasions + ["25 10:01 Ben: [kitten.jpg]", "25 10:02 Ben: [basket.jpg]"]
-    dated = lines.map(line => line.replace(".jpg", "~20210619.jpg"))
-    unpack(dated.map(line => line[..]))
+    unpack(lines.map(line => line.replace(".jpg", "~20210619.jpg")))
     for name in ["p1", "p2", "cat"] { move("{name}~20210619.jpg", "Park/{name}~20210619.jpg") }
     sort_album()
     expect_reply("cat~20210619", "Park")

@@ -54,7 +54,7 @@ fn Memory.send(edit self, day: Int, slot: Slot, count: Int, name: Str) {
 
 fn Memory.run(edit self, is_gathering: Bool) {
   before = paths_by_picture()
-  unpack(@lines.map(line => line[..]) + ["30 23:00 Ana: ok"])
+  unpack(@lines + ["30 23:00 Ana: ok"])
   if is_gathering { _ = gather() } else { sort_album() }
   after = paths_by_picture()
   ours = @our_folders.union(Set.of(before.filter_map((picture, path) => {

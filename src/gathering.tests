@@ -32,13 +32,11 @@ fn moved(from: Str, to: Str, day: Str, numbers: [Int]) -> Text {
   numbers.map(number => "{prefix}{img(day, number)} -> {to}/{img(day, number)}\n").join("")
 }
 
-fn unpack_all(lines: [Text]) { unpack(lines.map(line => line[..])) }
-
 const lisbon = "2021-06-19 lisbon"
 const june = "2021-06 everyday"
 
 fn sort_june() {
-  unpack_all(
+  unpack(
     [sent("0614", "12:00", "Dee", 1, "lunch"), sent("0616", "07:00", "Gran", 1)]
       + batch("0619", "11", "Ana", "Lisbon")
       + [sent("0620", "06:30", "Gran", 1, "teapot")]
@@ -73,7 +71,7 @@ test "a sorted album is gathered, grows and is gathered again" with scenarios {
     expect folders() == [june, lisbon, "2021-06-28 puppy"]
     expect time_of("{lisbon}/{img("0620", 5)}") == "2021-06-20T21:00:00.000Z"
 
-    unpack_all([
+    unpack([
       sent("0628", "19:00", "Ben", 2),
       sent("0702", "07:00", "Gran", 1, "Good morning"),
       sent("0705", "20:00", "Cy", 1, "> {img("0620", 2)}"),
@@ -105,7 +103,7 @@ test "a sorted album is gathered, grows and is gathered again" with scenarios {
 test "new pictures go straight to their final folders, and only some chains are trips"
     with scenarios {
   with_tool(() => {
-    unpack_all(
+    unpack(
       [sent("0731", "23:30", "Ana", 1, "moon"), sent("0801", "00:30", "Ana", 1)]
         + batch("0807", "14", "Ana", "wedding")
         + batch("0808", "14", "Ben", "birthday")
@@ -137,7 +135,7 @@ test "new pictures go straight to their final folders, and only some chains are 
 test "24 days running make two trips" with scenarios {
   with_tool(() => {
     days = List.filled_by(24, at => "09{(at + 1).zero_pad(2)}")
-    unpack_all(
+    unpack(
       days.flat_map(day => batch(day, "12", "Ana", ""))
         + [sent("0925", "08:00", "Ana", 1), "2021-09-25 18:01 Ben: ok"]
     )
@@ -152,10 +150,10 @@ test "a trip grows at either end, and takes in a small occasion that had to wait
   with_tool(() => {
     sort_june()
     _ = gather()
-    unpack_all(batch("0622", "08", "Cy", "market") + [sent("0622", "22:00", "Ben", 9, "airport")])
+    unpack(batch("0622", "08", "Cy", "market") + [sent("0622", "22:00", "Ben", 9, "airport")])
     _ = gather()
     expect folders() == [june, lisbon, "2021-06-28 puppy"]
-    unpack_all(batch("0618", "12", "Ben", "porto") + ["2021-07-20 09:00 Ana: ok"])
+    unpack(batch("0618", "12", "Ben", "porto") + ["2021-07-20 09:00 Ana: ok"])
     _ = gather()
     expect folders() == [june, "2021-06-18 porto"]
     expect pictures().filter(path => path.starts_with(june)).size == 4
@@ -277,7 +275,7 @@ test "one occasion can leave a trip, even its first" with scenarios {
       move("{lisbon}/{img(day, number)}", "Ours/{img(day, number)}")
     }
 
-    unpack_all([
+    unpack([
       sent("0705", "20:00", "Cy", 1, "> {img(day, 2)}"),
       sent("0706", "20:00", "Cy", 1, "> {img(other, 2)}"),
     ])
@@ -335,7 +333,7 @@ test "a late reply doesn't make a trip, though its original proves to be a greet
 test "a picture that's filed with another occasion doesn't count, from the first run"
     with scenarios {
   with_tool(() => {
-    unpack_all(batch("0601", "12", "Ana", "picnic") + batch("0605", "12", "Ben", "lake") + [quiet])
+    unpack(batch("0601", "12", "Ana", "picnic") + batch("0605", "12", "Ben", "lake") + [quiet])
     for name in [img("0601", 1), img("0605", 1), img("0605", 2), img("0605", 3)] {
       move(name, "Lake day/{name}")
     }
@@ -347,15 +345,13 @@ test "a picture that's filed with another occasion doesn't count, from the first
 test "a favorite in a month's folder keeps its occasion, and one that's put there later doesn't"
     with scenarios {
   with_tool(() => {
-    unpack_all(
-      batch("0601", "12", "Ana", "picnic") + [sent("0605", "12:00", "Ben", 1, "lunch"), quiet]
-    )
+    unpack(batch("0601", "12", "Ana", "picnic") + [sent("0605", "12:00", "Ben", 1, "lunch"), quiet])
     sort_album()
     picnic = "2021-06-01 picnic"
     move("{picnic}/{img("0601", 1)}", "{june}/favorite.jpg")
     expect gather() == moved("2021-06-05 lunch", june, "0605", [1])
     move("{picnic}/{img("0601", 2)}", "{june}/refiled.jpg")
-    unpack_all([
+    unpack([
       sent("0705", "20:00", "Cy", 1, "> {img("0601", 1)}"),
       sent("0706", "20:00", "Cy", 1, "> {img("0601", 2)}"),
     ])

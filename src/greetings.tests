@@ -2,9 +2,9 @@ import ./export { Message }
 import ./samples { chat_of, chat_with, digest, import_into }
 
 // Whether g.jpg is a greeting, when it's sent by `opening` and then `repeats` more times.
-fn is_greeting(opening: [Str], repeats: Int) -> Bool {
+fn is_greeting(opening: [Text], repeats: Int) -> Bool {
   later = List.filled_by(repeats, day => "{day + 10} 07:00 Ben: [g~{day}.jpg]")
-  find(chat_of(opening + later.map(line => line[..]))).has(digest("g"))
+  find(chat_of(opening + later)).has(digest("g"))
 }
 
 test "a picture that's sent three times is a greeting" {
@@ -18,7 +18,7 @@ test "twice is enough with a greeting's caption" {
 }
 
 test "a family picture can be shared again a few times" {
-  opening: List<Str> = each(
+  opening: List<Text> = each(
     ["1 07:00 Ana: [g.jpg]", "1 07:10 Ana: [a.jpg]"],
     ["1 06:50 Ana: [a.jpg]", "1 07:00 Ana: [g.jpg] | Merry Christmas"],
     ["1 07:00 Cy: [a.jpg]", "2 07:00 Ana: > a.jpg | [g.jpg]"],

@@ -58,15 +58,11 @@ fn lines_between(a: Line, b: Line) -> List<Size> {
 }
 
 fn unpack_lines(lines: [Size], is_other_phone: Bool, extension: Str) {
-  unpack(
-    lines
-      .map(at => {
-        (when, sender, picture) = script[at]
-        name = if is_other_phone and picture != "a" { "{picture}~{at}" } else { "{picture}" }
-        "{when} {sender}[{name}.jpg]".replace(".jpg", extension)
-      })
-      .map(line => line[..])
-  )
+  unpack(lines.map(at => {
+    (when, sender, picture) = script[at]
+    name = if is_other_phone and picture != "a" { "{picture}~{at}" } else { "{picture}" }
+    "{when} {sender}[{name}.jpg]".replace(".jpg", extension)
+  }))
 }
 
 // Does `arrive`, which brings these lines of the script, and then sorts the album.

@@ -6,7 +6,7 @@ import ./family {
 }
 import ./samples { contents_of, export_of }
 
-const two_days: List<Str> = [
+const two_days: List<Text> = [
   "1 10:00 Ana: [a.jpg] | picnic",
   "1 10:30 Ben: [b.jpg]",
   "5 18:00 Ben: [c.jpg] | concert",
@@ -49,9 +49,8 @@ test "a dry run prints the same moves, and changes nothing" with scenarios {
 const dated_a = "a~20210601.jpg"
 const dated_b = "b~20210601.jpg"
 
-fn unpack_dated(lines: [Str]) {
-  dated = lines.map(line => line.replace("a.jpg", dated_a).replace("b.jpg", dated_b))
-  unpack(dated.map(line => line[..]))
+fn unpack_dated(lines: [Text]) {
+  unpack(lines.map(line => line.replace("a.jpg", dated_a).replace("b.jpg", dated_b)))
 }
 
 test "a later export extends an occasion at either end, and doesn't rename it" with scenarios {
@@ -357,7 +356,7 @@ test "a picture waits at the top until an export has its message" with scenarios
   })
 }
 
-const late_reply: List<Str> = ["2023-01-20 09:00 Cy: > a.jpg | [late.jpg]"]
+const late_reply: List<Text> = ["2023-01-20 09:00 Cy: > a.jpg | [late.jpg]"]
 
 test "a late reply joins its occasion, in the same export or a later one" with scenarios {
   with_tool(() => {
@@ -391,13 +390,13 @@ test "a late reply finds its occasion after the family's changes" with scenarios
   })
 }
 
-const roses: List<Str> = [
+const roses: List<Text> = [
   "10 07:00 Gran: [g.jpg]",
   "17 07:00 Gran: [g~2.jpg]",
   "24 07:00 Cy: [g~3.jpg]",
 ]
 
-const doves: List<Str> = ["25 07:00 Gran: [h.jpg] | Good morning", "26 07:00 Gran: [h.jpg]"]
+const doves: List<Text> = ["25 07:00 Gran: [h.jpg] | Good morning", "26 07:00 Gran: [h.jpg]"]
 
 test "a repeated greeting goes to the side folder once, and doesn't join two occasions"
     with scenarios {
@@ -929,7 +928,7 @@ test "a picture that was filed by hand with an undated name is recognized once i
     own_time = time_of("2021-06-01/a.jpg")
     sort_album()
     expect time_of("2021-06-01/a.jpg") == own_time
-    unpack(each<List<Str>>(two_days[..1], two_days[..1] + ["9 12:00 Cy: hello"], [
+    unpack(each<List<Text>>(two_days[..1], two_days[..1] + ["9 12:00 Cy: hello"], [
       "9 12:00 Cy: [a.jpg]",
     ]))
     sort_album()
@@ -969,7 +968,7 @@ test "a missing picture that comes after all is sorted, though a scan has its na
     write_file("a/chat.txt", export_of(two_days[..1]))
     write_file("a/Scans/a.jpg", "a scan")
     sort_album()
-    unpack(two_days[..1] + each<List<Str>>([], ["9 12:00 Cy: [a.jpg]"]))
+    unpack(two_days[..1] + each<List<Text>>([], ["9 12:00 Cy: [a.jpg]"]))
     expect run_command("a") == CommandResult { stdout: "a.jpg -> 2021-06-01 picnic/a.jpg\n" }
     expect time_of("2021-06-01 picnic/a.jpg") == "2021-06-01T10:00:00.000Z"
   })

@@ -17,7 +17,7 @@ type Phones = List<Phone> where 2 <= it.size <= 3
 
 // Unpacks a phone's export, and keeps both files where a name is in use.
 fn unpack_beside(owner: Int, phone: Phone, stem: Str) {
-  var lines = ["1 08:00 Ana: phone {owner}"] + List<Text>()
+  var lines: List<Text> = ["1 08:00 Ana: phone {owner}"]
   for number, shot in Set.of(phone).keys() {
     name = "{stem}{number}"
     lines.push("1 {shot.hour}:00 Ana: [{name}.jpg]")
@@ -30,7 +30,7 @@ fn unpack_beside(owner: Int, phone: Phone, stem: Str) {
     write_file(path, shot.name)
   }
 
-  write_file("a/{owner}.txt", export_of(lines.map(line => line[..])))
+  write_file("a/{owner}.txt", export_of(lines))
 }
 
 fn unpack_together(phones: [Phone], stem: Str) {
@@ -71,7 +71,7 @@ test "a mix-up isn't missed because one of its files can't be read yet" with sce
 test "if neither file was matched before, it takes two new exports and two minutes to refuse a run"
     with scenarios {
   with_tool(() => {
-    (ana, ben, is_run_between, exit_code) = each<(List<Str>, Str, Bool, Int)>(
+    (ana, ben, is_run_between, exit_code) = each<(List<Text>, Text, Bool, Int)>(
       (["1 10:00:59 Ana: [a.jpg]"], "1 10:01:00 Ben: [a.jpg]", false, 2),
       (["1 10:00:00 Ana: [a.jpg]"], "1 10:00:59 Ben: [a.jpg]", false, 0),
       (["1 10:00 Ana: [a.jpg]", "1 11:00 Ana: [a.jpg]"], "1 12:00 Ben: hello", false, 0),

@@ -50,7 +50,7 @@ fn Round.unpack(self, extension: Str) {
     }
   }
 
-  write_file("a/chat.txt", export_of(lines.map(line => line[..])))
+  write_file("a/chat.txt", export_of(lines))
 }
 
 fn check_reruns(rounds: [Round], has_dates: Bool) {

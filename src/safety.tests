@@ -14,7 +14,7 @@ import ./samples { export_of }
 // Leaves a run with every kind of work: a new occasion, a late reply, extra copies, a hard link, a
 // removed picture that has come back, and a greeting to take out of its folder.
 fn prepare_second_run() {
-  first: List<Str> = [
+  first: List<Text> = [
     "1 10:00 Ana: [a.jpg] | picnic",
     "1 10:05 Ana: [blurred.jpg]",
     "3 07:00 Gran: [g.jpg] | Good morning",
@@ -61,7 +61,7 @@ test "whatever fails, no picture is lost, and the next run finishes the job" wit
     expect time_of("2021-06-05 concert/c.jpg") == "2021-06-05T18:05:00.000Z"
 
     // No move of the interrupted run was taken for a person's, or this couldn't move again.
-    unpack(List.filled_by(4, day => "{day + 20} 07:00 Gran: [c.jpg]").map(line => line[..]))
+    unpack(List.filled_by(4, day => "{day + 20} 07:00 Gran: [c.jpg]"))
     sort_album()
     expect pictures().has("Greetings/c.jpg")
   })
@@ -147,7 +147,7 @@ test "however a picture is taken to the top, it stays, and an export's other fil
     with scenarios {
   set_time_limit(120s)
   with_tool(() => {
-    first: List<Str> = ["1 10:00 Ana: [a.jpg] | picnic", "1 10:05 Ana: [b.jpg]"]
+    first: List<Text> = ["1 10:00 Ana: [a.jpg] | picnic", "1 10:05 Ana: [b.jpg]"]
     unpack(first)
     sort_album()
     (way, favorites) = each<(Way, List<Text>)>(

@@ -7,7 +7,7 @@ pub fn digest(contents: Str) -> Digest { sha256.sha256(contents) }
 
 // Turns lines such as "12 14:05 Ana: [a.jpg] | a caption" into an export. A line begins with a day
 // of June 2021, or with a whole date.
-pub fn export_of(lines: [Str]) -> Text {
+pub fn export_of(lines: [Text]) -> Text {
   var text = ""
   for line in lines {
     (day, some(after_day)) = line.cut(' ') else panic("no day")
@@ -23,7 +23,7 @@ pub fn export_of(lines: [Str]) -> Text {
 // A picture's contents are its name, up to any `~`. So a.jpg and a~2.jpg are the same picture.
 pub fn contents_of(name: Str) -> Str { name.cut('.').0.cut('~').0 }
 
-pub fn chat_of(lines: [Str]) -> Chat {
+pub fn chat_of(lines: [Text]) -> Chat {
   chat_with(export.parse(export_of(lines)) catch _ { panic("ambiguous dates") })
 }
 

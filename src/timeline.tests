@@ -1,7 +1,7 @@
 import ./export { Message }
 import ./samples { chat_of, chat_with, import_into }
 
-fn bursts_of(lines: [Str]) -> List<Int> {
+fn bursts_of(lines: [Text]) -> List<Int> {
   Timeline.of(chat_of(lines)).posts.map(post => post.burst)
 }
 
@@ -43,7 +43,7 @@ test "talk belongs to the nearest picture within three hours" {
   expect Timeline.of(chat).bursts.map(burst => burst.talk) == [[1, 2, 3], [4, 5]]
 }
 
-const picnic: List<Str> = ["1 10:00 Ana: [a.jpg] | Picnic", "1 10:30 Cy: Who has the group shot?"]
+const picnic: List<Text> = ["1 10:00 Ana: [a.jpg] | Picnic", "1 10:30 Cy: Who has the group shot?"]
 
 test "a late reply joins the burst of the picture or the words that it quotes" {
   quote =

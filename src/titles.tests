@@ -31,7 +31,7 @@ test "a word that the chat often uses loses to a rare one" {
 test "a long chat shows its own filler, in any language" {
   daily = List.filled_by(20, day => "{day + 1} 08:00 Oma: und")
   lines = daily + ["21 10:00 Ana: [a.jpg] | Kaffee und Kuchen"]
-  expect titles_of(chat_of(lines.map(line => line[..]))) == ["2021-06-21 kaffee kuchen"]
+  expect titles_of(chat_of(lines)) == ["2021-06-21 kaffee kuchen"]
 }
 
 test "words may be in any script" {

@@ -9,7 +9,7 @@ import ./samples { export_of }
 
 const picnic = "2021-06-19 picnic"
 
-const lines: List<Str> = [
+const lines: List<Text> = [
   "19 14:05 Ana: [p1.jpg] | picnic",
   "19 14:10 Ana: [p2.jpg]",
   "19 14:15 Ana: [p3.jpg]",
