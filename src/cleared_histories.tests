@@ -1,6 +1,9 @@
 // The rules that clearing must keep, over generated histories of exports and the family's changes.
-import server/scenarios { read_file, remove_file, run_command, write_file }
-import ./family { clear, copies, folders, move, pictures, time_of, unpack, with_tool }
+import server/scenarios { remove_file, run_command, write_file }
+import ./family {
+  album_contents, clear, contents_at, copied_contents, folders, move, pictures, time_of, unpack,
+  with_tool,
+}
 
 const script: List<Text> = [
   "1 10:00 Ana: [a.jpg] | picnic",
@@ -23,17 +26,11 @@ type Step =
 
 type History = List<Step> where it.size <= 6
 
-fn contents_at(path: Str) -> Text { read_file("a/{path}") else panic("it was just listed") }
-
-fn copied_contents() -> List<Text> {
-  copies().map(name => contents_at(".occasions/copies/{name}"))
-}
-
 // Just the files whose bytes are in the album have to go, and the numbers have to be theirs.
 fn clear_and_check(options: Str) {
-  before = pictures().map(contents_at) + copied_contents()
+  before = album_contents() + copied_contents()
   result = clear(options)
-  (shown, left) = (pictures().map(contents_at), copied_contents())
+  (shown, left) = (album_contents(), copied_contents())
   expect Set.of(shown + left) == Set.of(before)
   expect not left.any(contents => shown.has(contents))
   bytes = before.sum(text => text.size) - (shown + left).sum(text => text.size)
@@ -69,7 +66,7 @@ fn play(history: [Step], may_clear: Bool) -> List<Text> {
             expect run_command("a{options}").exit_code == 0
           }
 
-          expect Set.of(pictures().map(contents_at)).size == pictures().size
+          expect Set.of(album_contents()).size == pictures().size
           seen.extend(folders())
           for path in pictures() {
             contents = contents_at(path)

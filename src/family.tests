@@ -75,6 +75,31 @@ pub fn copies() -> List<Text> {
   })
 }
 
+// Unlike `read_file`, this also finds a file by a hard link's name.
+pub fn contents_at(path: Str) -> Text {
+  main_host().run_function(() => io.read_text(in_album(path)))
+}
+
+// What each of the album's pictures holds, in the order of `pictures`.
+pub fn album_contents() -> List<Text> { pictures().map(contents_at) }
+
+// What each file in the copies' folder holds.
+pub fn copied_contents() -> List<Text> {
+  copies().map(name => contents_at("{names.copies_folder}/{name}"))
+}
+
+// A picture is known by its contents. This returns the first file that has them.
+pub fn path_of(picture: Str) -> Text {
+  pictures().first_where(path => contents_at(path) == picture) else panic("it's lost")
+}
+
+// Fails the test if a picture is in the album twice.
+pub fn paths_by_picture() -> Map<Text, Text> {
+  paths = Map.of(pictures(), path => (contents_at(path), path))
+  expect paths.size == pictures().size
+  paths
+}
+
 pub fn in_album(path: Str) -> Path {
   album: Path = "a"
   album.inside(path) else panic("not a path")

@@ -1,17 +1,13 @@
 // A late reply joins its occasion, whichever favorites the family copies or keeps.
-import server/scenarios { CommandResult, read_file, run_command }
-import ./family { duplicate, folders, gather, move, pictures, sort_album, unpack, with_tool }
+import server/scenarios { CommandResult, run_command }
+import ./family {
+  duplicate, folders, gather, move, path_of, pictures, sort_album, unpack, with_tool,
+}
 import ./names
+import ./samples { picnic, picnic_lines }
 
-const picnic = "2021-06-19 picnic"
-
-const three_occasions: List<Text> = [
-  "19 14:05 Ana: [p1.jpg] | picnic",
-  "19 14:10 Ana: [p2.jpg]",
-  "19 14:15 Ana: [p3.jpg]",
-  "25 10:00 Ben: [cat.jpg] | cat",
-  "28 10:00 Ben: [dog.jpg] | dog",
-]
+const three_occasions: List<Text> =
+  picnic_lines + ["25 10:00 Ben: [cat.jpg] | cat", "28 10:00 Ben: [dog.jpg] | dog"]
 
 // Imports a late reply to this picture, and expects it to go to this folder.
 fn expect_reply(original: Str, folder: Str, number: Int = 0) {
@@ -98,10 +94,6 @@ test "a favorite that's moved on to another occasion's folder belongs to that on
     move("Favorites/p1.jpg", "{folder}/p1.jpg")
     expect_reply("p1", folder)
   })
-}
-
-fn path_of(picture: Str) -> Text {
-  pictures().first_where(path => read_file("a/{path}") == picture) else panic("it's lost")
 }
 
 fn folder_of(picture: Str) -> Text { names.folder_of(path_of(picture)) }
@@ -234,7 +226,7 @@ test "an occasion is where its own files are, whatever is copied and wherever" (
 ) with scenarios {
   set_time_limit(120s)
   with_tool(() => {
-    unpack(three_occasions[..3])
+    unpack(picnic_lines)
     sort_album()
     var home = Text(picnic), left = Set.of(Shot.all)
     for change in changes {

@@ -1,6 +1,6 @@
 // The rules that gathering must keep, over generated histories of exports and the family's changes.
-import server/scenarios { read_file, write_file }
-import ./family { gather, move, pictures, sort_album, unpack, with_tool }
+import server/scenarios { write_file }
+import ./family { gather, move, paths_by_picture, sort_album, unpack, with_tool }
 import ./names
 
 type Day = Int where 1 <= it <= 5
@@ -38,12 +38,6 @@ data Memory {
   repeated: Set<Text> = Set(),
   our_folders: Set<Text> = Set(),    // those that they renamed or left a note in
   replies: Map<Text, Text> = Map(),  // the originals of the replies in `lines`
-}
-
-fn paths_by_picture() -> Map<Text, Text> {
-  paths = Map.of(pictures(), path => (read_file("a/{path}") else panic("it was just listed"), path))
-  expect paths.size == pictures().size
-  paths
 }
 
 fn Memory.send(edit self, day: Int, slot: Slot, count: Int, name: Str) {

@@ -1,6 +1,8 @@
 // The rules in NOTES.md, over generated histories of overlapping exports and the family's changes.
-import server/scenarios { read_file, remove_file, run_command, write_file }
-import ./family { move, pictures, sort_album, time_of, unpack, while_private, with_tool }
+import server/scenarios { remove_file, run_command, write_file }
+import ./family {
+  move, paths_by_picture, pictures, sort_album, time_of, unpack, while_private, with_tool,
+}
 import ./names
 
 // A message of the chat: its day and time, its sender and any quote, and its picture.
@@ -44,13 +46,6 @@ data Memory {
   first_sent: Map<Text, Text> = Map(),
   has_refiled: Bool = false,
   extension: Text,  // how the pictures' names end
-}
-
-// Fails the test if a picture is in the album twice.
-fn paths_by_picture() -> Map<Text, Text> {
-  paths = Map.of(pictures(), path => (read_file("a/{path}") else panic("it was just listed"), path))
-  expect paths.size == pictures().size
-  paths
 }
 
 fn lines_between(a: Line, b: Line) -> List<Size> {

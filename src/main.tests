@@ -4,7 +4,7 @@ import server/scenarios { CommandResult, main_host, remove_file, run_command, wr
 import ./family {
   in_album, move, pictures, snapshot, sort_album, time_of, unpack, while_private, with_tool,
 }
-import ./samples { contents_of, export_of }
+import ./samples { export_of }
 
 const two_days: List<Text> = [
   "1 10:00 Ana: [a.jpg] | picnic",

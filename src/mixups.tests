@@ -1,6 +1,8 @@
 // Several phones' exports that are unpacked together, with no run in between.
 import server/scenarios { CommandResult, read_file, remove_file, run_command, write_file }
-import ./family { move, pictures, snapshot, sort_album, time_of, while_private, with_tool }
+import ./family {
+  contents_at, move, path_of, pictures, snapshot, sort_album, time_of, while_private, with_tool,
+}
 import ./names
 import ./samples { export_of }
 
@@ -50,7 +52,7 @@ test "exports that come together are refused, or else each picture is sorted wit
     if numberings.all(shots => shots == longest[..shots.size]) {
       expect result.exit_code == 0 and pictures().size == longest.size
       for shot in longest {
-        path = pictures().first_where(path => read_file("a/{path}") == shot.name) else panic("lost")
+        path = path_of(shot.name)
         expect path.has('/') and time_of(path) == "2021-06-01T{shot.hour}:00:00.000Z"
       }
     } else {
@@ -129,7 +131,7 @@ test "whatever is at the top when an export comes, each picture ends up once, wi
       sort_as_advised(at + 1, phone, stem)
       last = phone
       sent.extend(phone)
-      found = pictures().map(path => (read_file("a/{path}") else panic("lost"), time_of(path)))
+      found = pictures().map(path => (contents_at(path), time_of(path)))
       expect found.sorted()
         == sent.map(shot => (Text(shot.name), "2021-06-01T{shot.hour}:00:00.000Z")).sorted()
     }

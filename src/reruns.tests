@@ -1,8 +1,7 @@
 // Running again with nothing changed moves nothing, whatever led up to the run before.
 import file_details
-import io
 import server/scenarios { CommandResult, main_host, remove_file, run_command, write_file }
-import ./family { in_album, move, pictures, sort_album, time_of, unpack, with_tool }
+import ./family { duplicate, in_album, move, pictures, sort_album, time_of, unpack, with_tool }
 import ./samples { export_of }
 
 // There are few of these, so that phones often give one name to different pictures.
@@ -26,11 +25,12 @@ fn Change.make(self, number: Int, extension: Str) {
   if self is :take_to_top(name) | :copy_to_top(name) | :link_to_top(name) {
     to = "{name.name}{extension}"
     if pictures().has(to) { return }
-    main_host().run_function(() => match self {
-      :take_to_top(_) => io.rename(in_album(path), in_album(to))
-      :copy_to_top(_) => file_details.copy_with_times(in_album(path), in_album(to))
-      else => file_details.make_hard_link(in_album(path), in_album(to))
-    })
+    match self {
+      :take_to_top(_) => move(path, to)
+      :copy_to_top(_) => duplicate(path, to)
+      else => main_host()
+        .run_function(() => { file_details.make_hard_link(in_album(path), in_album(to)) })
+    }
   } else if self is :crop {
     write_file("a/{path}", "edited")
   } else {

@@ -3,11 +3,11 @@ import file_details
 import io
 import sim
 import server/scenarios {
-  CommandResult, check_concurrent, main_host, power_loss, read_file, remove_file, run_command,
-  write_file,
+  CommandResult, check_concurrent, main_host, power_loss, remove_file, run_command, write_file,
 }
 import ./family {
-  copies, folders, gather, in_album, move, pictures, sort_album, time_of, unpack, with_tool,
+  album_contents, copied_contents, copies, duplicate, folders, gather, in_album, move, pictures,
+  sort_album, time_of, unpack, with_tool,
 }
 import ./samples { export_of }
 
@@ -45,16 +45,12 @@ const after_second_run: List<Text> = [
   "Removed before/blurred.jpg",
 ]
 
-fn contents() -> Set<Text> {
-  Set.of(pictures().map(path => main_host().run_function(() => io.read_text(in_album(path)))))
-}
-
 test "whatever fails, no picture is lost, and the next run finishes the job" with scenarios {
   set_time_limit(120s)
   with_tool(() => {
     prepare_second_run()
     _ = simulate(() => run_command("a"))
-    expect contents() == Set.of(["a", "b", "blurred", "c", "g", "late"])
+    expect Set.of(album_contents()) == Set.of(["a", "b", "blurred", "c", "g", "late"])
     sort_album()
     power_loss()
     expect pictures() == after_second_run
@@ -110,7 +106,7 @@ test "a file that appears during a run isn't overwritten" with scenarios {
     })
 
     sort_album()
-    expect contents() == Set.of(["a", "b", "blurred", "c", "g", "late", "theirs"])
+    expect Set.of(album_contents()) == Set.of(["a", "b", "blurred", "c", "g", "late", "theirs"])
   })
 }
 
@@ -159,18 +155,14 @@ test "however a picture is taken to the top, it stays, and an export's other fil
     )
     for path in favorites { write_file("a/{path}", "a") }
     sort_album()
-    sorted = in_album("2021-06-01 picnic/a.jpg")
-    main_host().run_function(() => match way {
-      :rename => io.rename(sorted, "a/a.jpg")
-      :copy_and_delete => {
-        io.copy_file(sorted, "a/a.jpg")
-        io.remove(sorted)
-      }
-      :copy_with_time => {
-        file_details.copy_with_times(sorted, "a/a.jpg")
-        io.remove(sorted)
-      }
-    })
+    sorted = "2021-06-01 picnic/a.jpg"
+    match way {
+      :rename => move(sorted, "a.jpg")
+      :copy_and_delete => main_host().run_function(() => io.copy_file(in_album(sorted), "a/a.jpg"))
+      :copy_with_time => duplicate(sorted, "a.jpg")
+    }
+
+    if way is not :rename { remove_file("a/{sorted}") }
 
     with_times = each(false, true)
     for lines in [first[1..], first[..]] {
@@ -186,12 +178,7 @@ test "a person's new copy at the top is an extra copy, but only under an attachm
   with_tool(() => {
     unpack(["1 10:00 Ana: [a.jpg] | picnic"])
     sort_album()
-    sorted = in_album("2021-06-01 picnic/a.jpg")
-    main_host().run_function(() => {
-      file_details.copy_with_times(sorted, "a/a.jpg")
-      file_details.copy_with_times(sorted, "a/mine.jpg")
-    })
-
+    for name in ["a.jpg", "mine.jpg"] { duplicate("2021-06-01 picnic/a.jpg", name) }
     if each(false, true) {
       write_file("a/other.txt", export_of(["9 10:00 Cy: [b.jpg]"]))
     }
@@ -206,8 +193,7 @@ test "a person's copy that a run has left at the top stays when an export's text
   with_tool(() => {
     unpack(["1 10:00 Ana: [a.jpg] | picnic"])
     sort_album()
-    sorted = in_album("2021-06-01 picnic/a.jpg")
-    main_host().run_function(() => file_details.copy_with_times(sorted, "a/b.jpg"))
+    duplicate("2021-06-01 picnic/a.jpg", "b.jpg")
     sort_album()
     write_file("a/chat.txt", export_of(["1 10:00 Mum: [b.jpg] | picnic", "9 10:00 Cy: hello"]))
     expect run_command("a") == CommandResult {}
@@ -225,7 +211,7 @@ test "a file that's swapped in during a run isn't taken for the picture" with sc
 
     unpack(["5 10:00 Ben: [a~2.jpg]"])
     sort_album()
-    expect contents() == Set.of(["a", "theirs"])
+    expect Set.of(album_contents()) == Set.of(["a", "theirs"])
   })
 }
 
@@ -429,12 +415,7 @@ fn prepare_clearing() {
   })
 }
 
-// What each picture's file holds, in the album or among the copies.
-fn all_contents() -> List<Text> {
-  (pictures() + copies().map(name => ".occasions/copies/{name}")).map(
-    path => read_file("a/{path}") else panic("it was just listed")
-  )
-}
+fn all_contents() -> List<Text> { album_contents() + copied_contents() }
 
 // This looks straight at the disk, so it meets no faults.
 fn picture_sizes() -> List<Int> {

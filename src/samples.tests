@@ -3,6 +3,15 @@ import sha256
 import ./chat { Chat, Digest }
 import ./export { Message }
 
+// An occasion of three pictures, and the folder that it's sorted into.
+pub const picnic_lines: List<Text> = [
+  "19 14:05 Ana: [p1.jpg] | picnic",
+  "19 14:10 Ana: [p2.jpg]",
+  "19 14:15 Ana: [p3.jpg]",
+]
+
+pub const picnic = "2021-06-19 picnic"
+
 pub fn digest(contents: Str) -> Digest { sha256.sha256(contents) }
 
 // Turns lines such as "12 14:05 Ana: [a.jpg] | a caption" into an export. A line begins with a day

@@ -5,20 +5,12 @@ import ./family {
   clear, duplicate, move, pictures, sort_album, time_of, unpack, while_private, with_tool,
 }
 import ./names
-import ./samples { export_of }
-
-const picnic = "2021-06-19 picnic"
-
-const lines: List<Text> = [
-  "19 14:05 Ana: [p1.jpg] | picnic",
-  "19 14:10 Ana: [p2.jpg]",
-  "19 14:15 Ana: [p3.jpg]",
-]
+import ./samples { export_of, picnic, picnic_lines }
 
 fn all_in(folder: Str) -> List<Text> { ["p1", "p2", "p3"].map(name => "{folder}/{name}.jpg") }
 
 fn sort_picnic() {
-  unpack(lines, with_times: true)
+  unpack(picnic_lines, with_times: true)
   expect clear().exit_code == 0
 }
 
@@ -26,7 +18,7 @@ test "an old export's files are cleared, though they have their pictures' times"
   with_tool(() => {
     sort_picnic()
     for _ in 0..2 {
-      unpack(lines, with_times: true)
+      unpack(picnic_lines, with_times: true)
       expect clear() == CommandResult {
         stdout: """
           p1.jpg -> .occasions/copies/p1.jpg
@@ -51,7 +43,7 @@ test "a picture that's moved to the top stays, and so does an edit, though a cop
     duplicate(name, "{picnic}/p1.jpg")
     if each(false, true) { write_file("a/{name}", "rotated") }
     if each(false, true) {
-      write_file("a/chat.txt", export_of(lines + ["25 10:00 Cy: hello"]))
+      write_file("a/chat.txt", export_of(picnic_lines + ["25 10:00 Cy: hello"]))
     }
 
     for _ in 0..2 { sort_album() }
@@ -65,7 +57,7 @@ test "an old export's file isn't given to another phone's message by its undated
     sort_picnic()
     write_file("a/other.txt", export_of(["2 08:15 Ben: [p1.jpg]"]))
     sort_album()
-    unpack(lines, with_times: true)
+    unpack(picnic_lines, with_times: true)
     for _ in 0..2 { sort_album() }
     expect pictures() == all_in(picnic) and time_of("{picnic}/p1.jpg") == "2021-06-19T14:05:00.000Z"
   })
@@ -75,7 +67,7 @@ test "a copy that waited while its picture was private is set aside, though that
     with scenarios {
   with_tool(() => {
     sort_picnic()
-    unpack(lines, with_times: true)
+    unpack(picnic_lines, with_times: true)
     while_private(picnic, () => expect run_command("a").exit_code == 1)
     move(picnic, "Mia picnic")
     sort_album()
@@ -114,7 +106,7 @@ fn Archive.unpack(self) {
     if @keeps_both and pictures().has(name) { move(name, free_name(shot.name)) }
   }
 
-  unpack(lines[..Int(@last) + 1], with_times: @has_times)
+  unpack(picnic_lines[..Int(@last) + 1], with_times: @has_times)
 }
 
 test "however exports are unpacked again, the album has just the files that it had" (
