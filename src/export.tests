@@ -1,3 +1,7 @@
+import server/scenarios { CommandResult, run_command, write_file }
+import ./family { pictures, sort_album, time_of, with_tool }
+import ./samples { dated_b }
+
 fn at(stamp: Str) -> Moment { time.parse("{stamp}Z") else panic("not a time") }
 
 fn times(text: Str, fallback: DateOrder? = none) -> List<Moment> {
@@ -210,4 +214,84 @@ test "whatever its caption, an iPhone's picture is read as Android's is" (
   }
 
   expect parse(iphone) == parse(android)
+}
+
+test "an edited message, or a name with a special space, still sends its picture" with scenarios {
+  with_tool(() => {
+    (name, note) = each(("a.jpg", " \u{200e}<This message was edited>"), ("2.05\u{202f}PM.png", ""))
+    write_file("a/chat.txt", "[19/06/2021, 14:05:00] Ana: Lake <attached: {name}>{note}")
+    write_file("a/{name}", "a")
+    expect run_command("a") == CommandResult { stdout: "{name} -> 2021-06-19 lake/{name}\n" }
+  })
+}
+
+test "a picture is added once, whatever its name and its line look like" with scenarios {
+  set_time_limit(120s)
+  with_tool(() => {
+    name = "a{each(" ", "\u{a0}", "\u{202f}", "\u{200e}", " - ", "(2)", "é")}b.jpg"
+    line = if each(true, false) {
+      "[19/06/2021, 14:05:00] Ana: <attached: {name}>"
+    } else {
+      "19/06/2021, 14:05 - Ana: {name} (file attached)"
+    }
+
+    write_file("a/chat.txt", "{line}{each("", " <Diese Nachricht wurde bearbeitet.>")}")
+    for _ in 0..2 {
+      write_file("a/{name}", "a")
+      sort_album()
+      expect pictures() == ["2021-06-19 from Ana/{name}"]
+    }
+  })
+}
+
+// The name of an iPhone's picture that was sent at 10:00 on a day of 2021.
+fn photo(number: Int, day: Str) -> Text { "0000000{number}-PHOTO-2021-{day}-10-00-00.jpg" }
+
+test "an iPhone's picture is sorted and dated though its line begins with >" with scenarios {
+  with_tool(() => {
+    sorted: List<(Text, Str)> = [
+      (photo(1, "06-19"), "2021-06-19 picnic"),
+      (photo(2, "06-30"), "2021-06-30 cake"),
+      (photo(3, "07-18"), "2021-07-18 from Ana"),
+      (photo(4, "08-14"), "2021-06-19 picnic"),
+      (photo(5, "08-20"), "2021-06-19 picnic"),
+    ]
+    tags = sorted.map(((name, _)) => "\u{200e}<attached: {name}>")
+    write_file(
+      "a/_chat.txt",
+      """
+        [19/06/2021, 10:00:00] Ana: picnic {tags[0]}
+        [21/06/2021, 10:00:00] Ben: > picnic {tags[0]}
+        [23/06/2021, 10:00:00] Gran: > picnic {tags[0]}
+        [25/06/2021, 10:00:00] Cy: > picnic {tags[0]}
+        [27/06/2021, 10:00:00] Ben: > picnic {tags[0]}
+        [30/06/2021, 10:00:00] Ben: Cake
+        > I want more {tags[1]}
+        [18/07/2021, 10:00:00] Ana: >_< so sunny {tags[2]}
+        [14/08/2021, 10:00:00] Cy: > picnic {tags[3]}
+        [20/08/2021, 10:00:00] Gran: > picnic {tags[0]}
+        {tags[4]}
+        """,
+    )
+    for (name, _) in sorted { write_file("a/{name}", name) }
+    stdout = sorted.map(((name, folder)) => "{name} -> {folder}/{name}\n").join("")
+    expect run_command("a") == CommandResult { stdout }
+    expect time_of("2021-07-18 from Ana/{sorted[2].0}") == "2021-07-18T10:00:00.000Z"
+  })
+}
+
+test "a picture that was taken for a quote is sorted with the next export" with scenarios {
+  with_tool(() => {
+    name = each("b.jpg", dated_b)
+    opening = "[19/06/2021, 14:05:00] Ana: picnic <attached: a.jpg>\n[14/08/2021, 10:00:00] Cy: >"
+
+    // This gives the same message as an earlier version made of the line below.
+    write_file("a/_chat.txt", "{opening} {name}")
+    write_file("a/a.jpg", "a")
+    write_file("a/{name}", "b")
+    sort_album()
+    write_file("a/_chat.txt", "{opening} picnic <attached: {name}>")
+    expect run_command("a") == CommandResult { stdout: "{name} -> 2021-06-19 picnic/{name}\n" }
+    expect time_of("2021-06-19 picnic/{name}") == "2021-08-14T10:00:00.000Z"
+  })
 }

@@ -6,7 +6,7 @@ import server/scenarios { CommandResult, main_host, run_command, write_file }
 import ./export
 import ./main as tool
 import ./names
-import ./samples { contents_of, export_of }
+import ./samples { contents_of, dated_a, dated_b, export_of }
 
 pub fn with_tool(scene: fn()) { scenarios.run(() => tool.main(), autostart: false, scene) }
 
@@ -23,6 +23,11 @@ pub fn unpack(lines: [Text], with_times: Bool = false) {
       main_host().run_function(() => file_details.set_times(in_album(name), sent, sent))
     }
   }
+}
+
+// Unpacks these lines with dated names in place of a.jpg and b.jpg.
+pub fn unpack_dated(lines: [Text]) {
+  unpack(lines.map(line => line.replace("a.jpg", dated_a).replace("b.jpg", dated_b)))
 }
 
 pub fn sort_album() {

@@ -2,21 +2,9 @@
 import file_details
 import server/scenarios { CommandResult, main_host, remove_file, run_command, write_file }
 import ./family {
-  in_album, move, pictures, snapshot, sort_album, time_of, unpack, while_private, with_tool,
+  in_album, move, pictures, sort_album, time_of, unpack, unpack_dated, while_private, with_tool,
 }
-import ./samples { export_of }
-
-const two_days: List<Text> = [
-  "1 10:00 Ana: [a.jpg] | picnic",
-  "1 10:30 Ben: [b.jpg]",
-  "5 18:00 Ben: [c.jpg] | concert",
-]
-
-const two_days_sorted: List<Text> = [
-  "2021-06-01 picnic/a.jpg",
-  "2021-06-01 picnic/b.jpg",
-  "2021-06-05 concert/c.jpg",
-]
+import ./samples { dated_a, dated_b, export_of, late_reply, two_days, two_days_sorted }
 
 test "each picture moves to its occasion's folder, and a second run does nothing" with scenarios {
   with_tool(() => {
@@ -43,14 +31,6 @@ test "a dry run prints the same moves, and changes nothing" with scenarios {
     expect main_host().edit_disk(disk => disk.files) == before
     expect run_command("a") == preview
   })
-}
-
-// Only a name that holds a date shows which message sent a file that's already in a folder.
-const dated_a = "a~20210601.jpg"
-const dated_b = "b~20210601.jpg"
-
-fn unpack_dated(lines: [Text]) {
-  unpack(lines.map(line => line.replace("a.jpg", dated_a).replace("b.jpg", dated_b)))
 }
 
 test "a later export extends an occasion at either end, and doesn't rename it" with scenarios {
@@ -238,35 +218,6 @@ test "what the family sorted before the first run stays, and the rest of the occ
   })
 }
 
-test "what the family sorted before the first run keeps its message when it's renamed"
-    with scenarios {
-  with_tool(() => {
-    unpack_dated(two_days[..1])
-    move(dated_a, "Park/{dated_a}")
-    sort_album()
-    move("Park/{dated_a}", "Park/us.jpg")
-    unpack_dated(late_reply + ["2023-02-01 09:00 Ben: [a~2.jpg]"])
-    sort_album()
-    expect pictures() == ["Park/late.jpg", "Park/us.jpg"]
-    expect time_of("Park/us.jpg") == "2021-06-01T10:00:00.000Z"
-  })
-}
-
-test "the message of a picture that was filed by hand doesn't take another that reuses its name"
-    with scenarios {
-  with_tool(() => {
-    name = each("a.jpg", dated_a)
-    unpack(["1 10:00 Ana: [{name}] | picnic"])
-    move(name, "Park/{name}")
-    sort_album()
-    unpack(["9 12:00 Cy: [{name}] | zoo"])
-    write_file("a/{name}", "another phone's picture")
-    sort_album()
-    expect pictures() == ["2021-06-09 zoo/{name}", "Park/{name}"]
-    expect time_of("2021-06-09 zoo/{name}") == "2021-06-09T12:00:00.000Z"
-  })
-}
-
 test "an overlapping export adds each picture once, whatever it's called there" with scenarios {
   with_tool(() => {
     unpack(two_days)
@@ -345,18 +296,6 @@ test "a picture that's taken to the top by copying and deleting stays there" wit
     expect run_command("a") == CommandResult {}
   })
 }
-
-test "a picture waits at the top until an export has its message" with scenarios {
-  with_tool(() => {
-    unpack(two_days)
-    write_file("a/d.jpg", "d")
-    expect run_command("a").stdout.ends_with("since no message sent them: 1\n")
-    write_file("a/chat.txt", export_of(["5 19:00 Cy: [d.jpg]"]))
-    expect run_command("a") == CommandResult { stdout: "d.jpg -> 2021-06-05 concert/d.jpg\n" }
-  })
-}
-
-const late_reply: List<Text> = ["2023-01-20 09:00 Cy: > a.jpg | [late.jpg]"]
 
 test "a late reply joins its occasion, in the same export or a later one" with scenarios {
   with_tool(() => {
@@ -756,267 +695,6 @@ test "moving the only greeting to the favorites doesn't make them the side folde
   })
 }
 
-test "an edited message, or a name with a special space, still sends its picture" with scenarios {
-  with_tool(() => {
-    (name, note) = each(("a.jpg", " \u{200e}<This message was edited>"), ("2.05\u{202f}PM.png", ""))
-    write_file("a/chat.txt", "[19/06/2021, 14:05:00] Ana: Lake <attached: {name}>{note}")
-    write_file("a/{name}", "a")
-    expect run_command("a") == CommandResult { stdout: "{name} -> 2021-06-19 lake/{name}\n" }
-  })
-}
-
-test "a picture is added once, whatever its name and its line look like" with scenarios {
-  set_time_limit(120s)
-  with_tool(() => {
-    name = "a{each(" ", "\u{a0}", "\u{202f}", "\u{200e}", " - ", "(2)", "é")}b.jpg"
-    line = if each(true, false) {
-      "[19/06/2021, 14:05:00] Ana: <attached: {name}>"
-    } else {
-      "19/06/2021, 14:05 - Ana: {name} (file attached)"
-    }
-
-    write_file("a/chat.txt", "{line}{each("", " <Diese Nachricht wurde bearbeitet.>")}")
-    for _ in 0..2 {
-      write_file("a/{name}", "a")
-      sort_album()
-      expect pictures() == ["2021-06-19 from Ana/{name}"]
-    }
-  })
-}
-
-const first_name = "IMG-20210619-WA0001.jpg"
-const second_name = "IMG-20210619-WA0002.jpg"
-
-fn unpack_bens_export(picnic_name: Str) {
-  write_file(
-    "a/ben.txt",
-    """
-      19/06/2021, 09:05 - Ben: {first_name} (file attached)
-      picnic
-      19/06/2021, 20:05 - Ana: {second_name} (file attached)
-      concert
-      """,
-  )
-  write_file("a/{picnic_name}", "picnic")
-  write_file("a/{second_name}", "concert")
-}
-
-fn unpack_anas_export() {
-  write_file("a/ana.txt", "19/06/2021, 20:05 - Ana: {first_name} (file attached)\nconcert\n")
-  write_file("a/{first_name}", "concert")
-}
-
-test "two exports that give one name to two pictures are refused, until they come one at a time"
-    with scenarios {
-  with_tool(() => {
-    unpack_anas_export()
-    unpack_bens_export(picnic_name: "IMG-20210619-WA0001 (2).jpg")
-    before = snapshot()
-    refusal = run_command(each("a", "a --dry-run"))
-    expect refusal.exit_code == 2 and refusal.stdout == "" and snapshot() == before
-    expect refusal.stderr.contains(first_name) and refusal.stderr.contains("one at a time")
-
-    write_file("a/ben.txt", "")
-    expect run_command("a") == CommandResult {
-      stdout: """
-        {first_name} -> 2021-06-19 concert/{first_name}
-        Pictures left at the top, since no message sent them: 1
-
-        """,
-    }
-
-    unpack_bens_export(picnic_name: first_name)
-    expect run_command("a") == CommandResult {
-      stdout: """
-        {first_name} -> 2021-06-19 picnic/{first_name}
-        IMG-20210619-WA0001 (2).jpg -> .occasions/copies/IMG-20210619-WA0001 (2).jpg
-        {second_name} -> .occasions/copies/{second_name}
-        Extra copies in .occasions/copies, which you can delete: 2 more
-
-        """,
-    }
-
-    expect time_of("2021-06-19 picnic/{first_name}") == "2021-06-19T09:05:00.000Z"
-    expect time_of("2021-06-19 concert/{first_name}") == "2021-06-19T20:05:00.000Z"
-  })
-}
-
-test "two exports that give one name to the same picture aren't refused" with scenarios {
-  with_tool(() => {
-    unpack_anas_export()
-    write_file("a/ben.txt", "19/06/2021, 20:06 - Ana: {first_name} (file attached)\nconcert\n")
-    write_file("a/IMG-20210619-WA0001 (2).jpg", "concert")
-    expect run_command("a") == CommandResult {
-      stdout: """
-        {first_name} -> 2021-06-19 concert/{first_name}
-        IMG-20210619-WA0001 (2).jpg -> .occasions/copies/IMG-20210619-WA0001 (2).jpg
-        Extra copies in .occasions/copies, which you can delete: 1 more
-
-        """,
-    }
-  })
-}
-
-test "unrelated files with the names of missing pictures keep their times, and draw nothing in"
-    with scenarios {
-  with_tool(() => {
-    write_file(
-      "a/chat.txt",
-      """
-        19/06/2021, 14:05 - Ana: IMG_0001.jpg (file attached)
-        19/06/2021, 14:06 - Ana: IMG_0002.jpg (file attached)
-        picnic
-        19/06/2021, 14:07 - Ana: IMG_0003.jpg (file attached)
-        """,
-    )
-    write_file("a/Scans/IMG_0001.jpg", "a scan")
-    write_file("a/Scans/IMG_0003.jpg", "another scan")
-    write_file("a/IMG_0002.jpg", "picnic")
-    before = (time_of("Scans/IMG_0001.jpg"), time_of("Scans/IMG_0003.jpg"))
-    expect run_command("a")
-      == CommandResult { stdout: "IMG_0002.jpg -> 2021-06-19 picnic/IMG_0002.jpg\n" }
-    expect (time_of("Scans/IMG_0001.jpg"), time_of("Scans/IMG_0003.jpg")) == before
-  })
-}
-
-test "pictures that were filed by hand are recognized by names that hold a date" with scenarios {
-  with_tool(() => {
-    third_name = "PHOTO-2021-06-19-14-07-00.jpg"
-    write_file(
-      "a/chat.txt",
-      """
-        19/06/2021, 14:05 - Ana: {first_name} (file attached)
-        19/06/2021, 14:06 - Ana: {second_name} (file attached)
-        picnic
-        19/06/2021, 14:07 - Ana: {third_name} (file attached)
-        """,
-    )
-    write_file("a/Lake day/{first_name}", "one")
-    write_file("a/Lake day/{third_name}", "three")
-    write_file("a/{second_name}", "two")
-    expect run_command("a") == CommandResult { stdout: "{second_name} -> Lake day/{second_name}\n" }
-    for at, name in [first_name, second_name, third_name] {
-      expect time_of("Lake day/{name}") == "2021-06-19T14:0{5 + at}:00.000Z"
-    }
-  })
-}
-
-test "a picture that we filed isn't matched with another message by its undated name"
-    with scenarios {
-  with_tool(() => {
-    unpack(["9 10:00 Ana: [a.jpg] | picnic"])
-    sort_album()
-    place = each("2021-06-09 picnic/a.jpg", "Best/a.jpg", "Best/us.jpg", "a.jpg")
-    move("2021-06-09 picnic/a.jpg", place)
-    if each(true, false) { sort_album() }
-    write_file("a/other.txt", export_of(["2 08:15 Ben: [a.jpg]"]))
-    sort_album()
-    expect time_of(place) == "2021-06-09T10:00:00.000Z"
-
-    // Its own export brings it again, which says nothing about the other phone's message.
-    unpack(["9 10:00 Ana: [a.jpg] | picnic", "9 11:00 Cy: hello"])
-    for _ in 0..2 { sort_album() }
-    expect pictures() == [place] and time_of(place) == "2021-06-09T10:00:00.000Z"
-  })
-}
-
-test "a picture that was filed by hand with an undated name is recognized once its bytes come"
-    with scenarios {
-  with_tool(() => {
-    unpack(two_days[..1])
-    move("a.jpg", "2021-06-01/a.jpg")
-    own_time = time_of("2021-06-01/a.jpg")
-    sort_album()
-    expect time_of("2021-06-01/a.jpg") == own_time
-    unpack(each<List<Text>>(two_days[..1], two_days[..1] + ["9 12:00 Cy: hello"], [
-      "9 12:00 Cy: [a.jpg]",
-    ]))
-    sort_album()
-    expect pictures() == ["2021-06-01/a.jpg"]
-    expect time_of("2021-06-01/a.jpg") == "2021-06-01T10:00:00.000Z"
-  })
-}
-
-test "a scan with a missing picture's name stays as it is when a person takes it to the top"
-    with scenarios {
-  with_tool(() => {
-    write_file("a/chat.txt", export_of(two_days[..1]))
-    write_file("a/Scans/a.jpg", "a scan")
-    own_time = time_of("Scans/a.jpg")
-    sort_album()
-    move("Scans/a.jpg", "a.jpg")
-    if each(false, true) { write_file("a/chat.txt", export_of(two_days)) }
-    for _ in 0..2 { sort_album() }
-    expect pictures() == ["a.jpg"] and time_of("a.jpg") == own_time
-  })
-}
-
-test "an export that was unpacked into a folder is sorted once it's moved to the top"
-    with scenarios {
-  with_tool(() => {
-    unpack(two_days[..1])
-    write_file("a/Inbox/later.txt", export_of(two_days[2..]))
-    write_file("a/Inbox/c.jpg", "c")
-    sort_album()
-    for name in ["later.txt", "c.jpg"] { move("Inbox/{name}", name) }
-    expect run_command("a") == CommandResult { stdout: "c.jpg -> 2021-06-05 concert/c.jpg\n" }
-  })
-}
-
-test "a missing picture that comes after all is sorted, though a scan has its name" with scenarios {
-  with_tool(() => {
-    write_file("a/chat.txt", export_of(two_days[..1]))
-    write_file("a/Scans/a.jpg", "a scan")
-    sort_album()
-    unpack(two_days[..1] + each<List<Text>>([], ["9 12:00 Cy: [a.jpg]"]))
-    expect run_command("a") == CommandResult { stdout: "a.jpg -> 2021-06-01 picnic/a.jpg\n" }
-    expect time_of("2021-06-01 picnic/a.jpg") == "2021-06-01T10:00:00.000Z"
-  })
-}
-
-test "another export's picture doesn't go to a waiting message after it has failed to move"
-    with scenarios {
-  with_tool(() => {
-    write_file("a/Scans/a.jpg", "a scan")
-    write_file("a/chat.txt", export_of(["1 10:00 Ana: [a.jpg]", "9 12:00 Cy: [z.jpg] | zoo"]))
-    write_file("a/z.jpg", "z")
-    sort_album()
-    unpack(["9 12:05 Cy: [a.jpg]"])
-    while_private("2021-06-09 zoo", () => expect run_command("a").exit_code == 1)
-    sort_album()
-    expect time_of("2021-06-09 zoo/a.jpg") == "2021-06-09T12:05:00.000Z"
-  })
-}
-
-test "an iPhone's notices don't name a folder" with scenarios {
-  with_tool(() => {
-    name = "00000003-PHOTO-2021-06-19-14-06-00.jpg"
-    sent = "\u{200e}[19/06/2021, 14:06:00] Ana: \u{200e}<attached: {name}>"
-    (lines, title) = each<(List<Text>, Str)>(
-      (
-        [
-          "[19/06/2021, 14:05:00] Family: \u{200e}Messages and calls are end-to-end encrypted.",
-          sent,
-          "[19/06/2021, 14:09:00] Ben: \u{200e}Missed voice call, \u{200e}Tap to call back",
-        ],
-        "from Ana",
-      ),
-      (
-        [
-          sent,
-          "Picnic",
-          "[19/06/2021, 14:08:00] Family: \u{200e}Ana added Ben",
-          "[19/06/2021, 14:09:00] Ben: Missed you",
-        ],
-        "picnic missed",
-      ),
-    )
-    write_file("a/_chat.txt", lines.join("\n") + "\n")
-    write_file("a/{name}", "one")
-    expect run_command("a") == CommandResult { stdout: "{name} -> 2021-06-19 {title}/{name}\n" }
-  })
-}
-
 test "a new picture where a person had put another stays, until a person moves it" with scenarios {
   with_tool(() => {
     unpack(["1 10:00 Ana: [a.jpg] | picnic"])
@@ -1044,57 +722,5 @@ test "a new picture where a person had put another stays, until a person moves i
     unpack(["9 12:00 Cy: [a.jpg] | zoo"])
     write_file("a/a.jpg", "zoo")
     expect run_command("a") == CommandResult { stdout: "a.jpg -> 2021-06-09 zoo/a.jpg\n" }
-  })
-}
-
-// The name of an iPhone's picture that was sent at 10:00 on a day of 2021.
-fn photo(number: Int, day: Str) -> Text { "0000000{number}-PHOTO-2021-{day}-10-00-00.jpg" }
-
-test "an iPhone's picture is sorted and dated though its line begins with >" with scenarios {
-  with_tool(() => {
-    sorted: List<(Text, Str)> = [
-      (photo(1, "06-19"), "2021-06-19 picnic"),
-      (photo(2, "06-30"), "2021-06-30 cake"),
-      (photo(3, "07-18"), "2021-07-18 from Ana"),
-      (photo(4, "08-14"), "2021-06-19 picnic"),
-      (photo(5, "08-20"), "2021-06-19 picnic"),
-    ]
-    tags = sorted.map(((name, _)) => "\u{200e}<attached: {name}>")
-    write_file(
-      "a/_chat.txt",
-      """
-        [19/06/2021, 10:00:00] Ana: picnic {tags[0]}
-        [21/06/2021, 10:00:00] Ben: > picnic {tags[0]}
-        [23/06/2021, 10:00:00] Gran: > picnic {tags[0]}
-        [25/06/2021, 10:00:00] Cy: > picnic {tags[0]}
-        [27/06/2021, 10:00:00] Ben: > picnic {tags[0]}
-        [30/06/2021, 10:00:00] Ben: Cake
-        > I want more {tags[1]}
-        [18/07/2021, 10:00:00] Ana: >_< so sunny {tags[2]}
-        [14/08/2021, 10:00:00] Cy: > picnic {tags[3]}
-        [20/08/2021, 10:00:00] Gran: > picnic {tags[0]}
-        {tags[4]}
-        """,
-    )
-    for (name, _) in sorted { write_file("a/{name}", name) }
-    stdout = sorted.map(((name, folder)) => "{name} -> {folder}/{name}\n").join("")
-    expect run_command("a") == CommandResult { stdout }
-    expect time_of("2021-07-18 from Ana/{sorted[2].0}") == "2021-07-18T10:00:00.000Z"
-  })
-}
-
-test "a picture that was taken for a quote is sorted with the next export" with scenarios {
-  with_tool(() => {
-    name = each("b.jpg", dated_b)
-    opening = "[19/06/2021, 14:05:00] Ana: picnic <attached: a.jpg>\n[14/08/2021, 10:00:00] Cy: >"
-
-    // This gives the same message as an earlier version made of the line below.
-    write_file("a/_chat.txt", "{opening} {name}")
-    write_file("a/a.jpg", "a")
-    write_file("a/{name}", "b")
-    sort_album()
-    write_file("a/_chat.txt", "{opening} picnic <attached: {name}>")
-    expect run_command("a") == CommandResult { stdout: "{name} -> 2021-06-19 picnic/{name}\n" }
-    expect time_of("2021-06-19 picnic/{name}") == "2021-08-14T10:00:00.000Z"
   })
 }

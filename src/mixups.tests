@@ -1,10 +1,12 @@
-// Several phones' exports that are unpacked together, with no run in between.
+// A run is refused if two files at the top may be the picture that a new message means. That
+// happens when two phones' exports come together, or when one comes while an earlier picture is at
+// the top.
 import server/scenarios { CommandResult, read_file, remove_file, run_command, write_file }
 import ./family {
   contents_at, move, path_of, pictures, snapshot, sort_album, time_of, while_private, with_tool,
 }
 import ./names
-import ./samples { export_of }
+import ./samples { export_of, first_name, second_name }
 
 // The chat's pictures. Each was sent once, at that hour.
 table Shot | hour: Int {
@@ -138,7 +140,7 @@ test "whatever is at the top when an export comes, each picture ends up once, wi
   })
 }
 
-const reused = "IMG-20210619-WA0001.jpg"
+const reused = first_name
 const renumbered = "IMG-20210619-WA0001 (2).jpg"
 
 // Sorts Ana's concert, which then comes back to the top, and keeps Ben's picnic beside it.
@@ -219,5 +221,75 @@ test "an earlier picture at the top is no mix-up for a message of its minute, or
     write_file("a/{renumbered}", "picnic")
     sort_album()
     expect pictures() == ["2021-06-19 concert/{reused}", "2021-06-19 picnic/{reused}"]
+  })
+}
+
+fn unpack_bens_export(picnic_name: Str) {
+  write_file(
+    "a/ben.txt",
+    """
+      19/06/2021, 09:05 - Ben: {first_name} (file attached)
+      picnic
+      19/06/2021, 20:05 - Ana: {second_name} (file attached)
+      concert
+      """,
+  )
+  write_file("a/{picnic_name}", "picnic")
+  write_file("a/{second_name}", "concert")
+}
+
+fn unpack_anas_export() {
+  write_file("a/ana.txt", "19/06/2021, 20:05 - Ana: {first_name} (file attached)\nconcert\n")
+  write_file("a/{first_name}", "concert")
+}
+
+test "two exports that give one name to two pictures are refused, until they come one at a time"
+    with scenarios {
+  with_tool(() => {
+    unpack_anas_export()
+    unpack_bens_export(picnic_name: "IMG-20210619-WA0001 (2).jpg")
+    before = snapshot()
+    refusal = run_command(each("a", "a --dry-run"))
+    expect refusal.exit_code == 2 and refusal.stdout == "" and snapshot() == before
+    expect refusal.stderr.contains(first_name) and refusal.stderr.contains("one at a time")
+
+    write_file("a/ben.txt", "")
+    expect run_command("a") == CommandResult {
+      stdout: """
+        {first_name} -> 2021-06-19 concert/{first_name}
+        Pictures left at the top, since no message sent them: 1
+
+        """,
+    }
+
+    unpack_bens_export(picnic_name: first_name)
+    expect run_command("a") == CommandResult {
+      stdout: """
+        {first_name} -> 2021-06-19 picnic/{first_name}
+        IMG-20210619-WA0001 (2).jpg -> .occasions/copies/IMG-20210619-WA0001 (2).jpg
+        {second_name} -> .occasions/copies/{second_name}
+        Extra copies in .occasions/copies, which you can delete: 2 more
+
+        """,
+    }
+
+    expect time_of("2021-06-19 picnic/{first_name}") == "2021-06-19T09:05:00.000Z"
+    expect time_of("2021-06-19 concert/{first_name}") == "2021-06-19T20:05:00.000Z"
+  })
+}
+
+test "two exports that give one name to the same picture aren't refused" with scenarios {
+  with_tool(() => {
+    unpack_anas_export()
+    write_file("a/ben.txt", "19/06/2021, 20:06 - Ana: {first_name} (file attached)\nconcert\n")
+    write_file("a/IMG-20210619-WA0001 (2).jpg", "concert")
+    expect run_command("a") == CommandResult {
+      stdout: """
+        {first_name} -> 2021-06-19 concert/{first_name}
+        IMG-20210619-WA0001 (2).jpg -> .occasions/copies/IMG-20210619-WA0001 (2).jpg
+        Extra copies in .occasions/copies, which you can delete: 1 more
+
+        """,
+    }
   })
 }

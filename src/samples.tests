@@ -12,6 +12,29 @@ pub const picnic_lines: List<Text> = [
 
 pub const picnic = "2021-06-19 picnic"
 
+// Two occasions, where their pictures go, and a reply to the first.
+pub const two_days: List<Text> = [
+  "1 10:00 Ana: [a.jpg] | picnic",
+  "1 10:30 Ben: [b.jpg]",
+  "5 18:00 Ben: [c.jpg] | concert",
+]
+
+pub const two_days_sorted: List<Text> = [
+  "2021-06-01 picnic/a.jpg",
+  "2021-06-01 picnic/b.jpg",
+  "2021-06-05 concert/c.jpg",
+]
+
+pub const late_reply: List<Text> = ["2023-01-20 09:00 Cy: > a.jpg | [late.jpg]"]
+
+// Only a name that holds a date shows which message sent a file that's already in a folder.
+pub const dated_a = "a~20210601.jpg"
+pub const dated_b = "b~20210601.jpg"
+
+// What Android calls the first two pictures of a day.
+pub const first_name = "IMG-20210619-WA0001.jpg"
+pub const second_name = "IMG-20210619-WA0002.jpg"
+
 pub fn digest(contents: Str) -> Digest { sha256.sha256(contents) }
 
 // Turns lines such as "12 14:05 Ana: [a.jpg] | a caption" into an export. A line begins with a day

@@ -1,3 +1,5 @@
+import server/scenarios { CommandResult, run_command, write_file }
+import ./family { with_tool }
 import ./samples { chat_of, chat_with }
 import ./timeline { Timeline }
 
@@ -89,4 +91,33 @@ test "notices' words change no title, and all other words count" (
   marked = export.parse(start + all.map(said => said.line(is_marked: true)).join(""))
   plain = export.parse(all.map(said => said.line(is_marked: false)).join(""))
   expect titles_of(chat_with(marked)) == titles_of(chat_with(plain))
+}
+
+test "an iPhone's notices don't name a folder" with scenarios {
+  with_tool(() => {
+    name = "00000003-PHOTO-2021-06-19-14-06-00.jpg"
+    sent = "\u{200e}[19/06/2021, 14:06:00] Ana: \u{200e}<attached: {name}>"
+    (lines, title) = each<(List<Text>, Str)>(
+      (
+        [
+          "[19/06/2021, 14:05:00] Family: \u{200e}Messages and calls are end-to-end encrypted.",
+          sent,
+          "[19/06/2021, 14:09:00] Ben: \u{200e}Missed voice call, \u{200e}Tap to call back",
+        ],
+        "from Ana",
+      ),
+      (
+        [
+          sent,
+          "Picnic",
+          "[19/06/2021, 14:08:00] Family: \u{200e}Ana added Ben",
+          "[19/06/2021, 14:09:00] Ben: Missed you",
+        ],
+        "picnic missed",
+      ),
+    )
+    write_file("a/_chat.txt", lines.join("\n") + "\n")
+    write_file("a/{name}", "one")
+    expect run_command("a") == CommandResult { stdout: "{name} -> 2021-06-19 {title}/{name}\n" }
+  })
 }
