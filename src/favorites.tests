@@ -4,7 +4,7 @@ import ./family {
   duplicate, folders, gather, move, path_of, pictures, sort_album, unpack, with_tool,
 }
 import ./names
-import ./samples { picnic, picnic_lines }
+import ./samples { picnic, picnic_lines, two_days }
 
 const three_occasions: List<Text> =
   picnic_lines + ["25 10:00 Ben: [cat.jpg] | cat", "28 10:00 Ben: [dog.jpg] | dog"]
@@ -253,5 +253,17 @@ test "an occasion is where its own files are, whatever is copied and wherever" (
     }
 
     expect_reply(original.name, home)
+  })
+}
+
+test "a folder of favorites doesn't take over the occasions that it draws on" with scenarios {
+  with_tool(() => {
+    unpack(two_days)
+    sort_album()
+    move("2021-06-05 concert/c.jpg", "Best/c.jpg")
+    move("2021-06-01 picnic/b.jpg", "Best/b.jpg")
+    unpack(["1 10:40 Cy: [d.jpg]"])
+    sort_album()
+    expect pictures().has("2021-06-01 picnic/d.jpg")
   })
 }

@@ -35,6 +35,13 @@ pub const dated_b = "b~20210601.jpg"
 pub const first_name = "IMG-20210619-WA0001.jpg"
 pub const second_name = "IMG-20210619-WA0002.jpg"
 
+// A greeting that is sent three times.
+pub const roses: List<Text> = [
+  "10 07:00 Gran: [g.jpg]",
+  "17 07:00 Gran: [g~2.jpg]",
+  "24 07:00 Cy: [g~3.jpg]",
+]
+
 pub fn digest(contents: Str) -> Digest { sha256.sha256(contents) }
 
 // Turns lines such as "12 14:05 Ana: [a.jpg] | a caption" into an export. A line begins with a day
