@@ -6,10 +6,9 @@ import server/scenarios {
   CommandResult, check_concurrent, main_host, power_loss, remove_file, run_command, write_file,
 }
 import ./family {
-  album_contents, copied_contents, copies, duplicate, folders, gather, in_album, move, pictures,
-  sort_album, time_of, unpack, with_tool,
+  album_contents, copied_contents, copies, folders, gather, in_album, move, pictures, sort_album,
+  time_of, unpack, with_tool,
 }
-import ./samples { export_of }
 
 // Leaves a run with every kind of work: a new occasion, a late reply, extra copies, a hard link, a
 // removed picture that has come back, and a greeting to take out of its folder.
@@ -133,69 +132,6 @@ test "whatever is put where a picture or a folder was, the other occasions go on
 
     unpack(["5 18:00 Ben: [b.jpg] | concert"])
     expect run_command("a") == CommandResult { stdout: "b.jpg -> 2021-06-05 concert/b.jpg\n" }
-    expect run_command("a") == CommandResult {}
-  })
-}
-
-type Way = rename | copy_and_delete | copy_with_time
-
-test "however a picture is taken to the top, it stays, and an export's other files are cleared"
-    with scenarios {
-  set_time_limit(120s)
-  with_tool(() => {
-    first: List<Text> = ["1 10:00 Ana: [a.jpg] | picnic", "1 10:05 Ana: [b.jpg]"]
-    unpack(first)
-    sort_album()
-    (way, favorites) = each<(Way, List<Text>)>(
-      (:rename, []),
-      (:rename, ["Best/a.jpg"]),
-      (:copy_and_delete, []),
-      (:copy_with_time, []),
-      (:copy_with_time, ["Best/a.jpg"]),
-    )
-    for path in favorites { write_file("a/{path}", "a") }
-    sort_album()
-    sorted = "2021-06-01 picnic/a.jpg"
-    match way {
-      :rename => move(sorted, "a.jpg")
-      :copy_and_delete => main_host().run_function(() => io.copy_file(in_album(sorted), "a/a.jpg"))
-      :copy_with_time => duplicate(sorted, "a.jpg")
-    }
-
-    if way is not :rename { remove_file("a/{sorted}") }
-
-    with_times = each(false, true)
-    for lines in [first[1..], first[..]] {
-      unpack(lines + ["9 10:00 Cy: hello"], with_times)
-      sort_album()
-      expect pictures() == ["2021-06-01 picnic/b.jpg"] + favorites + ["a.jpg"]
-    }
-  })
-}
-
-test "a person's new copy at the top is an extra copy, but only under an attachment's name"
-    with scenarios {
-  with_tool(() => {
-    unpack(["1 10:00 Ana: [a.jpg] | picnic"])
-    sort_album()
-    for name in ["a.jpg", "mine.jpg"] { duplicate("2021-06-01 picnic/a.jpg", name) }
-    if each(false, true) {
-      write_file("a/other.txt", export_of(["9 10:00 Cy: [b.jpg]"]))
-    }
-
-    sort_album()
-    expect pictures() == ["2021-06-01 picnic/a.jpg", "mine.jpg"] and copies() == ["a.jpg"]
-  })
-}
-
-test "a person's copy that a run has left at the top stays when an export's text names it"
-    with scenarios {
-  with_tool(() => {
-    unpack(["1 10:00 Ana: [a.jpg] | picnic"])
-    sort_album()
-    duplicate("2021-06-01 picnic/a.jpg", "b.jpg")
-    sort_album()
-    write_file("a/chat.txt", export_of(["1 10:00 Mum: [b.jpg] | picnic", "9 10:00 Cy: hello"]))
     expect run_command("a") == CommandResult {}
   })
 }

@@ -1,11 +1,12 @@
-// Unpacking an export again adds no picture twice, even if it gives its files their messages'
-// times.
-import server/scenarios { CommandResult, run_command, write_file }
+// Exports that overlap or are unpacked again add no picture twice, even if they give their files
+// their messages' times.
+import file_details
+import server/scenarios { CommandResult, main_host, remove_file, run_command, write_file }
 import ./family {
   clear, duplicate, move, pictures, sort_album, time_of, unpack, while_private, with_tool,
 }
 import ./names
-import ./samples { export_of, picnic, picnic_lines }
+import ./samples { export_of, picnic, picnic_lines, roses, two_days, two_days_sorted }
 
 fn all_in(folder: Str) -> List<Text> { ["p1", "p2", "p3"].map(name => "{folder}/{name}.jpg") }
 
@@ -145,5 +146,61 @@ test "however exports are unpacked again, the album has just the files that it h
         }
       }
     }
+  })
+}
+
+test "an overlapping export adds each picture once, whatever it's called there" with scenarios {
+  with_tool(() => {
+    unpack(two_days)
+    sort_album()
+    unpack(["1 10:30 Benny: [b~2.jpg]", "5 18:00 Ben: [c.jpg] | concert", "5 18:05 Ben: [d.jpg]"])
+    expect run_command("a") == CommandResult {
+      stdout: """
+        d.jpg -> 2021-06-05 concert/d.jpg
+        b~2.jpg -> .occasions/copies/b~2.jpg
+        c.jpg -> .occasions/copies/c.jpg
+        Extra copies in .occasions/copies, which you can delete: 2 more
+
+        """,
+    }
+  })
+}
+
+test "the same export can be unpacked again and again" with scenarios {
+  with_tool(() => {
+    for _ in 0..3 {
+      unpack(two_days + ["7 09:00 Cy: [a~2.jpg]"])
+      sort_album()
+      expect pictures() == two_days_sorted
+    }
+  })
+}
+
+test "a second copy that a file manager numbered is set aside too" with scenarios {
+  with_tool(() => {
+    unpack(two_days)
+    write_file("a/a (1).jpg", "a")
+    sort_album()
+    expect pictures() == two_days_sorted
+  })
+}
+
+test "copies that are hard links to one file are set aside" with scenarios {
+  with_tool(() => {
+    unpack(roses)
+    remove_file("a/g~2.jpg")
+    main_host().run_function(() => file_details.make_hard_link("a/g.jpg", "a/g~2.jpg"))
+    sort_album()
+    expect pictures() == ["Greetings/g.jpg"]
+  })
+}
+
+test "an export's copy is set aside even if it already has its message's time" with scenarios {
+  with_tool(() => {
+    unpack(two_days)
+    sort_album()
+    unpack(two_days + ["9 10:00 Cy: hello"], with_times: true)
+    sort_album()
+    expect pictures() == two_days_sorted
   })
 }
