@@ -52,7 +52,7 @@ fn unpack_first(count: Size) {
   }
 }
 
-test "the ticket's album is cleared, export after export" with scenarios {
+test "old and new copies are cleared and counted, export after export" with scenarios {
   with_tool(() => {
     unpack_first(2)
     expect run_command("--clear-copies a") == CommandResult {

@@ -38,7 +38,7 @@ test "a favorite keeps its occasion when others move into its folder, or are sor
   })
 }
 
-test "so does one that was a favorite before the first run" with scenarios {
+test "a picture that was a favorite before the first run keeps its occasion" with scenarios {
   with_tool(() => {
     (p1, p2, p3) = ("IMG-20210619-WA0001.jpg", "IMG-20210619-WA0002.jpg", "IMG-20210619-WA0003.jpg")
     (cat, dog) = ("IMG-20210625-WA0001.jpg", "IMG-20210628-WA0001.jpg")
@@ -65,7 +65,7 @@ test "a picture that was filed with another occasion before the first run is no 
   })
 }
 
-test "an occasion with no pictures left in its folder follows its favorites too" with scenarios {
+test "an occasion with no pictures left in its folder follows its favorites" with scenarios {
   with_tool(() => {
     sort_and_keep_p1()
     move("{picnic}/p2.jpg", "Favorites/p2.jpg")
@@ -159,7 +159,8 @@ test "a renamed occasion isn't taken over by copies of its pictures" with scenar
   })
 }
 
-test "nor is it by a copy in a folder that has its old name" with scenarios {
+test "a renamed occasion isn't taken over by a copy in a folder that has its old name"
+    with scenarios {
   with_tool(() => {
     unpack(three_occasions)
     sort_album()
@@ -169,7 +170,7 @@ test "nor is it by a copy in a folder that has its old name" with scenarios {
   })
 }
 
-test "the greetings' folder doesn't follow copies either" with scenarios {
+test "the greetings' folder doesn't follow a copy of a greeting" with scenarios {
   with_tool(() => {
     unpack(["1 07:00 Gran: [g.jpg] | Good morning", "3 07:00 Gran: [g.jpg]"])
     sort_album()

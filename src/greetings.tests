@@ -18,7 +18,7 @@ test "a picture that's sent three times is a greeting" {
   expect is_greeting(["1 07:00 Ana: [g.jpg]"], repeats) == (repeats >= 2)
 }
 
-test "twice is enough with a greeting's caption" {
+test "a picture that's sent twice with a greeting's caption is a greeting" {
   repeats = each(0..3)
   expect is_greeting(["1 07:00 Ana: [g.jpg] | GOOD MORNING all"], repeats) == (repeats >= 1)
 }
@@ -33,7 +33,7 @@ test "a family picture can be shared again a few times" {
   expect is_greeting(opening, repeats) == (repeats >= 4)
 }
 
-test "someone else's pictures don't make it a family picture" {
+test "a greeting doesn't pass for a family picture because someone else sent one with it" {
   expect is_greeting(["1 07:00 Ana: [g.jpg]", "1 07:01 Cy: [a.jpg]"], 2)
 }
 

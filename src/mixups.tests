@@ -175,7 +175,7 @@ test "a new message isn't given an earlier picture while its own may be the numb
   })
 }
 
-test "after that refusal, each picture gets its own time, and a plain repeat isn't refused"
+test "once a reused name is untangled, each picture gets its own time, and a repeat isn't refused"
     with scenarios {
   with_tool(() => {
     keep_both(is_taken_to_top: false)

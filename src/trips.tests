@@ -68,7 +68,7 @@ fn days_covered(occasions: [Occasion]) -> List<time.Date> {
   time.date(first).through(time.date(last))
 }
 
-// The ticket's rules, with each chain's days written out.
+// The rules for trips in NOTES.md, with each chain's days written out.
 fn model(occasions: [Occasion], last_message: Moment) -> Map<Text, Text> {
   var chains = List<List<Occasion>>()
   for big in occasions.filter(one => one.pictures >= 3) {

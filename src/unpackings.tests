@@ -176,7 +176,7 @@ test "the same export can be unpacked again and again" with scenarios {
   })
 }
 
-test "a second copy that a file manager numbered is set aside too" with scenarios {
+test "a second copy that a file manager numbered is set aside" with scenarios {
   with_tool(() => {
     unpack(two_days)
     write_file("a/a (1).jpg", "a")
