@@ -1,6 +1,6 @@
 import server/scenarios { CommandResult, run_command, write_file }
 import ./family { pictures, sort_album, time_of, with_tool }
-import ./samples { dated_b }
+import ./samples { dated_b, first_name }
 
 fn at(stamp: Str) -> Moment { time.parse("{stamp}Z") else panic("not a time") }
 
@@ -293,5 +293,55 @@ test "a picture that was taken for a quote is sorted with the next export" with 
     write_file("a/_chat.txt", "{opening} picnic <attached: {name}>")
     expect run_command("a") == CommandResult { stdout: "{name} -> 2021-06-19 picnic/{name}\n" }
     expect time_of("2021-06-19 picnic/{name}") == "2021-08-14T10:00:00.000Z"
+  })
+}
+
+test "a German export's picture is sorted, and its video is neither moved nor counted"
+    with scenarios {
+  with_tool(() => {
+    video = "VID-20210625-WA0001.mp4"
+    write_file(
+      "a/chat.txt",
+      """
+        19.06.21, 14:05 - Ana: {first_name} (Datei angehängt)
+        Geburtstag
+        25.06.21, 10:00 - Ben: {video} (Datei angehängt)
+
+        """,
+    )
+    for name in [first_name, video, "scan.jpg"] { write_file("a/{name}", name) }
+    expect run_command("-n a") == CommandResult {
+      stdout: """
+        {first_name} -> 2021-06-19 geburtstag/{first_name}
+        Pictures left at the top, since no message sent them: 1
+
+        """,
+    }
+  })
+}
+
+test "an edited reply sends the picture on its > line, and a reply with a video doesn't"
+    with scenarios {
+  with_tool(() => {
+    edited = "\u{200e}<This message was edited>"
+    write_file(
+      "a/_chat.txt",
+      """
+        [19/06/2021, 14:05:00] Ana: Picnic \u{200e}<attached: a.jpg> {edited}
+        [14/08/2021, 10:00:00] Cy: > Picnic \u{200e}<attached: b.jpg> {edited}
+        [20/08/2021, 10:00:00] Ben: > Picnic \u{200e}<attached: c.jpg>
+        \u{200e}<attached: clip.mp4>
+
+        """,
+    )
+    for name in ["a.jpg", "b.jpg", "c.jpg", "clip.mp4"] { write_file("a/{name}", name) }
+    expect run_command("a") == CommandResult {
+      stdout: """
+        a.jpg -> 2021-06-19 picnic/a.jpg
+        b.jpg -> 2021-06-19 picnic/b.jpg
+        Pictures left at the top, since no message sent them: 1
+
+        """,
+    }
   })
 }

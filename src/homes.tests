@@ -1,5 +1,5 @@
 // Which occasion and which folder a new picture goes to.
-import server/scenarios { write_file }
+import server/scenarios { CommandResult, run_command, write_file }
 import ./family { move, pictures, sort_album, time_of, unpack, unpack_dated, with_tool }
 import ./samples { dated_a, dated_b, export_of, late_reply, two_days, two_days_sorted }
 
@@ -99,5 +99,38 @@ test "a late reply joins its occasion if only one of two exports has the quote" 
     sort_album()
     expect pictures().filter(path => not two_days_sorted.has(path))
       == ["2021-06-01 picnic/late.jpg", "2021-06-01 picnic/more.jpg"]
+  })
+}
+
+test "a day's bursts get their own folders, which take other phones' pictures but no removed one"
+    with scenarios {
+  with_tool(() => {
+    unpack([
+      "19 08:00 Ana: [a.jpg] | Market",
+      "19 11:00 Ben: [b.jpg]",
+      "19 14:01 Cy: [c.jpg] | Market",
+      "19 21:00 Ana: [d.jpg]",
+      "20 00:02 Cy: [e.jpg]",
+    ])
+    expect run_command("a") == CommandResult {
+      stdout: """
+        a.jpg -> 2021-06-19 market/a.jpg
+        b.jpg -> 2021-06-19 market/b.jpg
+        c.jpg -> 2021-06-19 market (2)/c.jpg
+        d.jpg -> 2021-06-19 market/d.jpg
+        e.jpg -> 2021-06-20 from Cy/e.jpg
+
+        """,
+    }
+
+    write_file("a/gran.txt", export_of(["19 08:30 Gran: [a.jpg]"]))
+    write_file("a/a.jpg", "another phone's picture")
+    expect run_command("a") == CommandResult { stdout: "a.jpg -> 2021-06-19 market/a (2).jpg\n" }
+
+    // An edit is another picture, so the original counts as removed.
+    write_file("a/e.jpg", "e")
+    write_file("a/later.txt", export_of(["20 00:02 Cy: [e.jpg]", "25 10:00 Ben: hello"]))
+    write_file("a/2021-06-20 from Cy/e.jpg", "e, cropped")
+    expect run_command("a") == CommandResult { stdout: "e.jpg -> Removed before/e.jpg\n" }
   })
 }

@@ -37,7 +37,7 @@ test "a damaged catalog stops the run" with scenarios {
     unpack(two_days)
     write_file("a/.occasions/catalog", each("", "nonsense"))
     result = run_command("a")
-    expect result.exit_code == 2 and result.stderr.contains("damaged")
+    expect result.exit_code == 2 and result.stdout == "" and result.stderr.contains("damaged")
     expect pictures() == ["a.jpg", "b.jpg", "c.jpg"]
   })
 }
@@ -47,8 +47,11 @@ test "a folder that's missing or has no export is refused" with scenarios {
     expect run_command("a")
       == CommandResult { exit_code: 2, stderr: "occasions: \"a\": no such file or folder\n" }
     write_file("a/shopping.txt", "milk")
+    if each(false, true) { write_file("a/a.jpg", "a") }
     result = run_command("a")
-    expect result.exit_code == 2 and result.stderr.contains("no chat export")
+    expect result.exit_code == 2
+      and result.stdout == ""
+      and result.stderr.contains("no chat export")
   })
 }
 
@@ -78,5 +81,29 @@ test "an export that can't be read isn't reported as missing" with scenarios {
     main_host().run_function(() => file_details.chmod("a/chat.txt", 0))
     expect run_command("a")
       == CommandResult { exit_code: 2, stderr: "occasions: \"a/chat.txt\": access is denied\n" }
+  })
+}
+
+test "--dates settles an export with a 12-hour clock" with scenarios {
+  with_tool(() => {
+    write_file(
+      "a/chat.txt",
+      """
+        3/4/21, 11:30 PM - Ana: a.jpg (file attached)
+        Birthday cake
+        3/5/21, 12:10 AM - Ben: b.jpg (file attached)
+        3/5/21, 12:10 PM - Ana: c.jpg (file attached)
+
+        """,
+    )
+    for name in ["a", "b", "c"] { write_file("a/{name}.jpg", name) }
+    expect run_command("--dates month-first a") == CommandResult {
+      stdout: """
+        a.jpg -> 2021-03-04 birthday cake/a.jpg
+        b.jpg -> 2021-03-04 birthday cake/b.jpg
+        c.jpg -> 2021-03-05 from Ana/c.jpg
+
+        """,
+    }
   })
 }
