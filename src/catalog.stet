@@ -15,8 +15,9 @@ pub data Catalog {
   pictures: Map<Digest, Picture> = Map(),
   greetings_folder: Text = "Greetings",
   files: Map<Text, File> = Map(),  // This saves reading a file again if it hasn't changed.
-  // Paths at the top where a person had put a picture, and where there's now a file that's not
-  // marked as theirs.
+  // Paths at the top whose files are a person's, though no picture is marked as placed there.
+  // Either they had put a picture at that path, and another file is there now (`Catalog.hold`), or
+  // they took an unrecognized file there from a folder (`top_files.hold_taken_files`).
   held_paths: Set<Text> = Set(),
   // The files at the top that came from the album, whatever time their pictures have got since.
   own_files: Set<File> = Set(),

@@ -15,8 +15,8 @@ import ./mixups
 import ./names
 import ./ownership
 import ./plan { Move, Plan }
-import ./sightings
 import ./survey { TextFile }
+import ./top_files
 
 // No picture is deleted or overwritten: none of these calls can do that but `save` and `remove`.
 // All that's saved is the catalog, and all that's removed is an extra copy.
@@ -219,7 +219,7 @@ fn sort(
   survey = album.survey(saved.files)
   var catalog = copy saved
   ownership.update_made_folders(edit catalog)
-  sightings.hold_taken_files(edit catalog, survey)
+  top_files.hold_taken_files(edit catalog, survey)
   imported = import_exports(edit catalog, survey.texts, dates)
   if catalog.chat.entries.is_empty() {
     for problem in album.problems {

@@ -17,6 +17,7 @@ import ./sightings
 import ./survey { File, Survey }
 import ./timeline { Post, Timeline }
 import ./titles { Vocabulary }
+import ./top_files
 
 pub type Reason =
   | home        // The picture goes to its occasion, or to the greetings.
@@ -144,7 +145,7 @@ pub fn make(
 
   // Nor is an export's second file of a picture, unless it's where a person had put one.
   claim every path, file in survey.files {
-    if sightings.is_from_export(old catalog, survey, path, file)
+    if top_files.is_from_export(old catalog, survey, path, file)
         and catalog.pictures.get(file.digest) is some(picture)
         and picture.path != path
         and not catalog.was_placed_at(path) {
@@ -193,7 +194,7 @@ pub fn make(
 
   prove every move in aside { adds_no_second_file(move, old catalog, survey) }
   prove every path, file in survey.files {
-    if sightings.is_from_export(old catalog, survey, path, file)
+    if top_files.is_from_export(old catalog, survey, path, file)
         and not catalog.was_placed_at(path) {
       spare.has(path)
     }

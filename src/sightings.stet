@@ -7,18 +7,7 @@ import ./export { Message }
 import ./names
 import ./picture { Picture }
 import ./survey { File, Survey }
-
-// Whether the file is at the top under the name that a message gave it, and either hasn't been in
-// the album or is new beside its picture. If anything couldn't be read, that leaves out the copies
-// of earlier pictures.
-pub spec fn is_from_export(catalog: Catalog, survey: Survey, path: Text, file: File) -> Bool {
-  opaque
-
-  names.is_at_top(path)
-    and (any entry in catalog.chat.entries { entry.message.attachment == path })
-    and (not catalog.knows(file) or catalog.is_second_file(survey, path, file))
-    and (survey.skipped.is_empty() or not catalog.pictures.has(file.digest))
-}
+import ./top_files { TopFiles, has_album_time, is_from_export }
 
 // Returns the paths of the files that seem to have come straight from an export, and not from a
 // person's hand.
@@ -59,50 +48,29 @@ pub fn update(
     }
   }
 
-  unpacked = unpacked_paths(catalog, survey)
-  just_unpacked = unpacked.filter(path => names.is_among(path, just_sent))
-  own_files = own_files_at_top(catalog, survey, just_unpacked)
-  untouched = untouched_paths(catalog, survey, just_unpacked)
+  top = TopFiles.of(catalog, survey, just_sent)
   out_of_sight = files_out_of_sight(catalog, survey)
   copies = paths_by_digest(survey.files)
-  find_known_pictures(edit catalog, survey, copies, unpacked, just_sent)
+  find_known_pictures(edit catalog, survey, copies, top)
   placed = catalog.placed_paths()
-  match_messages(edit catalog, survey, placed, untouched, just_sent, just_shown)
+  match_messages(edit catalog, survey, placed, top.untouched, just_sent, just_shown)
   add_new_pictures(edit catalog, copies)
 
   // A file at a person's path only counts once its picture is known, which it may be by now.
   if placed.any(path => catalog.is_held(survey, path)) {
-    match_messages(edit catalog, survey, placed, untouched, just_sent, just_shown)
+    match_messages(edit catalog, survey, placed, top.untouched, just_sent, just_shown)
   }
 
   prove has_sound_matches(catalog.chat, old catalog, survey, just_sent) by {
-    only_brought_files_match(catalog.chat, old catalog, survey, just_sent, just_unpacked, untouched)
+    only_brought_files_match(catalog.chat, old catalog, survey, just_sent, top)
   }
 
   // The moves and times that follow can wipe out the signs that these files are a person's.
   catalog.hold(placed, survey)
-  catalog.own_files = own_files
+  catalog.own_files = top.from_album
   catalog.out_of_sight = out_of_sight
   catalog.files = survey.files
-  unpacked.difference(placed)
-}
-
-// A file in a folder isn't recognized by a waiting message's undated name. If a person then takes
-// it to the top, it's still theirs. This has to come before the new exports' messages are added.
-pub fn hold_taken_files(edit catalog: Catalog, survey: Survey) {
-  awaited = catalog.chat.awaited_names()
-  namesakes = Set.of(catalog.files.filter_map((path, file) => {
-    is_unknown = not names.is_at_top(path) and not catalog.pictures.has(file.digest)
-    if is_unknown and awaited.has(names.without_invisible_marks(names.file_name(path))) {
-      file
-    } else {
-      none
-    }
-  }))
-
-  for path, file in survey.files {
-    if names.is_at_top(path) and namesakes.has(file) { catalog.held_paths.add(path) }
-  }
+  top.unpacked.difference(placed)
 }
 
 // Returns the old paths of the pictures that an interrupted move has left with two names.
@@ -147,11 +115,11 @@ fn find_known_pictures(
   edit catalog: Catalog,
   survey: Survey,
   copies: Map<Digest, List<Text>>,
-  unpacked: Set<Text>,
-  just_sent: Set<Text>,
+  top: TopFiles,
 ) {
   proved require lists_paths(copies, survey.files)
-  proved require every path in unpacked { names.is_at_top(path) }
+  proved require every path in top.just_unpacked { top.unpacked.has(path) }
+  proved require every path in top.unpacked { names.is_at_top(path) }
   claim catalog.keeps_track(old catalog)
   claim every digest, was in old catalog.pictures {
     if survey.has_filed(digest) and not survey.was_skipped(was.path) {
@@ -176,8 +144,8 @@ fn find_known_pictures(
     if survey.was_skipped(picture.path) { continue }
     paths = copies.get(digest) else continue
     own = catalog.files.get(picture.path) else catalog.out_of_sight.get(digest)
-    path = locate(picture, own, paths, unpacked, survey.files, catalog.files)
-    is_sent_again = names.is_among(path, just_sent) and unpacked.has(path) and path != picture.path
+    path = locate(picture, own, paths, top.unpacked, survey.files, catalog.files)
+    is_sent_again = top.just_unpacked.has(path) and path != picture.path
     if not is_sent_again { picture.found_at(path) }
   }
 }
@@ -256,115 +224,6 @@ fn add_new_pictures(edit catalog: Catalog, copies: Map<Digest, List<Text>>) {
       )
     }
   }
-}
-
-fn unpacked_paths(catalog: Catalog, survey: Survey) -> Set<Text> {
-  claim every path in result {
-    survey.files.get(path) is some(file) and catalog.may_be_unpacked(survey, path, file)
-  }
-
-  claim every path in result {
-    if survey.files.get(path) is some(file) and catalog.pictures.get(file.digest) is some(picture) {
-      not survey.was_skipped(picture.path)
-    }
-  }
-
-  claim every path, file in survey.files {
-    if is_from_export(catalog, survey, path, file) { result.has(path) }
-  }
-
-  attachments = Set.of(catalog.chat.entries.filter_map(entry => entry.message.attachment))
-  intact = intact_pictures(catalog, survey)
-  var unpacked = Set<Text>()
-  for path, file in survey.files {
-    if not names.is_at_top(path) or not names.is_among(path, attachments) { continue }
-
-    // An export's copy can have its picture's time too, if its files carry their messages' times.
-    if came_from_album(catalog, file) and not is_new_copy(catalog, survey, intact, path, file) {
-      continue
-    }
-
-    // Until its picture can be seen again, this could be an extra copy or the only one.
-    if catalog.pictures.get(file.digest) is some(picture) and survey.was_skipped(picture.path) {
-      continue
-    }
-
-    unpacked.add(path)
-  }
-
-  unpacked
-}
-
-fn own_files_at_top(catalog: Catalog, survey: Survey, unpacked: Set<Text>) -> Set<File> {
-  Set.of(survey.files.filter_map((path, file) => {
-    is_own = names.is_at_top(path) and came_from_album(catalog, file) and not unpacked.has(path)
-    if is_own { file } else { none }
-  }))
-}
-
-fn untouched_paths(catalog: Catalog, survey: Survey, unpacked: Set<Text>) -> Set<Text> {
-  claim every path, file in survey.files {
-    if names.is_at_top(path) and not result.has(path) {
-      unpacked.has(path) or not has_album_time(catalog, file)
-    }
-  }
-
-  Set.of(survey.files.filter_map((path, file) => {
-    is_own = names.is_at_top(path) and is_untouched(catalog, file) and not unpacked.has(path)
-    if is_own { path } else { none }
-  }))
-}
-
-// A move keeps the time that we gave a file. If an export has since been copied over it, it still
-// has its inode. A wrong yes only leaves a file at the top.
-fn came_from_album(catalog: Catalog, file: File) -> Bool {
-  if not catalog.pictures.has(file.digest) { return false }
-  is_untouched(catalog, file) or file.is_same_as(catalog.file_of(file.digest))
-}
-
-// Whether the file has the time that we gave its picture, or the last run knew it for the album's.
-fn is_untouched(catalog: Catalog, file: File) -> Bool {
-  catalog.pictures.get(file.digest)?.dating?.modified == file.stat.modified
-    or catalog.own_files.has(file)
-}
-
-// Whether this file has appeared since the last run, while its picture has another file in its
-// place, or is `intact` elsewhere. The picture's own file doesn't count, even if it left a copy.
-fn is_new_copy(
-  catalog: Catalog,
-  survey: Survey,
-  intact: Set<Digest>,
-  path: Text,
-  file: File,
-) -> Bool {
-  proved require lists_intact(intact, catalog, survey) and survey.files.get(path) == file
-  claim if result { catalog.is_fresh_copy(survey, path, file) }
-  claim if catalog.is_second_file(survey, path, file) { result }
-
-  picture = catalog.pictures.get(file.digest) else return false
-
-  // A copy that had to wait for its picture to be readable is still new.
-  if file.is_same_as(catalog.files.get(path)) and not catalog.out_of_sight.has(file.digest) {
-    return false
-  }
-
-  was = catalog.last_file_of(file.digest)
-  if intact.has(file.digest) and not file.is_same_as(was) { return true }
-  [picture.path, picture.moving_to else picture.path].any(place => {
-    place != path
-      and survey.files.get(place) is some(other)
-      and other.digest == file.digest
-      and (was != file or was == other)
-  })
-}
-
-// Returns the pictures whose own files are still somewhere in the album.
-fn intact_pictures(catalog: Catalog, survey: Survey) -> Set<Digest> {
-  claim lists_intact(result, catalog, survey)
-
-  Set.of(survey.files.filter_map((_, file) => {
-    if file.is_same_as(catalog.last_file_of(file.digest)) { file.digest } else { none }
-  }))
 }
 
 fn files_out_of_sight(catalog: Catalog, survey: Survey) -> Map<Digest, File> {

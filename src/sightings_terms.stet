@@ -1,22 +1,6 @@
 // The terms that claims use about matches, and a lemma. None of this is compiled.
 part of sightings
 
-// Whether the file has the time that we gave its picture, or the last run knew it for the album's.
-spec fn has_album_time(catalog: Catalog, file: File) -> Bool {
-  catalog.pictures.get(file.digest) is some(picture)
-    and ((picture.dating is some(dating) and dating.modified == file.stat.modified)
-      or catalog.own_files.has(file))
-}
-
-// Whether each of these pictures has its own file somewhere in the album.
-spec fn lists_intact(intact: Set<Digest>, catalog: Catalog, survey: Survey) -> Bool {
-  every digest in intact {
-    any _, file in survey.files {
-      file.digest == digest and file.is_same_as(catalog.last_file_of(digest))
-    }
-  }
-}
-
 // Whether an export may have brought these bytes to the top under this name. A file that has the
 // time that we gave it is the album's own, unless it's a new export's copy.
 spec fn was_brought(
@@ -82,19 +66,18 @@ proof fn only_brought_files_match(
   earlier: Catalog,
   survey: Survey,
   just_sent: Set<Text>,
-  unpacked: Set<Text>,
-  untouched: Set<Text>,
+  top: TopFiles,
 ) {
-  require has_matches_from(chat, earlier.chat, survey, untouched)
-  require every path in unpacked {
+  require has_matches_from(chat, earlier.chat, survey, top.untouched)
+  require every path in top.just_unpacked {
     names.is_among(path, just_sent)
       and survey.files.get(path) is some(file)
       and earlier.may_be_unpacked(survey, path, file)
   }
 
   require every path, file in survey.files {
-    if names.is_at_top(path) and not untouched.has(path) {
-      unpacked.has(path) or not has_album_time(earlier, file)
+    if names.is_at_top(path) and not top.untouched.has(path) {
+      top.just_unpacked.has(path) or not has_album_time(earlier, file)
     }
   }
 
