@@ -19,6 +19,15 @@ pub data Message {
 // Some phones leave out the seconds.
 pub fn Message.minute(self) -> Int { @time.seconds().floor_div(60) }
 
+// Returns the names of the pictures that these messages sent.
+pub fn attachments_of(messages: Set<Message>) -> Set<Text> {
+  claim every name in result {
+    any message in messages { message.attachment == name }
+  }
+
+  Set.of(messages.filter_map(message => message.attachment))
+}
+
 pub type DateOrder = day_first | month_first
 
 // The export makes as much sense with the day first as with the month first.

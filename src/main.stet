@@ -141,16 +141,15 @@ fn Outcome.of(album: Album, moves: [Move], unsent: Int, cleared: Clearing?) -> O
 }
 
 // The exports that are new in this run, each with its messages that send a picture.
-data Imported { exports: Map<Digest, List<Message>> = Map(), attachments: Set<Text> = Set() }
+data Imported { exports: Map<Digest, List<Message>> = Map(), just_shown: Set<Message> = Set() }
 
 // Adds the messages of the exports that are new.
 fn import_exports(edit catalog: Catalog, texts: [TextFile], dates: DateOrder?) -> Imported {
-  // Only an export that hadn't been imported can name a file as just sent.
+  // Only an export that hadn't been imported can show a message as new.
   claim if succeeds {
-    every name in result.attachments {
+    every message in result.just_shown {
       any digest, messages in result.exports {
-        not (old catalog.exports).has(digest)
-          and messages.any(message => message.attachment == name)
+        not (old catalog.exports).has(digest) and messages.has(message)
       }
     }
   }
@@ -161,8 +160,9 @@ fn import_exports(edit catalog: Catalog, texts: [TextFile], dates: DateOrder?) -
     messages = export.parse(file.text, dates) catch _ { fail Refusal.ambiguous_dates(file.name) }
     if messages.is_empty() { continue }
     catalog.chat.merge(messages)
-    imported.exports[file.digest] = messages.filter(message => message.attachment is not none)
-    imported.attachments.extend(messages.filter_map(message => message.attachment))
+    with_pictures = messages.filter(message => message.attachment is not none)
+    imported.just_shown.extend(with_pictures)
+    imported.exports[file.digest] = with_pictures
   }
 
   imported
@@ -229,13 +229,12 @@ fn sort(
     fail Refusal.no_export
   }
 
-  just_shown = Set.of(imported.exports.values().flat_map(messages => messages))
   if mixups.between_exports(imported.exports, survey) is some(file) { fail Refusal.mixed_up(file) }
-  if mixups.with_earlier_picture(catalog, just_shown, survey) is some(file) {
+  if mixups.with_earlier_picture(catalog, imported.just_shown, survey) is some(file) {
     fail Refusal.name_reused(file)
   }
 
-  work = plan.make(edit catalog, survey, just_sent: imported.attachments, just_shown, is_gathering)
+  work = plan.make(edit catalog, survey, imported.just_shown, is_gathering)
   if is_dry_run {
     cleared = if is_clearing { album.find_copies(survey.files, unmade: work.moves) } else { none }
     return Outcome.of(album, work.moves, work.unsent, cleared)

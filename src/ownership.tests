@@ -28,7 +28,7 @@ fn open_now(is_old: Bool = false) -> List<Text> {
 
     survey = album.survey(catalog.files)
     update_made_folders(edit catalog)
-    _ = sightings.update(edit catalog, survey, Set(), Set())
+    _ = sightings.update(edit catalog, survey, just_shown: Set())
     open_folders(catalog, survey, Set()).keys().sorted()
   })
 }

@@ -70,7 +70,6 @@ pub fn Plan.redatings_after(self, made: [Move]) -> List<Redating> {
 pub fn make(
   edit catalog: Catalog,
   survey: Survey,
-  just_sent: Set<Text>,
   just_shown: Set<Message>,
   is_gathering: Bool,
 ) -> Plan {
@@ -154,7 +153,7 @@ pub fn make(
   }
 
   // No file in a folder, and none that we filed, is matched by an undated name alone.
-  claim sightings.has_sound_matches(catalog.chat, old catalog, survey, just_sent)
+  claim sightings.has_sound_matches(catalog.chat, old catalog, survey, just_shown)
 
   // A picture's time is that of its first message.
   claim catalog.chat.keeps_messages(old catalog.chat)
@@ -166,7 +165,7 @@ pub fn make(
   earlier_greetings = catalog.pictures_in(catalog.greetings_folder)
   layout = Layout.of(catalog)
   left_behind = sightings.half_moved(catalog, survey)
-  unpacked = sightings.update(edit catalog, survey, just_sent, just_shown)
+  unpacked = sightings.update(edit catalog, survey, just_shown)
   spec sighted = catalog
   var taken = copy survey.taken
   find_homes(edit catalog, survey, earlier_greetings, layout, edit taken)

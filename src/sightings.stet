@@ -3,25 +3,19 @@ part sightings_terms
 
 import ./catalog { Catalog }
 import ./chat { Chat, Digest }
-import ./export { Message }
+import ./export { Message, attachments_of }
 import ./names
 import ./picture { Picture }
 import ./survey { File, Survey }
 import ./top_files { TopFiles, has_album_time, is_from_export }
 
 // Returns the paths of the files that seem to have come straight from an export, and not from a
-// person's hand.
-// `just_sent` has the attachments of the exports that have come since the last run that finished,
-// and `just_shown` has the messages that sent them.
-pub fn update(
-  edit catalog: Catalog,
-  survey: Survey,
-  just_sent: Set<Text>,
-  just_shown: Set<Message>,
-) -> Set<Text> {
+// person's hand. `just_shown` has the messages that send a picture in the exports that have come
+// since the last run that finished.
+pub fn update(edit catalog: Catalog, survey: Survey, just_shown: Set<Message>) -> Set<Text> {
   claim identical(catalog.files, survey.files)
   claim catalog.chat.keeps_messages(old catalog.chat)
-  claim has_sound_matches(catalog.chat, old catalog, survey, just_sent)
+  claim has_sound_matches(catalog.chat, old catalog, survey, just_shown)
   claim catalog.keeps_track(old catalog)
   claim every path in result {
     survey.files.get(path) is some(file) and (old catalog).may_be_unpacked(survey, path, file)
@@ -48,21 +42,21 @@ pub fn update(
     }
   }
 
-  top = TopFiles.of(catalog, survey, just_sent)
+  top = TopFiles.of(catalog, survey, attachments_of(just_shown))
   out_of_sight = files_out_of_sight(catalog, survey)
   copies = paths_by_digest(survey.files)
   find_known_pictures(edit catalog, survey, copies, top)
   placed = catalog.placed_paths()
-  match_messages(edit catalog, survey, placed, top.untouched, just_sent, just_shown)
+  match_messages(edit catalog, survey, placed, top.untouched, just_shown)
   add_new_pictures(edit catalog, copies)
 
   // A file at a person's path only counts once its picture is known, which it may be by now.
   if placed.any(path => catalog.is_held(survey, path)) {
-    match_messages(edit catalog, survey, placed, top.untouched, just_sent, just_shown)
+    match_messages(edit catalog, survey, placed, top.untouched, just_shown)
   }
 
-  prove has_sound_matches(catalog.chat, old catalog, survey, just_sent) by {
-    only_brought_files_match(catalog.chat, old catalog, survey, just_sent, top)
+  prove has_sound_matches(catalog.chat, old catalog, survey, just_shown) by {
+    only_brought_files_match(catalog.chat, old catalog, survey, just_shown, top)
   }
 
   // The moves and times that follow can wipe out the signs that these files are a person's.
@@ -157,12 +151,12 @@ fn match_messages(
   survey: Survey,
   placed: Set<Text>,
   untouched: Set<Text>,
-  just_sent: Set<Text>,
   just_shown: Set<Message>,
 ) {
   claim catalog.chat.keeps_messages(old catalog.chat)
   claim has_matches_from(catalog.chat, old catalog.chat, survey, untouched)
 
+  just_sent = attachments_of(just_shown)
   var loose = Map<Text, Digest>(), filed = Map<Text, Digest>(), spoken_for = Set<Text>()
   for path, file in survey.files {
     invariant every name, digest in loose { may_match(survey, untouched, name, digest) }

@@ -6,7 +6,7 @@ part of sightings
 spec fn was_brought(
   catalog: Catalog,
   survey: Survey,
-  just_sent: Set<Text>,
+  just_shown: Set<Message>,
   name: Text,
   digest: Digest,
 ) -> Bool {
@@ -15,7 +15,8 @@ spec fn was_brought(
       and names.without_invisible_marks(names.file_name(path)) == name
       and file.digest == digest
       and (not has_album_time(catalog, file)
-        or (names.is_among(path, just_sent) and catalog.is_fresh_copy(survey, path, file)))
+        or (names.is_among(path, attachments_of(just_shown))
+          and catalog.is_fresh_copy(survey, path, file)))
   }
 }
 
@@ -25,7 +26,7 @@ pub spec fn has_sound_matches(
   chat: Chat,
   earlier: Catalog,
   survey: Survey,
-  just_sent: Set<Text>,
+  just_shown: Set<Message>,
 ) -> Bool {
   opaque
 
@@ -33,7 +34,7 @@ pub spec fn has_sound_matches(
     if entry.picture != earlier.chat.entries[at].picture {
       entry.message.attachment is some(name)
         and entry.picture is some(digest)
-        and (names.holds_date(name) or was_brought(earlier, survey, just_sent, name, digest))
+        and (names.holds_date(name) or was_brought(earlier, survey, just_shown, name, digest))
     }
   }
 }
@@ -65,12 +66,12 @@ proof fn only_brought_files_match(
   chat: Chat,
   earlier: Catalog,
   survey: Survey,
-  just_sent: Set<Text>,
+  just_shown: Set<Message>,
   top: TopFiles,
 ) {
   require has_matches_from(chat, earlier.chat, survey, top.untouched)
   require every path in top.just_unpacked {
-    names.is_among(path, just_sent)
+    names.is_among(path, attachments_of(just_shown))
       and survey.files.get(path) is some(file)
       and earlier.may_be_unpacked(survey, path, file)
   }
@@ -81,5 +82,5 @@ proof fn only_brought_files_match(
     }
   }
 
-  claim has_sound_matches(chat, earlier, survey, just_sent)
+  claim has_sound_matches(chat, earlier, survey, just_shown)
 }
