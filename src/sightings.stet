@@ -44,11 +44,11 @@ pub fn update(edit catalog: Catalog, survey: Survey, just_shown: Set<Message>) -
 
   top = TopFiles.of(catalog, survey, attachments_of(just_shown))
   out_of_sight = files_out_of_sight(catalog, survey)
-  copies = paths_by_digest(survey.files)
-  find_known_pictures(edit catalog, survey, copies, top)
+  paths_by_picture = paths_by_digest(survey.files)
+  find_known_pictures(edit catalog, survey, paths_by_picture, top)
   placed = catalog.placed_paths()
   match_messages(edit catalog, survey, placed, top.untouched, just_shown)
-  add_new_pictures(edit catalog, copies)
+  add_new_pictures(edit catalog, paths_by_picture)
 
   // A file at a person's path only counts once its picture is known, which it may be by now.
   if placed.any(path => catalog.is_held(survey, path)) {
@@ -82,10 +82,12 @@ pub fn half_moved(catalog: Catalog, survey: Survey) -> Set<Text> {
   paths
 }
 
-// Whether `copies` has the paths of each picture's files, and no others.
-spec fn lists_paths(copies: Map<Digest, List<Text>>, files: Map<Text, File>) -> Bool {
-  (every path, file in files { copies.get(file.digest) is some(paths) and paths.has(path) })
-    and every digest, paths in copies {
+// Whether `paths_by_picture` has the paths of each picture's files, and no others.
+spec fn lists_paths(paths_by_picture: Map<Digest, List<Text>>, files: Map<Text, File>) -> Bool {
+  (every path, file in files {
+    paths_by_picture.get(file.digest) is some(paths) and paths.has(path)
+  })
+    and every digest, paths in paths_by_picture {
       every path in paths { files.get(path)?.digest == digest }
     }
 }
@@ -108,10 +110,10 @@ fn paths_by_digest(files: Map<Text, File>) -> Map<Digest, List<Text>> {
 fn find_known_pictures(
   edit catalog: Catalog,
   survey: Survey,
-  copies: Map<Digest, List<Text>>,
+  paths_by_picture: Map<Digest, List<Text>>,
   top: TopFiles,
 ) {
-  proved require lists_paths(copies, survey.files)
+  proved require lists_paths(paths_by_picture, survey.files)
   proved require every path in top.just_unpacked { top.unpacked.has(path) }
   proved require every path in top.unpacked { names.is_at_top(path) }
   claim catalog.keeps_track(old catalog)
@@ -136,11 +138,19 @@ fn find_known_pictures(
     }
 
     if survey.was_skipped(picture.path) { continue }
-    paths = copies.get(digest) else continue
+    paths = paths_by_picture.get(digest) else continue
     own = catalog.files.get(picture.path) else catalog.out_of_sight.get(digest)
-    path = locate(picture, own, paths, top.unpacked, survey.files, catalog.files)
-    is_sent_again = top.just_unpacked.has(path) and path != picture.path
-    if not is_sent_again { picture.found_at(path) }
+    found = locate(picture, paths.map(path => Candidate {
+      path,
+      is_unpacked: top.unpacked.has(path),
+      is_new_here: not catalog.files.has(path),
+      has_inode: survey.files[path].is_same_as(own),
+      is_unchanged: own == survey.files[path],
+    }))
+
+    // If all that's left is a new export's file, the picture was removed and has come back.
+    is_sent_again = top.just_unpacked.has(found) and found != picture.path
+    if not is_sent_again { picture.found_at(found) }
   }
 }
 
@@ -192,10 +202,10 @@ fn match_messages(
   catalog.chat.guess(filed)
 }
 
-fn add_new_pictures(edit catalog: Catalog, copies: Map<Digest, List<Text>>) {
+fn add_new_pictures(edit catalog: Catalog, paths_by_picture: Map<Digest, List<Text>>) {
   claim every digest, now in catalog.pictures {
     if not (old catalog.pictures).has(digest)
-        and copies.get(digest) is some(paths)
+        and paths_by_picture.get(digest) is some(paths)
         and paths.any(path => not names.is_at_top(path)) {
       now.standing is :placed and paths.has(now.path)
     }
@@ -209,12 +219,12 @@ fn add_new_pictures(edit catalog: Catalog, copies: Map<Digest, List<Text>>) {
   for entry in catalog.chat.entries {
     digest = entry.picture else continue
     if catalog.pictures.has(digest) { continue }
-    catalog.pictures[digest] = match copies[digest].first_where(path => not names.is_at_top(path)) {
+    paths = paths_by_picture[digest]
+    catalog.pictures[digest] = match paths.first_where(path => not names.is_at_top(path)) {
       some(path) => Picture.placed(path)
       none => Picture.arrived(
-        copies[digest].first_where(
-          path => entry.message.attachment == names.without_invisible_marks(path)
-        ) else panic("a message is only matched with a file that it names")
+        paths.first_where(path => entry.message.attachment == names.without_invisible_marks(path))
+          else panic("a message is only matched with a file that it names")
       )
     }
   }
@@ -226,34 +236,47 @@ fn files_out_of_sight(catalog: Catalog, survey: Survey) -> Map<Digest, File> {
   }))
 }
 
-// Returns which of the files with this picture's contents is the picture itself. A file that's
-// moved keeps the inode of the file that it `was`. If none has that, as after a restore, at least a
-// copy that was in the last run's files, `before`, isn't the one that has been moved.
-fn locate(
-  picture: Picture,
-  was: File?,
-  copies: [Text],
-  unpacked: Set<Text>,
-  now: Map<Text, File>,
-  before: Map<Text, File>,
-) -> Text {
-  claim copies.has(result)
-  claim if copies.any(path => not unpacked.has(path)) {
-    not unpacked.has(result) or result == picture.path or picture.moving_to == result
+// One of the files that have a picture's bytes.
+data Candidate {
+  path: Str,
+  is_unpacked: Bool = false,   // It seems to have come from an export.
+  is_new_here: Bool = true,    // The last run saw no file at this path.
+  has_inode: Bool = false,     // It has the inode that the picture's own file had.
+  is_unchanged: Bool = false,  // It also has that file's time.
+}
+
+// Returns the file that's the picture itself.
+fn locate(picture: Picture, candidates: [Candidate]) -> Text {
+  claim candidates.any(candidate => candidate.path == result)
+  claim if candidates.any(candidate => not candidate.is_unpacked) {
+    candidates.any(candidate => candidate.path == result and not candidate.is_unpacked)
+      or result == picture.path
+      or picture.moving_to == result
   }
 
-  originals = Set.of(copies.filter(path => now.get(path) is some(file) and file.is_same_as(was)))
+  // An interrupted run may have moved it. Otherwise it's likeliest to be where it was.
+  for candidate in candidates {
+    if picture.moving_to == candidate.path { return candidate.path }
+  }
 
-  // It may have left its place, and an export or a person may have put another file there.
-  is_replaced = copies.any(path => {
-    has_left = originals.has(path) and now.get(path) == was and not originals.has(picture.path)
-    (has_left or unpacked.has(picture.path)) and not unpacked.has(path) and not before.has(path)
+  if candidates.first_where(candidate => candidate.path == picture.path) is some(in_place)
+      and not candidates.any(other => other.has_moved_from(in_place)) {
+    return in_place.path
+  }
+
+  // A file that's moved keeps its inode. If none has that, as after a restore, at least a copy that
+  // the last run saw isn't the one that has been moved.
+  likeliest = candidates.min_by(file => {
+    (file.is_unpacked, not file.has_inode, not file.is_new_here, names.is_at_top(file.path))
   })
 
-  copies.first_where(path => picture.moving_to == path)
-    else copies.first_where(path => path == picture.path and not is_replaced)
-    else copies.min_by(path => {
-      (unpacked.has(path), not originals.has(path), before.has(path), names.is_at_top(path))
-    })
-    else panic("only a picture that has a copy is located")
+  likeliest?.path else panic("only a picture that has a file is located")
+}
+
+// Whether this is the picture, and the file that's now `in_place` is one that an export or a person
+// put there after it left.
+fn Candidate.has_moved_from(self, in_place: Candidate) -> Bool {
+  @is_new_here
+    and not @is_unpacked
+    and (in_place.is_unpacked or (@is_unchanged and not in_place.has_inode))
 }

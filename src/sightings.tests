@@ -2,15 +2,17 @@ import server/scenarios { run_command }
 import ./family { move, pictures, sort_album, time_of, unpack, while_private, with_tool }
 import ./samples { two_days, two_days_sorted }
 
+fn files_at(paths: [Str]) -> List<Candidate> { paths.map(path => Candidate { path }) }
+
 test "a picture that an interrupted run moved is found there, and not at a new copy" {
   var picture = Picture.arrived("a.jpg")
   picture.send_to("Park/a.jpg", open: Set(), is_gathering: false)
-  expect locate(picture, none, ["Best/a.jpg", "Park/a.jpg"], Set(), Map(), Map()) == "Park/a.jpg"
+  expect locate(picture, files_at(["Best/a.jpg", "Park/a.jpg"])) == "Park/a.jpg"
 }
 
 test "a picture that has moved is found in a folder before it's found at the top" {
   picture = Picture.placed("Park/a.jpg")
-  expect locate(picture, none, ["Copy.jpg", "Picnic/a.jpg"], Set(), Map(), Map()) == "Picnic/a.jpg"
+  expect locate(picture, files_at(["Copy.jpg", "Picnic/a.jpg"])) == "Picnic/a.jpg"
 }
 
 test "a picture that a person has moved or renamed stays there" with scenarios {
