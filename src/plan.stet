@@ -7,16 +7,13 @@ import ./export { Message }
 import ./favorites { Layout }
 import ./folders
 import ./gathering
-import ./greetings
 import ./homes
 import ./names { Taken }
 import ./ownership
-import ./picture { Dating, OccasionId, Picture }
+import ./picture { Dating, Picture }
 import ./replies
 import ./sightings
 import ./survey { File, Survey }
-import ./timeline { Post, Timeline }
-import ./titles { Vocabulary }
 import ./top_files
 
 pub type Reason =
@@ -168,7 +165,7 @@ pub fn make(
   unpacked = sightings.update(edit catalog, survey, just_shown)
   spec sighted = catalog
   var taken = copy survey.taken
-  find_homes(edit catalog, survey, earlier_greetings, layout, edit taken)
+  homes.find(edit catalog, survey, earlier_greetings, layout, edit taken)
   homeward = move_pictures(edit catalog, survey, left_behind, is_gathering, edit taken)
   spare = left_behind.union(unpacked)
   prove every path in unpacked { spare.has(path) }
@@ -249,106 +246,6 @@ fn wrong_times(catalog: Catalog, moves: [Move]) -> List<Redating> {
   }
 
   redatings
-}
-
-fn find_homes(
-  edit catalog: Catalog,
-  survey: Survey,
-  earlier_greetings: [Digest],
-  layout: Layout,
-  edit taken: Taken,
-) {
-  claim catalog.has_same_places(old catalog)
-  claim catalog.sorted_pictures_are_home()
-  claim every at in 0..catalog.chat.entries.size {
-    if replies.pictures_at(catalog.chat, replies.answered(catalog.chat), at)
-          is some((reply, original))
-        and (old catalog.pictures).get(reply) is some(was)
-        and was.standing is :waiting
-        and was.home is :undecided {
-      catalog.home_of(reply) is :greetings
-        or catalog.home_of(original) is :greetings
-        or catalog.home_of(reply) == catalog.home_of(original)
-    }
-  }
-
-  changes = layout.changes(catalog, survey)
-  catalog.stand_ins = changes.stand_ins
-  folders.follow(edit catalog, survey, earlier_greetings, changes)
-  find_greetings(edit catalog)
-  find_occasions(edit catalog, edit taken)
-  catalog.joining = folders.find_joining(catalog, changes.kept)
-}
-
-// If the family keeps a greeting with an occasion, it's part of that occasion.
-fn find_greetings(edit catalog: Catalog) {
-  claim catalog.has_same_places(old catalog)
-  claim every digest, now in catalog.pictures {
-    now.home is :greetings or now.home == (old catalog).home_of(digest)
-  }
-
-  for digest in greetings.find(catalog.chat) {
-    edit picture = catalog.pictures[digest]
-    if picture.standing is not :placed or picture.home is :undecided { picture.home = :greetings }
-  }
-}
-
-fn find_occasions(edit catalog: Catalog, edit taken: Taken) {
-  claim catalog.has_same_places(old catalog)
-
-  // A picture that already belongs to an occasion, or is a greeting, keeps that home.
-  claim every digest, was in old catalog.pictures {
-    was.home is :undecided or catalog.pictures[digest].home == was.home
-  }
-
-  // Every picture that was sent gets a home.
-  claim every entry in catalog.chat.entries {
-    if entry.picture is some(digest) {
-      catalog.pictures.get(digest) is some(picture) and picture.home is not :undecided
-    }
-  }
-
-  // A reply that had no home gets that of the picture that it answers, unless that's a greeting.
-  claim every at in 0..catalog.chat.entries.size {
-    if replies.pictures_at(catalog.chat, replies.answered(catalog.chat), at)
-          is some((reply, original))
-        and (old catalog).home_of(reply) is :undecided {
-      catalog.home_of(original) is :greetings or catalog.home_of(reply) == catalog.home_of(original)
-    }
-  }
-
-  timeline = Timeline.of(catalog.chat, catalog.greetings())
-  vocabulary = Vocabulary.of(catalog.chat)
-  kept = timeline.posts.map(post => catalog.pictures[post.picture].occasion())
-  for folder in kept.filter_map(occasion => occasion?.folder) { taken.add(folder) }
-  posts_by_burst = timeline.posts.filter(post => not post.is_late).group_by(post => post.burst)
-  var made = List<Text>()
-  chosen = homes.choose(timeline, kept, burst => {
-    if family_folder(catalog, posts_by_burst[burst]) is some(folder) {
-      return OccasionId { folder }
-    }
-
-    folder = taken.new_folder(vocabulary.title(catalog.chat, timeline.bursts[burst]))
-    made.push(folder)
-    OccasionId { folder }
-  })
-
-  catalog.made_folders.extend(made)
-  for at, post in timeline.posts {
-    invariant every i in 0..at {
-      catalog.pictures.get(timeline.posts[i].picture) is some(picture)
-        and picture.home == :occasion(chosen[i].folder)
-    }
-
-    catalog.pictures[post.picture].join(chosen[at])
-  }
-}
-
-// Returns the folder in which the family had already put most of these pictures.
-fn family_folder(catalog: Catalog, posts: [Post]) -> Text? {
-  (folder, count) =
-    try folders.most_common(posts.filter_map(post => catalog.folder_of(post.picture)))
-  if count * 2 > posts.size { folder } else { none }
 }
 
 // Sends the pictures home, after regrouping the occasions if this is a gather.
