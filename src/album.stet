@@ -12,8 +12,8 @@ import zone { LocalTime, Zone }
 import ./catalog { Catalog }
 import ./chat { Digest }
 import ./clearing { Clearing, Extra }
+import ./moving { Move }
 import ./names
-import ./plan { Move }
 import ./survey { File, Survey, TextFile }
 
 const catalog_path = ".occasions/catalog"

@@ -1,7 +1,9 @@
 // Finds the occasions that a gather may regroup, and gives their pictures new homes.
 import ./catalog { Catalog }
 import ./chat { Digest }
+import ./folders
 import ./greetings
+import ./moving { send_pictures_home }
 import ./names
 import ./picture { Home, OccasionId }
 import ./replies
@@ -9,9 +11,30 @@ import ./survey { Survey }
 import ./timeline { Post, Timeline }
 import ./trips { Occasion }
 
+// Returns where a gather sends the occasions in the `open` folders. It tries the run on a copy of
+// the catalog until another gather would do nothing, so that each picture moves once on the disk.
+pub fn rehearse(catalog: Catalog, survey: Survey, open: Set<Text>) -> Map<Text, Text> {
+  claim every from, _ in result { open.has(from) }
+
+  var trial = copy catalog, taken = copy survey.taken, destinations = Map<Text, Text>()
+  loop {
+    for move in send_pictures_home(edit trial, open, true, edit taken) {
+      trial.record_move(trial.files[move.from], move.from, move.to)
+    }
+
+    folders.follow_fully(edit trial, survey)
+    rest = unfinished(trial, survey, open)
+    step = if rest.is_empty() { choose(trial, survey, open) } else { rest }
+    if step.all((from, to) => destinations.get(from) == to) { return destinations }
+    regroup(edit trial, step)
+    for _, edit to in destinations { to = step.get(to) else continue }
+    for from, to in step { destinations[from] = to }
+  }
+}
+
 // Returns where the occasions in the `open` folders go, by their folders. The catalog has to show
 // the album with its new pictures already sorted.
-pub fn choose(catalog: Catalog, survey: Survey, open: Set<Text>) -> Map<Text, Text> {
+fn choose(catalog: Catalog, survey: Survey, open: Set<Text>) -> Map<Text, Text> {
   claim every from, _ in result { open.has(from) }
 
   last_entry = catalog.chat.entries.last() else return Map()
@@ -21,7 +44,7 @@ pub fn choose(catalog: Catalog, survey: Survey, open: Set<Text>) -> Map<Text, Te
 
 // Returns what's left of a gather that was cut short. Its choices can't be made again, since the
 // occasions that it had begun to move have changed.
-pub fn unfinished(catalog: Catalog, survey: Survey, open: Set<Text>) -> Map<Text, Text> {
+fn unfinished(catalog: Catalog, survey: Survey, open: Set<Text>) -> Map<Text, Text> {
   claim every from, _ in result { open.has(from) }
 
   in_use = folders_in_use(catalog, open)

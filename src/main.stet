@@ -12,9 +12,10 @@ import ./chat { Digest }
 import ./clearing { Clearing }
 import ./export { DateOrder, Message }
 import ./mixups
+import ./moving { Move }
 import ./names
 import ./ownership
-import ./plan { Move, Plan }
+import ./plan { Plan }
 import ./survey { TextFile }
 import ./top_files
 
@@ -244,7 +245,7 @@ fn sort(
   if is_gathering {
     catalog.vacated = catalog.vacated
       .filter(folder => survey.contents.has(folder))
-      .union(plan.folders_left(work.moves))
+      .union(moving.folders_left(work.moves))
   }
 
   var moves = List<Move>()
@@ -263,7 +264,7 @@ fn sort(
       catalog.record_move(survey.files[move.from], move.from, move.to)
     }
 
-    if not is_gathering { _ = album.remove_emptied_folders(plan.folders_left(moves)) }
+    if not is_gathering { _ = album.remove_emptied_folders(moving.folders_left(moves)) }
     album.sync_moves(moves)  // Or a power cut could undo a move, but keep the time that's set next.
   }
 

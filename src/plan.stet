@@ -5,28 +5,16 @@ import ./catalog { Catalog }
 import ./chat { Digest }
 import ./export { Message }
 import ./favorites { Layout }
-import ./folders
 import ./gathering
 import ./homes
+import ./moving { Move, ends_up_in_album, keeps_each_once, send_pictures_home, set_aside }
 import ./names { Taken }
 import ./ownership
-import ./picture { Dating, Picture }
+import ./picture { Dating }
 import ./replies
 import ./sightings
 import ./survey { File, Survey }
 import ./top_files
-
-pub type Reason =
-  | home        // The picture goes to its occasion, or to the greetings.
-  | extra_copy  // An export brought a picture that's in the album.
-  | came_back   // An export brought a picture that the family had removed.
-
-pub data Move { from: Text, to: Text, reason: Reason }
-
-// Returns the subfolders that these moves take a file out of.
-pub fn folders_left(moves: [Move]) -> Set<Text> {
-  Set.of(moves.map(move => Text(names.folder_of(move.from))).filter(folder => folder != ""))
-}
 
 // The file at `path` should have the time of its first message, which was `sent`.
 pub data Redating { path: Text, sent: Moment }
@@ -128,7 +116,7 @@ pub fn make(
     if move.reason is :extra_copy {
       catalog.picture_at(move.from) is none
         and survey.files.get(move.from) is some(file)
-        and is_kept(file.digest, catalog, result.moves)
+        and ends_up_in_album(file.digest, catalog, result.moves)
     }
   }
 
@@ -287,151 +275,8 @@ fn move_pictures(
   }
 
   open = ownership.open_folders(catalog, survey, left_behind)
-  gathering.regroup(edit catalog, rehearse(catalog, survey, open))
+  gathering.regroup(edit catalog, gathering.rehearse(catalog, survey, open))
   moves = send_pictures_home(edit catalog, open, is_gathering, edit taken)
   prove every folder in open { ownership.is_open(folder, catalog, survey, left_behind) }
-  moves
-}
-
-// Returns where a gather sends the occasions in the `open` folders. It tries the run on a copy of
-// the catalog until another gather would do nothing, so that each picture moves once on the disk.
-fn rehearse(catalog: Catalog, survey: Survey, open: Set<Text>) -> Map<Text, Text> {
-  claim every from, _ in result { open.has(from) }
-
-  var trial = copy catalog, taken = copy survey.taken, destinations = Map<Text, Text>()
-  loop {
-    for move in send_pictures_home(edit trial, open, true, edit taken) {
-      trial.record_move(trial.files[move.from], move.from, move.to)
-    }
-
-    folders.follow_fully(edit trial, survey)
-    rest = gathering.unfinished(trial, survey, open)
-    step = if rest.is_empty() { gathering.choose(trial, survey, open) } else { rest }
-    if step.all((from, to) => destinations.get(from) == to) { return destinations }
-    gathering.regroup(edit trial, step)
-    for _, edit to in destinations { to = step.get(to) else continue }
-    for from, to in step { destinations[from] = to }
-  }
-}
-
-fn send_pictures_home(
-  edit catalog: Catalog,
-  open: Set<Text>,
-  is_gathering: Bool,
-  edit taken: Taken,
-) -> List<Move> {
-  claim catalog.has_same_places(old catalog)
-  claim catalog.greetings_folder == old catalog.greetings_folder
-  claim identical(catalog.made_folders, old catalog.made_folders)
-  claim every digest, was in old catalog.pictures { catalog.pictures[digest].home == was.home }
-
-  // Only a new picture, a sorted greeting or one that's sorted into an open folder is sent
-  // anywhere, so none that a person has placed.
-  claim every move in result {
-    any _, picture in old catalog.pictures {
-      picture.path == move.from
-        and (picture.standing is :waiting
-          or (picture.standing is :sorted
-            and (picture.home is :greetings or open.has(names.folder_of(picture.path)))))
-    }
-  }
-
-  claim every move in result {
-    move.reason is :home
-      and move.goes_where_it_belongs(catalog)
-      and catalog.picture_at(move.from) is some(picture)
-      and picture.may_move(open)
-  }
-
-  claim keeps_each_once(result, catalog.files)
-  claim every digest, picture in catalog.pictures {
-    if is_due(picture, open) and catalog.has_file(digest) {
-      any move in result { move.from == picture.path }
-    }
-  }
-
-  var moves = List<Move>()
-  for digest, edit picture in catalog.pictures {
-    invariant keeps_each_once(moves, catalog.files)
-    invariant every done, seen in catalog.pictures {
-      if not _rest.has(done) and is_due(seen, open) and catalog.has_file(done) {
-        any move in moves { move.from == seen.path }
-      }
-    }
-
-    invariant every move in moves {
-      move.reason is :home
-        and catalog.files.get(move.from) is some(file)
-        and not _rest.has(file.digest)
-        and move.goes_where_it_belongs(catalog)
-        and catalog.picture_at(move.from) is some(moved)
-        and moved.may_move(open)
-    }
-
-    if not picture.may_move(open) or catalog.files.get(picture.path)?.digest != digest { continue }
-    folder = match picture.home {
-      :occasion(folder) => folder
-      :greetings => catalog.greetings_folder
-      :undecided => panic("a picture that a message sent is a greeting or in a burst")
-    }
-
-    if picture.standing is :sorted and names.folder_of(picture.path) == folder { continue }
-    to = taken.planned_file(folder, names.file_name(picture.path), picture.bound_for)
-    picture.send_to(to, open, is_gathering)
-    moves.push(Move { from: picture.path, to, reason: :home })
-  }
-
-  moves
-}
-
-// Clears away the `spare` files that aren't new pictures. A picture that the family has removed
-// isn't put back, but nor is it hidden among the copies, since this may be the only one.
-fn set_aside(catalog: Catalog, spare: Set<Text>, edit taken: Taken) -> List<Move> {
-  claim every move in result {
-    spare.has(move.from) and catalog.picture_at(move.from) is none
-  }
-
-  claim keeps_each_once(result, catalog.files)
-  claim every move in result {
-    catalog.files.get(move.from) is some(file)
-      and catalog.pictures.has(file.digest)
-      and is_kept(file.digest, catalog, result)
-      and (move.reason is :extra_copy or not catalog.has_file(file.digest))
-  }
-
-  claim every move in result {
-    move.reason is not :home and move.goes_where_it_belongs(catalog)
-  }
-
-  claim every path in spare {
-    if catalog.files.get(path) is some(file)
-        and catalog.pictures.get(file.digest) is some(picture) {
-      picture.path == path or any move in result { move.from == path }
-    }
-  }
-
-  var moves = List<Move>(), returned = Set<Digest>()
-  for path in spare {
-    invariant keeps_each_once(moves, catalog.files)
-    invariant every move in moves {
-      not _rest.has(move.from)
-        and catalog.files.get(move.from) is some(file)
-        and catalog.pictures.has(file.digest)
-        and (catalog.has_file(file.digest) or returned.has(file.digest))
-        and (move.reason is :extra_copy or not catalog.has_file(file.digest))
-    }
-
-    invariant every digest in returned { is_kept(digest, catalog, moves) }
-
-    digest = catalog.files[path].digest
-    picture = catalog.pictures.get(digest) else continue
-    if picture.path == path { continue }
-    is_only_copy = catalog.file_of(digest) is none and not returned.has(digest)
-    if is_only_copy { returned.add(digest) }
-    folder = if is_only_copy { names.removed_folder } else { names.copies_folder }
-    reason: Reason = if is_only_copy { :came_back } else { :extra_copy }
-    moves.push(Move { from: path, to: taken.new_file(folder, names.file_name(path)), reason })
-  }
-
   moves
 }
