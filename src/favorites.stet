@@ -1,12 +1,13 @@
 // Recognizes the pictures that the family keeps away from their occasions.
 import ./catalog { Catalog }
 import ./chat { Digest }
-import ./folders { most_common }
 import ./names
 import ./survey { File, Survey }
+import ./tally { majority }
 
 // Where the pictures were after the last run.
 pub type Layout {
+  greetings_folder: Text,
   folders: Map<Digest, Text> = Map(),
   files: Map<Digest, File> = Map(),      // those that the pictures had in these folders
   spares: Set<File> = Set(),             // the pictures' other files
@@ -14,7 +15,7 @@ pub type Layout {
 }
 
 pub fn Layout.of(catalog: Catalog) -> Layout {
-  var layout = Layout {}
+  var layout = Layout { greetings_folder: catalog.greetings_folder }
   for path, file in catalog.files {
     picture = catalog.pictures.get(file.digest) else continue
     if picture.path != path {
@@ -43,7 +44,8 @@ pub fn Layout.of(catalog: Catalog) -> Layout {
 pub data Changes {
   kept: Set<Digest>,  // the favorites that are still in the same folders, and the new stand-ins
   stand_ins: Set<Digest>,
-  renamed: Set<Text>,  // the old names of the folders that have been renamed
+  renamed: Set<Text>,              // the old names of the folders that have been renamed
+  earlier_greetings: Set<Digest>,  // the pictures that were in the greetings' folder
 }
 
 pub fn Layout.changes(self, catalog: Catalog, survey: Survey) -> Changes {
@@ -53,6 +55,9 @@ pub fn Layout.changes(self, catalog: Catalog, survey: Survey) -> Changes {
     kept: stayed.union(copied),
     stand_ins: catalog.stand_ins.intersection(stayed).union(copied),
     renamed: Set.of(old_names.values().filter(folder => not survey.contents.has(folder))),
+    earlier_greetings: Set.of(
+      @folders.keys().filter(digest => @folders[digest] == @greetings_folder)
+    ),
   }
 }
 
@@ -88,8 +93,8 @@ fn Layout.old_names(self, catalog: Catalog) -> Map<Text, Text> {
 
   earlier = Set.of(@folders.values())
   Map.of_pairs(origins.filter_map((folder, from) => {
-    (was, count) = try most_common(from)
-    is_renamed = count * 2 > from.size and not earlier.has(folder) and not origins.has(was)
+    was = try majority(from, from.size)
+    is_renamed = not earlier.has(folder) and not origins.has(was)
     if is_renamed { (folder, was) } else { none }
   }))
 }

@@ -5,14 +5,14 @@ import ./favorites { Changes, Layout }
 import ./names
 import ./picture { OccasionId }
 import ./survey { Survey }
+import ./tally { most_common }
 
-// `greetings` has the pictures that were in the greetings' folder after the last run.
-pub fn follow(edit catalog: Catalog, survey: Survey, greetings: [Digest], changes: Changes) {
+pub fn follow(edit catalog: Catalog, survey: Survey, changes: Changes) {
   claim catalog.has_same_places(old catalog)
   claim catalog.keeps_undecided(old catalog)
   claim catalog.sorted_pictures_are_home()
 
-  follow_greetings(edit catalog, greetings)
+  follow_greetings(edit catalog, changes.earlier_greetings)
   recall_unmoved(edit catalog, survey)
   traces = find_traces(catalog, survey, changes)
   follow_occasions(edit catalog, survey, traces)
@@ -26,21 +26,13 @@ pub fn follow_fully(edit catalog: Catalog, survey: Survey) {
   changes = Layout.of(catalog).changes(catalog, survey)
   loop {
     before = copy catalog.pictures
-    follow(edit catalog, survey, greetings: [], changes)
+    follow(edit catalog, survey, changes)
     if catalog.pictures == before { return }
   }
 }
 
-// Returns the folder that's listed most often, and how often.
-pub fn most_common(folders: [Text]) -> (Text, Int)? {
-  var counts = Map<Text, Int>()
-  for folder in folders { counts.increment(folder) }
-  top = try counts.keys().max_by(folder => counts[folder])
-  (top, counts[top])
-}
-
 // Most of them have to have moved, since people also rescue one greeting and delete the rest.
-fn follow_greetings(edit catalog: Catalog, greetings: [Digest]) {
+fn follow_greetings(edit catalog: Catalog, greetings: Set<Digest>) {
   claim catalog.has_same_places(old catalog)
   claim catalog.keeps_undecided(old catalog)
 
@@ -53,8 +45,7 @@ fn follow_greetings(edit catalog: Catalog, greetings: [Digest]) {
   moved = greetings.filter(digest => not catalog.stand_ins.has(digest))
   (folder, count) = most_common(moved.filter_map(digest => catalog.folder_of(digest))) else return
   is_occasion = catalog.pictures.any((_, picture) => picture.home.folder() == folder)
-  earlier = Set.of(greetings)
-  is_mixed = catalog.pictures_in(folder).any(digest => not earlier.has(digest))
+  is_mixed = catalog.pictures_in(folder).any(digest => not greetings.has(digest))
   files_there = catalog.files.count((path, _) => names.folder_of(path) == folder)
   if count * 2 > max(greetings.size, files_there) and not is_occasion and not is_mixed {
     catalog.greetings_folder = folder

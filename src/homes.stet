@@ -1,6 +1,5 @@
 // Finds what each picture belongs to: the greetings, or an occasion and its folder.
 import ./catalog { Catalog }
-import ./chat { Digest }
 import ./favorites { Layout }
 import ./folders
 import ./greetings
@@ -8,17 +7,12 @@ import ./names { Taken }
 import ./picture { OccasionId }
 import ./replies
 import ./survey { Survey }
+import ./tally { majority }
 import ./timeline { Post, Timeline, nearest }
 import ./titles { Vocabulary }
 
 // Follows the family's changes, and then gives each new picture its home.
-pub fn find(
-  edit catalog: Catalog,
-  survey: Survey,
-  earlier_greetings: [Digest],
-  layout: Layout,
-  edit taken: Taken,
-) {
+pub fn find(edit catalog: Catalog, survey: Survey, layout: Layout, edit taken: Taken) {
   claim catalog.has_same_places(old catalog)
   claim catalog.sorted_pictures_are_home()
   claim every at in 0..catalog.chat.entries.size {
@@ -35,7 +29,7 @@ pub fn find(
 
   changes = layout.changes(catalog, survey)
   catalog.stand_ins = changes.stand_ins
-  folders.follow(edit catalog, survey, earlier_greetings, changes)
+  folders.follow(edit catalog, survey, changes)
   find_greetings(edit catalog)
   find_occasions(edit catalog, edit taken)
   catalog.joining = folders.find_joining(catalog, changes.kept)
@@ -107,9 +101,7 @@ fn find_occasions(edit catalog: Catalog, edit taken: Taken) {
 
 // Returns the folder in which the family had already put most of these pictures.
 fn family_folder(catalog: Catalog, posts: [Post]) -> Text? {
-  (folder, count) =
-    try folders.most_common(posts.filter_map(post => catalog.folder_of(post.picture)))
-  if count * 2 > posts.size { folder } else { none }
+  majority(posts.filter_map(post => catalog.folder_of(post.picture)), posts.size)
 }
 
 // Returns each post's occasion, around those that are already `decided`. A reply goes with the post

@@ -147,13 +147,12 @@ pub fn make(
     if entry.picture is some(digest) { is_dated(digest, catalog, result.redatings, result.moves) }
   }
 
-  earlier_greetings = catalog.pictures_in(catalog.greetings_folder)
   layout = Layout.of(catalog)
   left_behind = sightings.half_moved(catalog, survey)
   unpacked = sightings.update(edit catalog, survey, just_shown)
   spec sighted = catalog
   var taken = copy survey.taken
-  homes.find(edit catalog, survey, earlier_greetings, layout, edit taken)
+  homes.find(edit catalog, survey, layout, edit taken)
   homeward = move_pictures(edit catalog, survey, left_behind, is_gathering, edit taken)
   spare = left_behind.union(unpacked)
   prove every path in unpacked { spare.has(path) }
