@@ -2,8 +2,8 @@
 import ./catalog { Catalog }
 import ./chat { Digest }
 import ./names
+import ./renames
 import ./survey { File, Survey }
-import ./tally { majority }
 
 // Where the pictures were after the last run.
 pub type Layout {
@@ -49,7 +49,7 @@ pub data Changes {
 }
 
 pub fn Layout.changes(self, catalog: Catalog, survey: Survey) -> Changes {
-  old_names = @old_names(catalog)
+  old_names = renames.old_names(catalog, @folders)
   (stayed, copied) = (@unmoved_favorites(catalog, old_names), @new_stand_ins(catalog))
   Changes {
     kept: stayed.union(copied),
@@ -81,20 +81,4 @@ fn Layout.new_stand_ins(self, catalog: Catalog) -> Set<Digest> {
 
   copies = new_files.filter(file => @spares.has(file) or moved_from.has(@folders[file.digest]))
   Set.of(copies.map(file => file.digest))
-}
-
-// A new folder is an old one renamed if over half of its pictures came from that, and left none.
-fn Layout.old_names(self, catalog: Catalog) -> Map<Text, Text> {
-  var origins = Map<Text, List<Text>>()
-  for digest, _ in catalog.pictures {
-    folder = catalog.folder_of(digest) else continue
-    origins.get_or_insert(folder, []).push(@folders.get(digest) else "")
-  }
-
-  earlier = Set.of(@folders.values())
-  Map.of_pairs(origins.filter_map((folder, from) => {
-    was = try majority(from, from.size)
-    is_renamed = not earlier.has(folder) and not origins.has(was)
-    if is_renamed { (folder, was) } else { none }
-  }))
 }

@@ -1,11 +1,12 @@
 // Follows what the family does to the folders: renaming, moving, merging and refiling.
+// renames.stet judges where a folder has gone, and favorites.stet which pictures are favorites.
 import ./catalog { Catalog }
 import ./chat { Digest }
 import ./favorites { Changes, Layout }
 import ./names
-import ./picture { OccasionId }
+import ./picture { OccasionId, Picture }
+import ./renames
 import ./survey { Survey }
-import ./tally { most_common }
 
 pub fn follow(edit catalog: Catalog, survey: Survey, changes: Changes) {
   claim catalog.has_same_places(old catalog)
@@ -15,8 +16,8 @@ pub fn follow(edit catalog: Catalog, survey: Survey, changes: Changes) {
   follow_greetings(edit catalog, changes.earlier_greetings)
   recall_unmoved(edit catalog, survey)
   traces = find_traces(catalog, survey, changes)
-  follow_occasions(edit catalog, survey, traces)
-  follow_gathered_occasions(edit catalog, traces)
+  follow_occasions(edit catalog, survey, traces, :whole_folder)
+  follow_occasions(edit catalog, survey, traces, :gathered_occasion)
   adopt_refiled_pictures(edit catalog, changes.kept)
 }
 
@@ -31,7 +32,6 @@ pub fn follow_fully(edit catalog: Catalog, survey: Survey) {
   }
 }
 
-// Most of them have to have moved, since people also rescue one greeting and delete the rest.
 fn follow_greetings(edit catalog: Catalog, greetings: Set<Digest>) {
   claim catalog.has_same_places(old catalog)
   claim catalog.keeps_undecided(old catalog)
@@ -41,15 +41,7 @@ fn follow_greetings(edit catalog: Catalog, greetings: Set<Digest>) {
     every digest in (old catalog).pictures_in(catalog.greetings_folder) { greetings.has(digest) }
   }
 
-  if not catalog.pictures_in(catalog.greetings_folder).is_empty() { return }
-  moved = greetings.filter(digest => not catalog.stand_ins.has(digest))
-  (folder, count) = most_common(moved.filter_map(digest => catalog.folder_of(digest))) else return
-  is_occasion = catalog.pictures.any((_, picture) => picture.home.folder() == folder)
-  is_mixed = catalog.pictures_in(folder).any(digest => not greetings.has(digest))
-  files_there = catalog.files.count((path, _) => names.folder_of(path) == folder)
-  if count * 2 > max(greetings.size, files_there) and not is_occasion and not is_mixed {
-    catalog.greetings_folder = folder
-  }
+  catalog.greetings_folder = renames.new_greetings_folder(catalog, greetings) else return
 }
 
 // Returns the folder that shows where the picture's occasion is now, if it shows that.
@@ -109,58 +101,46 @@ fn recall_unmoved(edit catalog: Catalog, survey: Survey) {
   }
 }
 
-// An occasion whose folder has none of its pictures left is now wherever most of them are. Going by
-// pictures, and not by the folder's inode, also works after a restore or a move to another disk.
-fn follow_occasions(edit catalog: Catalog, survey: Survey, traces: Map<Digest, Text>) {
-  claim catalog.has_same_places(old catalog)
-  claim catalog.keeps_undecided(old catalog)
+// The pictures that the family may have moved as one.
+type Group =
+  | whole_folder       // all that belong to a folder
+  | gathered_occasion  // those of one occasion, which can leave while the others stay in the folder
 
-  var whereabouts = Map<Text, List<Text>>()
-  for digest, folder in traces {
-    whereabouts.get_or_insert(catalog.pictures[digest].home.folder() else continue, []).push(folder)
-  }
-
-  var renamed = Map<Text, Text>()
-  for home, folders in whereabouts {
-    if folders.any(folder => folder == home or folder.starts_with("{home}/")) { continue }
-    if most_common(folders) is some((folder, _)) { renamed[home] = folder }
-  }
-
-  for _, edit picture in catalog.pictures {
-    home = picture.home.folder() else continue
-
-    // Gathered occasions only move as one if their folder has gone. If a picture is still waiting,
-    // that folder may never have been made.
-    if picture.gathered_as is not none
-        and (survey.contents.has(home) or picture.standing is :waiting) {
-      continue
-    }
-
-    picture.home = :occasion(renamed.get(home) else continue)
+fn Group.of(self, picture: Picture) -> OccasionId? {
+  match self {
+    :whole_folder => OccasionId { folder: try picture.home.folder() }
+    :gathered_occasion => if picture.gathered_as is none { none } else { picture.occasion() }
   }
 }
 
-// A gathered occasion can also leave by itself, while the others stay in the folder.
-fn follow_gathered_occasions(edit catalog: Catalog, traces: Map<Digest, Text>) {
+// Changes the home of each such group that has left its folder.
+fn follow_occasions(
+  edit catalog: Catalog,
+  survey: Survey,
+  traces: Map<Digest, Text>,
+  group: Group,
+) {
   claim catalog.has_same_places(old catalog)
   claim catalog.keeps_undecided(old catalog)
 
   var whereabouts = Map<OccasionId, List<Text>>()
   for digest, folder in traces {
-    picture = catalog.pictures[digest]
-    if picture.gathered_as is none { continue }
-    whereabouts.get_or_insert(picture.occasion() else continue, []).push(folder)
+    whereabouts.get_or_insert(group.of(catalog.pictures[digest]) else continue, []).push(folder)
   }
 
-  var moved = Map<OccasionId, Text>()
-  for occasion, folders in whereabouts {
-    if folders.has(occasion.folder) { continue }
-    if most_common(folders) is some((folder, _)) { moved[occasion] = folder }
-  }
-
+  new_homes = renames.new_homes(whereabouts)
   for _, edit picture in catalog.pictures {
-    picture.home = :occasion(moved.get(picture.occasion() else continue) else continue)
+    if group is :whole_folder and not goes_with_folder(picture, survey) { continue }
+    picture.home = :occasion(new_homes.get(group.of(picture) else continue) else continue)
   }
+}
+
+// Gathered occasions only move as one if their folder has gone. If a picture is still waiting, that
+// folder may never have been made.
+fn goes_with_folder(picture: Picture, survey: Survey) -> Bool {
+  if picture.gathered_as is none { return true }
+  home = picture.home.folder() else return false
+  not survey.contents.has(home) and picture.standing is not :waiting
 }
 
 // Returns the folders that are some occasion's. One that mostly has pictures from elsewhere, and
