@@ -45,7 +45,7 @@ test "a copy isn't deleted or counted if it or its picture has changed since the
       expect done.extras.is_empty()
       is_left = meddling is not :takes_copy
       expect io.exists("a/.occasions/copies/a.jpg") == is_left
-      expect done.kept.size + album.problems.size == if is_left { 1 } else { 0 }
+      expect done.only_copies.size + album.problems.size == if is_left { 1 } else { 0 }
     })
   })
 }

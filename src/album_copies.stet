@@ -23,7 +23,7 @@ pub fn Album.find_copies(edit self, files: Map<Text, File>, unmade: [Move] = [])
   // This is asked beforehand, so that a dry run doesn't count what the real one couldn't delete.
   if write_refusal(@folder) is some(reason) {
     @problems.extend(chosen.extras.map(extra => @folder.error(extra.path, reason)))
-    return Clearing { kept: chosen.kept }
+    return Clearing { only_copies: chosen.only_copies }
   }
 
   chosen
@@ -80,10 +80,10 @@ pub fn Album.delete_copies(edit self, chosen: Clearing) -> Clearing {
     any extra in result.extras { extra.path == path }
   }
 
-  var done = Clearing { kept: chosen.kept }
+  var done = Clearing { only_copies: chosen.only_copies }
   for extra in chosen.extras {
     if not has_original(@folder, extra) {
-      done.kept.push(extra.path)
+      done.only_copies.push(extra.path)
       continue
     }
 
@@ -135,5 +135,5 @@ pub OnlyCopy is Shown {
 }
 
 pub fn Album.only_copies(self, cleared: Clearing?) -> List<OnlyCopy> {
-  (cleared?.kept else []).map(path => OnlyCopy { path: @folder.name_of(path) })
+  (cleared?.only_copies else []).map(path => OnlyCopy { path: @folder.name_of(path) })
 }

@@ -14,8 +14,8 @@ pub spec fn Extra.is_spare(self) -> Bool {
     and @original.digest == @file.digest
 }
 
-// `kept` has the files that may be the only copy of a picture.
-pub data Clearing { extras: List<Extra> = [], kept: List<Text> = [] }
+// `only_copies` has the files that may be the only copy of a picture.
+pub data Clearing { extras: List<Extra> = [], only_copies: List<Text> = [] }
 
 pub fn Clearing.bytes(self) -> Int { @extras.sum(extra => extra.file.stat.size) }
 
@@ -28,14 +28,14 @@ pub fn choose(copies: Map<Text, File>, pictures: Map<Text, File>) -> Clearing {
       and pictures.get(extra.original_path) == extra.original
   }
 
-  // Each file is chosen once or kept, and none is kept if the album has its bytes.
+  // Each file is chosen once or left, and none is left if the album has its bytes.
   claim every j, extra in result.extras {
     every i in 0..j { result.extras[i].path != extra.path }
   }
 
   claim every path, file in copies {
     result.extras.any(extra => extra.path == path)
-      or (result.kept.has(path)
+      or (result.only_copies.has(path)
         and (names.folder_of(path) != names.copies_folder or every other, picture in pictures {
           names.is_hidden(other) or picture.digest != file.digest
         }))
@@ -70,7 +70,7 @@ pub fn choose(copies: Map<Text, File>, pictures: Map<Text, File>) -> Clearing {
     invariant every done, seen in copies {
       _rest.has(done)
         or chosen.extras.any(extra => extra.path == done)
-        or (chosen.kept.has(done)
+        or (chosen.only_copies.has(done)
           and (names.folder_of(done) != names.copies_folder or not originals.has(seen.digest)))
     }
 
@@ -78,7 +78,7 @@ pub fn choose(copies: Map<Text, File>, pictures: Map<Text, File>) -> Clearing {
         and originals.get(file.digest) is some(original_path) {
       chosen.extras.push(Extra { path, file, original_path, original: pictures[original_path] })
     } else {
-      chosen.kept.push(path)
+      chosen.only_copies.push(path)
     }
   }
 

@@ -28,12 +28,12 @@ test "a copy is extra if a picture that's in sight has its bytes" {
   expect chosen.extras.map(extra => extra.original_path)
     == ["Best/lake~mine.jpg", "Best/lake~mine.jpg", "up.jpg"]
   expect chosen.bytes() == 10
-  expect chosen.kept == copied[3..].map(name => "{names.copies_folder}/{name}")
+  expect chosen.only_copies == copied[3..].map(name => "{names.copies_folder}/{name}")
 }
 
 test "no file is its own original, and none outside the copies' folder is extra" {
   files = files_at([each(".occasions/copies/a.jpg", "Best/a.jpg", "a.jpg")])
-  expect choose(files, files) == Clearing { kept: files.keys() }
+  expect choose(files, files) == Clearing { only_copies: files.keys() }
 }
 
 fn has_copies_folder() -> Bool { snapshot().1.has(".occasions/copies") }

@@ -1,4 +1,5 @@
-// Recognizes the pictures that the family keeps away from their occasions.
+// Compares the album with the last run's, to recognize the pictures that the family keeps away from
+// their occasions: their favorites, and the copies that stand in for pictures that they've deleted.
 import ./catalog { Catalog }
 import ./chat { Digest }
 import ./names
@@ -42,22 +43,27 @@ pub fn Layout.of(catalog: Catalog) -> Layout {
 
 // What has become of a layout.
 pub data Changes {
-  kept: Set<Digest>,  // the favorites that are still in the same folders, and the new stand-ins
-  stand_ins: Set<Digest>,
+  unmoved_favorites: Set<Digest>,  // They're in the same folders, which may have been renamed.
+  stand_ins: Set<Digest>,          // Only a person's copy of each is left.
   renamed: Set<Text>,              // the old names of the folders that have been renamed
   earlier_greetings: Set<Digest>,  // the pictures that were in the greetings' folder
 }
 
+// Whether the picture stays with its own occasion, whoever's folder it's in. Nobody has just moved
+// it there, so that says nothing about where it belongs.
+pub fn Changes.is_settled(self, digest: Digest) -> Bool {
+  @unmoved_favorites.has(digest) or @stand_ins.has(digest)
+}
+
 pub fn Layout.changes(self, catalog: Catalog, survey: Survey) -> Changes {
   old_names = renames.old_names(catalog, @folders)
-  (stayed, copied) = (@unmoved_favorites(catalog, old_names), @new_stand_ins(catalog))
+  unmoved_favorites = @unmoved_favorites(catalog, old_names)
+  greetings = @folders.keys().filter(digest => @folders[digest] == @greetings_folder)
   Changes {
-    kept: stayed.union(copied),
-    stand_ins: catalog.stand_ins.intersection(stayed).union(copied),
+    unmoved_favorites,
+    stand_ins: catalog.stand_ins.intersection(unmoved_favorites).union(@new_stand_ins(catalog)),
     renamed: Set.of(old_names.values().filter(folder => not survey.contents.has(folder))),
-    earlier_greetings: Set.of(
-      @folders.keys().filter(digest => @folders[digest] == @greetings_folder)
-    ),
+    earlier_greetings: Set.of(greetings),
   }
 }
 

@@ -18,7 +18,7 @@ pub fn follow(edit catalog: Catalog, survey: Survey, changes: Changes) {
   traces = find_traces(catalog, survey, changes)
   follow_occasions(edit catalog, survey, traces, :whole_folder)
   follow_occasions(edit catalog, survey, traces, :gathered_occasion)
-  adopt_refiled_pictures(edit catalog, changes.kept)
+  adopt_refiled_pictures(edit catalog, changes)
 }
 
 // Does what any number of later runs would, if nothing changed. One change of home can lead to
@@ -73,11 +73,10 @@ fn find_traces(catalog: Catalog, survey: Survey, changes: Changes) -> Map<Digest
   Map.of_pairs(catalog.pictures.filter_map((digest, picture) => {
     occasion = try picture.occasion()
     folder = try trace_of(catalog, survey, digest)
-    is_favorite = folder != occasion.folder and changes.kept.has(digest)
-    is_ignored = is_favorite
+    ignores_favorites = changes.renamed.has(occasion.folder) or awaited.has(occasion)
+    is_ignored = folder != occasion.folder
       and (changes.stand_ins.has(digest)
-        or changes.renamed.has(occasion.folder)
-        or awaited.has(occasion))
+        or (ignores_favorites and changes.unmoved_favorites.has(digest)))
     if is_ignored { none } else { (digest, folder) }
   }))
 }
@@ -170,9 +169,8 @@ fn occasion_folders(catalog: Catalog) -> Set<Text> {
   ours.union(Set.of(margins.keys().filter(folder => margins[folder] > 0)))
 }
 
-// A picture that a person moves into another occasion's folder now belongs to that occasion. Those
-// that are `kept` as favorites aren't judged again.
-fn adopt_refiled_pictures(edit catalog: Catalog, kept: Set<Digest>) {
+// A picture that a person moves into another occasion's folder now belongs to that occasion.
+fn adopt_refiled_pictures(edit catalog: Catalog, changes: Changes) {
   claim catalog.has_same_places(old catalog)
   claim catalog.keeps_undecided(old catalog)
   claim catalog.sorted_pictures_are_home()
@@ -195,19 +193,20 @@ fn adopt_refiled_pictures(edit catalog: Catalog, kept: Set<Digest>) {
       catalog.pictures[digest].home = :greetings
     } else if occasions.has(folder) {
       edit picture = catalog.pictures[digest]
-      is_favorite = picture.standing is :placed and kept.has(digest)
-      if picture.home.folder() != folder and not is_favorite { picture.join(OccasionId { folder }) }
+      is_settled = picture.standing is :placed and changes.is_settled(digest)
+      if picture.home.folder() != folder and not is_settled { picture.join(OccasionId { folder }) }
     }
   }
 }
 
 // Returns the pictures whose folders have only proved to be other occasions' now that the new
 // pictures have homes, as in a first run.
-pub fn find_joining(catalog: Catalog, kept: Set<Digest>) -> Set<Digest> {
+pub fn find_joining(catalog: Catalog, changes: Changes) -> Set<Digest> {
   occasions = occasion_folders(catalog)
   Set.of(catalog.pictures.filter_map((digest, picture) => {
     folder = try catalog.folder_of(digest)
     is_away = picture.standing is :placed and picture.home.folder() != folder
-    if is_away and occasions.has(folder) and not kept.has(digest) { digest } else { none }
+    is_joining = is_away and occasions.has(folder) and not changes.is_settled(digest)
+    if is_joining { digest } else { none }
   }))
 }

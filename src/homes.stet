@@ -32,7 +32,7 @@ pub fn find(edit catalog: Catalog, survey: Survey, layout: Layout, edit taken: T
   folders.follow(edit catalog, survey, changes)
   find_greetings(edit catalog)
   find_occasions(edit catalog, edit taken)
-  catalog.joining = folders.find_joining(catalog, changes.kept)
+  catalog.joining = folders.find_joining(catalog, changes)
 }
 
 // If the family keeps a greeting with an occasion, it's part of that occasion.
