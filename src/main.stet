@@ -8,15 +8,13 @@ import printf
 import unix { FileControl }
 import ./album { Album, OnlyCopy }
 import ./catalog { Catalog }
-import ./chat { Digest }
 import ./clearing { Clearing }
-import ./export { DateOrder, Message }
-import ./mixups
+import ./export { DateOrder }
+import ./imports { Refusal }
 import ./moving { Move }
 import ./names
 import ./ownership
 import ./plan { Plan }
-import ./survey { TextFile }
 import ./top_files
 
 // No picture is deleted or overwritten: none of these calls can do that but `save` and `remove`.
@@ -108,26 +106,6 @@ Options is cli.Cli {
   dates as "--dates"
 }
 
-type Refusal =
-  | no_export
-  | ambiguous_dates(file: Text)
-  | mixed_up(file: Text)
-  | name_reused(file: Text)
-
-Refusal is Shown {
-  fn text(self) -> LogLine {
-    match self {
-      :no_export => "there's no chat export (a .txt file) at the top of that folder"
-      :ambiguous_dates(file) =>
-        "the dates in {file} could be read either way, so pass --dates day-first or month-first"
-      :mixed_up(file) =>
-        "two new exports may mean different pictures by {file}, so unpack the exports one at a time"
-      :name_reused(file) =>
-        "{file} is an earlier picture, but a new message may mean the numbered file. See README.md"
-    }
-  }
-}
-
 data Outcome {
   moves: List<Move>,
   unsent: Int,
@@ -139,34 +117,6 @@ data Outcome {
 fn Outcome.of(album: Album, moves: [Move], unsent: Int, cleared: Clearing?) -> Outcome {
   only_copies = album.only_copies(cleared)
   Outcome { moves, unsent, cleared, problems: album.problems, only_copies }
-}
-
-// The exports that are new in this run, each with its messages that send a picture.
-data Imported { exports: Map<Digest, List<Message>> = Map(), just_shown: Set<Message> = Set() }
-
-// Adds the messages of the exports that are new.
-fn import_exports(edit catalog: Catalog, texts: [TextFile], dates: DateOrder?) -> Imported {
-  // Only an export that hadn't been imported can show a message as new.
-  claim if succeeds {
-    every message in result.just_shown {
-      any digest, messages in result.exports {
-        not (old catalog.exports).has(digest) and messages.has(message)
-      }
-    }
-  }
-
-  var imported = Imported {}
-  for file in texts {
-    if catalog.exports.has(file.digest) or imported.exports.has(file.digest) { continue }
-    messages = export.parse(file.text, dates) catch _ { fail Refusal.ambiguous_dates(file.name) }
-    if messages.is_empty() { continue }
-    catalog.chat.merge(messages)
-    with_pictures = messages.filter(message => message.attachment is not none)
-    imported.just_shown.extend(with_pictures)
-    imported.exports[file.digest] = with_pictures
-  }
-
-  imported
 }
 
 fn count_set_aside(moves: [Move]) -> Int { moves.count(move => move.reason is not :home) }
@@ -221,20 +171,7 @@ fn sort(
   var catalog = copy saved
   ownership.update_made_folders(edit catalog)
   top_files.hold_taken_files(edit catalog, survey)
-  imported = import_exports(edit catalog, survey.texts, dates)
-  if catalog.chat.entries.is_empty() {
-    for problem in album.problems {
-      if names.is_text(problem.path) { fail problem }
-    }
-
-    fail Refusal.no_export
-  }
-
-  if mixups.between_exports(imported.exports, survey) is some(file) { fail Refusal.mixed_up(file) }
-  if mixups.with_earlier_picture(catalog, imported.just_shown, survey) is some(file) {
-    fail Refusal.name_reused(file)
-  }
-
+  imported = imports.add_or_refuse(edit catalog, survey, album.problems, dates)
   work = plan.make(edit catalog, survey, imported.just_shown, is_gathering)
   if is_dry_run {
     cleared = if is_clearing { album.find_copies(survey.files, unmade: work.moves) } else { none }

@@ -111,7 +111,7 @@ pub fn make(
   claim keeps_each_once(result.moves, survey.files)
   claim every move in result.moves { adds_no_second_file(move, old catalog, survey) }
 
-  // A file is only called an extra copy, which the user may delete, if its picture is kept.
+  // A file is only called an extra copy if its picture ends up in the album.
   claim every move in result.moves {
     if move.reason is :extra_copy {
       catalog.picture_at(move.from) is none
