@@ -3,7 +3,7 @@ import ./catalog { Catalog }
 import ./chat { Digest }
 import ./folders
 import ./greetings
-import ./moving { send_pictures_home }
+import ./moving { Move, folders_left, send_pictures_home }
 import ./names
 import ./picture { Home, OccasionId }
 import ./replies
@@ -164,4 +164,10 @@ pub fn regroup(edit catalog: Catalog, destinations: Map<Text, Text>) {
   }
 
   catalog.trip_folders.add_all(catalog.made_folders.intersection(Set.of(destinations.values())))
+}
+
+// Returns the folders that these moves may empty, and those that an earlier gather had yet to
+// remove when it was cut short.
+pub fn folders_to_remove(catalog: Catalog, survey: Survey, moves: [Move]) -> Set<Text> {
+  catalog.vacated.filter(folder => survey.contents.has(folder)).union(folders_left(moves))
 }

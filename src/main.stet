@@ -13,9 +13,8 @@ import ./export { DateOrder }
 import ./imports { Refusal }
 import ./moving { Move }
 import ./names
-import ./ownership
 import ./plan { Plan }
-import ./top_files
+import ./run { Run }
 
 // No picture is deleted or overwritten: none of these calls can do that but `save` and `remove`.
 // All that's saved is the catalog, and all that's removed is an extra copy.
@@ -114,12 +113,10 @@ data Outcome {
   only_copies: List<OnlyCopy>,
 }
 
-fn Outcome.of(album: Album, moves: [Move], unsent: Int, cleared: Clearing?) -> Outcome {
-  only_copies = album.only_copies(cleared)
-  Outcome { moves, unsent, cleared, problems: album.problems, only_copies }
+fn Outcome.of(run: Run, moves: [Move], cleared: Clearing?) -> Outcome {
+  only_copies = run.album.only_copies(cleared)
+  Outcome { moves, unsent: run.work.unsent, cleared, problems: run.album.problems, only_copies }
 }
-
-fn count_set_aside(moves: [Move]) -> Int { moves.count(move => move.reason is not :home) }
 
 fn sort(
   path: Path,
@@ -165,69 +162,17 @@ fn sort(
       and set == stat
   }
 
-  var album = Album.open(path)
-  var saved = album.load()
-  survey = album.survey(saved.files)
-  var catalog = copy saved
-  ownership.update_made_folders(edit catalog)
-  top_files.hold_taken_files(edit catalog, survey)
-  imported = imports.add_or_refuse(edit catalog, survey, album.problems, dates)
-  work = plan.make(edit catalog, survey, imported.just_shown, is_gathering)
+  var run = Run.prepare(path, dates, is_gathering)
   if is_dry_run {
-    cleared = if is_clearing { album.find_copies(survey.files, unmade: work.moves) } else { none }
-    return Outcome.of(album, work.moves, work.unsent, cleared)
+    cleared = if is_clearing { run.preview_clearing() } else { none }
+    return Outcome.of(run, run.work.moves, cleared)
   }
 
-  // A gather also removes the folders that one before it had emptied when it was cut short.
-  if is_gathering {
-    catalog.vacated = catalog.vacated
-      .filter(folder => survey.contents.has(folder))
-      .union(moving.folders_left(work.moves))
-  }
-
-  var moves = List<Move>()
-  if not work.moves.is_empty() {
-    // If this run doesn't set these files aside, the next has to see them as new.
-    for move in work.moves {
-      if move.reason is not :home { _ = catalog.files.swap_remove(move.from) }
-    }
-
-    album.save(catalog, previous: saved)
-    saved = catalog
-    moves = album.move_all(work.moves, survey.files)
-    for move in moves {
-      invariant catalog.keeps_placed(saved)
-
-      catalog.record_move(survey.files[move.from], move.from, move.to)
-    }
-
-    if not is_gathering { _ = album.remove_emptied_folders(moving.folders_left(moves)) }
-    album.sync_moves(moves)  // Or a power cut could undo a move, but keep the time that's set next.
-  }
-
-  if is_gathering {
-    catalog.vacated = album.remove_emptied_folders(catalog.vacated)
-  }
-
-  // The times come last, since setting one also changes any copy that's a hard link to that file.
-  redatings = work.redatings_after(moves)
-  for at, job in redatings {
-    invariant every done in redatings[..at] { Album.set_time(path: done.path) called }
-
-    stat = album.set_time(job.path, catalog.files[job.path], job.sent) else continue
-    catalog.record_time(job.path, job.sent, stat)
-  }
-
-  // An export stays new until its files are set aside, or they could pass for a person's.
-  if count_set_aside(moves) == count_set_aside(work.moves) {
-    catalog.exports.extend(imported.exports.keys())
-  }
-
-  if catalog != saved { album.save(catalog, previous: saved) }
+  moves = run.carry_out()
 
   // This comes last, since saving the catalog syncs the pictures whose copies are to be deleted.
-  cleared = if is_clearing { album.delete_copies(album.find_copies(catalog.files)) } else { none }
-  Outcome.of(album, moves, work.unsent, cleared)
+  cleared = if is_clearing { run.clear_copies() } else { none }
+  Outcome.of(run, moves, cleared)
 }
 
 fn print(outcome: Outcome, is_dry_run: Bool) {

@@ -51,7 +51,8 @@ pub fn Plan.redatings_after(self, made: [Move]) -> List<Redating> {
     + made.filter_map(move => times.get(move.from).map(sent => Redating { path: move.to, sent }))
 }
 
-// Returns the work to do, and notes in the catalog where each picture is about to go.
+// Returns the work to do. It notes in the catalog where each picture is about to go, and which
+// folders a gather may empty.
 pub fn make(
   edit catalog: Catalog,
   survey: Survey,
@@ -184,6 +185,10 @@ pub fn make(
   }
 
   moves = homeward + aside
+  if is_gathering {
+    catalog.vacated = gathering.folders_to_remove(catalog, survey, moves)
+  }
+
   unsent = catalog.files.count((path, file) => {
     names.is_at_top(path) and not catalog.pictures.has(file.digest)
   })
