@@ -4,6 +4,7 @@
 //     [6/12/21, 2:05:33 PM] Ana: <attached: 00000012-PHOTO-2021-06-12-14-05-33.jpg>
 import time
 import unicode
+import ./attachment
 import ./names
 
 // An export gives no time zone, so `time` is what the phone's clock showed, read as if it were UTC.
@@ -42,12 +43,6 @@ const clock_separators = ascii_set(":.")
 
 // An iPhone begins its notices with this, and also the lines that attach a file.
 const notice_mark = "\u{200e}"
-
-// What Android writes in parentheses after a file's name, in several languages.
-const attached_notes: List<Text> = [
-  "file attached", "Datei angehängt", "archivo adjunto", "fichier joint", "arquivo anexado",
-  "ficheiro anexado", "file allegato", "bestand bijgevoegd",
-]
 
 // Returns the export's messages, or none of them if the text doesn't begin like an export.
 // `fallback` is only used if the export doesn't show which way round its dates are.
@@ -180,19 +175,19 @@ fn parse_body(time: Moment, body: [Str], is_marked: Bool, edit seen: Set<Text>) 
   var is_notice = is_marked
   for index, line in lines {
     if line.strip_prefix(">") is some(quoted) {
-      if index == attaching and picture_in(quoted) is some((name, quote)) {
-        attachments.push(name)
-        quotes.push(quoted_name(quote))
+      if index == attaching and attachment.find(quoted, :picture) is some(picture) {
+        attachments.push(picture.name)
+        quotes.push(quoted_name(picture.caption))
         is_notice = false
       } else {
         quotes.push(quoted_name(quoted.trim()))
       }
-    } else if picture_in(line) is some((name, caption)) {
-      attachments.push(name)
-      said.push(caption)
+    } else if attachment.find(line, :picture) is some(picture) {
+      attachments.push(picture.name)
+      said.push(picture.caption)
       is_notice = false
     } else {
-      if is_notice and attachment_in(line, _ => true) is not none { is_notice = false }
+      if is_notice and attachment.find(line, :anything) is not none { is_notice = false }
       said.push(line)
     }
   }
@@ -208,46 +203,17 @@ fn parse_body(time: Moment, body: [Str], is_marked: Bool, edit seen: Set<Text>) 
 // Returns that line's position, unless another line attaches a file or this one was `seen`.
 fn attaching_quote(lines: [Str], seen: Set<Text>) -> Size? {
   at = try lines.find_last_where(line => {
-    line.starts_with(">") and tagged_file(line) is some(name) and not seen.has(name)
+    line.starts_with(">")
+      and attachment.find(line, :tagged_file) is some(file)
+      and not seen.has(file.name)
   })
 
   has_other = lines.any(line => {
-    not line.starts_with(">") and attachment_in(line, name => is_file_name(name)) is not none
+    not line.starts_with(">") and attachment.find(line, :file) is not none
   })
 
   if has_other { none } else { at }
 }
 
-// A link in angle brackets has a colon too.
-fn is_file_name(name: Str) -> Bool { name.has('.') and not name.has('/') }
-
-// Returns the name in an iPhone's "<attached: NAME>".
-fn tagged_file(line: Str) -> Str? {
-  (tag_ending(line, name => is_file_name(name))
-    else tag_ending(try without_note(line), name => is_file_name(name)))?.0
-}
-
 // A quote may repeat the whole line that attached a picture.
-fn quoted_name(quote: Str) -> Str { picture_in(quote)?.0 else quote }
-
-fn picture_in(line: Str) -> (Str, Str)? { attachment_in(line, name => names.is_picture(name)) }
-
-// Returns the name of the file that this line attaches, and the rest of what the line says.
-fn attachment_in(line: Str, is_wanted: fn(Str) -> Bool) -> (Str, Str)? {
-  attachment_ending(line, is_wanted) else attachment_ending(try without_note(line), is_wanted)
-}
-
-// A note such as "<This message was edited>" may follow an attachment.
-fn without_note(line: Str) -> Str? { (try line.strip_suffix(">")).cut_last('<').0.trim() }
-
-fn attachment_ending(line: Str, is_wanted: fn(Str) -> Bool) -> (Str, Str)? {
-  if line.ends_with(">") { return tag_ending(line, is_wanted) }
-  (before, some(note)) = (try line.strip_suffix(")")).cut_last('(') else return none
-  if attached_notes.has(note) and is_wanted(before.trim()) { (before.trim(), "") } else { none }
-}
-
-fn tag_ending(line: Str, is_wanted: fn(Str) -> Bool) -> (Str, Str)? {
-  (caption, some(tag)) = (try line.strip_suffix(">")).cut_last('<') else return none
-  name = (try tag.cut(':').1).trim()
-  if is_wanted(name) { (name, caption.trim()) } else { none }
-}
+fn quoted_name(quote: Str) -> Str { attachment.find(quote, :picture)?.name else quote }
