@@ -4,7 +4,7 @@
 //     [6/12/21, 2:05:33 PM] Ana: <attached: 00000012-PHOTO-2021-06-12-14-05-33.jpg>
 import time
 import unicode
-import ./attachment
+import ./attachment { Wanted }
 import ./names
 
 // An export gives no time zone, so `time` is what the phone's clock showed, read as if it were UTC.
@@ -34,8 +34,18 @@ pub type DateOrder = day_first | month_first
 // The export makes as much sense with the day first as with the month first.
 pub data AmbiguousDates {}
 
+// A line of the export, without its invisible marks. It `is_marked` if the notice's mark came just
+// after a sender's name.
+type Line { text: Text, is_marked: Bool }
+
 // The line that begins a message, before we know whether its day or its month comes first.
 type Header { day_first: time.Date?, month_first: time.Date?, clock: time.TimeOfDay, rest: Str }
+
+// The lines of one message. The first begins with its sender.
+type Draft { time: Moment, is_marked: Bool, body: List<Str> }
+
+// What one line of a message says or quotes, and the picture that it sends.
+type Part { words: Str, is_quote: Bool, picture: Str? }
 
 const date_separators = ascii_set("/.-")
 const clock_characters = ascii_set("0123456789:.")
@@ -47,39 +57,46 @@ const notice_mark = "\u{200e}"
 // Returns the export's messages, or none of them if the text doesn't begin like an export.
 // `fallback` is only used if the export doesn't show which way round its dates are.
 pub fn parse(contents: Str, fallback: DateOrder? = none) -> List<Message> {
-  text = names.without_invisible_marks(contents)
-  lines = text.trim().lines()
-  if parse_header(lines.first() else "") is none { return [] }
+  lines = lines_of(contents)
+  first = lines.first() else return []
+  if parse_header(first.text) is none { return [] }
 
   // A line in the other phone's shape was pasted into a message, so its date is no evidence.
-  own_lines = lines.filter(line => line.starts_with("[") == lines[0].starts_with("["))
-  order = date_order(own_lines.filter_map(line => parse_header(line)))
-    else fallback
-    else fail AmbiguousDates {}
+  own_headers = lines.filter_map(line => {
+    is_own = line.text.starts_with("[") == first.text.starts_with("[")
+    if is_own { parse_header(line.text) } else { none }
+  })
 
-  // These are the same lines with their marks, after the blank ones that were trimmed.
-  written = contents.lines()[text[..text.size - text.trim_start().size].count("\n")..]
-  var messages = List<Message>(), body = List<Str>(), sent: Moment? = none, is_marked = false
-  var seen = Set<Text>()
-  for at, line in lines {
-    if parse_header(line) is some(header) and header.time(order) is some(next) {
-      if sent is some(time) {
-        messages.append(parse_body(time, body, is_marked, edit seen))
-      }
+  order = date_order(own_headers) else fallback else fail AmbiguousDates {}
 
-      sent = next
-      body = [header.rest]
-      is_marked = written[at].cut_text(": ").1 is some(said) and said.starts_with(notice_mark)
-    } else {
-      body.push(line)
+  var drafts = List<Draft>()
+  for line in lines {
+    if parse_header(line.text) is some(header) and header.time(order) is some(time) {
+      drafts.push(Draft { time, is_marked: line.is_marked, body: [header.rest] })
+    } else if edit drafts.last() is some(draft) {
+      draft.body.push(line.text)
     }
   }
 
-  if sent is some(time) {
-    messages.append(parse_body(time, body, is_marked, edit seen))
-  }
-
+  var messages = List<Message>(), seen = Set<Text>()
+  for draft in take drafts { messages.append(parse_body(draft, edit seen)) }
   messages
+}
+
+// Returns the export's lines, without the blank space before and after them all.
+fn lines_of(contents: Str) -> List<Line> {
+  var lines = contents.lines().map(written => Line {
+    text: names.without_invisible_marks(written),
+    is_marked: written.cut_text(": ").1 is some(said) and said.starts_with(notice_mark),
+  })
+
+  first = lines.find_where(line => not line.text.trim().is_empty()) else return []
+  last = lines.find_last_where(line => not line.text.trim().is_empty()) else first
+  lines[first].text = Text(lines[first].text.trim_start())
+  lines[last].text = Text(lines[last].text.trim_end())
+  lines.truncate(last + 1)
+  lines.remove_range(0, first)
+  lines
 }
 
 fn parse_header(line: Str) -> Header? {
@@ -167,36 +184,39 @@ fn names_date(line: Str, date: time.Date) -> Bool {
 // Returns a message for each attached picture, or just one if there's no picture. Android's
 // notices, such as "Ana added Ben", have no sender, and aren't messages. `seen` has the pictures
 // that the export has sent so far.
-fn parse_body(time: Moment, body: [Str], is_marked: Bool, edit seen: Set<Text>) -> List<Message> {
+fn parse_body(draft: Draft, edit seen: Set<Text>) -> List<Message> {
+  body = draft.body
   (sender, some(opening)) = body[0].cut_text(": ") else return []
   lines = List.filled_by(body.size, at => unicode.trim(if at == 0 { opening } else { body[at] }))
   attaching = attaching_quote(lines, seen)
-  var said = List<Text>(), attachments = List<Text>(), quotes = List<Text>()
-  var is_notice = is_marked
-  for index, line in lines {
-    if line.strip_prefix(">") is some(quoted) {
-      if index == attaching and attachment.find(quoted, :picture) is some(picture) {
-        attachments.push(picture.name)
-        quotes.push(quoted_name(picture.caption))
-        is_notice = false
-      } else {
-        quotes.push(quoted_name(quoted.trim()))
-      }
-    } else if attachment.find(line, :picture) is some(picture) {
-      attachments.push(picture.name)
-      said.push(picture.caption)
-      is_notice = false
-    } else {
-      if is_notice and attachment.find(line, :anything) is not none { is_notice = false }
-      said.push(line)
-    }
+  parts = List.filled_by(lines.size, at => parse_part(lines[at], is_attaching: at == attaching))
+  pictures = parts.filter_map(part => part.picture)
+  for name in pictures { seen.add(name) }
+
+  said = parts.filter(part => not part.is_quote and not part.words.is_empty())
+  message = Message {
+    time: draft.time,
+    sender,
+    text: said.map(part => part.words).join("\n"),
+    quote: parts.first_where(part => part.is_quote).map(part => Text(quoted_name(part.words))),
+    is_notice: draft.is_marked and pictures.is_empty() and not attaches(lines, :anything),
   }
 
-  seen.extend(attachments)
-  said.retain(line => not line.is_empty())
-  message = Message { time, sender, text: said.join("\n"), quote: quotes.first(), is_notice }
-  if attachments.is_empty() { return [message] }
-  attachments.map(name => Message { ..message, attachment: name })
+  if pictures.is_empty() { return [message] }
+  pictures.map(name => Message { ..message, attachment: name })
+}
+
+// A picture on a `>` line is only quoted, unless that line `is_attaching`.
+fn parse_part(line: Str, is_attaching: Bool) -> Part {
+  is_quote = line.starts_with(">")
+  rest = line.trim_prefix(">").trim()
+  picture = if is_attaching or not is_quote { attachment.find(rest, :picture) } else { none }
+  Part { words: picture?.caption else rest, is_quote, picture: picture?.name }
+}
+
+// Whether a line that's no quote attaches such a file.
+fn attaches(lines: [Str], wanted: Wanted) -> Bool {
+  lines.any(line => not line.starts_with(">") and attachment.find(line, wanted) is not none)
 }
 
 // An iPhone writes the attachment at the end of the caption, even on a line that begins with `>`.
@@ -208,11 +228,7 @@ fn attaching_quote(lines: [Str], seen: Set<Text>) -> Size? {
       and not seen.has(file.name)
   })
 
-  has_other = lines.any(line => {
-    not line.starts_with(">") and attachment.find(line, :file) is not none
-  })
-
-  if has_other { none } else { at }
+  if attaches(lines, :file) { none } else { at }
 }
 
 // A quote may repeat the whole line that attached a picture.

@@ -187,17 +187,17 @@ test "a message that begins with the mark is a notice, unless it attaches some f
   expect messages.map(message => message.is_notice) == [false, is_notice, false]
 }
 
-table Line | text: Str {
-  words    | "Cake"
-  quote    | "> picnic"
-  face     | ">_< so sunny"
-  name     | "> first.jpg"
-  bare     | ">"
-  link     | "see <https://example.org/page>"
-  repeated | "> picnic <attached: first.jpg>"
+table CaptionLine | text: Str {
+  words           | "Cake"
+  quote           | "> picnic"
+  face            | ">_< so sunny"
+  name            | "> first.jpg"
+  bare            | ">"
+  link            | "see <https://example.org/page>"
+  repeated        | "> picnic <attached: first.jpg>"
 }
 
-type Caption = List<Line> where 1 <= it.size <= 3
+type Caption = List<CaptionLine> where 1 <= it.size <= 3
 
 // Android writes a picture on a line of its own, so no caption can hide it there.
 test "whatever its caption, an iPhone's picture is read as Android's is" (

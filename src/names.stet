@@ -120,6 +120,7 @@ test holds_date {
 // Phones add a byte-order mark, direction marks and special spaces around dates and attachments.
 // Exports are read without them, so a file's name has to lose them too before it's looked up.
 pub fn without_invisible_marks(text: Str) -> Text {
+  if text.is_ascii() { return text }
   text
     .replace("\u{feff}", "")
     .replace("\u{200e}", "")
