@@ -66,6 +66,8 @@ fn Run.forget_spare_files(edit self) {
 }
 
 fn Run.move_files(edit self) -> List<Move> {
+  claim @catalog.keeps_placed(old @catalog)
+
   moves = @album.move_all(@work.moves, @survey.files)
   for move in moves {
     invariant @catalog.keeps_placed(old @catalog)
@@ -89,6 +91,8 @@ fn Run.sync_moves_and_remove_folders(edit self, moves: [Move]) {
 }
 
 fn Run.set_times(edit self, moves: [Move]) {
+  claim @catalog.keeps_placed(old @catalog)
+
   redatings = @work.redatings_after(moves)
   for at, job in redatings {
     invariant every done in redatings[..at] { Album.set_time(path: done.path) called }
